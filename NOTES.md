@@ -1,0 +1,16 @@
+# Notes
+
+## Open questions about the spec
+- **What happens to a trap when its group is removed?** It closes, and the earlier focus is restored. Otherwise the focus would be stuck nowhere. A trap whose group is only disabled stays open.
+- **Does Tab use a group's memory?** No. It would skip items, and the spec says that tabbing visits each one.
+- **Are tab positions global?** No. They order the children of one parent, so a dialog or a row can be numbered without knowing what's around it.
+- **Can the focus be cleared?** No. The spec allows it to be nowhere only if nothing qualifies, so the first eligible item that's added takes it.
+
+## Rules that must always hold
+1. My keys never go to an item that's gone, disabled or behind a dialog, and the focus is nowhere only if no item could have it.
+2. When I remove or disable a group, that goes for everything within it, and for nothing else.
+3. With wrapping on, Tab takes me to every eligible item once before it repeats, and tabbing backward undoes it.
+4. When a dialog closes, I'm back where I was, if that item is still eligible.
+5. A change to the tree doesn't take the focus from an item that can keep it, and a refused change does nothing.
+6. An arrow never takes me the wrong way.
+7. When I go back into a group, I'm where I left it, if that item is still eligible.
