@@ -99,6 +99,31 @@ pub fn Tree.tab_order(self, scope: Id?) -> List<Id> {
   @walk(scope, only_active: true).filter(id => @nodes[id].settings.role is :item)
 }
 
+// Finds the closest eligible item outside id, to stand in for it. That's in a later sibling, or
+// else an earlier one, or else it's the parent. Failing those, the parent's neighbor will do.
+pub fn Tree.neighbor(self, id: Id, scope: Id?) -> Id? {
+  if not @is_inside(id, scope) { return none }
+
+  var at = id
+  while at != scope {
+    parent = @parent(at)
+    siblings = @children_in_tab_order(parent)
+    index = siblings.find(at) else panic("a parent lists all of its children")
+    for sibling in siblings[index + 1..] {
+      if @tab_order(sibling).first() is some(first) { return first }
+    }
+
+    for sibling in reverse siblings[..index] {
+      if @tab_order(sibling).last() is some(last) { return last }
+    }
+
+    at = try parent
+    if @is_eligible(at, scope) { return at }
+  }
+
+  none
+}
+
 // Adds a child of parent, ahead of the child `before` or else at the end.
 pub fn Tree.add(edit self, id: Id, parent: Id?, before: Id?, settings: Settings) fails Problem {
   if @has(id) { fail :already_added }

@@ -1,0 +1,75 @@
+// A name field, a list of three rows, and a save button.
+fn form() -> FocusManager<Text> {
+  var form = FocusManager<Text>.new()
+  form.add("name")
+  form.add_group("list")
+  for row in ["row 1", "row 2", "row 3"] { form.add(row, parent: "list") }
+  form.add("save")
+  form
+}
+
+test "the first eligible item takes the focus" {
+  var form = FocusManager<Text>.new()
+  form.add_group("hidden", is_enabled: false)
+  form.add("secret", parent: "hidden")
+  form.add("off", is_enabled: false)
+  expect form.focused() is none
+  form.add("name")
+  form.add("title", before: "name")
+  expect form.focused() == "name"
+}
+
+test "only an eligible item can be given the focus" {
+  var form = form()
+  expect form.focus("list") and form.focused() == "row 1" and form.has_focus_within("list")
+  expect form.focus("save") and not form.has_focus_within("list")
+  form.set_enabled("list", false)
+  expect not form.focus("list") and not form.focus("row 2")
+  expect form.focus("typo") fails :unknown_item
+  expect form.focused() == "save"
+}
+
+test "a lost focus goes to the next sibling, then the one before, and then out of the group" {
+  var form = form()
+  form.focus("row 2")
+  is_removed = each(true, false)
+  for (lost, next) in [("row 2", "row 3"), ("row 3", "row 1"), ("row 1", "save")] {
+    if is_removed { form.remove(lost) } else { form.set_enabled(lost, false) }
+    expect form.focused() == next
+  }
+}
+
+test "a lost focus enters a neighboring group at its near end" {
+  var form = form()
+  form.remove("name")
+  expect form.focused() == "row 1"
+  form.focus("save")
+  form.remove("save")
+  expect form.focused() == "row 3"
+}
+
+test "an item takes over from its only child" {
+  var form = form()
+  form.add("detail", parent: "row 2")
+  form.focus("detail")
+  form.remove("detail")
+  expect form.focused() == "row 2"
+}
+
+test "the focus is nowhere while nothing is eligible, and then comes back" {
+  var form = form()
+  form.set_enabled("row 1", false)
+  form.set_enabled("list", false)
+  form.remove("name")
+  form.remove("save")
+  expect form.focused() is none
+  form.set_enabled("list", true)
+  expect form.focused() == "row 2"
+}
+
+test "a new tab position reorders the items, and leaves the focus alone" {
+  var form = form()
+  form.set_tab_position("save", 1)
+  expect form.tab_order() == ["save", "name", "row 1", "row 2", "row 3"]
+  expect form.focused() == "name"
+}
