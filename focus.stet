@@ -11,9 +11,12 @@ import ./tree { Settings, Tree }
 pub type Problem = tree.Problem
 
 // An Id is any type of yours that could be the key of a Map.
-pub type FocusManager<Id: Key + Copy + Owned> { tree: Tree<Id>, current: Id? }
+pub type FocusManager<Id: Key + Copy + Owned> { tree: Tree<Id>, current: Id?, pub wraps: Bool }
 
-pub fn FocusManager.new() -> FocusManager<Id> { FocusManager { tree: Tree.new(), current: none } }
+// `wraps` says whether tabbing goes on from the last item to the first, and back the other way.
+pub fn FocusManager.new(wraps: Bool = true) -> FocusManager<Id> {
+  FocusManager { tree: Tree.new(), current: none, wraps }
+}
 
 // The item that has the focus. It's none only if no item is eligible.
 pub fn FocusManager.focused(self) -> Id? { @current }
@@ -87,6 +90,40 @@ pub fn FocusManager.focus(edit self, id: Id) -> ignorable Bool fails Problem {
   }
 
   if not @is_eligible(target) { return false }
+  @current = target
+  true
+}
+
+// Moves to the next item in tab order, and returns whether the focus moved.
+pub fn FocusManager.tab_forward(edit self) -> ignorable Bool { @tab(is_forward: true) }
+
+// Moves to the previous item in tab order, and returns whether the focus moved.
+pub fn FocusManager.tab_backward(edit self) -> ignorable Bool { @tab(is_forward: false) }
+
+fn FocusManager.tab(edit self, is_forward: Bool) -> Bool {
+  focused = @focused() else return false
+  order = @tab_order()
+  from = order.find(focused) else panic("the focus is on an eligible item")
+  to = tab_stop(from, order.size, is_forward, @wraps)
+  @move_focus(order[to])
+}
+
+// Where one press of Tab leads among `count` stops. Without wrapping, it stays put at either end.
+fn tab_stop(from: Int, count: Int, is_forward: Bool, wraps: Bool) -> Int {
+  to = if is_forward { from + 1 } else { from - 1 }
+  if 0 <= to < count { return to }
+  if not wraps { return from }
+  if is_forward { 0 } else { count - 1 }
+}
+
+// Moves to the start of the tab order, and returns whether the focus moved.
+pub fn FocusManager.focus_first(edit self) -> ignorable Bool { @move_focus(@tab_order().first()) }
+
+// Moves to the end of the tab order, and returns whether the focus moved.
+pub fn FocusManager.focus_last(edit self) -> ignorable Bool { @move_focus(@tab_order().last()) }
+
+fn FocusManager.move_focus(edit self, target: Id?) -> Bool {
+  if target is none or target == @focused() { return false }
   @current = target
   true
 }
