@@ -5,21 +5,26 @@
 
 pub module
 
+import ./position { Position }
 import ./tree { Settings, Tree }
 
 // Why a call was refused. A refused call changes nothing.
 pub type Problem = tree.Problem
 
 // An Id is any type of yours that could be the key of a Map.
-pub type FocusManager<Id: Key + Copy + Owned> { tree: Tree<Id>, current: Id?, pub wraps: Bool }
+pub type FocusManager<Id: Key + Copy + Owned> {
+  tree: Tree<Id>,
+  position: Position<Id>,
+  pub wraps: Bool,
+}
 
 // `wraps` says whether tabbing goes on from the last item to the first, and back the other way.
 pub fn FocusManager.new(wraps: Bool = true) -> FocusManager<Id> {
-  FocusManager { tree: Tree.new(), current: none, wraps }
+  FocusManager { tree: Tree.new(), position: Position.new(), wraps }
 }
 
 // The item that has the focus. It's none only if no item is eligible.
-pub fn FocusManager.focused(self) -> Id? { @current }
+pub fn FocusManager.focused(self) -> Id? { @position.current }
 
 // Whether the focus is on id, or on something within it.
 pub fn FocusManager.has_focus_within(self, id: Id) -> Bool {
@@ -31,6 +36,9 @@ pub fn FocusManager.has(self, id: Id) -> Bool { @tree.has(id) }
 
 // Whether id could have the focus now. A group never could.
 pub fn FocusManager.is_eligible(self, id: Id) -> Bool { @tree.is_eligible(id, none) }
+
+// The item that last had the focus in a group, if it's still in there and enabled.
+pub fn FocusManager.remembered(self, group: Id) -> Id? { @position.recall(@tree, group) }
 
 // Lists the eligible items.
 pub fn FocusManager.tab_order(self) -> List<Id> { @tree.tab_order(none) }
@@ -46,7 +54,7 @@ pub fn FocusManager.add(
   is_enabled: Bool = true,
 ) fails Problem {
   @tree.add(id, parent, before, Settings { role: :item, is_enabled, tab_position })
-  if @current is none and @is_eligible(id) { @current = id }
+  if @focused() is none and @is_eligible(id) { @position.go_to(@tree, id) }
 }
 
 // Adds a group, which holds other items and never has the focus itself.
@@ -64,8 +72,8 @@ pub fn FocusManager.add_group(
 // Removes id and everything within it. If the focus was there, it goes to a neighbor.
 pub fn FocusManager.remove(edit self, id: Id) fails Problem {
   stand_in = @stand_in_for(id)
-  _ = @tree.remove(id)
-  @settle([@current, stand_in])
+  @position.forget(@tree.remove(id))
+  @position.settle(@tree, none, [@focused(), stand_in])
 }
 
 // Disabling a group disables everything within it. Each item keeps its own setting, so one that was
@@ -73,7 +81,7 @@ pub fn FocusManager.remove(edit self, id: Id) fails Problem {
 pub fn FocusManager.set_enabled(edit self, id: Id, is_enabled: Bool) fails Problem {
   stand_in = if is_enabled { none } else { @stand_in_for(id) }
   @tree.configure(id, Settings { ..@settings(id), is_enabled })
-  @settle([@current, stand_in])
+  @position.settle(@tree, none, [@focused(), stand_in])
 }
 
 // Siblings that have a tab position come first, from the lowest up.
@@ -81,18 +89,21 @@ pub fn FocusManager.set_tab_position(edit self, id: Id, tab_position: Int?) fail
   @tree.configure(id, Settings { ..@settings(id), tab_position })
 }
 
-// Puts the focus on id, or for a group, on its first eligible item. Returns false, and leaves the
-// focus alone, if there's no such item or it isn't eligible.
+// Puts the focus on id. For a group, it goes back to where it last was in there, or else to the
+// first eligible item. Returns false, and leaves the focus alone, if there's nowhere eligible to
+// go.
 pub fn FocusManager.focus(edit self, id: Id) -> ignorable Bool fails Problem {
   target = match @settings(id).role {
     :item => id
-    :group => @tree.tab_order(id).first() else return false
+    :group => @remembered(id) else @first_within(id) else return false
   }
 
   if not @is_eligible(target) { return false }
-  @current = target
+  @position.go_to(@tree, target)
   true
 }
+
+fn FocusManager.first_within(self, group: Id) -> Id? { @tree.tab_order(group).first() }
 
 // Moves to the next item in tab order, and returns whether the focus moved.
 pub fn FocusManager.tab_forward(edit self) -> ignorable Bool { @tab(is_forward: true) }
@@ -124,7 +135,7 @@ pub fn FocusManager.focus_last(edit self) -> ignorable Bool { @move_focus(@tab_o
 
 fn FocusManager.move_focus(edit self, target: Id?) -> Bool {
   if target is none or target == @focused() { return false }
-  @current = target
+  @position.go_to(@tree, target)
   true
 }
 
@@ -135,16 +146,4 @@ fn FocusManager.settings(self, id: Id) -> Settings fails Problem {
 // Where the focus should go if id is about to be lost, or none if that wouldn't affect it.
 fn FocusManager.stand_in_for(self, id: Id) -> Id? {
   if @has_focus_within(id) { @tree.neighbor(id, none) } else { none }
-}
-
-// Puts the focus on the first of the choices that's eligible, or else on the first item that is.
-fn FocusManager.settle(edit self, choices: [Id?]) {
-  for choice in choices {
-    if choice is some(id) and @is_eligible(id) {
-      @current = id
-      return
-    }
-  }
-
-  @current = @tab_order().first()
 }

@@ -100,3 +100,48 @@ test "tabbing has nowhere to go with one item or none" {
   form.add("only")
   expect not form.tab_forward() and not form.tab_backward() and form.focused() == "only"
 }
+
+test "every group around an item remembers it" {
+  var form = form()
+  form.add_group("tools", parent: "list")
+  form.add("cut", parent: "tools")
+  form.add("paste", parent: "tools")
+  form.focus("paste")
+  form.focus("name")
+  expect form.focus("list") and form.focused() == "paste"
+  form.focus("row 2")
+  expect form.remembered("list") == "row 2" and form.remembered("tools") == "paste"
+}
+
+test "tabbing into a group starts at its edge, whatever it remembers" {
+  var form = form()
+  form.focus("row 2")
+  form.focus("name")
+  expect form.tab_forward() and form.focused() == "row 1"
+}
+
+test "a group's memory outlasts its being disabled" {
+  var form = form()
+  form.focus("row 3")
+  form.set_enabled("list", false)
+  form.set_enabled("list", true)
+  expect form.focused() == "save" and form.focus("list") and form.focused() == "row 3"
+}
+
+test "a remembered id that now belongs elsewhere is passed over" {
+  var form = form()
+  form.focus("row 3")
+  form.focus("name")
+  form.remove("row 3")
+  form.add("row 3")
+  expect form.focus("list") and form.focused() == "row 1"
+}
+
+test "a removed group's memory goes with it" {
+  var form = form()
+  form.focus("row 3")
+  form.remove("list")
+  form.add_group("list")
+  form.add("row 3", parent: "list")
+  expect form.remembered("list") is none
+}

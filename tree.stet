@@ -50,6 +50,17 @@ fn tab_key(position: Int?) -> (Bool, Int) {
   if position is some(number) { (false, number) } else { (true, 0) }
 }
 
+// Lists what's above id, from its parent up.
+pub fn Tree.ancestors(self, id: Id) -> List<Id> {
+  var ancestors = List<Id>(), at = id
+  while @parent(at) is some(parent) {
+    ancestors.push(parent)
+    at = parent
+  }
+
+  ancestors
+}
+
 // Whether id is the scope itself, or is somewhere below it.
 pub fn Tree.is_inside(self, id: Id, scope: Id?) -> Bool {
   if not @has(id) { return false }

@@ -1,0 +1,33 @@
+// Where the focus is, and where it last was in each group. The one way to move it updates both.
+
+import ./tree { Tree }
+
+// What's remembered may since have been disabled or removed, so it's checked when it's recalled.
+pub type Position<Id: Key + Copy + Owned> { pub readonly current: Id?, last_within: Map<Id, Id> }
+
+pub fn Position.new() -> Position<Id> { Position { current: none, last_within: Map() } }
+
+pub fn Position.go_to(edit self, tree: Tree<Id>, target: Id?) {
+  @current = target
+  id = target else return
+  for group in tree.ancestors(id) { @last_within[group] = id }
+}
+
+// Goes to the first of the choices that's eligible, or else to the first item that is.
+pub fn Position.settle(edit self, tree: Tree<Id>, scope: Id?, choices: [Id?]) {
+  for choice in choices {
+    if choice is some(id) and tree.is_eligible(id, scope) { return @go_to(tree, id) }
+  }
+
+  @go_to(tree, tree.tab_order(scope).first())
+}
+
+// The item that last had the focus below group, if that's still an eligible item of the group.
+pub fn Position.recall(self, tree: Tree<Id>, group: Id) -> Id? {
+  id = try @last_within.get(group)
+  if tree.is_eligible(id, group) { id } else { none }
+}
+
+pub fn Position.forget(edit self, groups: [Id]) {
+  for group in groups { @last_within.swap_remove(group) }
+}
