@@ -1,11 +1,12 @@
 // Decides which item holds the focus in a changing tree.
 //
 // After every call, the focus is on an eligible item, or nowhere if there is none. An item is
-// eligible if it and everything above it are enabled.
+// eligible if it and everything above it are enabled, and it's inside the active trap, if any.
 
 pub module
 
 import ./position { Position }
+import ./traps { Traps }
 import ./tree { Settings, Tree }
 
 // Why a call was refused. A refused call changes nothing.
@@ -15,12 +16,13 @@ pub type Problem = tree.Problem
 pub type FocusManager<Id: Key + Copy + Owned> {
   tree: Tree<Id>,
   position: Position<Id>,
+  traps: Traps<Id>,
   pub wraps: Bool,
 }
 
 // `wraps` says whether tabbing goes on from the last item to the first, and back the other way.
 pub fn FocusManager.new(wraps: Bool = true) -> FocusManager<Id> {
-  FocusManager { tree: Tree.new(), position: Position.new(), wraps }
+  FocusManager { tree: Tree.new(), position: Position.new(), traps: Traps.new(), wraps }
 }
 
 // The item that has the focus. It's none only if no item is eligible.
@@ -34,14 +36,17 @@ pub fn FocusManager.has_focus_within(self, id: Id) -> Bool {
 // Whether an item or a group with this id is present.
 pub fn FocusManager.has(self, id: Id) -> Bool { @tree.has(id) }
 
+// The group that the focus is confined to, if any trap is open.
+pub fn FocusManager.active_trap(self) -> Id? { @traps.scope() }
+
 // Whether id could have the focus now. A group never could.
-pub fn FocusManager.is_eligible(self, id: Id) -> Bool { @tree.is_eligible(id, none) }
+pub fn FocusManager.is_eligible(self, id: Id) -> Bool { @tree.is_eligible(id, @active_trap()) }
 
 // The item that last had the focus in a group, if it's still in there and enabled.
 pub fn FocusManager.remembered(self, group: Id) -> Id? { @position.recall(@tree, group) }
 
 // Lists the eligible items.
-pub fn FocusManager.tab_order(self) -> List<Id> { @tree.tab_order(none) }
+pub fn FocusManager.tab_order(self) -> List<Id> { @tree.tab_order(@active_trap()) }
 
 // Adds an item that can have the focus, and gives it the focus if it's the only eligible one. It
 // goes ahead of the sibling `before`, or else after its siblings. With no parent, it's at the top.
@@ -69,11 +74,19 @@ pub fn FocusManager.add_group(
   @tree.add(id, parent, before, Settings { role: :group, is_enabled, tab_position })
 }
 
-// Removes id and everything within it. If the focus was there, it goes to a neighbor.
+// Removes id and everything within it. If the focus was there, it goes to a neighbor. Any trap
+// on what's removed is closed, as if by close_trap.
 pub fn FocusManager.remove(edit self, id: Id) fails Problem {
-  stand_in = @stand_in_for(id)
+  if not @has(id) { fail :unknown_item }
+
+  var choices: List<Id?> = [@focused(), @stand_in_for(id)]
+  @traps.vacate(@tree, id)
   @position.forget(@tree.remove(id))
-  @position.settle(@tree, none, [@focused(), stand_in])
+  if @traps.close_missing(@tree) is some(closed) {
+    choices = closed.ways_back(@tree, @active_trap())
+  }
+
+  @position.settle(@tree, @active_trap(), choices)
 }
 
 // Disabling a group disables everything within it. Each item keeps its own setting, so one that was
@@ -81,7 +94,7 @@ pub fn FocusManager.remove(edit self, id: Id) fails Problem {
 pub fn FocusManager.set_enabled(edit self, id: Id, is_enabled: Bool) fails Problem {
   stand_in = if is_enabled { none } else { @stand_in_for(id) }
   @tree.configure(id, Settings { ..@settings(id), is_enabled })
-  @position.settle(@tree, none, [@focused(), stand_in])
+  @position.settle(@tree, @active_trap(), [@focused(), stand_in])
 }
 
 // Siblings that have a tab position come first, from the lowest up.
@@ -93,17 +106,18 @@ pub fn FocusManager.set_tab_position(edit self, id: Id, tab_position: Int?) fail
 // first eligible item. Returns false, and leaves the focus alone, if there's nowhere eligible to
 // go.
 pub fn FocusManager.focus(edit self, id: Id) -> ignorable Bool fails Problem {
-  target = match @settings(id).role {
-    :item => id
-    :group => @remembered(id) else @first_within(id) else return false
-  }
-
+  target = @way_into(id) else return false
   if not @is_eligible(target) { return false }
   @position.go_to(@tree, target)
   true
 }
 
-fn FocusManager.first_within(self, group: Id) -> Id? { @tree.tab_order(group).first() }
+fn FocusManager.way_into(self, id: Id) -> Id? fails Problem {
+  match @settings(id).role {
+    :item => id
+    :group => @remembered(id) else @tree.tab_order(id).first()
+  }
+}
 
 // Moves to the next item in tab order, and returns whether the focus moved.
 pub fn FocusManager.tab_forward(edit self) -> ignorable Bool { @tab(is_forward: true) }
@@ -139,11 +153,33 @@ fn FocusManager.move_focus(edit self, target: Id?) -> Bool {
   true
 }
 
+// Confines the focus to a group, until that trap is closed or another is opened over it. The group
+// can be anywhere in the tree. If the focus isn't in it yet, it enters as it would by `focus`.
+pub fn FocusManager.open_trap(edit self, group: Id) fails Problem {
+  way_in = @way_into(group)
+  if @traps.find(group) is not none { fail :already_trapped }
+
+  @traps.open(group, @focused())
+  @position.settle(@tree, group, [@focused(), way_in])
+}
+
+// Closes the trap on a group, and returns false if there was none. If it was the active trap, the
+// focus goes back to the item that had it when the trap opened, or else to a neighbor of that one.
+// If it was under another, the focus stays where it is.
+pub fn FocusManager.close_trap(edit self, group: Id) -> ignorable Bool {
+  index = @traps.find(group) else return false
+  if @traps.close(index) is some(closed) {
+    @position.settle(@tree, @active_trap(), closed.ways_back(@tree, @active_trap()))
+  }
+
+  true
+}
+
 fn FocusManager.settings(self, id: Id) -> Settings fails Problem {
   @tree.settings(id) else fail Problem.unknown_item
 }
 
 // Where the focus should go if id is about to be lost, or none if that wouldn't affect it.
 fn FocusManager.stand_in_for(self, id: Id) -> Id? {
-  if @has_focus_within(id) { @tree.neighbor(id, none) } else { none }
+  if @has_focus_within(id) { @tree.neighbor(id, @active_trap()) } else { none }
 }

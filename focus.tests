@@ -145,3 +145,100 @@ test "a removed group's memory goes with it" {
   form.add("row 3", parent: "list")
   expect form.remembered("list") is none
 }
+
+fn open_dialog(edit form: FocusManager<Text>, name: Text) {
+  form.add_group(name)
+  form.add("{name} yes", parent: name)
+  form.add("{name} no", parent: name)
+  form.open_trap(name)
+}
+
+test "a trap confines the focus, and closing it restores the focus" {
+  var form = form()
+  form.focus("row 2")
+  open_dialog(edit form, "ask")
+  expect form.focused() == "ask yes" and form.tab_order() == ["ask yes", "ask no"]
+  expect not form.focus("name") and not form.focus("list")
+  expect form.tab_backward() and form.focused() == "ask no"
+  if each(true, false) { expect form.close_trap("ask") } else { form.remove("ask") }
+  expect form.focused() == "row 2" and form.active_trap() is none
+  expect not form.close_trap("ask")
+}
+
+test "a trap keeps a focus that's already inside, and otherwise resumes the group" {
+  var form = form()
+  form.focus("row 2")
+  if each(true, false) { form.focus("save") }
+  form.open_trap("list")
+  expect form.focused() == "row 2"
+}
+
+test "a trap with nothing enabled leaves the focus nowhere" {
+  var form = form()
+  open_dialog(edit form, "ask")
+  form.set_enabled("ask", false)
+  form.add("outside")
+  expect form.focused() is none and form.active_trap() == "ask"
+  expect form.close_trap("ask") and form.focused() == "name"
+}
+
+test "nested traps unwind one at a time" {
+  var form = form()
+  open_dialog(edit form, "ask")
+  form.focus("ask no")
+  open_dialog(edit form, "sure")
+  expect form.close_trap("sure") and form.focused() == "ask no" and form.active_trap() == "ask"
+  expect form.close_trap("ask") and form.focused() == "name"
+}
+
+test "a dialog that outlives the one below it returns to where that one would have" {
+  var form = form()
+  form.focus("row 3")
+  open_dialog(edit form, "ask")
+  open_dialog(edit form, "sure")
+  form.remove("ask")
+  expect form.focused() == "sure yes"
+  form.remove("sure")
+  expect form.focused() == "row 3"
+}
+
+test "removing two traps at once goes back past both" {
+  var form = form()
+  open_dialog(edit form, "ask")
+  form.add("menu", parent: "ask")
+  form.open_trap("menu")
+  form.remove("ask")
+  expect form.focused() == "name" and form.active_trap() is none
+}
+
+test "if the earlier item is lost while a dialog is up, the focus returns to its neighbor" {
+  var form = form()
+  form.focus("row 2")
+  open_dialog(edit form, "delete")
+  if each(true, false) { form.remove("row 2") } else { form.set_enabled("row 2", false) }
+  form.remove("delete")
+  expect form.focused() == "row 3"
+}
+
+test "an item that's rebuilt while a dialog is up gets the focus back" {
+  var form = form()
+  form.focus("row 2")
+  open_dialog(edit form, "edit")
+  form.remove("row 2")
+  form.add("row 2", parent: "list")
+  expect form.close_trap("edit") and form.focused() == "row 2"
+}
+
+test "a refused call changes nothing" {
+  var form = form()
+  form.open_trap("list")
+  before = form
+  expect form.open_trap("list") fails :already_trapped
+  expect form.open_trap("typo") fails :unknown_item
+  expect form.remove("typo") fails :unknown_item
+  expect form.set_enabled("typo", true) fails :unknown_item
+  expect form.set_tab_position("typo", 1) fails :unknown_item
+  expect form.tree == before.tree
+    and form.position == before.position
+    and form.traps == before.traps
+}

@@ -6,7 +6,7 @@ pub type Role = item | group
 
 pub data Settings { role: Role, is_enabled: Bool = true, tab_position: Int? = none }
 
-pub type Problem = unknown_item | unknown_parent | already_added | not_a_sibling
+pub type Problem = unknown_item | unknown_parent | already_added | not_a_sibling | already_trapped
 
 Problem is Shown {
   fn text(self) -> Text {
@@ -15,6 +15,7 @@ Problem is Shown {
       :unknown_parent => "there is no item with the parent's id"
       :already_added => "there is already an item with that id"
       :not_a_sibling => "the item to go before isn't another child of that parent"
+      :already_trapped => "a trap is already open on that item"
     }
   }
 }
@@ -159,8 +160,8 @@ fn insert_before<Id: Key + Copy + Owned>(edit siblings: List<Id>, id: Id, before
 }
 
 // Removes id and everything inside it, and returns all of their ids.
-pub fn Tree.remove(edit self, id: Id) -> List<Id> fails Problem {
-  if not @has(id) { fail :unknown_item }
+pub fn Tree.remove(edit self, id: Id) -> List<Id> {
+  require @has(id)
 
   removed = @walk(id, only_active: false)
   @children(@parent(id)).retain(child => child != id)

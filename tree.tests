@@ -53,6 +53,5 @@ test "a refused change does nothing" {
   expect tree.add(4, 4, none, item) fails :unknown_parent
   expect tree.add(4, 20, 3, item) fails :not_a_sibling
   expect tree.add(4, none, 99, item) fails :not_a_sibling
-  expect tree.remove(4) fails :unknown_item
   expect tree == sample()
 }

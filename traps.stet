@@ -1,0 +1,61 @@
+// The stack of modal traps, and where the focus should return to as each one closes.
+
+import ./tree { Tree }
+
+// `earlier` had the focus when the trap opened, and `fallback` is where to look if it can't have it
+// back. They start out the same, but the fallback moves on when its item is removed, since after
+// that there'd be no telling what was near it.
+pub data Trap<Id: Key + Copy + Owned> { root: Id, earlier: Id?, fallback: Id? }
+
+pub type Traps<Id: Key + Copy + Owned> { pub readonly stack: List<Trap<Id>> }
+
+pub fn Traps.new() -> Traps<Id> { Traps { stack: [] } }
+
+// The root of the active trap.
+pub fn Traps.scope(self) -> Id? { @scope_below(@stack.size) }
+
+fn Traps.scope_below(self, index: Int) -> Id? {
+  if index > 0 { @stack[index - 1].root } else { none }
+}
+
+pub fn Traps.find(self, root: Id) -> Int? { @stack.find_where(trap => trap.root == root) }
+
+pub fn Traps.open(edit self, root: Id, focused: Id?) {
+  @stack.push(Trap { root, earlier: focused, fallback: focused })
+}
+
+// Returns the trap if it was the active one. Otherwise the trap above it takes over its way back.
+pub fn Traps.close(edit self, index: Int) -> Trap<Id>? {
+  require 0 <= index < @stack.size
+
+  closed = @stack.remove(index)
+  if index == @stack.size { return closed }
+  @stack[index].fallback = closed.fallback
+  none
+}
+
+// Moves the fallbacks off an item that's about to be removed.
+pub fn Traps.vacate(edit self, tree: Tree<Id>, id: Id) {
+  for index in 0..@stack.size {
+    if @stack[index].fallback is some(fallback) and tree.is_inside(fallback, id) {
+      @stack[index].fallback = tree.neighbor(id, @scope_below(index))
+    }
+  }
+}
+
+// Closes the traps whose roots have been removed, from the top down. If the active trap was one of
+// them, it returns the last that was active.
+pub fn Traps.close_missing(edit self, tree: Tree<Id>) -> Trap<Id>? {
+  var last_active: Trap<Id>? = none
+  for index in reverse 0..@stack.size {
+    if not tree.has(@stack[index].root) { last_active = @close(index) else last_active }
+  }
+
+  last_active
+}
+
+// Where the focus should go now that this trap has closed, best first.
+pub fn Trap.ways_back(self, tree: Tree<Id>, scope: Id?) -> List<Id?> {
+  near = if @fallback is some(id) { tree.neighbor(id, scope) } else { none }
+  [@earlier, @fallback, near]
+}
