@@ -5,9 +5,20 @@
 
 pub module
 
+import ./geometry
 import ./position { Position }
+import ./steering
 import ./traps { Traps }
 import ./tree { Settings, Tree }
+
+// Has the fields x, y, width and height. x grows to the right, and y downward.
+pub type Rect = geometry.Rect
+
+// One of :left, :right, :up and :down.
+pub type Direction = geometry.Direction
+
+// Whether a directional move into a group lands on the :remembered item or the :nearest one.
+pub type Entry = tree.Entry
 
 // Why a call was refused. A refused call changes nothing.
 pub type Problem = tree.Problem
@@ -56,9 +67,10 @@ pub fn FocusManager.add(
   parent: Id? = none,
   before: Id? = none,
   tab_position: Int? = none,
+  rect: Rect? = none,
   is_enabled: Bool = true,
 ) fails Problem {
-  @tree.add(id, parent, before, Settings { role: :item, is_enabled, tab_position })
+  @tree.add(id, parent, before, Settings { role: :item, is_enabled, tab_position, rect })
   if @focused() is none and @is_eligible(id) { @position.go_to(@tree, id) }
 }
 
@@ -69,9 +81,11 @@ pub fn FocusManager.add_group(
   parent: Id? = none,
   before: Id? = none,
   tab_position: Int? = none,
+  rect: Rect? = none,
   is_enabled: Bool = true,
+  entry: Entry = :remembered,
 ) fails Problem {
-  @tree.add(id, parent, before, Settings { role: :group, is_enabled, tab_position })
+  @tree.add(id, parent, before, Settings { role: :group(entry), is_enabled, tab_position, rect })
 }
 
 // Removes id and everything within it. If the focus was there, it goes to a neighbor. Any trap
@@ -102,6 +116,11 @@ pub fn FocusManager.set_tab_position(edit self, id: Id, tab_position: Int?) fail
   @tree.configure(id, Settings { ..@settings(id), tab_position })
 }
 
+// Says where id is on the screen. Directional moves pass over an item that has no rectangle.
+pub fn FocusManager.set_rect(edit self, id: Id, rect: Rect?) fails Problem {
+  @tree.configure(id, Settings { ..@settings(id), rect })
+}
+
 // Puts the focus on id. For a group, it goes back to where it last was in there, or else to the
 // first eligible item. Returns false, and leaves the focus alone, if there's nowhere eligible to
 // go.
@@ -115,7 +134,7 @@ pub fn FocusManager.focus(edit self, id: Id) -> ignorable Bool fails Problem {
 fn FocusManager.way_into(self, id: Id) -> Id? fails Problem {
   match @settings(id).role {
     :item => id
-    :group => @remembered(id) else @tree.tab_order(id).first()
+    :group(_) => @remembered(id) else @tree.tab_order(id).first()
   }
 }
 
@@ -146,6 +165,11 @@ pub fn FocusManager.focus_first(edit self) -> ignorable Bool { @move_focus(@tab_
 
 // Moves to the end of the tab order, and returns whether the focus moved.
 pub fn FocusManager.focus_last(edit self) -> ignorable Bool { @move_focus(@tab_order().last()) }
+
+// Moves to a neighbor on the screen, and returns whether the focus moved. It never wraps.
+pub fn FocusManager.steer(edit self, direction: Direction) -> ignorable Bool {
+  @move_focus(steering.target(@tree, @position, @active_trap(), direction))
+}
 
 fn FocusManager.move_focus(edit self, target: Id?) -> Bool {
   if target is none or target == @focused() { return false }

@@ -238,7 +238,73 @@ test "a refused call changes nothing" {
   expect form.remove("typo") fails :unknown_item
   expect form.set_enabled("typo", true) fails :unknown_item
   expect form.set_tab_position("typo", 1) fails :unknown_item
+  expect form.set_rect("typo", none) fails :unknown_item
   expect form.tree == before.tree
     and form.position == before.position
     and form.traps == before.traps
+}
+
+fn tile(column: Int, row: Int) -> Rect { Rect { x: column * 10, y: row * 10, width: 9, height: 9 } }
+
+// The groups a, b and c are rows of tiles:
+//   a0 a1 a2
+//   b0
+//   c0 c1 c2
+fn shelves(entry: Entry) -> FocusManager<Text> {
+  var menu = FocusManager<Text>.new()
+  for row, (name, count) in [("a", 3), ("b", 1), ("c", 3)] {
+    menu.add_group(name, entry: entry)
+    for column in 0..count {
+      menu.add("{name}{column}", parent: name, rect: tile(column, row))
+    }
+  }
+
+  menu
+}
+
+test "steering goes to the neighbor on screen, and stops at the edge" {
+  var menu = shelves(:nearest)
+  expect not menu.steer(:left) and not menu.steer(:up)
+  expect menu.steer(:down) and menu.focused() == "b0"
+  expect menu.steer(:down) and menu.focused() == "c0"
+  expect menu.steer(:right) and menu.focused() == "c1"
+  expect menu.steer(:up) and menu.focused() == "a1"
+  expect menu.steer(:left) and menu.focused() == "a0"
+}
+
+test "steering passes over what's disabled or has no rectangle" {
+  var menu = shelves(:nearest)
+  if each(true, false) { menu.set_enabled("a1", false) } else { menu.set_rect("a1", none) }
+  expect menu.steer(:right) and menu.focused() == "a2"
+  menu.set_rect("a2", none)
+  expect not menu.steer(each(Direction.all))
+}
+
+test "steering doesn't leave a trap" {
+  var menu = shelves(:remembered)
+  menu.open_trap("a")
+  expect not menu.steer(:down) and menu.steer(:right)
+}
+
+test "a short row isn't skipped if its group has the full width" {
+  var menu = shelves(:nearest)
+  menu.set_rect("b", Rect { ..tile(0, 1), width: 29 })
+  menu.focus("a2")
+  expect menu.steer(:down) and menu.focused() == "b0"
+}
+
+test "steering into a group resumes it, unless it asks for the nearest item" {
+  (entry, expected) = each((Entry.remembered, "c2"), (Entry.nearest, "c0"))
+  var menu = shelves(entry)
+  menu.focus("c2")
+  menu.focus("b0")
+  expect menu.steer(:down) and menu.focused() == expected
+}
+
+test "a remembered item that lies the wrong way is passed over" {
+  var menu = shelves(:remembered)
+  menu.focus("b0")
+  menu.set_enabled("c", false)
+  expect menu.remembered("a") == "a0"
+  expect menu.steer(:right) and menu.focused() == "a1"
 }

@@ -1,10 +1,20 @@
 // How the items nest, and which of them can have the focus. Nothing here is recursive, so a tree
 // can be of any depth.
 
-// A group holds other items, and never has the focus itself.
-pub type Role = item | group
+import ./geometry { Rect }
 
-pub data Settings { role: Role, is_enabled: Bool = true, tab_position: Int? = none }
+// Where a directional move into a group lands.
+pub type Entry = remembered | nearest
+
+// A group holds other items, and never has the focus itself.
+pub type Role = item | group(Entry)
+
+pub data Settings {
+  role: Role,
+  is_enabled: Bool = true,
+  tab_position: Int? = none,
+  rect: Rect? = none,
+}
 
 pub type Problem = unknown_item | unknown_parent | already_added | not_a_sibling | already_trapped
 
@@ -37,6 +47,8 @@ pub fn Tree.has(self, id: Id) -> Bool { @nodes.has(id) }
 pub fn Tree.parent(self, id: Id) -> Id? { (try @nodes.get(id)).parent }
 
 pub fn Tree.settings(self, id: Id) -> Settings? { (try @nodes.get(id)).settings }
+
+pub fn Tree.rect(self, id: Id) -> Rect? { (try @nodes.get(id)).settings.rect }
 
 fn Tree.children(self, parent: Id?) -> edit List<Id> {
   if parent is some(id) { @nodes[id].children } else { @roots }
