@@ -103,6 +103,14 @@ pub fn FocusManager.remove(edit self, id: Id) fails Problem {
   @position.settle(@tree, @active_trap(), choices)
 }
 
+// Moves id and everything within it to where `add` would put it. The focus goes along, unless its
+// item ends up disabled or outside the active trap, and then it goes to a former neighbor.
+pub fn FocusManager.relocate(edit self, id: Id, parent: Id?, before: Id? = none) fails Problem {
+  stand_in = @stand_in_for(id)
+  @tree.relocate(id, parent, before)
+  @position.settle(@tree, @active_trap(), [@focused(), stand_in])
+}
+
 // Disabling a group disables everything within it. Each item keeps its own setting, so one that was
 // disabled by itself stays that way when the group is enabled again.
 pub fn FocusManager.set_enabled(edit self, id: Id, is_enabled: Bool) fails Problem {

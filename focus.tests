@@ -308,3 +308,18 @@ test "a remembered item that lies the wrong way is passed over" {
   expect menu.remembered("a") == "a0"
   expect menu.steer(:right) and menu.focused() == "a1"
 }
+
+test "the focus follows its item into another group, which then remembers it" {
+  var form = form()
+  form.relocate("name", parent: "list", before: "row 3")
+  expect form.focused() == "name" and form.remembered("list") == "name"
+  expect form.tab_order() == ["row 1", "row 2", "name", "row 3", "save"]
+}
+
+test "the focus doesn't follow its item out of a trap" {
+  var form = form()
+  form.focus("row 2")
+  form.open_trap("list")
+  form.relocate("row 2", parent: none)
+  expect form.focused() == "row 3"
+}

@@ -16,7 +16,13 @@ pub data Settings {
   rect: Rect? = none,
 }
 
-pub type Problem = unknown_item | unknown_parent | already_added | not_a_sibling | already_trapped
+pub type Problem =
+  | unknown_item
+  | unknown_parent
+  | already_added
+  | not_a_sibling
+  | inside_itself
+  | already_trapped
 
 Problem is Shown {
   fn text(self) -> Text {
@@ -25,6 +31,7 @@ Problem is Shown {
       :unknown_parent => "there is no item with the parent's id"
       :already_added => "there is already an item with that id"
       :not_a_sibling => "the item to go before isn't another child of that parent"
+      :inside_itself => "an item can't be moved inside itself"
       :already_trapped => "a trap is already open on that item"
     }
   }
@@ -179,6 +186,20 @@ pub fn Tree.remove(edit self, id: Id) -> List<Id> {
   @children(@parent(id)).retain(child => child != id)
   for each_id in removed { @nodes.swap_remove(each_id) }
   removed
+}
+
+// Makes id a child of parent, along with everything inside it.
+pub fn Tree.relocate(edit self, id: Id, parent: Id?, before: Id?) fails Problem {
+  if not @has(id) { fail :unknown_item }
+  @check_place(parent, before)
+  if before == id { fail :not_a_sibling }
+  if parent is some(group) and @is_inside(group, id) { fail :inside_itself }
+
+  shift = @depth_below(parent) - @nodes[id].depth
+  for moved in @walk(id, only_active: false) { @nodes[moved].depth += shift }
+  @children(@parent(id)).retain(child => child != id)
+  @nodes[id].parent = parent
+  insert_before(edit @children(parent), id, before)
 }
 
 pub fn Tree.configure(edit self, id: Id, settings: Settings) {

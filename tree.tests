@@ -47,11 +47,21 @@ test "removing a group removes everything within it, enabled or not" {
   expect tree.tab_order(none) == [1, 3] and not tree.has(23)
 }
 
+test "a group moves with everything within it" {
+  var tree = sample()
+  tree.relocate(22, none, 1)
+  expect tree.tab_order(none) == [23, 1, 21, 3] and not tree.is_inside(23, 20)
+}
+
 test "a refused change does nothing" {
   var tree = sample()
   expect tree.add(23, none, none, item) fails :already_added
   expect tree.add(4, 4, none, item) fails :unknown_parent
   expect tree.add(4, 20, 3, item) fails :not_a_sibling
   expect tree.add(4, none, 99, item) fails :not_a_sibling
+  expect tree.relocate(4, none, none) fails :unknown_item
+  expect tree.relocate(1, 4, none) fails :unknown_parent
+  expect tree.relocate(1, none, each(1, 21)) fails :not_a_sibling
+  expect tree.relocate(20, each(20, 23), none) fails :inside_itself
   expect tree == sample()
 }
