@@ -14,10 +14,15 @@ pub fn target<Id: Key + Copy + Owned>(
   focused = try position.current
   move = Move { from: try tree.rect(focused), direction, around: Set.of(tree.ancestors(focused)) }
   candidates = tree.tab_order(scope).filter(id => move.can_reach(tree, id))
-  nearest = try candidates.min_by(id => move.rank(tree, id))
-  for group in move.groups_entered(tree, nearest) {
-    is_resumed = tree.settings(group)?.role == :group(:remembered)
-    if is_resumed and position.recall(tree, group) is some(id) and candidates.has(id) { return id }
+  regions = move.regions(tree, scope)
+  nearest = try candidates.min_by(id => {
+    (move.score_of(tree, regions.get(id) else id), move.score_of(tree, id))
+  })
+
+  for group in reverse tree.ancestors(nearest) {
+    if move.around.has(group) or tree.settings(group)?.role != :group(:remembered) { continue }
+    id = position.recall(tree, group) else continue
+    if move.can_reach(tree, id) and tree.is_eligible(id, scope) { return id }
   }
 
   nearest
@@ -30,16 +35,21 @@ fn Move.can_reach(self, tree: Tree<Id>, id: Id) -> Bool {
   tree.rect(id) is some(rect) and is_ahead(@from, rect, @direction)
 }
 
-// The ancestors of id that don't hold the focus yet, outermost first.
-fn Move.groups_entered(self, tree: Tree<Id>, id: Id) -> List<Id> {
-  tree.ancestors(id).filter(group => not @around.has(group)).reversed()
-}
+// An item competes first by the rectangle of its region, which is the outermost group with one that
+// it would bring the focus into. So a short row that's given its full width isn't skipped for a
+// longer one beyond it. Regions are handed down in one pass, to keep a move linear in a deep tree.
+fn Move.regions(self, tree: Tree<Id>, scope: Id?) -> Map<Id, Id> {
+  var regions = Map<Id, Id>()
+  for id in tree.walk(scope, only_active: true) {
+    parent = tree.parent(id) else continue
+    if regions.get(parent) is some(region) {
+      regions[id] = region
+    } else if not @around.has(parent) and @can_reach(tree, parent) {
+      regions[id] = parent
+    }
+  }
 
-// An item competes first by the rectangle of the outermost group that it would bring the focus
-// into. So a short row that's given its full width isn't skipped for a longer one beyond it.
-fn Move.rank(self, tree: Tree<Id>, id: Id) -> (geometry.Score, geometry.Score) {
-  region = @groups_entered(tree, id).first_where(group => @can_reach(tree, group)) else id
-  (@score_of(tree, region), @score_of(tree, id))
+  regions
 }
 
 fn Move.score_of(self, tree: Tree<Id>, id: Id) -> geometry.Score {

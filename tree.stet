@@ -102,7 +102,7 @@ pub fn Tree.is_eligible(self, id: Id, scope: Id?) -> Bool {
 }
 
 // Lists what's inside the scope in tab order, where a parent comes just before its contents.
-fn Tree.walk(self, scope: Id?, only_active: Bool) -> List<Id> {
+pub fn Tree.walk(self, scope: Id?, only_active: Bool) -> List<Id> {
   var visited = List<Id>(), pending = List<Id>()
   if scope is some(id) {
     if not only_active or @is_active(id) { pending.push(id) }
