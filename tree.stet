@@ -37,17 +37,12 @@ Problem is Shown {
   }
 }
 
-type Node<Id: Key + Copy + Owned> {
-  parent: Id?,
-  depth: Int,
-  children: List<Id>,
-  settings: Settings,
-}
+type Node<Id: Key + Copy + Owned> { parent: Id?, depth: Size, settings: Settings }
 
 // Wherever a parent or a scope is optional, none stands for the top of the tree.
-pub type Tree<Id: Key + Copy + Owned> { nodes: Map<Id, Node<Id>>, roots: List<Id> }
+pub type Tree<Id: Key + Copy + Owned> { nodes: Map<Id, Node<Id>>, children: Map<Id?, List<Id>> }
 
-pub fn Tree.new() -> Tree<Id> { Tree { nodes: Map(), roots: [] } }
+pub fn Tree.new() -> Tree<Id> { Tree { nodes: Map(), children: Map() } }
 
 pub fn Tree.has(self, id: Id) -> Bool { @nodes.has(id) }
 
@@ -57,13 +52,10 @@ pub fn Tree.settings(self, id: Id) -> Settings? { (try @nodes.get(id)).settings 
 
 pub fn Tree.rect(self, id: Id) -> Rect? { (try @nodes.get(id)).settings.rect }
 
-fn Tree.children(self, parent: Id?) -> edit List<Id> {
-  if parent is some(id) { @nodes[id].children } else { @roots }
-}
-
 // Those with a tab position come first. The sort is stable, so ties stay in the tree's order.
 fn Tree.children_in_tab_order(self, parent: Id?) -> List<Id> {
-  @children(parent).sorted_by(id => tab_key(@nodes[id].settings.tab_position))
+  children = @children.get(parent) else return []
+  children.sorted_by(id => tab_key(@nodes[id].settings.tab_position))
 }
 
 fn tab_key(position: Int?) -> (Bool, Int) {
@@ -160,8 +152,8 @@ pub fn Tree.add(edit self, id: Id, parent: Id?, before: Id?, settings: Settings)
   if @has(id) { fail :already_added }
   @check_place(parent, before)
 
-  @nodes[id] = Node { parent, depth: @depth_below(parent), children: [], settings }
-  insert_before(edit @children(parent), id, before)
+  @nodes[id] = Node { parent, depth: @depth_below(parent), settings }
+  insert_before(edit @children.get_or_insert(parent, []), id, before)
 }
 
 fn Tree.check_place(self, parent: Id?, before: Id?) fails Problem {
@@ -183,8 +175,12 @@ pub fn Tree.remove(edit self, id: Id) -> List<Id> {
   require @has(id)
 
   removed = @walk(id, only_active: false)
-  @children(@parent(id)).retain(child => child != id)
-  for each_id in removed { @nodes.swap_remove(each_id) }
+  @children[@parent(id)].retain(child => child != id)
+  for gone in removed {
+    @nodes.swap_remove(gone)
+    @children.swap_remove(gone)
+  }
+
   removed
 }
 
@@ -197,9 +193,9 @@ pub fn Tree.relocate(edit self, id: Id, parent: Id?, before: Id?) fails Problem 
 
   shift = @depth_below(parent) - @nodes[id].depth
   for moved in @walk(id, only_active: false) { @nodes[moved].depth += shift }
-  @children(@parent(id)).retain(child => child != id)
+  @children[@parent(id)].retain(child => child != id)
   @nodes[id].parent = parent
-  insert_before(edit @children(parent), id, before)
+  insert_before(edit @children.get_or_insert(parent, []), id, before)
 }
 
 pub fn Tree.configure(edit self, id: Id, settings: Settings) {
