@@ -1,6 +1,8 @@
 // How the items nest, and which of them can have the focus. Nothing here is recursive, so a tree
 // can be of any depth.
 
+part proofs/tree
+
 import ./geometry { Rect }
 
 // Where a directional move into a group lands.
@@ -41,8 +43,18 @@ type Node<Id: Key + Copy + Owned> { parent: Id?, depth: Size, settings: Settings
 
 // Wherever a parent or a scope is optional, none stands for the top of the tree.
 pub type Tree<Id: Key + Copy + Owned> { nodes: Map<Id, Node<Id>>, children: Map<Id?, List<Id>> }
+  // Every parent is present and less deep than its child, so nothing is inside itself.
+  claim every id: Id { is_attached(@nodes, id) }
+  // A parent lists each of its children once, and nothing else.
+  claim every parent: Id?, id: Id {
+    times_listed(@children, parent, id) == Int(@nodes.has(id) and @nodes[id].parent == parent)
+  }
 
-pub fn Tree.new() -> Tree<Id> { Tree { nodes: Map(), children: Map() } }
+pub fn Tree.new() -> Tree<Id> {
+  claim every id: Id { not result.has(id) }
+
+  Tree { nodes: Map(), children: Map() }
+}
 
 pub fn Tree.has(self, id: Id) -> Bool { @nodes.has(id) }
 
@@ -54,6 +66,8 @@ pub fn Tree.rect(self, id: Id) -> Rect? { (try @nodes.get(id)).settings.rect }
 
 // Those with a tab position come first. The sort is stable, so ties stay in the tree's order.
 fn Tree.children_in_tab_order(self, parent: Id?) -> List<Id> {
+  claim every id: Id { result.count_of(id) == times_listed(@children, parent, id) }
+
   children = @children.get(parent) else return []
   children.sorted_by(id => tab_key(@nodes[id].settings.tab_position))
 }
@@ -64,8 +78,19 @@ fn tab_key(position: Int?) -> (Bool, Int) {
 
 // Lists what's above id, from its parent up.
 pub fn Tree.ancestors(self, id: Id) -> List<Id> {
+  claim every above: Id { result.has(above) == (above != id and @encloses(above, id)) }
+
   var ancestors = List<Id>(), at = id
   while @parent(at) is some(parent) {
+    invariant @has(at) == @has(id)
+      and (at == id or (@has(id) and @nodes[at].depth < @nodes[id].depth))
+    invariant every above: Id {
+      (above != id and @encloses(above, id))
+        == (ancestors.has(above) or (above != at and @encloses(above, at)))
+    }
+
+    decreases if @has(at) { @nodes[at].depth } else { 0 }
+
     ancestors.push(parent)
     at = parent
   }
@@ -75,36 +100,71 @@ pub fn Tree.ancestors(self, id: Id) -> List<Id> {
 
 // Whether id is the scope itself, or is somewhere below it.
 pub fn Tree.is_inside(self, id: Id, scope: Id?) -> Bool {
+  claim result == @encloses(scope, id)
+
   if not @has(id) { return false }
   group = scope else return true
   var at = id
-  while at != group { at = @nodes[at].parent else return false }
+  while at != group {
+    invariant @has(at) and @encloses(group, at) == @encloses(group, id)
+    decreases @nodes[at].depth
+
+    at = @nodes[at].parent else return false
+  }
+
   true
 }
 
 // Whether id and everything above it are enabled.
 fn Tree.is_active(self, id: Id) -> Bool {
+  require @has(id)
+  claim result == @is_live(id)
+
   var at = id
-  while @nodes[at].settings.is_enabled { at = @nodes[at].parent else return true }
+  while @nodes[at].settings.is_enabled {
+    invariant @has(at) and @is_live(at) == @is_live(id)
+    decreases @nodes[at].depth
+
+    at = @nodes[at].parent else return true
+  }
+
   false
 }
 
 pub fn Tree.is_eligible(self, id: Id, scope: Id?) -> Bool {
+  claim result == @qualifies(id, scope)
+
   @is_inside(id, scope) and @nodes[id].settings.role is :item and @is_active(id)
 }
 
 // Lists what's inside the scope in tab order, where a parent comes just before its contents.
 pub fn Tree.walk(self, scope: Id?, only_active: Bool) -> List<Id> {
+  claim every id: Id {
+    result.count_of(id) == Int(@is_walked(id, scope, only_active))
+  }
+
   var visited = List<Id>(), pending = List<Id>()
   if scope is some(id) {
-    if not only_active or @is_active(id) { pending.push(id) }
+    if @has(id) and (not only_active or @is_active(id)) { pending.push(id) }
   } else {
     pending = @children_to_visit(none, only_active)
   }
 
   while pending.pop() is some(id) {
+    invariant every other: Id {
+      visited.count_of(other) + pending.count_of(other)
+        == Int(@is_found(other, scope, only_active, visited))
+    }
+
+    prove @is_found(id, scope, only_active, visited) and visited.count_of(id) == 0
     pending.append(@children_to_visit(id, only_active))
     visited.push(id)
+  }
+
+  prove every id: Id {
+    visited.count_of(id) == Int(@is_walked(id, scope, only_active))
+  } by {
+    walk_is_complete(self, scope, only_active, visited, id)
   }
 
   visited
@@ -112,6 +172,12 @@ pub fn Tree.walk(self, scope: Id?, only_active: Bool) -> List<Id> {
 
 // These go on a stack, so the first to be visited is last.
 fn Tree.children_to_visit(self, parent: Id?, only_active: Bool) -> List<Id> {
+  claim every id: Id {
+    result.count_of(id) == Int(
+      @has(id) and @parent(id) == parent and (not only_active or @nodes[id].settings.is_enabled)
+    )
+  }
+
   @children_in_tab_order(parent)
     .filter(id => not only_active or @nodes[id].settings.is_enabled)
     .reversed()
@@ -119,6 +185,8 @@ fn Tree.children_to_visit(self, parent: Id?, only_active: Bool) -> List<Id> {
 
 // Lists the eligible items in the scope.
 pub fn Tree.tab_order(self, scope: Id?) -> List<Id> {
+  claim every id: Id { result.count_of(id) == Int(@qualifies(id, scope)) }
+
   @walk(scope, only_active: true).filter(id => @nodes[id].settings.role is :item)
 }
 
@@ -149,11 +217,28 @@ pub fn Tree.neighbor(self, id: Id, scope: Id?) -> Id? {
 
 // Adds a child of parent, ahead of the child `before` or else at the end.
 pub fn Tree.add(edit self, id: Id, parent: Id?, before: Id?, settings: Settings) fails Problem {
+  claim succeeds == (not (old self).has(id) and (old self).has_place(parent, before))
+  claim if succeeds {
+    @parent(id) == parent and @settings(id) == settings
+  } else {
+    identical(self, old self)
+  }
+
+  claim every other: Id { other == id or @agrees_with(old self, other) }
+  claim every other: Id, scope: Id? {
+    other == id or @qualifies(other, scope) == (old self).qualifies(other, scope)
+  }
+
   if @has(id) { fail :already_added }
   @check_place(parent, before)
 
   @nodes[id] = Node { parent, depth: @depth_below(parent), settings }
-  insert_before(edit @children.get_or_insert(parent, []), id, before)
+  link(edit @children, parent, id, before)
+  prove every other: Id, scope: Id? {
+    other == id or @qualifies(other, scope) == (old self).qualifies(other, scope)
+  } by {
+    if other != id and (old self).has(other) { only_ancestors_matter(old self, self, other, scope) }
+  }
 }
 
 fn Tree.check_place(self, parent: Id?, before: Id?) fails Problem {
@@ -165,20 +250,88 @@ fn Tree.depth_below(self, parent: Id?) -> Int {
   if parent is some(id) { @nodes[id].depth + 1 } else { 0 }
 }
 
-fn insert_before<Id: Key + Copy + Owned>(edit siblings: List<Id>, id: Id, before: Id?) {
+fn link<Id: Key + Copy + Owned>(
+  edit children: Map<Id?, List<Id>>,
+  parent: Id?,
+  id: Id,
+  before: Id?,
+) {
+  claim every group: Id?, child: Id {
+    times_listed(children, group, child)
+      == times_listed(old children, group, child) + Int(group == parent and child == id)
+  }
+
+  edit siblings = children.get_or_insert(parent, [])
   sibling = before else return siblings.push(id)
   siblings.insert(siblings.find(sibling) else panic("a parent lists all of its children"), id)
+}
+
+fn unlink<Id: Key + Copy + Owned>(edit children: Map<Id?, List<Id>>, parent: Id?, id: Id) {
+  claim every group: Id?, child: Id {
+    times_listed(children, group, child)
+      == if group == parent and child == id { 0 } else { times_listed(old children, group, child) }
+  }
+
+  children[parent].retain(child => child != id)
 }
 
 // Removes id and everything inside it, and returns all of their ids.
 pub fn Tree.remove(edit self, id: Id) -> List<Id> {
   require @has(id)
+  claim every other: Id { result.has(other) == (old self).encloses(id, other) }
+  claim every other: Id {
+    if (old self).encloses(id, other) { not @has(other) } else { @agrees_with(old self, other) }
+  }
+
+  claim every other: Id, scope: Id? {
+    @qualifies(other, scope)
+      == ((old self).qualifies(other, scope) and not (old self).encloses(id, other))
+  }
 
   removed = @walk(id, only_active: false)
-  @children[@parent(id)].retain(child => child != id)
-  for gone in removed {
+  prove every other: Id { removed.has(other) == @encloses(id, other) } by {
+    count_of_positive(removed, other)
+  }
+
+  unlink(edit @children, @nodes[id].parent, id)
+  spec unlinked = @children
+  for done, gone in removed {
+    invariant every other: Id {
+      @nodes.get(other) == if removed[..done].has(other) { none } else { (old @nodes).get(other) }
+    }
+
+    invariant every group: Id?, child: Id {
+      times_listed(@children, group, child)
+        == if group is some(other) and removed[..done].has(other) {
+          0
+        } else {
+          times_listed(unlinked, group, child)
+        }
+    }
+
     @nodes.swap_remove(gone)
     @children.swap_remove(gone)
+  }
+
+  prove every other: Id {
+    @nodes.get(other)
+      == if descends(old @nodes, other, id) { none } else { (old @nodes).get(other) }
+  }
+
+  prove every other: Id { is_attached(@nodes, other) } by { prove is_attached(old @nodes, other) }
+  prove every other: Id, scope: Id? {
+    @qualifies(other, scope)
+      == ((old self).qualifies(other, scope) and not (old self).encloses(id, other))
+  } by {
+    if @has(other) {
+      prove every above: Id {
+        if descends(old @nodes, other, above) { not descends(old @nodes, above, id) }
+      } by {
+        descent_is_transitive(old @nodes, other, above, id)
+      }
+
+      only_ancestors_matter(old self, self, other, scope)
+    }
   }
 
   removed
@@ -186,20 +339,140 @@ pub fn Tree.remove(edit self, id: Id) -> List<Id> {
 
 // Makes id a child of parent, along with everything inside it.
 pub fn Tree.relocate(edit self, id: Id, parent: Id?, before: Id?) fails Problem {
+  claim succeeds
+    == ((old self).has(id)
+      and (old self).has_place(parent, before)
+      and before != id
+      and not (parent is some(group) and (old self).encloses(id, group)))
+  claim if succeeds {
+    @parent(id) == parent and @settings(id) == (old self).settings(id)
+  } else {
+    identical(self, old self)
+  }
+
+  claim every other: Id { other == id or @agrees_with(old self, other) }
+
   if not @has(id) { fail :unknown_item }
   @check_place(parent, before)
   if before == id { fail :not_a_sibling }
   if parent is some(group) and @is_inside(group, id) { fail :inside_itself }
 
   shift = @depth_below(parent) - @nodes[id].depth
-  for moved in @walk(id, only_active: false) { @nodes[moved].depth += shift }
-  @children[@parent(id)].retain(child => child != id)
+  moved = @walk(id, only_active: false)
+  for done, other in moved {
+    invariant every any_id: Id { @nodes.has(any_id) == (old @nodes).has(any_id) }
+    invariant every any_id: Id {
+      if @nodes.has(any_id) {
+        @nodes[any_id].parent == (old @nodes)[any_id].parent
+          and @nodes[any_id].settings == (old @nodes)[any_id].settings
+          and @nodes[any_id].depth
+            == (old @nodes)[any_id].depth
+              + if moved[..done].count_of(any_id) > 0 { shift } else { 0 }
+      }
+    }
+
+    prove moved[..done].count_of(other) == 0
+    @nodes[other].depth += shift
+  }
+
+  unlink(edit @children, @nodes[id].parent, id)
   @nodes[id].parent = parent
-  insert_before(edit @children.get_or_insert(parent, []), id, before)
+  link(edit @children, parent, id, before)
+  prove every other: Id { is_attached(@nodes, other) } by { prove is_attached(old @nodes, other) }
 }
 
 pub fn Tree.configure(edit self, id: Id, settings: Settings) {
   require @has(id)
+  claim @settings(id) == settings and @parent(id) == (old self).parent(id)
+  claim every other: Id { other == id or @agrees_with(old self, other) }
+
+  // Only a change of role or of is_enabled affects what qualifies.
+  spec former = (old @nodes)[id].settings
+  claim if settings.role == former.role and settings.is_enabled == former.is_enabled {
+    every other: Id, scope: Id? {
+      @qualifies(other, scope) == (old self).qualifies(other, scope)
+    }
+  }
+
+  claim if settings.role == former.role and not settings.is_enabled {
+    every other: Id, scope: Id? {
+      @qualifies(other, scope)
+        == ((old self).qualifies(other, scope) and not (old self).encloses(id, other))
+    }
+  }
 
   @nodes[id].settings = settings
+  prove every other: Id, scope: Id? {
+    if @has(other)
+        and settings.role == former.role
+        and (settings.is_enabled == former.is_enabled or not (old self).encloses(id, other)) {
+      @qualifies(other, scope) == (old self).qualifies(other, scope)
+    }
+  } by {
+    only_ancestors_matter(old self, self, other, scope)
+  }
+
+  prove every other: Id {
+    if (old self).encloses(id, other) and not settings.is_enabled { not @is_live(other) }
+  } by {
+    disabling_reaches_within(old self, self, other, id)
+  }
+}
+
+// The claims are written in terms of these definitions, which are never compiled.
+
+// An item qualifies for the focus if it's in the scope, and nothing around it is disabled.
+pub spec fn Tree.qualifies(self, id: Id, scope: Id?) -> Bool {
+  @encloses(scope, id) and @nodes[id].settings.role is :item and @is_live(id)
+}
+
+pub spec fn Tree.encloses(self, scope: Id?, id: Id) -> Bool {
+  @nodes.has(id) and (scope is none or (scope is some(group) and descends(@nodes, id, group)))
+}
+
+pub spec fn Tree.has_place(self, parent: Id?, before: Id?) -> Bool {
+  (if parent is some(id) { @has(id) })
+    and (if before is some(id) { @has(id) and @parent(id) == parent })
+}
+
+// Whether id has the same parent and settings in both trees, or is in neither.
+pub spec fn Tree.agrees_with(self, other: Tree<Id>, id: Id) -> Bool {
+  @parent(id) == other.parent(id) and @settings(id) == other.settings(id)
+}
+
+spec fn Tree.is_live(self, id: Id) -> Bool {
+  decreases if @nodes.has(id) { @nodes[id].depth + 1 } else { 0 }
+
+  node = @nodes.get(id) else return false
+  node.settings.is_enabled
+    and (node.parent is none or (node.parent is some(parent) and @is_live(parent)))
+}
+
+spec fn descends<Id: Key + Copy + Owned>(nodes: Map<Id, Node<Id>>, id: Id, group: Id) -> Bool {
+  decreases if nodes.has(id) { nodes[id].depth + 1 } else { 0 }
+  claim if result {
+    nodes.has(id) and nodes.has(group) and nodes[group].depth <= nodes[id].depth
+  }
+
+  node = nodes.get(id) else return false
+  id == group
+    or (node.parent is some(parent) and is_attached(nodes, id) and descends(nodes, parent, group))
+}
+
+spec fn is_attached<Id: Key + Copy + Owned>(nodes: Map<Id, Node<Id>>, id: Id) -> Bool {
+  node = nodes.get(id) else return true
+  parent = node.parent else return true
+  nodes.has(parent) and nodes[parent].depth < node.depth
+}
+
+spec fn times_listed<Id: Key + Copy + Owned>(
+  children: Map<Id?, List<Id>>,
+  parent: Id?,
+  id: Id,
+) -> Int {
+  if children.get(parent) is some(list) { list.count_of(id) } else { 0 }
+}
+
+spec fn Tree.is_walked(self, id: Id, scope: Id?, only_active: Bool) -> Bool {
+  @encloses(scope, id) and (not only_active or @is_live(id))
 }
