@@ -28,13 +28,21 @@ pub type FocusManager<Id: Key + Copy + Owned> {
   tree: Tree<Id>,
   position: Position<Id>,
   traps: Traps<Id>,
-  pub wraps: Bool,
+  pub readonly wraps: Bool,
 }
+  // The focus is on an eligible item, or nowhere if there is none.
+  claim @position.is_valid(@tree, @traps.scope())
+  // A refused call changes nothing.
+  claim every pub method {
+    if fails { identical(self, old self) }
+  }
 
 // `wraps` says whether tabbing goes on from the last item to the first, and back the other way.
 pub fn FocusManager.new(wraps: Bool = true) -> FocusManager<Id> {
   FocusManager { tree: Tree.new(), position: Position.new(), traps: Traps.new(), wraps }
 }
+
+pub fn FocusManager.set_wraps(edit self, wraps: Bool) { @wraps = wraps }
 
 // The item that has the focus. It's none only if no item is eligible.
 pub fn FocusManager.focused(self) -> Id? { @position.current }
@@ -51,13 +59,27 @@ pub fn FocusManager.has(self, id: Id) -> Bool { @tree.has(id) }
 pub fn FocusManager.active_trap(self) -> Id? { @traps.scope() }
 
 // Whether id could have the focus now. A group never could.
-pub fn FocusManager.is_eligible(self, id: Id) -> Bool { @tree.is_eligible(id, @active_trap()) }
+pub fn FocusManager.is_eligible(self, id: Id) -> Bool {
+  claim result
+    == (@tree.encloses(@active_trap(), id)
+      and @tree.settings(id)?.role == :item
+      and every above: Id {
+        if @tree.encloses(above, id) { @tree.settings(above)?.is_enabled == true }
+      })
+
+  proof tree.liveness_means_all_enabled(@tree, id)
+  @tree.is_eligible(id, @active_trap())
+}
 
 // The item that last had the focus in a group, if it's still in there and enabled.
 pub fn FocusManager.remembered(self, group: Id) -> Id? { @position.recall(@tree, group) }
 
 // Lists the eligible items.
-pub fn FocusManager.tab_order(self) -> List<Id> { @tree.tab_order(@active_trap()) }
+pub fn FocusManager.tab_order(self) -> List<Id> {
+  claim every id: Id { result.count_of(id) == Int(@is_eligible(id)) }
+
+  @tree.tab_order(@active_trap())
+}
 
 // Adds an item that can have the focus, and gives it the focus if it's the only eligible one. It
 // goes ahead of the sibling `before`, or else after its siblings. With no parent, it's at the top.
@@ -70,8 +92,13 @@ pub fn FocusManager.add(
   rect: Rect? = none,
   is_enabled: Bool = true,
 ) fails Problem {
+  claim succeeds == (not (old self).has(id) and (old @tree).has_place(parent, before))
+  claim @keeps_focus_of(old self)
+
   @tree.add(id, parent, before, Settings { role: :item, is_enabled, tab_position, rect })
-  if @focused() is none and @is_eligible(id) { @position.go_to(@tree, id) }
+  if @position.current is none and @tree.is_eligible(id, @traps.scope()) {
+    @position.go_to(@tree, id)
+  }
 }
 
 // Adds a group, which holds other items and never has the focus itself.
@@ -85,47 +112,72 @@ pub fn FocusManager.add_group(
   is_enabled: Bool = true,
   entry: Entry = :remembered,
 ) fails Problem {
+  claim succeeds == (not (old self).has(id) and (old @tree).has_place(parent, before))
+  claim @keeps_focus_of(old self)
+
   @tree.add(id, parent, before, Settings { role: :group(entry), is_enabled, tab_position, rect })
 }
 
 // Removes id and everything within it. If the focus was there, it goes to a neighbor. Any trap
 // on what's removed is closed, as if by close_trap.
 pub fn FocusManager.remove(edit self, id: Id) fails Problem {
+  claim succeeds == (old self).has(id)
+  claim if @active_trap() == (old self).active_trap() { @keeps_focus_of(old self) }
+  claim every other: Id {
+    @has(other) == ((old self).has(other) and not (old @tree).encloses(id, other))
+  }
+
   if not @has(id) { fail :unknown_item }
 
   var choices: List<Id?> = [@focused(), @stand_in_for(id)]
   @traps.vacate(@tree, id)
   @position.forget(@tree.remove(id))
   if @traps.close_missing(@tree) is some(closed) {
-    choices = closed.ways_back(@tree, @active_trap())
+    choices = closed.ways_back(@tree, @traps.scope())
   }
 
-  @position.settle(@tree, @active_trap(), choices)
+  @position.settle(@tree, @traps.scope(), choices)
 }
 
 // Moves id and everything within it to where `add` would put it. The focus goes along, unless its
 // item ends up disabled or outside the active trap, and then it goes to a former neighbor.
 pub fn FocusManager.relocate(edit self, id: Id, parent: Id?, before: Id? = none) fails Problem {
+  claim @keeps_focus_of(old self)
+
   stand_in = @stand_in_for(id)
   @tree.relocate(id, parent, before)
-  @position.settle(@tree, @active_trap(), [@focused(), stand_in])
+  @position.settle(@tree, @traps.scope(), [@position.current, stand_in])
 }
 
 // Disabling a group disables everything within it. Each item keeps its own setting, so one that was
 // disabled by itself stays that way when the group is enabled again.
 pub fn FocusManager.set_enabled(edit self, id: Id, is_enabled: Bool) fails Problem {
+  claim succeeds == (old self).has(id)
+  claim @keeps_focus_of(old self)
+  claim if succeeds and not is_enabled {
+    every other: Id {
+      @is_eligible(other) == ((old self).is_eligible(other) and not (old @tree).encloses(id, other))
+    }
+  }
+
   stand_in = if is_enabled { none } else { @stand_in_for(id) }
   @tree.configure(id, Settings { ..@settings(id), is_enabled })
-  @position.settle(@tree, @active_trap(), [@focused(), stand_in])
+  @position.settle(@tree, @traps.scope(), [@position.current, stand_in])
 }
 
 // Siblings that have a tab position come first, from the lowest up.
 pub fn FocusManager.set_tab_position(edit self, id: Id, tab_position: Int?) fails Problem {
+  claim succeeds == (old self).has(id)
+  claim @keeps_focus_of(old self)
+
   @tree.configure(id, Settings { ..@settings(id), tab_position })
 }
 
 // Says where id is on the screen. Directional moves pass over an item that has no rectangle.
 pub fn FocusManager.set_rect(edit self, id: Id, rect: Rect?) fails Problem {
+  claim succeeds == (old self).has(id)
+  claim @keeps_focus_of(old self)
+
   @tree.configure(id, Settings { ..@settings(id), rect })
 }
 
@@ -180,6 +232,8 @@ pub fn FocusManager.steer(edit self, direction: Direction) -> ignorable Bool {
 }
 
 fn FocusManager.move_focus(edit self, target: Id?) -> Bool {
+  proved require if target is some(id) { @is_eligible(id) }
+
   if target is none or target == @focused() { return false }
   @position.go_to(@tree, target)
   true
@@ -188,11 +242,13 @@ fn FocusManager.move_focus(edit self, target: Id?) -> Bool {
 // Confines the focus to a group, until that trap is closed or another is opened over it. The group
 // can be anywhere in the tree. If the focus isn't in it yet, it enters as it would by `focus`.
 pub fn FocusManager.open_trap(edit self, group: Id) fails Problem {
+  claim @keeps_focus_of(old self)
+
   way_in = @way_into(group)
   if @traps.find(group) is not none { fail :already_trapped }
 
   @traps.open(group, @focused())
-  @position.settle(@tree, group, [@focused(), way_in])
+  @position.settle(@tree, group, [@position.current, way_in])
 }
 
 // Closes the trap on a group, and returns false if there was none. If it was the active trap, the
@@ -201,7 +257,7 @@ pub fn FocusManager.open_trap(edit self, group: Id) fails Problem {
 pub fn FocusManager.close_trap(edit self, group: Id) -> ignorable Bool {
   index = @traps.find(group) else return false
   if @traps.close(index) is some(closed) {
-    @position.settle(@tree, @active_trap(), closed.ways_back(@tree, @active_trap()))
+    @position.settle(@tree, @traps.scope(), closed.ways_back(@tree, @traps.scope()))
   }
 
   true
@@ -214,4 +270,9 @@ fn FocusManager.settings(self, id: Id) -> Settings fails Problem {
 // Where the focus should go if id is about to be lost, or none if that wouldn't affect it.
 fn FocusManager.stand_in_for(self, id: Id) -> Id? {
   if @has_focus_within(id) { @tree.neighbor(id, @active_trap()) } else { none }
+}
+
+// Whether the item that had the focus before a change still has it, if it's still eligible.
+spec fn FocusManager.keeps_focus_of(self, before: FocusManager<Id>) -> Bool {
+  if before.focused() is some(id) and @is_eligible(id) { @focused() == id }
 }

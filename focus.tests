@@ -88,7 +88,7 @@ test "tabbing goes round every eligible item, and backward retraces it" {
 
 test "without wrapping, tabbing stops at both ends" {
   var form = form()
-  form.wraps = false
+  form.set_wraps(false)
   expect not form.tab_backward() and form.focused() == "name"
   expect form.focus_last() and not form.tab_forward() and form.focused() == "save"
   expect form.focus_first() and form.focused() == "name"

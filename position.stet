@@ -8,14 +8,33 @@ pub type Position<Id: Key + Copy + Owned> { pub readonly current: Id?, last_with
 pub fn Position.new() -> Position<Id> { Position { current: none, last_within: Map() } }
 
 pub fn Position.go_to(edit self, tree: Tree<Id>, target: Id?) {
+  claim @current == target
+  claim every group: Id {
+    is_around = target is some(id) and id != group and tree.encloses(group, id)
+    @last_within.get(group) == if is_around { target } else { (old @last_within).get(group) }
+  }
+
   @current = target
   id = target else return
-  for group in tree.ancestors(id) { @last_within[group] = id }
+  groups = tree.ancestors(id)
+  for done, group in groups {
+    invariant every other: Id {
+      @last_within.get(other)
+        == if groups[..done].has(other) { target } else { (old @last_within).get(other) }
+    }
+
+    @last_within[group] = id
+  }
 }
 
 // Goes to the first of the choices that's eligible, or else to the first item that is.
 pub fn Position.settle(edit self, tree: Tree<Id>, scope: Id?, choices: [Id?]) {
-  for choice in choices {
+  claim @is_valid(tree, scope)
+  claim if choices.first() is some(some(id)) and tree.qualifies(id, scope) { @current == id }
+
+  for index, choice in choices {
+    invariant index == 0 or not (choices[0] is some(id) and tree.qualifies(id, scope))
+
     if choice is some(id) and tree.is_eligible(id, scope) { return @go_to(tree, id) }
   }
 
@@ -29,5 +48,16 @@ pub fn Position.recall(self, tree: Tree<Id>, group: Id) -> Id? {
 }
 
 pub fn Position.forget(edit self, groups: [Id]) {
+  claim @current == old @current
+
   for group in groups { @last_within.swap_remove(group) }
+}
+
+// The focus is on an item that qualifies, or nowhere if none does.
+pub spec fn Position.is_valid(self, tree: Tree<Id>, scope: Id?) -> Bool {
+  if @current is some(id) {
+    tree.qualifies(id, scope)
+  } else {
+    every id: Id { not tree.qualifies(id, scope) }
+  }
 }

@@ -11,6 +11,8 @@ pub fn target<Id: Key + Copy + Owned>(
   scope: Id?,
   direction: Direction,
 ) -> Id? {
+  claim if result is some(id) { tree.qualifies(id, scope) }
+
   focused = try position.current
   move = Move { from: try tree.rect(focused), direction, around: Set.of(tree.ancestors(focused)) }
   candidates = tree.tab_order(scope).filter(id => move.can_reach(tree, id))

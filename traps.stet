@@ -36,6 +36,11 @@ pub fn Traps.close(edit self, index: Int) -> Trap<Id>? {
 
 // Moves the fallbacks off an item that's about to be removed.
 pub fn Traps.vacate(edit self, tree: Tree<Id>, id: Id) {
+  claim @stack.size == old @stack.size
+  claim every i, trap in @stack {
+    trap.root == (old @stack)[i].root and trap.earlier == (old @stack)[i].earlier
+  }
+
   for index in 0..@stack.size {
     if @stack[index].fallback is some(fallback) and tree.is_inside(fallback, id) {
       @stack[index].fallback = tree.neighbor(id, @scope_below(index))
@@ -46,8 +51,19 @@ pub fn Traps.vacate(edit self, tree: Tree<Id>, id: Id) {
 // Closes the traps whose roots have been removed, from the top down. If the active trap was one of
 // them, it returns the last that was active.
 pub fn Traps.close_missing(edit self, tree: Tree<Id>) -> Trap<Id>? {
+  claim if result is none { @scope() == (old self).scope() }
+  claim if @scope() is some(root) { tree.has(root) }
+  claim if result is not none { (old self).scope() is some(root) and not tree.has(root) }
+
   var last_active: Trap<Id>? = none
   for index in reverse 0..@stack.size {
+    invariant index <= @stack.size and every trap in @stack[index..] { tree.has(trap.root) }
+    invariant if last_active is none {
+      @scope() == (old self).scope()
+    } else {
+      (old self).scope() is some(root) and not tree.has(root)
+    }
+
     if not tree.has(@stack[index].root) { last_active = @close(index) else last_active }
   }
 

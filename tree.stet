@@ -186,6 +186,7 @@ fn Tree.children_to_visit(self, parent: Id?, only_active: Bool) -> List<Id> {
 // Lists the eligible items in the scope.
 pub fn Tree.tab_order(self, scope: Id?) -> List<Id> {
   claim every id: Id { result.count_of(id) == Int(@qualifies(id, scope)) }
+  claim every id in result { @qualifies(id, scope) }
 
   @walk(scope, only_active: true).filter(id => @nodes[id].settings.role is :item)
 }
@@ -440,7 +441,7 @@ pub spec fn Tree.agrees_with(self, other: Tree<Id>, id: Id) -> Bool {
   @parent(id) == other.parent(id) and @settings(id) == other.settings(id)
 }
 
-spec fn Tree.is_live(self, id: Id) -> Bool {
+pub spec fn Tree.is_live(self, id: Id) -> Bool {
   decreases if @nodes.has(id) { @nodes[id].depth + 1 } else { 0 }
 
   node = @nodes.get(id) else return false

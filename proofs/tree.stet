@@ -82,3 +82,21 @@ proof fn disabling_reaches_within<Id: Key + Copy + Owned>(
 
   if id != group and a.parent(id) is some(parent) { disabling_reaches_within(a, b, parent, group) }
 }
+
+pub proof fn liveness_means_all_enabled<Id: Key + Copy + Owned>(tree: Tree<Id>, id: Id) {
+  decreases if tree.nodes.has(id) { tree.nodes[id].depth + 1 } else { 0 }
+  claim tree.is_live(id)
+    == (tree.has(id) and every above: Id {
+      if tree.encloses(above, id) { tree.settings(above)?.is_enabled == true }
+    })
+
+  prove is_attached(tree.nodes, id) and tree.encloses(id, id) == tree.has(id)
+
+  if tree.parent(id) is some(parent) {
+    prove every above: Id {
+      tree.encloses(above, id) == (above == id or tree.encloses(above, parent))
+    }
+
+    liveness_means_all_enabled(tree, parent)
+  }
+}
