@@ -205,9 +205,26 @@ pub fn FocusManager.tab_forward(edit self) -> ignorable Bool { @tab(is_forward: 
 pub fn FocusManager.tab_backward(edit self) -> ignorable Bool { @tab(is_forward: false) }
 
 fn FocusManager.tab(edit self, is_forward: Bool) -> Bool {
+  claim @differs_only_in_position(old self)
+  claim result == (@focused() != (old self).focused())
+
+  spec stops = (old self).tab_order()
+  claim every i, id in stops {
+    if (old self).focused() == id {
+      @focused() == stops[tab_stop(i, stops.size, is_forward, @wraps)]
+    }
+  }
+
   focused = @focused() else return false
   order = @tab_order()
   from = order.find(focused) else panic("the focus is on an eligible item")
+  prove every i, id in order {
+    if id == focused { i == from }
+  } by {
+    if i < from { count_of_repeated(order, i, from) }
+    if from < i { count_of_repeated(order, from, i) }
+  }
+
   to = tab_stop(from, order.size, is_forward, @wraps)
   @move_focus(order[to])
 }
@@ -275,4 +292,8 @@ fn FocusManager.stand_in_for(self, id: Id) -> Id? {
 // Whether the item that had the focus before a change still has it, if it's still eligible.
 spec fn FocusManager.keeps_focus_of(self, before: FocusManager<Id>) -> Bool {
   if before.focused() is some(id) and @is_eligible(id) { @focused() == id }
+}
+
+spec fn FocusManager.differs_only_in_position(self, before: FocusManager<Id>) -> Bool {
+  identical(@tree, before.tree) and identical(@traps, before.traps) and @wraps == before.wraps
 }
