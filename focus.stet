@@ -8,7 +8,7 @@ pub module
 import ./geometry
 import ./position { Position }
 import ./steering
-import ./traps { Traps }
+import ./traps { Trap, Traps }
 import ./tree { Settings, Tree }
 
 // Has the fields x, y, width and height. x grows to the right, and y downward.
@@ -32,6 +32,10 @@ pub type FocusManager<Id: Key + Copy + Owned> {
 }
   // The focus is on an eligible item, or nowhere if there is none.
   claim @position.is_valid(@tree, @traps.scope())
+  // Only these calls change which traps are open.
+  claim every pub method except [open_trap, close_trap, remove] { identical(@traps, old @traps) }
+  // While a trap is open, nothing changes its record of the earlier focus.
+  claim every pub method except [open_trap] { @traps.is_subset_of(old @traps) }
   // A refused call changes nothing.
   claim every pub method {
     if fails { identical(self, old self) }
@@ -123,6 +127,7 @@ pub fn FocusManager.add_group(
 pub fn FocusManager.remove(edit self, id: Id) fails Problem {
   claim succeeds == (old self).has(id)
   claim if @active_trap() == (old self).active_trap() { @keeps_focus_of(old self) }
+  claim if succeeds and (old @traps).loses_just_the_top(@tree) { @restores_focus_of(old self) }
   claim every other: Id {
     @has(other) == ((old self).has(other) and not (old @tree).encloses(id, other))
   }
@@ -259,6 +264,13 @@ fn FocusManager.move_focus(edit self, target: Id?) -> Bool {
 // Confines the focus to a group, until that trap is closed or another is opened over it. The group
 // can be anywhere in the tree. If the focus isn't in it yet, it enters as it would by `focus`.
 pub fn FocusManager.open_trap(edit self, group: Id) fails Problem {
+  claim succeeds == ((old self).has(group) and (old @traps).find(group) is none)
+  claim if succeeds {
+    @traps.stack
+      == old @traps.stack
+        + [Trap { root: group, earlier: (old self).focused(), fallback: (old self).focused() }]
+  }
+
   claim @keeps_focus_of(old self)
 
   way_in = @way_into(group)
@@ -272,6 +284,13 @@ pub fn FocusManager.open_trap(edit self, group: Id) fails Problem {
 // focus goes back to the item that had it when the trap opened, or else to a neighbor of that one.
 // If it was under another, the focus stays where it is.
 pub fn FocusManager.close_trap(edit self, group: Id) -> ignorable Bool {
+  claim result == ((old @traps).find(group) is not none) and @traps.find(group) is none
+  claim if (old self).active_trap() == group {
+    @restores_focus_of(old self)
+  } else {
+    @focused() == (old self).focused()
+  }
+
   index = @traps.find(group) else return false
   if @traps.close(index) is some(closed) {
     @position.settle(@tree, @traps.scope(), closed.ways_back(@tree, @traps.scope()))
@@ -292,6 +311,13 @@ fn FocusManager.stand_in_for(self, id: Id) -> Id? {
 // Whether the item that had the focus before a change still has it, if it's still eligible.
 spec fn FocusManager.keeps_focus_of(self, before: FocusManager<Id>) -> Bool {
   if before.focused() is some(id) and @is_eligible(id) { @focused() == id }
+}
+
+// Whether the focus is back where it was before the active trap opened, if that's still eligible.
+spec fn FocusManager.restores_focus_of(self, before: FocusManager<Id>) -> Bool {
+  if before.traps.stack.last() is some(trap) and trap.earlier is some(id) and @is_eligible(id) {
+    @focused() == id
+  }
 }
 
 spec fn FocusManager.differs_only_in_position(self, before: FocusManager<Id>) -> Bool {

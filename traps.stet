@@ -8,6 +8,10 @@ import ./tree { Tree }
 pub data Trap<Id: Key + Copy + Owned> { root: Id, earlier: Id?, fallback: Id? }
 
 pub type Traps<Id: Key + Copy + Owned> { pub readonly stack: List<Trap<Id>> }
+  // A root names just one trap.
+  claim every j in 0..@stack.size {
+    every i in 0..j { @stack[i].root != @stack[j].root }
+  }
 
 pub fn Traps.new() -> Traps<Id> { Traps { stack: [] } }
 
@@ -21,12 +25,15 @@ fn Traps.scope_below(self, index: Int) -> Id? {
 pub fn Traps.find(self, root: Id) -> Int? { @stack.find_where(trap => trap.root == root) }
 
 pub fn Traps.open(edit self, root: Id, focused: Id?) {
+  proved require @find(root) is none
+
   @stack.push(Trap { root, earlier: focused, fallback: focused })
 }
 
 // Returns the trap if it was the active one. Otherwise the trap above it takes over its way back.
 pub fn Traps.close(edit self, index: Int) -> Trap<Id>? {
   require 0 <= index < @stack.size
+  claim @is_subset_of(old self)
 
   closed = @stack.remove(index)
   if index == @stack.size { return closed }
@@ -51,13 +58,33 @@ pub fn Traps.vacate(edit self, tree: Tree<Id>, id: Id) {
 // Closes the traps whose roots have been removed, from the top down. If the active trap was one of
 // them, it returns the last that was active.
 pub fn Traps.close_missing(edit self, tree: Tree<Id>) -> Trap<Id>? {
+  claim @is_subset_of(old self)
+  claim every trap in @stack { tree.has(trap.root) }
   claim if result is none { @scope() == (old self).scope() }
-  claim if @scope() is some(root) { tree.has(root) }
+
+  // If just the active trap is lost, or others that aren't directly under it, that's the result.
+  spec loses_top = (old self).loses_just_the_top(tree)
+  claim if loses_top {
+    result is some(closed) and closed.earlier == (old @stack).last()?.earlier
+  }
+
   claim if result is not none { (old self).scope() is some(root) and not tree.has(root) }
 
   var last_active: Trap<Id>? = none
   for index in reverse 0..@stack.size {
-    invariant index <= @stack.size and every trap in @stack[index..] { tree.has(trap.root) }
+    invariant @is_subset_of(old self)
+    invariant index <= @stack.size and every i in 0..index {
+      @stack[i].root == (old @stack)[i].root and @stack[i].earlier == (old @stack)[i].earlier
+    }
+
+    invariant if index == old @stack.size { @stack.size == index and last_active is none }
+    invariant if loses_top and index < old @stack.size {
+      last_active is some(closed)
+        and closed.earlier == (old @stack).last()?.earlier
+        and (if @scope() is some(root) { tree.has(root) })
+    }
+
+    invariant every trap in @stack[index..] { tree.has(trap.root) }
     invariant if last_active is none {
       @scope() == (old self).scope()
     } else {
@@ -74,4 +101,17 @@ pub fn Traps.close_missing(edit self, tree: Tree<Id>) -> Trap<Id>? {
 pub fn Trap.ways_back(self, tree: Tree<Id>, scope: Id?) -> List<Id?> {
   near = if @fallback is some(id) { tree.neighbor(id, scope) } else { none }
   [@earlier, @fallback, near]
+}
+
+// Whether each of these traps was open before, with the same earlier focus.
+pub spec fn Traps.is_subset_of(self, before: Traps<Id>) -> Bool {
+  every trap in @stack {
+    any former in before.stack { former.root == trap.root and former.earlier == trap.earlier }
+  }
+}
+
+pub spec fn Traps.loses_just_the_top(self, tree: Tree<Id>) -> Bool {
+  @scope() is some(top)
+    and not tree.has(top)
+    and (if @scope_below(@stack.size - 1) is some(next) { tree.has(next) })
 }
