@@ -190,6 +190,18 @@ pub fn FocusManager.set_rect(edit self, id: Id, rect: Rect?) fails Problem {
 // first eligible item. Returns false, and leaves the focus alone, if there's nowhere eligible to
 // go.
 pub fn FocusManager.focus(edit self, id: Id) -> ignorable Bool fails Problem {
+  claim succeeds == (old self).has(id) and @differs_only_in_position(old self)
+  claim if (old self).is_eligible(id) { @focused() == id }
+  claim if @tree.settings(id)?.role is some(:group(_))
+      and (old self).remembered(id) is some(last)
+      and @is_eligible(last) {
+    @focused() == last
+  }
+
+  claim if succeeds {
+    if result { @has_focus_within(id) } else { @focused() == (old self).focused() }
+  }
+
   target = @way_into(id) else return false
   if not @is_eligible(target) { return false }
   @position.go_to(@tree, target)
@@ -250,6 +262,13 @@ pub fn FocusManager.focus_last(edit self) -> ignorable Bool { @move_focus(@tab_o
 
 // Moves to a neighbor on the screen, and returns whether the focus moved. It never wraps.
 pub fn FocusManager.steer(edit self, direction: Direction) -> ignorable Bool {
+  claim @differs_only_in_position(old self)
+  claim if result {
+    @focused() is some(id) and steering.leads_to(@tree, (old self).focused(), id, direction)
+  } else {
+    @focused() == (old self).focused()
+  }
+
   @move_focus(steering.target(@tree, @position, @active_trap(), direction))
 }
 

@@ -44,6 +44,8 @@ fn is_in_line(from: Rect, to: Rect, direction: Direction) -> Bool {
 // isn't to the right of the one above it. But if they're in line they may overlap, as fanned cards
 // do, so long as both of its edges are further on.
 pub fn is_ahead(from: Rect, to: Rect, direction: Direction) -> Bool {
+  claim if result { advances(from, to, direction) }
+
   a = from.along(direction)
   b = to.along(direction)
   is_past = b.start >= a.end and b.end > a.start
@@ -65,4 +67,18 @@ pub fn score(from: Rect, to: Rect, direction: Direction) -> Score {
     distance: to.along(direction).start - from.along(direction).end + 2 * a.gap(b),
     center_offset: ((b.start + b.end) - (a.start + a.end)).abs(),
   }
+}
+
+// Going from one to the other takes the center that way, and neither edge the opposite way.
+pub spec fn advances(from: Rect, to: Rect, direction: Direction) -> Bool {
+  match direction {
+    :right => is_further(from.x, from.width, to.x, to.width)
+    :left => is_further(to.x, to.width, from.x, from.width)
+    :down => is_further(from.y, from.height, to.y, to.height)
+    :up => is_further(to.y, to.height, from.y, from.height)
+  }
+}
+
+spec fn is_further(from: Int, from_size: Int, to: Int, to_size: Int) -> Bool {
+  to >= from and to + to_size >= from + from_size and 2 * to + to_size > 2 * from + from_size
 }

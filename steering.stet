@@ -11,7 +11,9 @@ pub fn target<Id: Key + Copy + Owned>(
   scope: Id?,
   direction: Direction,
 ) -> Id? {
-  claim if result is some(id) { tree.qualifies(id, scope) }
+  claim if result is some(id) {
+    tree.qualifies(id, scope) and leads_to(tree, position.current, id, direction)
+  }
 
   focused = try position.current
   move = Move { from: try tree.rect(focused), direction, around: Set.of(tree.ancestors(focused)) }
@@ -56,4 +58,16 @@ fn Move.regions(self, tree: Tree<Id>, scope: Id?) -> Map<Id, Id> {
 
 fn Move.score_of(self, tree: Tree<Id>, id: Id) -> geometry.Score {
   score(@from, tree.rect(id) else panic("what can be reached has a rectangle"), @direction)
+}
+
+pub spec fn leads_to<Id: Key + Copy + Owned>(
+  tree: Tree<Id>,
+  from: Id?,
+  to: Id,
+  direction: Direction,
+) -> Bool {
+  from is some(id)
+    and tree.rect(id) is some(a)
+    and tree.rect(to) is some(b)
+    and geometry.advances(a, b, direction)
 }
