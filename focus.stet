@@ -134,14 +134,14 @@ pub fn FocusManager.remove(edit self, id: Id) fails Problem {
 
   if not @has(id) { fail :unknown_item }
 
-  var choices: List<Id?> = [@focused(), @stand_in_for(id)]
+  stand_in = @stand_in_for(id)
   @traps.vacate(@tree, id)
   @position.forget(@tree.remove(id))
   if @traps.close_missing(@tree) is some(closed) {
-    choices = closed.ways_back(@tree, @traps.scope())
+    @position.settle(@tree, @traps.scope(), closed.earlier, closed.stand_ins(@tree, @traps.scope()))
+  } else {
+    @position.settle(@tree, @traps.scope(), @position.current, [stand_in])
   }
-
-  @position.settle(@tree, @traps.scope(), choices)
 }
 
 // Moves id and everything within it to where `add` would put it. The focus goes along, unless its
@@ -151,7 +151,7 @@ pub fn FocusManager.relocate(edit self, id: Id, parent: Id?, before: Id? = none)
 
   stand_in = @stand_in_for(id)
   @tree.relocate(id, parent, before)
-  @position.settle(@tree, @traps.scope(), [@position.current, stand_in])
+  @position.settle(@tree, @traps.scope(), @position.current, [stand_in])
 }
 
 // Disabling a group disables everything within it. Each item keeps its own setting, so one that was
@@ -167,7 +167,7 @@ pub fn FocusManager.set_enabled(edit self, id: Id, is_enabled: Bool) fails Probl
 
   stand_in = if is_enabled { none } else { @stand_in_for(id) }
   @tree.configure(id, Settings { ..@settings(id), is_enabled })
-  @position.settle(@tree, @traps.scope(), [@position.current, stand_in])
+  @position.settle(@tree, @traps.scope(), @position.current, [stand_in])
 }
 
 // Siblings that have a tab position come first, from the lowest up.
@@ -295,8 +295,9 @@ pub fn FocusManager.open_trap(edit self, group: Id) fails Problem {
   way_in = @way_into(group)
   if @traps.find(group) is not none { fail :already_trapped }
 
+  wanted = if @has_focus_within(group) { @focused() } else { way_in }
   @traps.open(group, @focused())
-  @position.settle(@tree, group, [@position.current, way_in])
+  @position.settle(@tree, group, wanted, [])
 }
 
 // Closes the trap on a group, and returns false if there was none. If it was the active trap, the
@@ -312,7 +313,7 @@ pub fn FocusManager.close_trap(edit self, group: Id) -> ignorable Bool {
 
   index = @traps.find(group) else return false
   if @traps.close(index) is some(closed) {
-    @position.settle(@tree, @traps.scope(), closed.ways_back(@tree, @traps.scope()))
+    @position.settle(@tree, @traps.scope(), closed.earlier, closed.stand_ins(@tree, @traps.scope()))
   }
 
   true

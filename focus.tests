@@ -39,13 +39,20 @@ test "a lost focus goes to the next sibling, then the one before, and then out o
   }
 }
 
-test "a lost focus enters a neighboring group at its near end" {
+test "a lost focus enters an unvisited group at its near end" {
+  (lost, next) = each(("name", "row 1"), ("save", "row 3"))
   var form = form()
-  form.remove("name")
-  expect form.focused() == "row 1"
+  form.focus(lost)
+  form.remove(lost)
+  expect form.focused() == next
+}
+
+test "a lost focus enters a visited group where it left off" {
+  var form = form()
+  form.focus("row 2")
   form.focus("save")
   form.remove("save")
-  expect form.focused() == "row 3"
+  expect form.focused() == "row 2"
 }
 
 test "an item takes over from its only child" {
@@ -126,6 +133,23 @@ test "a group's memory outlasts its being disabled" {
   form.set_enabled("list", false)
   form.set_enabled("list", true)
   expect form.focused() == "save" and form.focus("list") and form.focused() == "row 3"
+}
+
+test "switching between two pages keeps the place in each" {
+  var book = FocusManager<Text>.new()
+  for page in ["a", "b"] {
+    book.add_group(page)
+    for line in 1..=2 { book.add("{page}{line}", parent: page) }
+    book.focus("{page}2")
+  }
+
+  is_hidden_first = each(true, false)
+  for (hidden, shown) in [("b", "a"), ("a", "b"), ("b", "a")] {
+    if is_hidden_first { book.set_enabled(hidden, false) }
+    book.set_enabled(shown, true)
+    book.set_enabled(hidden, false)
+    expect book.focused() == "{shown}2"
+  }
 }
 
 test "a remembered id that now belongs elsewhere is passed over" {

@@ -27,18 +27,33 @@ pub fn Position.go_to(edit self, tree: Tree<Id>, target: Id?) {
   }
 }
 
-// Goes to the first of the choices that's eligible, or else to the first item that is.
-pub fn Position.settle(edit self, tree: Tree<Id>, scope: Id?, choices: [Id?]) {
+// Goes to the wanted item if it's eligible. Otherwise it makes for the first of the stand-ins that
+// is, or else for the start of the tab order.
+pub fn Position.settle(edit self, tree: Tree<Id>, scope: Id?, wanted: Id?, stand_ins: [Id?]) {
   claim @is_valid(tree, scope)
-  claim if choices.first() is some(some(id)) and tree.qualifies(id, scope) { @current == id }
+  claim if wanted is some(id) and tree.qualifies(id, scope) { @current == id }
 
-  for index, choice in choices {
-    invariant index == 0 or not (choices[0] is some(id) and tree.qualifies(id, scope))
-
-    if choice is some(id) and tree.is_eligible(id, scope) { return @go_to(tree, id) }
+  if wanted is some(id) and tree.is_eligible(id, scope) { return @go_to(tree, id) }
+  for stand_in in stand_ins {
+    if stand_in is some(id) and tree.is_eligible(id, scope) { return @resume(tree, scope, id) }
   }
 
-  @go_to(tree, tree.tab_order(scope).first())
+  first = tree.tab_order(scope).first() else return @go_to(tree, none)
+  @resume(tree, scope, first)
+}
+
+// Goes to id, unless that enters a group which remembers another item. Landing on the group's edge
+// would wipe out its memory, without the user having chosen to go there.
+fn Position.resume(edit self, tree: Tree<Id>, scope: Id?, id: Id) {
+  claim if tree.qualifies(id, scope) { @is_valid(tree, scope) }
+
+  for group in reverse tree.ancestors(id) {
+    if @last_within.get(group) == @current { continue }
+    last = @recall(tree, group) else continue
+    if tree.is_eligible(last, scope) { return @go_to(tree, last) }
+  }
+
+  @go_to(tree, id)
 }
 
 // The item that last had the focus below group, if that's still an eligible item of the group.

@@ -97,10 +97,10 @@ pub fn Traps.close_missing(edit self, tree: Tree<Id>) -> Trap<Id>? {
   last_active
 }
 
-// Where the focus should go now that this trap has closed, best first.
-pub fn Trap.ways_back(self, tree: Tree<Id>, scope: Id?) -> List<Id?> {
+// Where the focus should go if it can't go back to the earlier item, best first.
+pub fn Trap.stand_ins(self, tree: Tree<Id>, scope: Id?) -> List<Id?> {
   near = if @fallback is some(id) { tree.neighbor(id, scope) } else { none }
-  [@earlier, @fallback, near]
+  [@fallback, near]
 }
 
 // Whether each of these traps was open before, with the same earlier focus.
