@@ -235,13 +235,6 @@ fn FocusManager.tab(edit self, is_forward: Bool) -> Bool {
   focused = @focused() else return false
   order = @tab_order()
   from = order.find(focused) else panic("the focus is on an eligible item")
-  prove every i, id in order {
-    if id == focused { i == from }
-  } by {
-    if i < from { count_of_repeated(order, i, from) }
-    if from < i { count_of_repeated(order, from, i) }
-  }
-
   to = tab_stop(from, order.size, is_forward, @wraps)
   @move_focus(order[to])
 }

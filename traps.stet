@@ -62,7 +62,7 @@ pub fn Traps.close_missing(edit self, tree: Tree<Id>) -> Trap<Id>? {
   claim every trap in @stack { tree.has(trap.root) }
   claim if result is none { @scope() == (old self).scope() }
 
-  // If just the active trap is lost, or others that aren't directly under it, that's the result.
+  // If the active trap is lost and the one just under it isn't, the active one is the result.
   spec loses_top = (old self).loses_just_the_top(tree)
   claim if loses_top {
     result is some(closed) and closed.earlier == (old @stack).last()?.earlier
@@ -72,23 +72,16 @@ pub fn Traps.close_missing(edit self, tree: Tree<Id>) -> Trap<Id>? {
 
   var last_active: Trap<Id>? = none
   for index in reverse 0..@stack.size {
-    invariant @is_subset_of(old self)
     invariant index <= @stack.size and every i in 0..index {
       @stack[i].root == (old @stack)[i].root and @stack[i].earlier == (old @stack)[i].earlier
     }
 
-    invariant if index == old @stack.size { @stack.size == index and last_active is none }
+    // The traps that have been looked at, and are still open, have their roots.
+    invariant every trap in @stack[index..] { tree.has(trap.root) }
     invariant if loses_top and index < old @stack.size {
       last_active is some(closed)
         and closed.earlier == (old @stack).last()?.earlier
         and (if @scope() is some(root) { tree.has(root) })
-    }
-
-    invariant every trap in @stack[index..] { tree.has(trap.root) }
-    invariant if last_active is none {
-      @scope() == (old self).scope()
-    } else {
-      (old self).scope() is some(root) and not tree.has(root)
     }
 
     if not tree.has(@stack[index].root) { last_active = @close(index) else last_active }

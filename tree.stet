@@ -82,8 +82,6 @@ pub fn Tree.ancestors(self, id: Id) -> List<Id> {
 
   var ancestors = List<Id>(), at = id
   while @parent(at) is some(parent) {
-    invariant @has(at) == @has(id)
-      and (at == id or (@has(id) and @nodes[at].depth < @nodes[id].depth))
     invariant every above: Id {
       (above != id and @encloses(above, id))
         == (ancestors.has(above) or (above != at and @encloses(above, at)))

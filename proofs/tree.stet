@@ -58,15 +58,7 @@ proof fn only_ancestors_matter<Id: Key + Copy + Owned>(
   decreases a.nodes[id].depth
   claim b.encloses(scope, id) == a.encloses(scope, id) and b.is_live(id) == a.is_live(id)
 
-  prove descends(a.nodes, id, id) and is_attached(a.nodes, id) and is_attached(b.nodes, id)
-
-  if a.parent(id) is some(parent) {
-    prove every above: Id {
-      if descends(a.nodes, parent, above) { descends(a.nodes, id, above) }
-    }
-
-    only_ancestors_matter(a, b, parent, scope)
-  }
+  if a.parent(id) is some(parent) { only_ancestors_matter(a, b, parent, scope) }
 }
 
 proof fn disabling_reaches_within<Id: Key + Copy + Owned>(
@@ -90,13 +82,5 @@ pub proof fn liveness_means_all_enabled<Id: Key + Copy + Owned>(tree: Tree<Id>, 
       if tree.encloses(above, id) { tree.settings(above)?.is_enabled == true }
     })
 
-  prove is_attached(tree.nodes, id) and tree.encloses(id, id) == tree.has(id)
-
-  if tree.parent(id) is some(parent) {
-    prove every above: Id {
-      tree.encloses(above, id) == (above == id or tree.encloses(above, parent))
-    }
-
-    liveness_means_all_enabled(tree, parent)
-  }
+  if tree.parent(id) is some(parent) { liveness_means_all_enabled(tree, parent) }
 }
