@@ -236,7 +236,7 @@ fn FocusManager.tab(edit self, is_forward: Bool) -> Bool {
   order = @tab_order()
   from = order.find(focused) else panic("the focus is on an eligible item")
   to = tab_stop(from, order.size, is_forward, @wraps)
-  @move_focus(order[to])
+  @position.move_to(@tree, order[to])
 }
 
 // Where one press of Tab leads among `count` stops. Without wrapping, it stays put at either end.
@@ -248,10 +248,14 @@ fn tab_stop(from: Int, count: Int, is_forward: Bool, wraps: Bool) -> Int {
 }
 
 // Moves to the start of the tab order, and returns whether the focus moved.
-pub fn FocusManager.focus_first(edit self) -> ignorable Bool { @move_focus(@tab_order().first()) }
+pub fn FocusManager.focus_first(edit self) -> ignorable Bool {
+  @position.move_to(@tree, @tab_order().first())
+}
 
 // Moves to the end of the tab order, and returns whether the focus moved.
-pub fn FocusManager.focus_last(edit self) -> ignorable Bool { @move_focus(@tab_order().last()) }
+pub fn FocusManager.focus_last(edit self) -> ignorable Bool {
+  @position.move_to(@tree, @tab_order().last())
+}
 
 // Moves to a neighbor on the screen, and returns whether the focus moved. It never wraps.
 pub fn FocusManager.steer(edit self, direction: Direction) -> ignorable Bool {
@@ -262,15 +266,7 @@ pub fn FocusManager.steer(edit self, direction: Direction) -> ignorable Bool {
     @focused() == (old self).focused()
   }
 
-  @move_focus(steering.target(@tree, @position, @active_trap(), direction))
-}
-
-fn FocusManager.move_focus(edit self, target: Id?) -> Bool {
-  proved require if target is some(id) { @is_eligible(id) }
-
-  if target is none or target == @focused() { return false }
-  @position.go_to(@tree, target)
-  true
+  @position.move_to(@tree, steering.target(@tree, @position, @active_trap(), direction))
 }
 
 // Confines the focus to a group, until that trap is closed or another is opened over it. The group
@@ -286,8 +282,6 @@ pub fn FocusManager.open_trap(edit self, group: Id) fails Problem {
   claim @keeps_focus_of(old self)
 
   way_in = @way_into(group)
-  if @traps.find(group) is not none { fail :already_trapped }
-
   wanted = if @has_focus_within(group) { @focused() } else { way_in }
   @traps.open(group, @focused())
   @position.settle(@tree, group, wanted, [])

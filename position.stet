@@ -27,6 +27,13 @@ pub fn Position.go_to(edit self, tree: Tree<Id>, target: Id?) {
   }
 }
 
+// Goes to the target if there is one, and returns whether the focus moved.
+pub fn Position.move_to(edit self, tree: Tree<Id>, target: Id?) -> Bool {
+  if target is none or target == @current { return false }
+  @go_to(tree, target)
+  true
+}
+
 // Goes to the wanted item if it's eligible. Otherwise it makes for the first of the stand-ins that
 // is, or else for the start of the tab order.
 pub fn Position.settle(edit self, tree: Tree<Id>, scope: Id?, wanted: Id?, stand_ins: [Id?]) {

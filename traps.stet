@@ -1,6 +1,6 @@
 // The stack of modal traps, and where the focus should return to as each one closes.
 
-import ./tree { Tree }
+import ./tree { Problem, Tree }
 
 // `earlier` had the focus when the trap opened, and `fallback` is where to look if it can't have it
 // back. They start out the same, but the fallback moves on when its item is removed, since after
@@ -24,9 +24,8 @@ fn Traps.scope_below(self, index: Int) -> Id? {
 
 pub fn Traps.find(self, root: Id) -> Int? { @stack.find_where(trap => trap.root == root) }
 
-pub fn Traps.open(edit self, root: Id, focused: Id?) {
-  proved require @find(root) is none
-
+pub fn Traps.open(edit self, root: Id, focused: Id?) fails Problem {
+  if @find(root) is not none { fail :already_trapped }
   @stack.push(Trap { root, earlier: focused, fallback: focused })
 }
 
