@@ -14,3 +14,12 @@
 5. A change to the tree doesn't take the focus from an item that can keep it, and a refused change does nothing.
 6. An arrow never takes me the wrong way.
 7. When I go back into a group, I'm where I left it, if that item is still eligible.
+
+## Other rules
+- An id that's removed and added again counts as the same item, for a trap's earlier focus and for the memory of a group that it's put back in. A removed group's own memory is dropped.
+- A group remembers any visit, including one that the focus made by itself, such as to the first item added.
+- A trap can be anywhere in the tree, and needn't be inside the one below it. It can be on an item, which then counts as inside it.
+- Closing a trap that's under another leaves the focus alone. If the upper one's earlier item is lost, it later returns to where the lower one would have.
+- Closing a trap doesn't disable its group, so those items stay in the tab order until they're removed or disabled.
+- A rectangle lies in a direction if it's wholly past the focused one, or is in line with it and has both edges further on.
+- Steering does nothing if the focused item has no rectangle.

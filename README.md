@@ -1,2 +1,69 @@
 # focus
-Tracks which item in a changing tree has the focus. SPEC.md says what it has to do.
+Decides which item holds the focus in a changing tree, such as a terminal form or a television menu. It has tab order, directional moves, groups that remember where the focus was, and a stack of modal traps. It draws nothing and reads no keys: you tell it what happened, and ask it what's focused.
+
+Add it with `stet add DIR ui/focus`, where DIR is this folder.
+
+```stet
+import ui/focus { FocusManager }
+
+fn main() {
+  var form = FocusManager<Text>.new()
+  form.add("name")  // The first eligible item takes the focus.
+  form.add_group("address")
+  form.add("street", parent: "address")
+  form.add("city", parent: "address")
+  form.tab_forward()
+  Console.print(form.focused() else "nowhere")  // street
+
+  form.add_group("dialog")
+  form.add("ok", parent: "dialog")
+  form.open_trap("dialog")
+  Console.print(form.focused() else "nowhere")  // ok
+
+  form.remove("dialog")  // This closes its trap too.
+  Console.print(form.focused() else "nowhere")  // street
+
+  form.set_enabled("address", false)
+  Console.print(form.focused() else "nowhere")  // name
+}
+```
+An id can be any type of yours that could be the key of a Map. demo/main.stet steers around a television menu, and `stet run demo/main.stet` runs it.
+
+## Calls
+An item is *eligible* if it and everything above it are enabled, and it's inside the active trap, if there is one. A *group* holds other items and never has the focus itself. An item can have children too, as a row in an outline does.
+
+| Call | What it does |
+|-|-|
+| `new(wraps)`, `set_wraps(wraps)` | Makes a manager, and says whether tabbing wraps around. By default it does. |
+| `add(id, …)`, `add_group(id, …)` | Adds an item or a group. The options are `parent`, `before` (a sibling), `tab_position`, `rect` and `is_enabled`, and for a group, `entry`. |
+| `remove(id)`, `relocate(id, parent, before)` | Removes or moves something, with all that's within it. |
+| `set_enabled`, `set_tab_position`, `set_rect` | Changes what `add` was given. |
+| `focus(id)` | Focuses an item, or goes back to where the focus last was in a group. Returns false if it can't. |
+| `tab_forward()`, `tab_backward()`, `focus_first()`, `focus_last()` | Moves in tab order, and returns whether the focus moved. |
+| `steer(direction)` | Moves `:left`, `:right`, `:up` or `:down`, and returns whether the focus moved. |
+| `open_trap(group)`, `close_trap(group)` | Confines the focus to a group, and gives it back afterward. |
+| `focused()`, `has_focus_within(id)`, `has(id)`, `is_eligible(id)`, `tab_order()`, `remembered(group)`, `active_trap()` | Reads the state. |
+
+A change fails with a `Problem` if it names an unknown id, adds an id twice, goes before something that isn't a sibling, moves a group inside itself or opens a trap twice. `close_trap` just returns false if there's no such trap.
+
+## Where the focus goes
+- **Tab** follows the nesting. Among siblings, those with a tab position come first, lowest first, and ties keep their order in the tree.
+- **Steering** considers the eligible items whose rectangles lie in that direction. One that's in line beats one that isn't. Then the nearest wins, with a sideways gap counting double, then the best centered, and then the first in tab order. It never wraps.
+- **Steering into a group** lands on the item that the group remembers, if that lies in the direction too. `entry: :nearest` turns this off. If you give a group a rectangle, it competes by that, so a short row with the full width isn't skipped.
+- **When the focused item is lost,** the focus goes to the next sibling with something eligible, or else an earlier one, or else the parent, and then tries the same one level up. If that takes it into a group, it goes to the item that the group remembers, if any.
+- **When a trap closes,** the focus goes back to the earlier item, or to a neighbor if that was lost meanwhile.
+
+A move scans the tree. With 100,000 items, a tab took about 10 ms and a directional move 20 to 40 ms, and adding them all took 30 ms. Removing an item, or adding one before another, scans its siblings, so to clear a long list, remove its group.
+
+## What's proved
+The proofs cover calls that return. They're checked here for Int ids and for the demo's own type.
+- After every call, the focus is on an eligible item, or nowhere if there is none.
+- Removing a group removes exactly what's within it, and disabling one makes exactly that ineligible.
+- With wrapping on, a cycle of tabs visits each eligible item once, and tabbing backward undoes tabbing forward.
+- Closing the active trap restores the focus from before it opened, if that item is eligible. So does removing its group, unless that also removes the trap just under it.
+- A change to the tree that closes no trap leaves the focus where it is, if that item is still eligible. A call that fails changes nothing.
+- A directional move never takes the focus the wrong way.
+- Focusing a group goes to the item that `remembered` returns, if it's eligible.
+
+## What's only tested
+Random calls are compared with a plain model. That checks the order of the tab stops, what each group remembers, which traps stay open, removing several traps at once, and that steering moves whenever something lies that way. Examples check which neighbor steering chooses, and where a lost focus lands. That no call panics or loops forever is also only tested.
