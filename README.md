@@ -56,7 +56,7 @@ A change fails with a `Problem` if it names an unknown id, adds an id twice, goe
 A move scans the tree. With 100,000 items, a tab took about 10 ms and a directional move 20 to 40 ms, and adding them all took 30 ms. Removing an item, or adding one before another, scans its siblings, so to clear a long list, remove its group.
 
 ## What's proved
-The proofs cover calls that return. They're checked here for Int ids and for the demo's own type.
+The proofs cover calls that return. They're checked here for Int ids, and in part for the demo's own type.
 - After every call, the focus is on an eligible item, or nowhere if there is none.
 - Removing a group removes exactly what's within it, and disabling one makes exactly that ineligible.
 - With wrapping on, a cycle of tabs visits each eligible item once, and tabbing backward undoes tabbing forward.
@@ -66,4 +66,4 @@ The proofs cover calls that return. They're checked here for Int ids and for the
 - Focusing a group goes to the item that `remembered` returns, if it's eligible.
 
 ## What's only tested
-Random calls are compared with a plain model. That checks the order of the tab stops, what each group remembers, which traps stay open, removing several traps at once, and that steering moves whenever something lies that way. Examples check which neighbor steering chooses, and where a lost focus lands. That no call panics or loops forever is also only tested.
+Random calls are compared with a plain model. That checks the order of the tab stops, what each group remembers, which traps stay open, what becomes eligible after an add, an enable or a move, removing several traps at once, and that steering moves whenever something lies that way. Examples check which neighbor steering chooses, and where a lost focus lands. That no call panics or loops forever is also only tested.

@@ -147,6 +147,8 @@ pub fn FocusManager.remove(edit self, id: Id) fails Problem {
 // Moves id and everything within it to where `add` would put it. The focus goes along, unless its
 // item ends up disabled or outside the active trap, and then it goes to a former neighbor.
 pub fn FocusManager.relocate(edit self, id: Id, parent: Id?, before: Id? = none) fails Problem {
+  claim succeeds == (old @tree).can_relocate(id, parent, before)
+  claim if succeeds { @tree.parent(id) == parent }
   claim @keeps_focus_of(old self)
 
   stand_in = @stand_in_for(id)

@@ -338,11 +338,7 @@ pub fn Tree.remove(edit self, id: Id) -> List<Id> {
 
 // Makes id a child of parent, along with everything inside it.
 pub fn Tree.relocate(edit self, id: Id, parent: Id?, before: Id?) fails Problem {
-  claim succeeds
-    == ((old self).has(id)
-      and (old self).has_place(parent, before)
-      and before != id
-      and not (parent is some(group) and (old self).encloses(id, group)))
+  claim succeeds == (old self).can_relocate(id, parent, before)
   claim if succeeds {
     @parent(id) == parent and @settings(id) == (old self).settings(id)
   } else {
@@ -432,6 +428,11 @@ pub spec fn Tree.encloses(self, scope: Id?, id: Id) -> Bool {
 pub spec fn Tree.has_place(self, parent: Id?, before: Id?) -> Bool {
   (if parent is some(id) { @has(id) })
     and (if before is some(id) { @has(id) and @parent(id) == parent })
+}
+
+pub spec fn Tree.can_relocate(self, id: Id, parent: Id?, before: Id?) -> Bool {
+  is_into_itself = parent is some(group) and @encloses(id, group)
+  @has(id) and @has_place(parent, before) and before != id and not is_into_itself
 }
 
 // Whether id has the same parent and settings in both trees, or is in neither.
