@@ -251,11 +251,17 @@ fn tab_stop(from: Int, count: Int, is_forward: Bool, wraps: Bool) -> Int {
 
 // Moves to the start of the tab order, and returns whether the focus moved.
 pub fn FocusManager.focus_first(edit self) -> ignorable Bool {
+  claim @focused() == (old self).tab_order().first()
+  claim result == (@focused() != (old self).focused()) and @differs_only_in_position(old self)
+
   @position.move_to(@tree, @tab_order().first())
 }
 
 // Moves to the end of the tab order, and returns whether the focus moved.
 pub fn FocusManager.focus_last(edit self) -> ignorable Bool {
+  claim @focused() == (old self).tab_order().last()
+  claim result == (@focused() != (old self).focused()) and @differs_only_in_position(old self)
+
   @position.move_to(@tree, @tab_order().last())
 }
 

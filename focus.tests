@@ -101,6 +101,16 @@ test "without wrapping, tabbing stops at both ends" {
   expect form.focus_first() and form.focused() == "name"
 }
 
+test "the first and last items are those of the tab order, however deep they are" {
+  var form = form()
+  form.set_tab_position("list", 1)
+  form.add("hint", parent: "save")
+  expect form.focus_first() and form.focused() == "row 1" and not form.focus_first()
+  expect form.focus_last() and form.focused() == "hint" and not form.focus_last()
+  form.open_trap("list")
+  expect form.focus_last() and form.focused() == "row 3"
+}
+
 test "tabbing has nowhere to go with one item or none" {
   var form = FocusManager<Text>.new(wraps: each(true, false))
   expect not form.tab_forward() and not form.tab_backward() and not form.focus_last()

@@ -1,7 +1,7 @@
 // Runs random calls through the package and through a slow model that's written from SPEC.md and
 // NOTES.md. Where the spec leaves the choice open, the model only says what's allowed.
 
-import focus { Direction, FocusManager, Rect }
+import focus { Direction, FocusManager, Problem, Rect }
 
 // With few ids and a small screen, steps often meet.
 type Id = Int where 0 <= it <= 7
@@ -18,12 +18,16 @@ type Step =
   | place(Id, Spot?)
   | focus(Id)
   | tab(Bool)
+  | first
+  | last
+  | wrap(Bool)
   | steer(Direction)
   | open(Id)
   | close(Id)
 
 // Siblings are in the order of their rows. A trap is its root, and the focus from before it opened.
 data Model {
+  wraps: Bool,
   rows: List<Row> = [],
   traps: List<(Id, Id?)> = [],
   last_within: Map<Id, Id> = Map(),
@@ -70,19 +74,36 @@ fn Model.way_into(self, id: Id) -> Id? {
   @tab_order().first_where(other => @is_within(other, id))
 }
 
-fn Model.can_place(self, id: Id, parent: Id?, before: Id?) -> Bool {
-  if parent is some(group) and (not @has(group) or @is_within(group, id)) { return false }
-  sibling = before else return true
-  sibling != id and @rows.any(row => row.id == sibling and row.parent == parent)
+fn Model.problem_placing(self, id: Id, parent: Id?, before: Id?) -> Problem? {
+  if parent is some(group) and not @has(group) { return :unknown_parent }
+  is_sibling = before != id and @rows.any(row => row.id == before and row.parent == parent)
+  if before is not none and not is_sibling { return :not_a_sibling }
+  if parent is some(group) and @is_within(group, id) { :inside_itself } else { none }
 }
 
-fn Model.accepts(self, step: Step) -> Bool {
+fn Model.problem_with(self, step: Step) -> Problem? {
   match step {
-    :add(row, before) => not @has(row.id) and @can_place(row.id, row.parent, before)
-    :relocate(id, parent, before) => @has(id) and @can_place(id, parent, before)
-    :remove(id) | :enable(id, _) | :number(id, _) | :place(id, _) | :focus(id) => @has(id)
-    :open(id) => @has(id) and not @traps.any(trap => trap.0 == id)
-    :tab(_) | :steer(_) | :close(_) => true
+    :add(row, _) if @has(row.id) => :already_added
+    :add(row, before) => @problem_placing(row.id, row.parent, before)
+    :relocate(id, parent, before) if @has(id) => @problem_placing(id, parent, before)
+    :relocate(_, _, _) => :unknown_item
+    :open(id) if @is_trapped(id) => :already_trapped
+    :remove(id) | :enable(id, _) | :number(id, _) | :place(id, _) | :focus(id) | :open(id) => {
+      if @has(id) { none } else { :unknown_item }
+    }
+    :tab(_) | :first | :last | :wrap(_) | :steer(_) | :close(_) => none
+  }
+}
+
+fn Model.is_trapped(self, id: Id) -> Bool { @traps.any(trap => trap.0 == id) }
+
+// What a call returns, given where it left the focus. It's none for a call that has no result.
+fn Model.answer(self, step: Step, focused: Id?) -> Bool? {
+  match step {
+    :focus(id) => @way_into(id) is not none
+    :close(id) => @is_trapped(id)
+    :tab(_) | :first | :last | :steer(_) => focused != @focused
+    else => none
   }
 }
 
@@ -127,7 +148,7 @@ fn lies_toward(a: Spot, b: Spot, direction: Direction) -> Bool {
 }
 
 // Takes a step, and returns the items that may have the focus after it.
-fn Model.take_step(edit self, step: Step, wraps: Bool) -> List<Id> {
+fn Model.take_step(edit self, step: Step) -> List<Id> {
   var wanted = @focused
   match step {
     :add(row, before) => @put(row, before)
@@ -147,9 +168,12 @@ fn Model.take_step(edit self, step: Step, wraps: Bool) -> List<Id> {
     :tab(is_forward) => {
       order = if is_forward { @tab_order() } else { @tab_order().reversed() }
       if order.find_where(id => id == wanted) is some(at) {
-        wanted = order.get(at + 1) else if wraps { order[0] } else { order[at] }
+        wanted = order.get(at + 1) else if @wraps { order[0] } else { order[at] }
       }
     }
+    :first => wanted = @tab_order().first()
+    :last => wanted = @tab_order().last()
+    :wrap(wraps) => @wraps = wraps
     :steer(direction) => if not @lying_toward(direction).is_empty() {
       return @lying_toward(direction)
     }
@@ -167,7 +191,7 @@ fn rect_of(spot: Spot?) -> Rect? {
   spot.map(it => Rect { x: it.x, y: it.y, width: it.width, height: it.height })
 }
 
-fn call(edit real: FocusManager<Id>, step: Step) {
+fn call(edit real: FocusManager<Id>, step: Step) -> Bool? {
   match step {
     :add(row, before) => if row.is_group {
       real.add_group(row.id, row.parent, before, row.tab, rect_of(row.spot), row.is_enabled)
@@ -179,23 +203,34 @@ fn call(edit real: FocusManager<Id>, step: Step) {
     :enable(id, is_enabled) => real.set_enabled(id, is_enabled)
     :number(id, tab) => real.set_tab_position(id, tab)
     :place(id, spot) => real.set_rect(id, rect_of(spot))
-    :focus(id) => _ = real.focus(id)
-    :tab(is_forward) => _ = if is_forward { real.tab_forward() } else { real.tab_backward() }
-    :steer(direction) => _ = real.steer(direction)
+    :focus(id) => return real.focus(id)
+    :tab(is_forward) => return if is_forward { real.tab_forward() } else { real.tab_backward() }
+    :first => return real.focus_first()
+    :last => return real.focus_last()
+    :wrap(wraps) => real.set_wraps(wraps)
+    :steer(direction) => return real.steer(direction)
     :open(id) => real.open_trap(id)
-    :close(id) => _ = real.close_trap(id)
+    :close(id) => return real.close_trap(id)
   }
+
+  none
+}
+
+fn refusal(edit real: FocusManager<Id>, step: Step) -> Problem? {
+  _ = call(edit real, step) catch problem { return problem }
+  none
 }
 
 fn compare(steps: [Step], wraps: Bool) {
-  var real = FocusManager<Id>.new(wraps), model = Model {}
+  var real = FocusManager<Id>.new(wraps), model = Model { wraps }
   for step in steps {
     var allowed = if model.focused is some(id) { List.filled(1, id) } else { List<Id>() }
-    if model.accepts(step) {
-      call(edit real, step)
-      allowed = model.take_step(step, wraps)
+    if model.problem_with(step) is some(problem) {
+      expect refusal(edit real, step) == problem
     } else {
-      expect call(edit real, step) fails _
+      answer = call(edit real, step)
+      expect answer == model.answer(step, real.focused())
+      allowed = model.take_step(step)
     }
 
     expect if real.focused() is some(id) { allowed.has(id) } else { allowed.is_empty() }
@@ -211,6 +246,7 @@ fn compare(steps: [Step], wraps: Bool) {
     for id in 0..8 {
       expect real.has(id) == model.has(id) and real.is_eligible(id) == model.is_eligible(id)
       expect real.remembered(id) == model.remembered(id)
+      expect real.has_focus_within(id) == model.path(model.focused).any(row => row.id == id)
     }
   }
 }
