@@ -2,6 +2,7 @@
 // NOTES.md. Where the spec leaves the choice open, the model only says what's allowed.
 
 import focus { Direction, FocusManager, Problem, Rect }
+import random { Rng }
 
 // With few ids and a small screen, steps often meet.
 type Id = Int where 0 <= it <= 7
@@ -221,34 +222,36 @@ fn refusal(edit real: FocusManager<Id>, step: Step) -> Problem? {
   none
 }
 
-fn compare(steps: [Step], wraps: Bool) {
-  var real = FocusManager<Id>.new(wraps), model = Model { wraps }
-  for step in steps {
-    var allowed = if model.focused is some(id) { List.filled(1, id) } else { List<Id>() }
-    if model.problem_with(step) is some(problem) {
-      expect refusal(edit real, step) == problem
-    } else {
-      answer = call(edit real, step)
-      expect answer == model.answer(step, real.focused())
-      allowed = model.take_step(step)
-    }
+fn compare_step(edit real: FocusManager<Id>, edit model: Model, step: Step) {
+  var allowed = if model.focused is some(id) { List.filled(1, id) } else { List<Id>() }
+  if model.problem_with(step) is some(problem) {
+    expect refusal(edit real, step) == problem
+  } else {
+    answer = call(edit real, step)
+    expect answer == model.answer(step, real.focused())
+    allowed = model.take_step(step)
+  }
 
-    expect if real.focused() is some(id) { allowed.has(id) } else { allowed.is_empty() }
-    model.focused = real.focused()
-    if model.focused is some(id) {
-      for row in model.path(id) {
-        if row.id != id { model.last_within[row.id] = id }
-      }
-    }
-
-    expect real.tab_order() == model.tab_order()
-    expect real.active_trap() == model.traps.last()?.0
-    for id in 0..8 {
-      expect real.has(id) == model.has(id) and real.is_eligible(id) == model.is_eligible(id)
-      expect real.remembered(id) == model.remembered(id)
-      expect real.has_focus_within(id) == model.path(model.focused).any(row => row.id == id)
+  expect if real.focused() is some(id) { allowed.has(id) } else { allowed.is_empty() }
+  model.focused = real.focused()
+  if model.focused is some(id) {
+    for row in model.path(id) {
+      if row.id != id { model.last_within[row.id] = id }
     }
   }
+
+  expect real.tab_order() == model.tab_order()
+  expect real.active_trap() == model.traps.last()?.0
+  for id in 0..8 {
+    expect real.has(id) == model.has(id) and real.is_eligible(id) == model.is_eligible(id)
+    expect real.remembered(id) == model.remembered(id)
+    expect real.has_focus_within(id) == model.path(model.focused).any(row => row.id == id)
+  }
+}
+
+fn compare(steps: [Step], wraps: Bool) {
+  var real = FocusManager<Id>.new(wraps), model = Model { wraps }
+  for step in steps { compare_step(edit real, edit model, step) }
 }
 
 test "from an empty tree, it does what the model allows" (steps: List<Step>, wraps: Bool) {
@@ -271,4 +274,58 @@ test "from a full tree, it does what the model allows" (
   })
 
   compare(setup + steps, wraps)
+}
+
+fn draw_spot(edit rng: Rng) -> Spot? {
+  if rng.chance(0.15) { return none }
+  Spot { x: rng.below(4), y: rng.below(4), width: rng.below(3), height: rng.below(3) }
+}
+
+fn draw_tab(edit rng: Rng) -> Small? {
+  if rng.chance(0.3) { rng.below(4) } else { none }
+}
+
+// Mostly a group, and seldom an item.
+fn Model.draw_holder(self, edit rng: Rng) -> Id? {
+  is_any = rng.chance(0.2)
+  rng.choice(@rows.filter(row => is_any or row.is_group))?.id
+}
+
+// Draws a step that's likely to be accepted, and that keeps the tree full and mostly enabled.
+fn Model.draw_step(self, edit rng: Rng) -> Step {
+  id: Id = rng.below(8)
+  parent = if rng.chance(0.3) { none } else { @draw_holder(edit rng) }
+  siblings = @rows.filter(row => row.parent == parent)
+  before = if rng.chance(0.5) { rng.choice(siblings)?.id } else { none }
+  if not @has(id) {
+    (tab, spot) = (draw_tab(edit rng), draw_spot(edit rng))
+    return :add(Row { id, parent, is_group: rng.chance(0.35), is_enabled: true, tab, spot }, before)
+  }
+
+  // A step does the most when it's on the focused item, or on one that a trap would return to.
+  in_use = @traps.filter_map(trap => trap.1) + @path(@focused).map(row => row.id)
+  target = if rng.chance(0.6) { rng.choice(in_use) else id } else { id }
+  match rng.below(32) {
+    0..=1 => :remove(target)
+    2..=3 => :relocate(target, parent, before)
+    4..=5 => :enable(target, false)
+    6..=9 => :enable(rng.choice(@rows.filter(row => not row.is_enabled))?.id else id, true)
+    10 => :number(id, draw_tab(edit rng))
+    11..=12 => :place(id, draw_spot(edit rng))
+    13..=16 => :focus(id)
+    17..=18 => :tab(rng.chance(0.5))
+    19 => rng.choice([Step.first, :last, :wrap(not @wraps)]) else :first
+    20..=24 => :steer(Direction.all[rng.below(4)])
+    25..=27 => :open(@draw_holder(edit rng) else id)
+    else => :close(rng.choice(@traps)?.0 else id)
+  }
+}
+
+// Generated lists are too short to fill nested groups' memories, or to stack traps and then lose
+// the items that they'd return to.
+test "over a long session, it does what the model allows" (seed: u64) {
+  var real = FocusManager<Id>.new(), model = Model { wraps: true }, rng = random.new(seed)
+  for _ in 0..500 {
+    compare_step(edit real, edit model, model.draw_step(edit rng))
+  }
 }
