@@ -22,4 +22,5 @@
 - Closing a trap that's under another leaves the focus alone. If the upper one's earlier item is lost, it later returns to where the lower one would have.
 - Closing a trap doesn't disable its group, so those items stay in the tab order until they're removed or disabled.
 - A rectangle lies in a direction if it's wholly past the focused one, or is in line with it and has both edges further on.
+- Steering into nested groups goes by the outermost one: the first that has a rectangle in that direction, and the first that resumes and whose item lies that way. A group that the focus is already in doesn't count.
 - Steering does nothing if the focused item has no rectangle.

@@ -343,6 +343,46 @@ test "a remembered item that lies the wrong way is passed over" {
   expect menu.steer(:right) and menu.focused() == "a1"
 }
 
+// The group "page" holds the group "row" and the item "aside". The item "start" is outside it.
+//   start near far aside
+fn nested_page(entry: Entry = :remembered) -> FocusManager<Text> {
+  var menu = FocusManager<Text>.new()
+  menu.add("start", rect: tile(0, 0))
+  menu.add_group("page", entry: entry)
+  menu.add_group("row", parent: "page")
+  menu.add("near", parent: "row", rect: tile(1, 0))
+  menu.add("far", parent: "row", rect: tile(2, 0))
+  menu.add("aside", parent: "page", rect: tile(3, 0))
+  menu
+}
+
+test "steering into nested groups resumes the outermost one that asks for it" {
+  (entry, expected) = each((Entry.remembered, "aside"), (Entry.nearest, "far"))
+  var menu = nested_page(entry)
+  for id in ["far", "aside", "start"] { menu.focus(id) }
+  expect menu.steer(:right) and menu.focused() == expected
+}
+
+test "nested groups compete by the outermost rectangle that the focus isn't in" {
+  var menu = nested_page()
+  menu.add("rival", rect: tile(5, 0))
+  menu.set_rect("page", tile(6, 0))
+  menu.set_rect("row", tile(1, 0))
+  expect menu.steer(:right) and menu.focused() == "rival"
+  menu.focus("near")
+  expect menu.steer(:right) and menu.focused() == "far"
+}
+
+test "an item's rectangle doesn't stand for its children" {
+  var outline = FocusManager<Text>.new()
+  outline.add("far", rect: tile(1, 0))
+  outline.add("heading", rect: tile(0, 1))
+  outline.add("near", parent: "heading", rect: tile(1, 2))
+  outline.add("start", rect: tile(1, 3))
+  outline.focus("start")
+  expect outline.steer(:up) and outline.focused() == "near"
+}
+
 test "the focus follows its item into another group, which then remembers it" {
   var form = form()
   form.relocate("name", parent: "list", before: "row 3")

@@ -48,7 +48,7 @@ fn Move.regions(self, tree: Tree<Id>, scope: Id?) -> Map<Id, Id> {
     parent = tree.parent(id) else continue
     if regions.get(parent) is some(region) {
       regions[id] = region
-    } else if not @around.has(parent) and @can_reach(tree, parent) {
+    } else if tree.is_group(parent) and not @around.has(parent) and @can_reach(tree, parent) {
       regions[id] = parent
     }
   }

@@ -62,6 +62,8 @@ pub fn Tree.parent(self, id: Id) -> Id? { (try @nodes.get(id)).parent }
 
 pub fn Tree.settings(self, id: Id) -> Settings? { (try @nodes.get(id)).settings }
 
+pub fn Tree.is_group(self, id: Id) -> Bool { @settings(id)?.role is some(:group(_)) }
+
 pub fn Tree.rect(self, id: Id) -> Rect? { (try @nodes.get(id)).settings.rect }
 
 // Those with a tab position come first. The sort is stable, so ties stay in the tree's order.

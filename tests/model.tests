@@ -1,14 +1,24 @@
 // Runs random calls through the package and through a slow model that's written from SPEC.md and
 // NOTES.md. Where the spec leaves the choice open, the model only says what's allowed.
 
-import focus { Direction, FocusManager, Problem, Rect }
+import focus { Direction, Entry, FocusManager, Problem, Rect }
 import random { Rng }
 
 // With few ids and a small screen, steps often meet.
 type Id = Int where 0 <= it <= 7
 type Small = Int where 0 <= it <= 3
 data Spot { x: Small, y: Small, width: Small, height: Small }
-data Row { id: Id, parent: Id?, is_group: Bool, is_enabled: Bool, tab: Small?, spot: Spot? }
+
+// An item has no use for its entry.
+data Row {
+  id: Id,
+  parent: Id?,
+  is_group: Bool,
+  is_enabled: Bool,
+  tab: Small?,
+  spot: Spot?,
+  entry: Entry,
+}
 
 type Step =
   | add(Row, Id?)
@@ -46,6 +56,8 @@ fn Model.path(self, id: Id?) -> List<Row> {
 }
 
 fn Model.is_within(self, id: Id, group: Id) -> Bool { @path(id).any(row => row.id == group) }
+
+fn Model.has_focus_within(self, id: Id) -> Bool { @path(@focused).any(row => row.id == id) }
 
 fn Model.is_usable(self, id: Id) -> Bool {
   @row(id)?.is_group == false and @path(id).all(row => row.is_enabled)
@@ -125,9 +137,27 @@ fn Model.close_all(edit self, roots: [Id]) -> Id? {
   wanted
 }
 
-fn Model.lying_toward(self, direction: Direction) -> List<Id> {
-  from = @row(@focused else return [])?.spot else return []
-  @tab_order().filter(id => @row(id)?.spot is some(to) and lies_toward(from, to, direction))
+// What's above id but not above the focus, outermost first.
+fn Model.entered(self, id: Id) -> List<Row> {
+  @path(id).filter(row => row.id != id and not @has_focus_within(row.id))
+}
+
+fn Model.steering_target(self, direction: Direction) -> Id? {
+  from = try @row(try @focused)?.spot
+  ahead = @rows.filter_map(row => {
+    to = try row.spot
+    if lies_toward(from, to, direction) { (row.id, rank(from, to, direction)) } else { none }
+  })
+
+  ranks = Map.of_pairs(ahead)
+  candidates = @tab_order().filter(id => ranks.has(id))
+  nearest = try candidates.min_by(id => {
+    outermost = @entered(id).first_where(row => row.is_group and ranks.has(row.id))
+    (ranks[outermost?.id else id], ranks[id])
+  })
+
+  resuming = @entered(nearest).filter(row => row.is_group and row.entry == :remembered)
+  resuming.filter_map(row => @remembered(row.id)).first_where(id => candidates.has(id)) else nearest
 }
 
 fn transposed(spot: Spot) -> Spot {
@@ -140,10 +170,26 @@ fn lies_toward(a: Spot, b: Spot, direction: Direction) -> Bool {
     :up => lies_toward(b, a, :down)
     :down => lies_toward(transposed(a), transposed(b), :right)
     :right => {
-      shares_rows =
-        (a.y, a.height) == (b.y, b.height) or (a.y < b.y + b.height and b.y < a.y + a.height)
       (a.x + a.width <= b.x and a.x < b.x + b.width)
-        or (shares_rows and a.x < b.x and a.x + a.width < b.x + b.width)
+        or (share_rows(a, b) and a.x < b.x and a.x + a.width < b.x + b.width)
+    }
+  }
+}
+
+fn share_rows(a: Spot, b: Spot) -> Bool {
+  (a.y, a.height) == (b.y, b.height) or (a.y < b.y + b.height and b.y < a.y + a.height)
+}
+
+// Lower is better: in line, then near, then centered.
+fn rank(a: Spot, b: Spot, direction: Direction) -> (Bool, Int, Int) {
+  match direction {
+    :left => rank(b, a, :right)
+    :up => rank(b, a, :down)
+    :down => rank(transposed(a), transposed(b), :right)
+    :right => {
+      sideways = max(0, max(a.y, b.y) - min(a.y + a.height, b.y + b.height))
+      off_center = (2 * a.y + a.height) - (2 * b.y + b.height)
+      (not share_rows(a, b), b.x - (a.x + a.width) + 2 * sideways, off_center.abs())
     }
   }
 }
@@ -175,9 +221,7 @@ fn Model.take_step(edit self, step: Step) -> List<Id> {
     :first => wanted = @tab_order().first()
     :last => wanted = @tab_order().last()
     :wrap(wraps) => @wraps = wraps
-    :steer(direction) => if not @lying_toward(direction).is_empty() {
-      return @lying_toward(direction)
-    }
+    :steer(direction) => wanted = @steering_target(direction) else wanted
     :open(id) => {
       @traps.push((id, @focused))
       if not @tab_order().any(other => other == wanted) { wanted = @way_into(id) }
@@ -195,7 +239,15 @@ fn rect_of(spot: Spot?) -> Rect? {
 fn call(edit real: FocusManager<Id>, step: Step) -> Bool? {
   match step {
     :add(row, before) => if row.is_group {
-      real.add_group(row.id, row.parent, before, row.tab, rect_of(row.spot), row.is_enabled)
+      real.add_group(
+        row.id,
+        row.parent,
+        before,
+        row.tab,
+        rect_of(row.spot),
+        row.is_enabled,
+        row.entry,
+      )
     } else {
       real.add(row.id, row.parent, before, row.tab, rect_of(row.spot), row.is_enabled)
     }
@@ -245,7 +297,7 @@ fn compare_step(edit real: FocusManager<Id>, edit model: Model, step: Step) {
   for id in 0..8 {
     expect real.has(id) == model.has(id) and real.is_eligible(id) == model.is_eligible(id)
     expect real.remembered(id) == model.remembered(id)
-    expect real.has_focus_within(id) == model.path(model.focused).any(row => row.id == id)
+    expect real.has_focus_within(id) == model.has_focus_within(id)
   }
 }
 
@@ -268,7 +320,15 @@ test "from a full tree, it does what the model allows" (
   setup = List.filled_by(8, id => {
     parent: Id? = if parents[id] < id { parents[id] } else { none }
     Step.add(
-      Row { id, parent, is_group: id < 3, is_enabled: true, tab: none, spot: spots[id] },
+      Row {
+        id,
+        parent,
+        is_group: id < 3,
+        is_enabled: true,
+        tab: none,
+        spot: spots[id],
+        entry: :remembered,
+      },
       none,
     )
   })
@@ -299,7 +359,11 @@ fn Model.draw_step(self, edit rng: Rng) -> Step {
   before = if rng.chance(0.5) { rng.choice(siblings)?.id } else { none }
   if not @has(id) {
     (tab, spot) = (draw_tab(edit rng), draw_spot(edit rng))
-    return :add(Row { id, parent, is_group: rng.chance(0.35), is_enabled: true, tab, spot }, before)
+    entry: Entry = if rng.chance(0.3) { :nearest } else { :remembered }
+    return :add(
+      Row { id, parent, is_group: rng.chance(0.35), is_enabled: true, tab, spot, entry },
+      before,
+    )
   }
 
   // A step does the most when it's on the focused item, or on one that a trap would return to.
