@@ -18,8 +18,11 @@
 ## Other rules
 - An id that's removed and added again counts as the same item, for a trap's earlier focus and for the memory of a group that it's put back in. A removed group's own memory is dropped.
 - A group remembers any visit, including one that the focus made by itself, such as to the first item added.
+- A lost focus that enters nested groups resumes the outermost one whose item is eligible. A group that the focus was already in doesn't count.
+- An item with children remembers them too, for `remembered` and for a lost focus. `focus` and steering treat it as just an item.
+- If a trap's earlier item is removed, its neighbor is chosen then, among what the trap below allows. If it's only disabled or moved, its neighbor is chosen when the trap closes. With no neighbor, the focus makes for the first item.
 - A trap can be anywhere in the tree, and needn't be inside the one below it. It can be on an item, which then counts as inside it.
-- Closing a trap that's under another leaves the focus alone. If the upper one's earlier item is lost, it later returns to where the lower one would have.
+- Closing a trap that's under another leaves the focus alone. If the upper one's earlier item is lost, it later returns to where the lower one would have. If several closed under it, it tries their earlier items from the top down.
 - Closing a trap doesn't disable its group, so those items stay in the tab order until they're removed or disabled.
 - A rectangle lies in a direction if it's wholly past the focused one, or is in line with it and has both edges further on.
 - Steering into nested groups goes by the outermost one: the first that has a rectangle in that direction, and the first that resumes and whose item lies that way. A group that the focus is already in doesn't count.

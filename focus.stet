@@ -8,7 +8,7 @@ pub module
 import ./geometry
 import ./position { Position }
 import ./steering
-import ./traps { Trap, Traps }
+import ./traps { Traps }
 import ./tree { Settings, Tree }
 
 // Has the fields x, y, width and height. x grows to the right, and y downward.
@@ -138,7 +138,7 @@ pub fn FocusManager.remove(edit self, id: Id) fails Problem {
   @traps.vacate(@tree, id)
   @position.forget(@tree.remove(id))
   if @traps.close_missing(@tree) is some(closed) {
-    @position.settle(@tree, @traps.scope(), closed.earlier, closed.stand_ins(@tree, @traps.scope()))
+    @position.return_from(@tree, @traps.scope(), closed)
   } else {
     @position.settle(@tree, @traps.scope(), @position.current, [stand_in])
   }
@@ -282,9 +282,12 @@ pub fn FocusManager.steer(edit self, direction: Direction) -> ignorable Bool {
 pub fn FocusManager.open_trap(edit self, group: Id) fails Problem {
   claim succeeds == ((old self).has(group) and (old @traps).find(group) is none)
   claim if succeeds {
-    @traps.stack
-      == old @traps.stack
-        + [Trap { root: group, earlier: (old self).focused(), fallback: (old self).focused() }]
+    @traps.stack.last() is some(top)
+      and @traps.stack == old @traps.stack + [top]
+      and top.root == group
+      and top.earlier.size <= 1
+      and top.earlier.first() == (old self).focused()
+      and top.fallback == (old self).focused()
   }
 
   claim @keeps_focus_of(old self)
@@ -307,9 +310,7 @@ pub fn FocusManager.close_trap(edit self, group: Id) -> ignorable Bool {
   }
 
   index = @traps.find(group) else return false
-  if @traps.close(index) is some(closed) {
-    @position.settle(@tree, @traps.scope(), closed.earlier, closed.stand_ins(@tree, @traps.scope()))
-  }
+  if @traps.close(index) is some(closed) { @position.return_from(@tree, @traps.scope(), closed) }
 
   true
 }
@@ -328,10 +329,13 @@ spec fn FocusManager.keeps_focus_of(self, before: FocusManager<Id>) -> Bool {
   if before.focused() is some(id) and @is_eligible(id) { @focused() == id }
 }
 
-// Whether the focus is back where it was before the active trap opened, if that's still eligible.
+// Whether the focus is back on the first of the active trap's earlier items that's still eligible.
 spec fn FocusManager.restores_focus_of(self, before: FocusManager<Id>) -> Bool {
-  if before.traps.stack.last() is some(trap) and trap.earlier is some(id) and @is_eligible(id) {
-    @focused() == id
+  trap = before.traps.stack.last() else return true
+  every i, id in trap.earlier {
+    if @is_eligible(id) and every better in trap.earlier[..i] { not @is_eligible(better) } {
+      @focused() == id
+    }
   }
 }
 

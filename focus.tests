@@ -55,6 +55,25 @@ test "a lost focus enters a visited group where it left off" {
   expect form.focused() == "row 2"
 }
 
+test "a lost focus resumes the outermost group that it enters" {
+  var form = form()
+  form.add_group("tools", parent: "list")
+  for tool in ["cut", "paste"] { form.add(tool, parent: "tools") }
+  for id in ["cut", "row 2", "save"] { form.focus(id) }
+  form.remove("save")
+  expect form.focused() == "row 2"
+}
+
+test "a lost focus resumes an item that has children, as it would a group" {
+  var form = form()
+  for id in ["first", "second"] { form.add(id, parent: "save") }
+  form.add("last")
+  for id in ["first", "save", "last"] { form.focus(id) }
+  expect form.remembered("save") == "first"
+  form.remove("last")
+  expect form.focused() == "first"
+}
+
 test "an item takes over from its only child" {
   var form = form()
   form.add("detail", parent: "row 2")
@@ -236,6 +255,43 @@ test "a dialog that outlives the one below it returns to where that one would ha
   expect form.focused() == "row 3"
 }
 
+test "a dialog that outlives the one below it returns to that one's item, though it was rebuilt" {
+  var form = form()
+  form.focus("row 2")
+  open_dialog(edit form, "ask")
+  open_dialog(edit form, "sure")
+  form.remove("row 2")
+  form.add("row 2", parent: "list")
+  form.remove("ask")
+  form.remove("sure")
+  expect form.focused() == "row 2"
+}
+
+test "a dialog that outlives two returns to the latest item that's left, whichever closed first" {
+  var form = form()
+  form.focus("row 2")
+  for name in ["ask", "check", "sure"] { open_dialog(edit form, name) }
+  for name in each(["ask", "check"], ["check", "ask"]) { form.close_trap(name) }
+  form.remove("check")
+  is_ask_kept = each(true, false)
+  form.set_enabled("ask", is_ask_kept)
+  form.remove("sure")
+  expect form.focused() == if is_ask_kept { "ask yes" } else { "row 2" }
+}
+
+test "dialogs that keep replacing each other don't pile up a way back" {
+  var form = form()
+  open_dialog(edit form, "a")
+  for _ in 0..20 {
+    for (next, last) in [("b", "a"), ("a", "b")] {
+      open_dialog(edit form, next)
+      form.remove(last)
+    }
+  }
+
+  expect form.traps.stack[0].earlier == ["b yes", "a yes", "name"]
+}
+
 test "removing two traps at once goes back past both" {
   var form = form()
   open_dialog(edit form, "ask")
@@ -252,6 +308,31 @@ test "if the earlier item is lost while a dialog is up, the focus returns to its
   if each(true, false) { form.remove("row 2") } else { form.set_enabled("row 2", false) }
   form.remove("delete")
   expect form.focused() == "row 3"
+}
+
+test "a group around a closed dialog doesn't keep the focus in that dialog" {
+  var form = form()
+  form.focus("row 1")
+  form.add("ok", parent: "list")
+  form.open_trap("ok")
+  form.remove("row 1")
+  expect form.close_trap("ok") and form.focused() == "row 2"
+}
+
+test "an earlier item that's removed is replaced from inside the trap below" {
+  var form = form()
+  form.focus("row 3")
+  form.add_group("ask", before: "save")
+  form.add_group("buttons", parent: "ask")
+  for id in ["yes", "no"] { form.add(id, parent: "buttons") }
+  form.add("link", parent: "ask")
+  form.open_trap("ask")
+  form.focus("link")
+  open_dialog(edit form, "sure")
+  form.set_enabled("buttons", false)
+  form.remove("link")
+  form.set_enabled("buttons", true)
+  expect form.close_trap("sure") and form.focused() == "yes"
 }
 
 test "an item that's rebuilt while a dialog is up gets the focus back" {

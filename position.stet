@@ -1,5 +1,6 @@
 // Where the focus is, and where it last was in each group. The one way to move it updates both.
 
+import ./traps { Trap }
 import ./tree { Tree }
 
 // What's remembered may since have been disabled or removed, so it's checked when it's recalled.
@@ -47,6 +48,11 @@ pub fn Position.settle(edit self, tree: Tree<Id>, scope: Id?, wanted: Id?, stand
 
   first = tree.tab_order(scope).first() else return @go_to(tree, none)
   @resume(tree, scope, first)
+}
+
+// Goes back to where it was before a trap that has now closed.
+pub fn Position.return_from(edit self, tree: Tree<Id>, scope: Id?, closed: Trap<Id>) {
+  @settle(tree, scope, closed.way_back(tree, scope), closed.stand_ins(tree, scope))
 }
 
 // Goes to id, unless that enters a group which remembers another item. Landing on the group's edge

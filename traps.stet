@@ -2,10 +2,11 @@
 
 import ./tree { Problem, Tree }
 
-// `earlier` had the focus when the trap opened, and `fallback` is where to look if it can't have it
-// back. They start out the same, but the fallback moves on when its item is removed, since after
-// that there'd be no telling what was near it.
-pub data Trap<Id: Key + Copy + Owned> { root: Id, earlier: Id?, fallback: Id? }
+// `earlier` has the items to go back to, best first: the one that had the focus when the trap
+// opened, and then those of the traps that have closed under it. `fallback` is where to look if
+// none of them can have the focus. It starts out as the earlier item, but moves on when that's
+// removed, since afterward there'd be no telling what was near it.
+pub data Trap<Id: Key + Copy + Owned> { root: Id, earlier: List<Id>, fallback: Id? }
 
 pub type Traps<Id: Key + Copy + Owned> { pub readonly stack: List<Trap<Id>> }
   // A root names just one trap.
@@ -26,7 +27,8 @@ pub fn Traps.find(self, root: Id) -> Int? { @stack.find_where(trap => trap.root 
 
 pub fn Traps.open(edit self, root: Id, focused: Id?) fails Problem {
   if @find(root) is not none { fail :already_trapped }
-  @stack.push(Trap { root, earlier: focused, fallback: focused })
+  earlier: List<Id> = if focused is some(id) { [id] } else { [] }
+  @stack.push(Trap { root, earlier, fallback: focused })
 }
 
 // Returns the trap if it was the active one. Otherwise the trap above it takes over its way back.
@@ -36,7 +38,9 @@ pub fn Traps.close(edit self, index: Int) -> Trap<Id>? {
 
   closed = @stack.remove(index)
   if index == @stack.size { return closed }
-  @stack[index].fallback = closed.fallback
+  edit above = @stack[index]
+  above.earlier.append(closed.earlier.filter(id => not above.earlier.has(id)))
+  above.fallback = closed.fallback
   none
 }
 
@@ -89,17 +93,26 @@ pub fn Traps.close_missing(edit self, tree: Tree<Id>) -> Trap<Id>? {
   last_active
 }
 
-// Where the focus should go if it can't go back to the earlier item, best first.
+// The first of the earlier items that can have the focus back.
+pub fn Trap.way_back(self, tree: Tree<Id>, scope: Id?) -> Id? {
+  @earlier.first_where(id => tree.is_eligible(id, scope))
+}
+
+// Where the focus should go if it can't go back to an earlier item, best first.
 pub fn Trap.stand_ins(self, tree: Tree<Id>, scope: Id?) -> List<Id?> {
   near = if @fallback is some(id) { tree.neighbor(id, scope) } else { none }
   [@fallback, near]
 }
 
-// Whether each of these traps was open before, with the same earlier focus.
+// Whether each of these traps was open before, and would still go back to the same item first.
 pub spec fn Traps.is_subset_of(self, before: Traps<Id>) -> Bool {
   every trap in @stack {
-    any former in before.stack { former.root == trap.root and former.earlier == trap.earlier }
+    any former in before.stack { trap.continues(former) }
   }
+}
+
+pub spec fn Trap.continues(self, former: Trap<Id>) -> Bool {
+  @root == former.root and (former.earlier.is_empty() or @earlier.first() == former.earlier.first())
 }
 
 pub spec fn Traps.loses_just_the_top(self, tree: Tree<Id>) -> Bool {

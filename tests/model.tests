@@ -1,5 +1,5 @@
-// Runs random calls through the package and through a slow model that's written from SPEC.md and
-// NOTES.md. Where the spec leaves the choice open, the model only says what's allowed.
+// Runs random calls through the package and through a slow model that's written from SPEC.md,
+// README.md and NOTES.md. The model says exactly where the focus is after each one.
 
 import focus { Direction, Entry, FocusManager, Problem, Rect }
 import random { Rng }
@@ -36,11 +36,15 @@ type Step =
   | open(Id)
   | close(Id)
 
-// Siblings are in the order of their rows. A trap is its root, and the focus from before it opened.
+// `earlier` had the focus when the trap opened, and `near` is that or what has taken its place. A
+// trap that closes under another stays in the list, no longer open, until that one closes too.
+data Trap { root: Id, earlier: Id?, near: Id?, is_open: Bool = true }
+
+// Siblings are in the order of their rows.
 data Model {
   wraps: Bool,
   rows: List<Row> = [],
-  traps: List<(Id, Id?)> = [],
+  traps: List<Trap> = [],
   last_within: Map<Id, Id> = Map(),
   focused: Id? = none,
 }
@@ -59,18 +63,43 @@ fn Model.is_within(self, id: Id, group: Id) -> Bool { @path(id).any(row => row.i
 
 fn Model.has_focus_within(self, id: Id) -> Bool { @path(@focused).any(row => row.id == id) }
 
+fn Model.is_above_focus(self, id: Id) -> Bool { id != @focused and @has_focus_within(id) }
+
 fn Model.is_usable(self, id: Id) -> Bool {
   @row(id)?.is_group == false and @path(id).all(row => row.is_enabled)
 }
 
-fn Model.is_eligible(self, id: Id) -> Bool {
-  @is_usable(id) and (@traps.is_empty() or @is_within(id, @traps[@traps.size - 1].0))
+fn Model.is_inside(self, id: Id, trap: Id?) -> Bool {
+  trap is none or @path(id).any(row => row.id == trap)
 }
 
-fn Model.tab_order(self) -> List<Id> {
-  @rows.map(row => row.id).filter(id => @is_eligible(id)).sorted_by(id => {
+fn active_root(traps: [Trap]) -> Id? { traps.last_where(trap => trap.is_open)?.root }
+
+fn Model.is_eligible(self, id: Id) -> Bool {
+  @is_usable(id) and @is_inside(id, active_root(@traps))
+}
+
+// Every item and group, enabled or not, in tab order.
+fn Model.outline(self) -> List<Id> {
+  @rows.map(row => row.id).sorted_by(id => {
     @path(id).map(row => (row.tab is none, row.tab else 0, @rows.find(row) else 0))
   })
+}
+
+fn Model.tab_order(self) -> List<Id> { @outline().filter(id => @is_eligible(id)) }
+
+// Of the items outside `lost`, those that share the most ancestors with it come first. Among them,
+// it's the next in tab order, or else the one before.
+fn Model.neighbor(self, lost: Id, trap: Id?) -> Id? {
+  if not @is_inside(lost, trap) { return none }
+  outline = @outline()
+  at = try outline.find(lost)
+  outline
+    .filter(id => @is_usable(id) and @is_inside(id, trap) and not @is_within(id, lost))
+    .min_by(id => {
+      offset = (outline.find(id) else at) - at
+      (-@path(id).count(row => @is_within(lost, row.id)), offset < 0, offset.abs())
+    })
 }
 
 fn Model.remembered(self, group: Id) -> Id? {
@@ -108,7 +137,7 @@ fn Model.problem_with(self, step: Step) -> Problem? {
   }
 }
 
-fn Model.is_trapped(self, id: Id) -> Bool { @traps.any(trap => trap.0 == id) }
+fn Model.is_trapped(self, id: Id) -> Bool { @traps.any(trap => trap.is_open and trap.root == id) }
 
 // What a call returns, given where it left the focus. It's none for a call that has no result.
 fn Model.answer(self, step: Step, focused: Id?) -> Bool? {
@@ -125,21 +154,36 @@ fn Model.put(edit self, row: Row, before: Id?) {
   @rows.insert(@rows.find_where(other => other.id == before) else @rows.size, row)
 }
 
-// Returns the focus from before the outermost of the traps that were closed off the top.
-fn Model.close_all(edit self, roots: [Id]) -> Id? {
-  var wanted = @focused
-  while @traps.last() is some((root, earlier)) and roots.has(root) {
-    wanted = earlier
+// Closes the traps on these roots, and returns those that come off the top, from the top down.
+fn Model.close_all(edit self, roots: [Id]) -> List<Trap> {
+  var unwound = List<Trap>()
+  while @traps.last() is some(top) and (not top.is_open or roots.has(top.root)) {
+    // Each open trap that closes overrides the one that was over it.
+    if top.is_open { unwound.clear() }
+    unwound.push(top)
     @traps.pop()
   }
 
-  @traps.retain(trap => not roots.has(trap.0))
-  wanted
+  for edit trap in @traps {
+    if roots.has(trap.root) { trap.is_open = false }
+  }
+
+  unwound
+}
+
+// Gives the focus to the first wanted item that's eligible. Failing those it makes for `near`, or
+// else for the first item, and resumes any group that this takes it into.
+fn Model.land(self, wanted: [Id?], near: Id?, before: Model) -> Id? {
+  order = @tab_order()
+  if wanted.filter_map(id => id).first_where(id => order.has(id)) is some(id) { return id }
+  goal = try (order.first_where(id => id == near) else order.first())
+  entered = @path(goal).filter(row => row.id != goal and not before.is_above_focus(row.id))
+  entered.filter_map(row => @remembered(row.id)).first_where(id => order.has(id)) else goal
 }
 
 // What's above id but not above the focus, outermost first.
 fn Model.entered(self, id: Id) -> List<Row> {
-  @path(id).filter(row => row.id != id and not @has_focus_within(row.id))
+  @path(id).filter(row => row.id != id and not @is_above_focus(row.id))
 }
 
 fn Model.steering_target(self, direction: Direction) -> Id? {
@@ -194,16 +238,22 @@ fn rank(a: Spot, b: Spot, direction: Direction) -> (Bool, Int, Int) {
   }
 }
 
-// Takes a step, and returns the items that may have the focus after it.
-fn Model.take_step(edit self, step: Step) -> List<Id> {
-  var wanted = @focused
+fn Model.take_step(edit self, step: Step) {
+  before_step = self
+  var wanted = @focused, unwound = List<Trap>()
   match step {
     :add(row, before) => @put(row, before)
     :remove(id) => {
       gone = @rows.map(row => row.id).filter(other => @is_within(other, id))
+      for at, trap in before_step.traps {
+        if trap.near is some(near) and gone.has(near) {
+          @traps[at].near = @neighbor(id, active_root(@traps[..at]))
+        }
+      }
+
       @rows.retain(row => not gone.has(row.id))
       @last_within.retain((group, _) => not gone.has(group))
-      wanted = @close_all(gone)
+      unwound = @close_all(gone)
     }
     :relocate(id, parent, before) => if @row(id) is some(row) {
       @put(Row { ..row, parent }, before)
@@ -223,13 +273,35 @@ fn Model.take_step(edit self, step: Step) -> List<Id> {
     :wrap(wraps) => @wraps = wraps
     :steer(direction) => wanted = @steering_target(direction) else wanted
     :open(id) => {
-      @traps.push((id, @focused))
+      @traps.push(Trap { root: id, earlier: @focused, near: @focused })
       if not @tab_order().any(other => other == wanted) { wanted = @way_into(id) }
     }
-    :close(id) => wanted = @close_all([id])
+    :close(id) => unwound = @close_all([id])
   }
 
-  if wanted is some(id) and @is_eligible(id) { [id] } else { @tab_order() }
+  @focused = if unwound.last() is some(lowest) {
+    @land(unwound.map(trap => trap.earlier), @at_or_beside(lowest.near), before_step)
+  } else {
+    @land([wanted], before_step.stand_in(step), before_step)
+  }
+
+  focused = @focused else return
+  for row in @path(focused) {
+    if row.id != focused { @last_within[row.id] = focused }
+  }
+}
+
+fn Model.at_or_beside(self, near: Id?) -> Id? {
+  id = try near
+  if @is_eligible(id) { id } else { @neighbor(id, active_root(@traps)) }
+}
+
+// Where the focus would head if this step took its item away.
+fn Model.stand_in(self, step: Step) -> Id? {
+  match step {
+    :remove(id) | :relocate(id, _, _) | :enable(id, false) => @neighbor(id, active_root(@traps))
+    else => none
+  }
 }
 
 fn rect_of(spot: Spot?) -> Rect? {
@@ -275,25 +347,17 @@ fn refusal(edit real: FocusManager<Id>, step: Step) -> Problem? {
 }
 
 fn compare_step(edit real: FocusManager<Id>, edit model: Model, step: Step) {
-  var allowed = if model.focused is some(id) { List.filled(1, id) } else { List<Id>() }
   if model.problem_with(step) is some(problem) {
     expect refusal(edit real, step) == problem
   } else {
     answer = call(edit real, step)
     expect answer == model.answer(step, real.focused())
-    allowed = model.take_step(step)
+    model.take_step(step)
   }
 
-  expect if real.focused() is some(id) { allowed.has(id) } else { allowed.is_empty() }
-  model.focused = real.focused()
-  if model.focused is some(id) {
-    for row in model.path(id) {
-      if row.id != id { model.last_within[row.id] = id }
-    }
-  }
-
+  expect real.focused() == model.focused
   expect real.tab_order() == model.tab_order()
-  expect real.active_trap() == model.traps.last()?.0
+  expect real.active_trap() == active_root(model.traps)
   for id in 0..8 {
     expect real.has(id) == model.has(id) and real.is_eligible(id) == model.is_eligible(id)
     expect real.remembered(id) == model.remembered(id)
@@ -306,12 +370,12 @@ fn compare(steps: [Step], wraps: Bool) {
   for step in steps { compare_step(edit real, edit model, step) }
 }
 
-test "from an empty tree, it does what the model allows" (steps: List<Step>, wraps: Bool) {
+test "from an empty tree, it does what the model does" (steps: List<Step>, wraps: Bool) {
   compare(steps, wraps)
 }
 
 // Random steps seldom build much of a tree, so this starts with every id in use. 0 to 2 are groups.
-test "from a full tree, it does what the model allows" (
+test "from a full tree, it does what the model does" (
   parents: [Small; 8],
   spots: [Spot; 8],
   steps: List<Step>,
@@ -367,7 +431,7 @@ fn Model.draw_step(self, edit rng: Rng) -> Step {
   }
 
   // A step does the most when it's on the focused item, or on one that a trap would return to.
-  in_use = @traps.filter_map(trap => trap.1) + @path(@focused).map(row => row.id)
+  in_use = @traps.filter_map(trap => trap.earlier) + @path(@focused).map(row => row.id)
   target = if rng.chance(0.6) { rng.choice(in_use) else id } else { id }
   match rng.below(32) {
     0..=1 => :remove(target)
@@ -381,13 +445,13 @@ fn Model.draw_step(self, edit rng: Rng) -> Step {
     19 => rng.choice([Step.first, :last, :wrap(not @wraps)]) else :first
     20..=24 => :steer(Direction.all[rng.below(4)])
     25..=27 => :open(@draw_holder(edit rng) else id)
-    else => :close(rng.choice(@traps)?.0 else id)
+    else => :close(rng.choice(@traps.filter(trap => trap.is_open))?.root else id)
   }
 }
 
 // Generated lists are too short to fill nested groups' memories, or to stack traps and then lose
 // the items that they'd return to.
-test "over a long session, it does what the model allows" (seed: u64) {
+test "over a long session, it does what the model does" (seed: u64) {
   var real = FocusManager<Id>.new(), model = Model { wraps: true }, rng = random.new(seed)
   for _ in 0..500 {
     compare_step(edit real, edit model, model.draw_step(edit rng))
