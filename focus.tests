@@ -319,20 +319,19 @@ test "a group around a closed dialog doesn't keep the focus in that dialog" {
   expect form.close_trap("ok") and form.focused() == "row 2"
 }
 
-test "an earlier item that's removed is replaced from inside the trap below" {
+test "what stands in for an earlier item comes from inside the trap below" {
   var form = form()
-  form.focus("row 3")
   form.add_group("ask", before: "save")
-  form.add_group("buttons", parent: "ask")
-  for id in ["yes", "no"] { form.add(id, parent: "buttons") }
-  form.add("link", parent: "ask")
+  for id in ["yes", "no", "link"] { form.add(id, parent: "ask", is_enabled: id == "link") }
   form.open_trap("ask")
-  form.focus("link")
   open_dialog(edit form, "sure")
-  form.set_enabled("buttons", false)
   form.remove("link")
-  form.set_enabled("buttons", true)
-  expect form.close_trap("sure") and form.focused() == "yes"
+  for id in ["yes", "no"] { form.set_enabled(id, true) }
+
+  // If "save" had stood in for the link, these would hand its place on to "no".
+  form.remove("save")
+  form.remove("sure")
+  expect form.focused() == "yes"
 }
 
 test "an item that's rebuilt while a dialog is up gets the focus back" {

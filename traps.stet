@@ -51,6 +51,17 @@ pub fn Traps.vacate(edit self, tree: Tree<Id>, id: Id) {
     trap.root == (old @stack)[i].root and trap.earlier == (old @stack)[i].earlier
   }
 
+  // A fallback that moves stays within the trap below, which will be active when it's needed.
+  claim every i, trap in @stack {
+    if (old @stack)[i].fallback is some(former) and tree.encloses(id, former) {
+      if trap.fallback is some(next) {
+        tree.qualifies(next, (old self).scope_below(i)) and not tree.encloses(id, next)
+      }
+    } else {
+      trap.fallback == (old @stack)[i].fallback
+    }
+  }
+
   for index in 0..@stack.size {
     if @stack[index].fallback is some(fallback) and tree.is_inside(fallback, id) {
       @stack[index].fallback = tree.neighbor(id, @scope_below(index))

@@ -194,23 +194,60 @@ pub fn Tree.tab_order(self, scope: Id?) -> List<Id> {
 // Finds the closest eligible item outside id, to stand in for it. That's in a later sibling, or
 // else an earlier one, or else it's the parent. Failing those, the parent's neighbor will do.
 pub fn Tree.neighbor(self, id: Id, scope: Id?) -> Id? {
+  claim if result is some(found) { @qualifies(found, scope) and not @encloses(id, found) }
+  claim if @encloses(scope, id) { @is_closest_outside(result, id, scope) }
+
   if not @is_inside(id, scope) { return none }
 
   var at = id
   while at != scope {
-    parent = @parent(at)
-    siblings = @children_in_tab_order(parent)
-    index = siblings.find(at) else panic("a parent lists all of its children")
-    for sibling in siblings[index + 1..] {
-      if @tab_order(sibling).first() is some(first) { return first }
+    invariant @encloses(scope, at) and @encloses(at, id)
+    invariant every other: Id {
+      if @qualifies(other, scope) and @encloses(at, other) { @encloses(id, other) }
     }
 
-    for sibling in reverse siblings[..index] {
-      if @tab_order(sibling).last() is some(last) { return last }
+    decreases @nodes[at].depth
+
+    parent = @parent(at)
+    proof siblings_are_closest(self, id, at, scope)
+    siblings = @children_in_tab_order(parent)
+    index = siblings.find(at) else panic("a parent lists all of its children")
+    if @nearest_in_siblings(siblings, index) is some(found) { return found }
+    prove every other: Id {
+      if @qualifies(other, scope) and @encloses(parent, other) and other != parent {
+        @encloses(id, other)
+      }
+    } by {
+      spec child = @child_toward(parent, other)
+      prove siblings.count_of(child) > 0
+      count_of_positive(siblings, child)
+      prove @qualifies(other, child)
+      prove child == at
     }
 
     at = try parent
     if @is_eligible(at, scope) { return at }
+  }
+
+  none
+}
+
+// The first eligible item in the siblings after an index, or else the last in those before it.
+fn Tree.nearest_in_siblings(self, siblings: [Id], index: Int) -> Id? {
+  claim if result is some(found) {
+    any i, sibling in siblings { i != index and @qualifies(found, sibling) }
+  } else {
+    every i, sibling in siblings {
+      i == index or every other: Id { not @qualifies(other, sibling) }
+    }
+  }
+
+  for sibling in siblings[index + 1..] {
+    if @tab_order(sibling).first() is some(first) { return first }
+  }
+
+  for sibling in reverse siblings[..index] {
+    if @tab_order(sibling).last() is some(last) { return last }
   }
 
   none
@@ -425,6 +462,18 @@ pub spec fn Tree.qualifies(self, id: Id, scope: Id?) -> Bool {
 
 pub spec fn Tree.encloses(self, scope: Id?, id: Id) -> Bool {
   @nodes.has(id) and (scope is none or (scope is some(group) and descends(@nodes, id, group)))
+}
+
+// Whether `found` is in each group around id, up to the top, that has an eligible item outside id.
+pub spec fn Tree.is_closest_outside(self, found: Id?, id: Id, scope: Id?) -> Bool {
+  every other: Id, group: Id? {
+    if @qualifies(other, scope)
+        and not @encloses(id, other)
+        and @encloses(group, id)
+        and @encloses(group, other) {
+      found is some(item) and @encloses(group, item)
+    }
+  }
 }
 
 pub spec fn Tree.has_place(self, parent: Id?, before: Id?) -> Bool {

@@ -84,3 +84,74 @@ pub proof fn liveness_means_all_enabled<Id: Key + Copy + Owned>(tree: Tree<Id>, 
 
   if tree.parent(id) is some(parent) { liveness_means_all_enabled(tree, parent) }
 }
+
+// Of two things that are both around an item, one is around the other.
+proof fn ancestors_are_in_line<Id: Key + Copy + Owned>(tree: Tree<Id>, id: Id, a: Id, b: Id) {
+  decreases if tree.nodes.has(id) { tree.nodes[id].depth + 1 } else { 0 }
+  claim if tree.encloses(a, id) and tree.encloses(b, id) {
+    tree.encloses(a, b) or tree.encloses(b, a)
+  }
+
+  if tree.parent(id) is some(parent) { ancestors_are_in_line(tree, parent, a, b) }
+}
+
+// The child of `parent` that has id inside it.
+spec fn Tree.child_toward(self, parent: Id?, id: Id) -> Id {
+  decreases if @nodes.has(id) { @nodes[id].depth + 1 } else { 0 }
+  claim if @encloses(parent, id) and id != parent {
+    @encloses(result, id) and @parent(result) == parent
+  }
+
+  above = @parent(id) else return id
+  if above == parent { id } else { @child_toward(parent, above) }
+}
+
+// If a search for id's neighbor has found nothing up to `at`, the rest of at's parent is closest.
+proof fn siblings_are_closest<Id: Key + Copy + Owned>(tree: Tree<Id>, id: Id, at: Id, scope: Id?) {
+  require at != scope, tree.encloses(scope, at), tree.encloses(at, id)
+  require every other: Id {
+    if tree.qualifies(other, scope) and tree.encloses(at, other) { tree.encloses(id, other) }
+  }
+
+  claim every found: Id {
+    if tree.encloses(tree.parent(at), found) {
+      tree.encloses(scope, found) and tree.is_closest_outside(found, id, scope)
+    }
+  } by {
+    prove every other: Id, group: Id? {
+      if tree.qualifies(other, scope)
+          and not tree.encloses(id, other)
+          and tree.encloses(group, id)
+          and tree.encloses(group, other)
+          and tree.encloses(tree.parent(at), found) {
+        tree.encloses(group, found)
+      }
+    } by {
+      if group is some(g) {
+        ancestors_are_in_line(tree, id, at, g)
+        descent_is_transitive(tree.nodes, other, g, at)
+        if tree.parent(at) is some(p) { descent_is_transitive(tree.nodes, found, p, g) }
+      }
+    }
+
+    if scope is some(s) and tree.parent(at) is some(p) {
+      descent_is_transitive(tree.nodes, found, p, s)
+    }
+  }
+
+  claim every found: Id, sibling: Id {
+    if sibling != at and tree.parent(sibling) == tree.parent(at) and tree.encloses(sibling, found) {
+      tree.encloses(tree.parent(at), found) and not tree.encloses(id, found)
+    }
+  } by {
+    descent_is_transitive(tree.nodes, found, id, at)
+    ancestors_are_in_line(tree, found, at, sibling)
+    if tree.parent(at) is some(p) { descent_is_transitive(tree.nodes, found, sibling, p) }
+  }
+
+  claim if tree.parent(at) is some(parent) {
+    tree.encloses(parent, id) and not tree.encloses(id, parent)
+  } by {
+    if tree.parent(at) is some(p) { descent_is_transitive(tree.nodes, id, at, p) }
+  }
+}
