@@ -32,6 +32,13 @@ pub type FocusManager<Id: Key + Copy + Owned> {
 }
   // The focus is on an eligible item, or nowhere if there is none.
   claim @position.is_valid(@tree, @traps.scope())
+  // Each group around the focus remembers it, and a group that's gone remembers nothing.
+  claim every group: Id {
+    if @position.is_below(@tree, group) { @position.last_in(group) == @position.current }
+  }
+  claim every group: Id { @tree.has(group) or @position.last_in(group) is none }
+  // No call changes what any other group remembers.
+  claim every pub method { @keeps_memories_of(old self) }
   // Only these calls change which traps are open.
   claim every pub method except [open_trap, close_trap, remove] { identical(@traps, old @traps) }
   // While a trap is open, nothing changes its record of the earlier focus.
@@ -76,7 +83,12 @@ pub fn FocusManager.is_eligible(self, id: Id) -> Bool {
 }
 
 // The item that last had the focus in a group, if it's still in there and enabled.
-pub fn FocusManager.remembered(self, group: Id) -> Id? { @position.recall(@tree, group) }
+pub fn FocusManager.remembered(self, group: Id) -> Id? {
+  spec last = @position.last_in(group)
+  claim result == if last is some(id) and @tree.qualifies(id, group) { last } else { none }
+
+  @position.recall(@tree, group)
+}
 
 // Lists the eligible items.
 pub fn FocusManager.tab_order(self) -> List<Id> {
@@ -204,6 +216,14 @@ pub fn FocusManager.focus(edit self, id: Id) -> ignorable Bool fails Problem {
     if result { @has_focus_within(id) } else { @focused() == (old self).focused() }
   }
 
+  // It only gives up on a group that has nothing eligible in it.
+  claim every other: Id {
+    if @tree.is_group(id) and @tree.encloses(id, other) and @tree.qualifies(other, @active_trap()) {
+      succeeds and result
+    }
+  }
+
+  proof tree.scopes_nest(@tree, id, @active_trap())
   target = @way_into(id) else return false
   if not @is_eligible(target) { return false }
   @position.go_to(@tree, target)
@@ -335,6 +355,15 @@ spec fn FocusManager.restores_focus_of(self, before: FocusManager<Id>) -> Bool {
   every i, id in trap.earlier {
     if @is_eligible(id) and every better in trap.earlier[..i] { not @is_eligible(better) } {
       @focused() == id
+    }
+  }
+}
+
+// Whether each group that the focus isn't in remembers what it did before a call.
+spec fn FocusManager.keeps_memories_of(self, before: FocusManager<Id>) -> Bool {
+  every group: Id {
+    if @tree.has(group) and not @position.is_below(@tree, group) {
+      @position.last_in(group) == before.position.last_in(group)
     }
   }
 }

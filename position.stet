@@ -10,10 +10,7 @@ pub fn Position.new() -> Position<Id> { Position { current: none, last_within: M
 
 pub fn Position.go_to(edit self, tree: Tree<Id>, target: Id?) {
   claim @current == target
-  claim every group: Id {
-    is_around = target is some(id) and id != group and tree.encloses(group, id)
-    @last_within.get(group) == if is_around { target } else { (old @last_within).get(group) }
-  }
+  claim @records_visit(old self, tree)
 
   @current = target
   id = target else return
@@ -38,7 +35,7 @@ pub fn Position.move_to(edit self, tree: Tree<Id>, target: Id?) -> Bool {
 // Goes to the wanted item if it's eligible. Otherwise it makes for the first of the stand-ins that
 // is, or else for the start of the tab order.
 pub fn Position.settle(edit self, tree: Tree<Id>, scope: Id?, wanted: Id?, stand_ins: [Id?]) {
-  claim @is_valid(tree, scope)
+  claim @is_valid(tree, scope) and @records_visit(old self, tree)
   claim if wanted is some(id) and tree.qualifies(id, scope) { @current == id }
 
   if wanted is some(id) and tree.is_eligible(id, scope) { return @go_to(tree, id) }
@@ -59,6 +56,7 @@ pub fn Position.return_from(edit self, tree: Tree<Id>, scope: Id?, closed: Trap<
 // would wipe out its memory, without the user having chosen to go there.
 fn Position.resume(edit self, tree: Tree<Id>, scope: Id?, id: Id) {
   claim if tree.qualifies(id, scope) { @is_valid(tree, scope) }
+  claim @records_visit(old self, tree)
 
   for group in reverse tree.ancestors(id) {
     if @last_within.get(group) == @current { continue }
@@ -77,6 +75,9 @@ pub fn Position.recall(self, tree: Tree<Id>, group: Id) -> Id? {
 
 pub fn Position.forget(edit self, groups: [Id]) {
   claim @current == old @current
+  claim every group: Id {
+    @last_in(group) == if groups.has(group) { none } else { (old self).last_in(group) }
+  }
 
   for group in groups { @last_within.swap_remove(group) }
 }
@@ -87,5 +88,19 @@ pub spec fn Position.is_valid(self, tree: Tree<Id>, scope: Id?) -> Bool {
     tree.qualifies(id, scope)
   } else {
     every id: Id { not tree.qualifies(id, scope) }
+  }
+}
+
+// The item that last had the focus below group, whatever has become of it since.
+pub spec fn Position.last_in(self, group: Id) -> Id? { @last_within.get(group) }
+
+pub spec fn Position.is_below(self, tree: Tree<Id>, group: Id) -> Bool {
+  @current is some(id) and id != group and tree.encloses(group, id)
+}
+
+// The groups around the focus remember it, and all others remember what they did before.
+pub spec fn Position.records_visit(self, before: Position<Id>, tree: Tree<Id>) -> Bool {
+  every group: Id {
+    @last_in(group) == if @is_below(tree, group) { @current } else { before.last_in(group) }
   }
 }

@@ -267,6 +267,12 @@ pub fn Tree.add(edit self, id: Id, parent: Id?, before: Id?, settings: Settings)
     other == id or @qualifies(other, scope) == (old self).qualifies(other, scope)
   }
 
+  claim every other: Id, scope: Id? {
+    other == id or @encloses(scope, other) == (old self).encloses(scope, other)
+  } by {
+    if other != id and (old self).has(other) { only_parents_matter(old self, self, other, scope) }
+  }
+
   if @has(id) { fail :already_added }
   @check_place(parent, before)
 
@@ -419,6 +425,12 @@ pub fn Tree.configure(edit self, id: Id, settings: Settings) {
   require @has(id)
   claim @settings(id) == settings and @parent(id) == (old self).parent(id)
   claim every other: Id { other == id or @agrees_with(old self, other) }
+
+  claim every other: Id, scope: Id? {
+    @encloses(scope, other) == (old self).encloses(scope, other)
+  } by {
+    if (old self).has(other) { only_parents_matter(old self, self, other, scope) }
+  }
 
   // Only a change of role or of is_enabled affects what qualifies.
   spec former = (old @nodes)[id].settings

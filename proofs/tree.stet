@@ -155,3 +155,36 @@ proof fn siblings_are_closest<Id: Key + Copy + Owned>(tree: Tree<Id>, id: Id, at
     if tree.parent(at) is some(p) { descent_is_transitive(tree.nodes, id, at, p) }
   }
 }
+
+// If a group and a scope have anything in common, then one of them has all that's in the other.
+pub proof fn scopes_nest<Id: Key + Copy + Owned>(tree: Tree<Id>, group: Id, scope: Id?) {
+  claim every common: Id, a: Id, b: Id {
+    if tree.encloses(group, common)
+        and tree.encloses(scope, common)
+        and tree.encloses(group, a)
+        and tree.encloses(scope, b) {
+      tree.encloses(scope, a) or tree.encloses(group, b)
+    }
+  } by {
+    if scope is some(root) {
+      ancestors_are_in_line(tree, common, group, root)
+      descent_is_transitive(tree.nodes, a, group, root)
+      descent_is_transitive(tree.nodes, b, root, group)
+    }
+  }
+}
+
+// A change that leaves the parents of an item and its ancestors alone doesn't affect what it's in.
+proof fn only_parents_matter<Id: Key + Copy + Owned>(a: Tree<Id>, b: Tree<Id>, id: Id, scope: Id?) {
+  require a.has(id)
+  require every above: Id {
+    if descends(a.nodes, id, above) {
+      b.has(above) and b.nodes[above].parent == a.nodes[above].parent
+    }
+  }
+
+  decreases a.nodes[id].depth
+  claim b.encloses(scope, id) == a.encloses(scope, id)
+
+  if a.parent(id) is some(parent) { only_parents_matter(a, b, parent, scope) }
+}
