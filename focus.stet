@@ -5,6 +5,8 @@
 
 pub module
 
+part proofs/focus
+
 import ./geometry
 import ./position { Position }
 import ./steering
@@ -138,7 +140,10 @@ pub fn FocusManager.add_group(
 // on what's removed is closed, as if by close_trap.
 pub fn FocusManager.remove(edit self, id: Id) fails Problem {
   claim succeeds == (old self).has(id)
-  claim if @active_trap() == (old self).active_trap() { @keeps_focus_of(old self) }
+  claim if @active_trap() == (old self).active_trap() {
+    @keeps_focus_of(old self) and @stays_near(old self)
+  }
+
   claim if succeeds and (old @traps).loses_just_the_top(@tree) { @restores_focus_of(old self) }
   claim every other: Id {
     @has(other) == ((old self).has(other) and not (old @tree).encloses(id, other))
@@ -152,7 +157,12 @@ pub fn FocusManager.remove(edit self, id: Id) fails Problem {
   if @traps.close_missing(@tree) is some(closed) {
     @position.return_from(@tree, @traps.scope(), closed)
   } else {
+    spec waiting = @position
+    spec neighbor = stand_in
     @position.settle(@tree, @traps.scope(), @position.current, [stand_in])
+    prove @stays_near(old self) by {
+      if (old self).has_focus_within(id) { neighbor_is_near(old self, self, waiting, id, neighbor) }
+    }
   }
 }
 
@@ -173,6 +183,7 @@ pub fn FocusManager.relocate(edit self, id: Id, parent: Id?, before: Id? = none)
 pub fn FocusManager.set_enabled(edit self, id: Id, is_enabled: Bool) fails Problem {
   claim succeeds == (old self).has(id)
   claim @keeps_focus_of(old self)
+  claim if not is_enabled { @stays_near(old self) }
   claim if succeeds and not is_enabled {
     every other: Id {
       @is_eligible(other) == ((old self).is_eligible(other) and not (old @tree).encloses(id, other))
@@ -181,7 +192,13 @@ pub fn FocusManager.set_enabled(edit self, id: Id, is_enabled: Bool) fails Probl
 
   stand_in = if is_enabled { none } else { @stand_in_for(id) }
   @tree.configure(id, Settings { ..@settings(id), is_enabled })
+  spec neighbor = stand_in
   @position.settle(@tree, @traps.scope(), @position.current, [stand_in])
+  prove if not is_enabled { @stays_near(old self) } by {
+    if (old self).has_focus_within(id) {
+      neighbor_is_near(old self, self, old @position, id, neighbor)
+    }
+  }
 }
 
 // Siblings that have a tab position come first, from the lowest up.
@@ -347,6 +364,18 @@ fn FocusManager.stand_in_for(self, id: Id) -> Id? {
 // Whether the item that had the focus before a change still has it, if it's still eligible.
 spec fn FocusManager.keeps_focus_of(self, before: FocusManager<Id>) -> Bool {
   if before.focused() is some(id) and @is_eligible(id) { @focused() == id }
+}
+
+// Whether the focus is still in each group that it was in before a change, and that still has an
+// eligible item.
+spec fn FocusManager.stays_near(self, before: FocusManager<Id>) -> Bool {
+  every group: Id, other: Id {
+    if before.position.is_below(before.tree, group)
+        and @tree.encloses(group, other)
+        and @tree.qualifies(other, @traps.scope()) {
+      @position.current is some(id) and @tree.encloses(group, id)
+    }
+  }
 }
 
 // Whether the focus is back on the first of the active trap's earlier items that's still eligible.

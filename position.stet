@@ -37,6 +37,11 @@ pub fn Position.move_to(edit self, tree: Tree<Id>, target: Id?) -> Bool {
 pub fn Position.settle(edit self, tree: Tree<Id>, scope: Id?, wanted: Id?, stand_ins: [Id?]) {
   claim @is_valid(tree, scope) and @records_visit(old self, tree)
   claim if wanted is some(id) and tree.qualifies(id, scope) { @current == id }
+  claim if not (wanted is some(id) and tree.qualifies(id, scope)) {
+    if stand_ins.first() is some(some(id)) and tree.qualifies(id, scope) {
+      @has_resumed(old self, tree, scope, id)
+    }
+  }
 
   if wanted is some(id) and tree.is_eligible(id, scope) { return @go_to(tree, id) }
   for stand_in in stand_ins {
@@ -57,8 +62,12 @@ pub fn Position.return_from(edit self, tree: Tree<Id>, scope: Id?, closed: Trap<
 fn Position.resume(edit self, tree: Tree<Id>, scope: Id?, id: Id) {
   claim if tree.qualifies(id, scope) { @is_valid(tree, scope) }
   claim @records_visit(old self, tree)
+  claim @has_resumed(old self, tree, scope, id)
 
-  for group in reverse tree.ancestors(id) {
+  groups = tree.ancestors(id)
+  for at, group in reverse groups {
+    invariant every outer in groups[at..] { not @can_resume(tree, scope, id, outer) }
+
     if @last_within.get(group) == @current { continue }
     last = @recall(tree, group) else continue
     if tree.is_eligible(last, scope) { return @go_to(tree, last) }
@@ -103,4 +112,34 @@ pub spec fn Position.records_visit(self, before: Position<Id>, tree: Tree<Id>) -
   every group: Id {
     @last_in(group) == if @is_below(tree, group) { @current } else { before.last_in(group) }
   }
+}
+
+// Whether going to id would enter a group that remembers an eligible item. One that remembers the
+// current item isn't being entered.
+pub spec fn Position.can_resume(self, tree: Tree<Id>, scope: Id?, id: Id, group: Id) -> Bool {
+  group != id
+    and tree.encloses(group, id)
+    and @last_in(group) != @current
+    and @last_in(group) is some(last)
+    and tree.qualifies(last, group)
+    and tree.qualifies(last, scope)
+}
+
+// Whether the focus went to the item of the outermost group that could resume, or to id if none
+// could.
+pub spec fn Position.has_resumed(
+  self,
+  before: Position<Id>,
+  tree: Tree<Id>,
+  scope: Id?,
+  id: Id,
+) -> Bool {
+  (@current == id and every group: Id { not before.can_resume(tree, scope, id, group) })
+    or any group: Id {
+      before.can_resume(tree, scope, id, group)
+        and @current == before.last_in(group)
+        and every other: Id {
+          if before.can_resume(tree, scope, id, other) { tree.encloses(group, other) }
+        }
+    }
 }

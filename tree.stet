@@ -81,6 +81,9 @@ fn tab_key(position: Int?) -> (Bool, Int) {
 // Lists what's above id, from its parent up.
 pub fn Tree.ancestors(self, id: Id) -> List<Id> {
   claim every above: Id { result.has(above) == (above != id and @encloses(above, id)) }
+  claim every j, outer in result {
+    every i in 0..j { @encloses(outer, result[i]) and outer != result[i] }
+  }
 
   var ancestors = List<Id>(), at = id
   while @parent(at) is some(parent) {
@@ -89,7 +92,16 @@ pub fn Tree.ancestors(self, id: Id) -> List<Id> {
         == (ancestors.has(above) or (above != at and @encloses(above, at)))
     }
 
+    invariant every inner in ancestors { @encloses(at, inner) }
+    invariant every j, outer in ancestors {
+      every i in 0..j { @encloses(outer, ancestors[i]) and outer != ancestors[i] }
+    }
+
     decreases if @has(at) { @nodes[at].depth } else { 0 }
+
+    prove every inner in ancestors { @encloses(parent, inner) } by {
+      descent_is_transitive(@nodes, inner, at, parent)
+    }
 
     ancestors.push(parent)
     at = parent
@@ -332,6 +344,10 @@ pub fn Tree.remove(edit self, id: Id) -> List<Id> {
       == ((old self).qualifies(other, scope) and not (old self).encloses(id, other))
   }
 
+  claim every other: Id, scope: Id? {
+    if @has(other) { @encloses(scope, other) == (old self).encloses(scope, other) }
+  }
+
   removed = @walk(id, only_active: false)
   prove every other: Id { removed.has(other) == @encloses(id, other) } by {
     count_of_positive(removed, other)
@@ -363,19 +379,22 @@ pub fn Tree.remove(edit self, id: Id) -> List<Id> {
   }
 
   prove every other: Id { is_attached(@nodes, other) } by { prove is_attached(old @nodes, other) }
+  prove every parent: Id?, child: Id {
+    times_listed(@children, parent, child)
+      == Int(@nodes.has(child) and @nodes[child].parent == parent)
+  } by {
+    prove times_listed(old @children, parent, child)
+      == Int((old @nodes).has(child) and (old @nodes)[child].parent == parent)
+    prove is_attached(old @nodes, child)
+    prove if parent is some(group) { removed.has(group) == descends(old @nodes, group, id) }
+  }
+
   prove every other: Id, scope: Id? {
     @qualifies(other, scope)
-      == ((old self).qualifies(other, scope) and not (old self).encloses(id, other))
+        == ((old self).qualifies(other, scope) and not (old self).encloses(id, other))
+      and (if @has(other) { @encloses(scope, other) == (old self).encloses(scope, other) })
   } by {
-    if @has(other) {
-      prove every above: Id {
-        if descends(old @nodes, other, above) { not descends(old @nodes, above, id) }
-      } by {
-        descent_is_transitive(old @nodes, other, above, id)
-      }
-
-      only_ancestors_matter(old self, self, other, scope)
-    }
+    removal_spares_the_rest(old self, self, id, other, scope)
   }
 
   removed

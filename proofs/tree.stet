@@ -61,6 +61,26 @@ proof fn only_ancestors_matter<Id: Key + Copy + Owned>(
   if a.parent(id) is some(parent) { only_ancestors_matter(a, b, parent, scope) }
 }
 
+// What's left after removing all that's in `removed` is where it was, and as live as it was.
+proof fn removal_spares_the_rest<Id: Key + Copy + Owned>(
+  a: Tree<Id>,
+  b: Tree<Id>,
+  removed: Id,
+  id: Id,
+  scope: Id?,
+) {
+  require every other: Id {
+    b.nodes.get(other) == if descends(a.nodes, other, removed) { none } else { a.nodes.get(other) }
+  }
+
+  decreases if a.nodes.has(id) { a.nodes[id].depth + 1 } else { 0 }
+  claim if b.has(id) {
+    b.encloses(scope, id) == a.encloses(scope, id) and b.is_live(id) == a.is_live(id)
+  }
+
+  if a.parent(id) is some(parent) { removal_spares_the_rest(a, b, removed, parent, scope) }
+}
+
 proof fn disabling_reaches_within<Id: Key + Copy + Owned>(
   a: Tree<Id>,
   b: Tree<Id>,
@@ -86,7 +106,7 @@ pub proof fn liveness_means_all_enabled<Id: Key + Copy + Owned>(tree: Tree<Id>, 
 }
 
 // Of two things that are both around an item, one is around the other.
-proof fn ancestors_are_in_line<Id: Key + Copy + Owned>(tree: Tree<Id>, id: Id, a: Id, b: Id) {
+pub proof fn ancestors_are_in_line<Id: Key + Copy + Owned>(tree: Tree<Id>, id: Id, a: Id, b: Id) {
   decreases if tree.nodes.has(id) { tree.nodes[id].depth + 1 } else { 0 }
   claim if tree.encloses(a, id) and tree.encloses(b, id) {
     tree.encloses(a, b) or tree.encloses(b, a)
@@ -187,4 +207,16 @@ proof fn only_parents_matter<Id: Key + Copy + Owned>(a: Tree<Id>, b: Tree<Id>, i
   claim b.encloses(scope, id) == a.encloses(scope, id)
 
   if a.parent(id) is some(parent) { only_parents_matter(a, b, parent, scope) }
+}
+
+pub proof fn nesting_is_transitive<Id: Key + Copy + Owned>(
+  tree: Tree<Id>,
+  id: Id,
+  middle: Id,
+  top: Id,
+) {
+  claim if tree.encloses(middle, id) and tree.encloses(top, middle) { tree.encloses(top, id) }
+  claim if tree.encloses(middle, id) and tree.encloses(id, middle) { id == middle }
+
+  descent_is_transitive(tree.nodes, id, middle, top)
 }

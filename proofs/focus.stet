@@ -1,0 +1,77 @@
+part of focus
+
+// Whether `after` is `before` with everything in id made ineligible, and nothing moved.
+spec fn loses<Id: Key + Copy + Owned>(
+  before: Tree<Id>,
+  after: Tree<Id>,
+  id: Id,
+  scope: Id?,
+) -> Bool {
+  (every other: Id {
+    after.qualifies(other, scope)
+      == (before.qualifies(other, scope) and not before.encloses(id, other))
+  })
+    and every other: Id, group: Id? {
+      if after.has(other) {
+        after.encloses(group, other) == before.encloses(group, other)
+      }
+    }
+}
+
+// A focus that heads for its neighbor stays in the groups that they share, since only the groups
+// below those can resume. `waiting` is its position just before it moves.
+proof fn neighbor_is_near<Id: Key + Copy + Owned>(
+  before: FocusManager<Id>,
+  after: FocusManager<Id>,
+  waiting: Position<Id>,
+  id: Id,
+  neighbor: Id?,
+) {
+  spec scope = before.traps.scope()
+
+  require after.traps.scope() == scope and loses(before.tree, after.tree, id, scope)
+  require before.position.current is some(lost) and before.tree.encloses(id, lost)
+  require waiting.current == before.position.current
+  require every group: Id {
+    if after.tree.has(group) { waiting.last_in(group) == before.position.last_in(group) }
+  }
+
+  require if before.tree.encloses(scope, id) { before.tree.is_closest_outside(neighbor, id, scope) }
+  require if neighbor is some(found) {
+    after.tree.qualifies(found, scope)
+      and after.position.has_resumed(waiting, after.tree, scope, found)
+  }
+
+  claim after.stays_near(before)
+
+  lost = before.position.current else return
+  prove every group: Id, other: Id {
+    if before.position.is_below(before.tree, group)
+        and after.tree.encloses(group, other)
+        and after.tree.qualifies(other, scope) {
+      neighbor is some(found) and after.tree.encloses(group, found)
+    }
+  } by {
+    tree.ancestors_are_in_line(before.tree, lost, id, group)
+    tree.nesting_is_transitive(before.tree, other, group, id)
+    if scope is some(root) {
+      tree.ancestors_are_in_line(before.tree, lost, id, root)
+      tree.nesting_is_transitive(before.tree, other, root, id)
+    }
+  }
+
+  found = neighbor else return
+  landed = after.position.current else return
+  prove every group: Id, resumed: Id {
+    if before.position.is_below(before.tree, group)
+        and after.tree.encloses(group, found)
+        and waiting.can_resume(after.tree, scope, found, resumed)
+        and landed == waiting.last_in(resumed) {
+      after.tree.encloses(group, landed)
+    }
+  } by {
+    tree.ancestors_are_in_line(after.tree, found, group, resumed)
+    tree.nesting_is_transitive(before.tree, lost, group, resumed)
+    tree.nesting_is_transitive(after.tree, landed, resumed, group)
+  }
+}
