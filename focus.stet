@@ -311,6 +311,16 @@ pub fn FocusManager.steer(edit self, direction: Direction) -> ignorable Bool {
     @focused() == (old self).focused()
   }
 
+  // It moves to an item that lies in the direction, whenever an eligible one does.
+  spec from = (old self).focused()
+  claim if result {
+    @focused() is some(id) and steering.is_toward(@tree, from, id, direction)
+  } else {
+    every id: Id {
+      not (@tree.qualifies(id, @traps.scope()) and steering.is_toward(@tree, from, id, direction))
+    }
+  }
+
   @position.move_to(@tree, steering.target(@tree, @position, @active_trap(), direction))
 }
 

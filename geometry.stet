@@ -44,6 +44,7 @@ fn is_in_line(from: Rect, to: Rect, direction: Direction) -> Bool {
 // isn't to the right of the one above it. But if they're in line they may overlap, as fanned cards
 // do, so long as both of its edges are further on.
 pub fn is_ahead(from: Rect, to: Rect, direction: Direction) -> Bool {
+  claim result == lies_toward(from, to, direction)
   claim if result { advances(from, to, direction) }
 
   a = from.along(direction)
@@ -67,6 +68,27 @@ pub fn score(from: Rect, to: Rect, direction: Direction) -> Score {
     distance: to.along(direction).start - from.along(direction).end + 2 * a.gap(b),
     center_offset: ((b.start + b.end) - (a.start + a.end)).abs(),
   }
+}
+
+// The rule for is_ahead, in the screen's own coordinates.
+pub spec fn lies_toward(from: Rect, to: Rect, direction: Direction) -> Bool {
+  shares_rows = overlaps(from.y, from.height, to.y, to.height)
+  shares_columns = overlaps(from.x, from.width, to.x, to.width)
+  match direction {
+    :right => follows(from.x, from.width, to.x, to.width, shares_rows)
+    :left => follows(to.x, to.width, from.x, from.width, shares_rows)
+    :down => follows(from.y, from.height, to.y, to.height, shares_columns)
+    :up => follows(to.y, to.height, from.y, from.height, shares_columns)
+  }
+}
+
+spec fn overlaps(a: Int, a_size: Int, b: Int, b_size: Int) -> Bool {
+  (a == b and a_size == b_size) or (a < b + b_size and b < a + a_size)
+}
+
+spec fn follows(from: Int, from_size: Int, to: Int, to_size: Int, is_lined_up: Bool) -> Bool {
+  (to >= from + from_size and to + to_size > from)
+    or (is_lined_up and to > from and to + to_size > from + from_size)
 }
 
 // Going from one to the other takes the center that way, and neither edge the opposite way.

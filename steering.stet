@@ -15,6 +15,14 @@ pub fn target<Id: Key + Copy + Owned>(
     tree.qualifies(id, scope) and leads_to(tree, position.current, id, direction)
   }
 
+  claim if result is some(id) {
+    is_toward(tree, position.current, id, direction)
+  } else {
+    every id: Id {
+      not (tree.qualifies(id, scope) and is_toward(tree, position.current, id, direction))
+    }
+  }
+
   focused = try position.current
   move = Move { from: try tree.rect(focused), direction, around: Set.of(tree.ancestors(focused)) }
   candidates = tree.tab_order(scope).filter(id => move.can_reach(tree, id))
@@ -70,4 +78,16 @@ pub spec fn leads_to<Id: Key + Copy + Owned>(
     and tree.rect(id) is some(a)
     and tree.rect(to) is some(b)
     and geometry.advances(a, b, direction)
+}
+
+pub spec fn is_toward<Id: Key + Copy + Owned>(
+  tree: Tree<Id>,
+  from: Id?,
+  to: Id,
+  direction: Direction,
+) -> Bool {
+  from is some(id)
+    and tree.rect(id) is some(a)
+    and tree.rect(to) is some(b)
+    and geometry.lies_toward(a, b, direction)
 }
