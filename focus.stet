@@ -41,6 +41,8 @@ pub type FocusManager<Id: Key + Copy + Owned> {
   claim every group: Id { @tree.has(group) or @position.last_in(group) is none }
   // No call changes what any other group remembers.
   claim every pub method { @keeps_memories_of(old self) }
+  // No trap outlives its group.
+  claim every trap in @traps.stack { @tree.has(trap.root) }
   // Only these calls change which traps are open.
   claim every pub method except [open_trap, close_trap, remove] { identical(@traps, old @traps) }
   // While a trap is open, nothing changes its record of the earlier focus.
@@ -144,6 +146,7 @@ pub fn FocusManager.remove(edit self, id: Id) fails Problem {
     @keeps_focus_of(old self) and @stays_near(old self)
   }
 
+  claim @traps.roots() == (old @traps).roots().filter(root => @tree.has(root))
   claim if succeeds and (old @traps).loses_just_the_top(@tree) { @restores_focus_of(old self) }
   claim every other: Id {
     @has(other) == ((old self).has(other) and not (old @tree).encloses(id, other))
@@ -350,6 +353,12 @@ pub fn FocusManager.open_trap(edit self, group: Id) fails Problem {
 // If it was under another, the focus stays where it is.
 pub fn FocusManager.close_trap(edit self, group: Id) -> ignorable Bool {
   claim result == ((old @traps).find(group) is not none) and @traps.find(group) is none
+  claim if (old @traps).find(group) is some(index) {
+    @traps.has_closed(old @traps, index)
+  } else {
+    identical(self, old self)
+  }
+
   claim if (old self).active_trap() == group {
     @restores_focus_of(old self)
   } else {

@@ -34,7 +34,8 @@ pub fn Traps.open(edit self, root: Id, focused: Id?) fails Problem {
 // Returns the trap if it was the active one. Otherwise the trap above it takes over its way back.
 pub fn Traps.close(edit self, index: Int) -> Trap<Id>? {
   require 0 <= index < @stack.size
-  claim @is_subset_of(old self)
+  claim @is_subset_of(old self) and @has_closed(old self, index)
+  claim @roots() == (old self).roots()[..index] + (old self).roots()[index + 1..]
 
   closed = @stack.remove(index)
   if index == @stack.size { return closed }
@@ -46,7 +47,7 @@ pub fn Traps.close(edit self, index: Int) -> Trap<Id>? {
 
 // Moves the fallbacks off an item that's about to be removed.
 pub fn Traps.vacate(edit self, tree: Tree<Id>, id: Id) {
-  claim @stack.size == old @stack.size
+  claim @stack.size == old @stack.size and @roots() == (old self).roots()
   claim every i, trap in @stack {
     trap.root == (old @stack)[i].root and trap.earlier == (old @stack)[i].earlier
   }
@@ -74,6 +75,7 @@ pub fn Traps.vacate(edit self, tree: Tree<Id>, id: Id) {
 pub fn Traps.close_missing(edit self, tree: Tree<Id>) -> Trap<Id>? {
   claim @is_subset_of(old self)
   claim every trap in @stack { tree.has(trap.root) }
+  claim @roots() == (old self).roots().filter(root => tree.has(root))
   claim if result is none { @scope() == (old self).scope() }
 
   // If the active trap is lost and the one just under it isn't, the active one is the result.
@@ -89,6 +91,9 @@ pub fn Traps.close_missing(edit self, tree: Tree<Id>) -> Trap<Id>? {
     invariant index <= @stack.size and every i in 0..index {
       @stack[i].root == (old @stack)[i].root and @stack[i].earlier == (old @stack)[i].earlier
     }
+
+    invariant @roots()
+      == (old self).roots()[..index] + (old self).roots()[index..].filter(root => tree.has(root))
 
     // The traps that have been looked at, and are still open, have their roots.
     invariant every trap in @stack[index..] { tree.has(trap.root) }
@@ -113,6 +118,28 @@ pub fn Trap.way_back(self, tree: Tree<Id>, scope: Id?) -> Id? {
 pub fn Trap.stand_ins(self, tree: Tree<Id>, scope: Id?) -> List<Id?> {
   near = if @fallback is some(id) { tree.neighbor(id, scope) } else { none }
   [@fallback, near]
+}
+
+pub spec fn Traps.roots(self) -> [Id] { @stack.map(trap => trap.root) }
+
+// Whether these are the traps from before, less the one at index, whose way back has gone to the
+// trap that was over it.
+pub spec fn Traps.has_closed(self, before: Traps<Id>, index: Int) -> Bool {
+  0 <= index < before.stack.size
+    and @stack.size == before.stack.size - 1
+    and every i, trap in @stack {
+      if i == index {
+        trap.takes_over(before.stack[i + 1], before.stack[i])
+      } else {
+        trap == before.stack[if i < index { i } else { i + 1 }]
+      }
+    }
+}
+
+pub spec fn Trap.takes_over(self, upper: Trap<Id>, lower: Trap<Id>) -> Bool {
+  @root == upper.root
+    and @fallback == lower.fallback
+    and @earlier == upper.earlier + lower.earlier.filter(id => not upper.earlier.has(id))
 }
 
 // Whether each of these traps was open before, and would still go back to the same item first.
