@@ -47,6 +47,7 @@ pub type FocusManager<Id: Key + Copy + Owned> {
   claim every pub method except [open_trap, close_trap, remove] { identical(@traps, old @traps) }
   // While a trap is open, nothing changes its record of the earlier focus.
   claim every pub method except [open_trap] { @traps.is_subset_of(old @traps) }
+  claim every pub method except [set_wraps] { @wraps == old @wraps }
   // A refused call changes nothing.
   claim every pub method {
     if fails { identical(self, old self) }
@@ -54,10 +55,18 @@ pub type FocusManager<Id: Key + Copy + Owned> {
 
 // `wraps` says whether tabbing goes on from the last item to the first, and back the other way.
 pub fn FocusManager.new(wraps: Bool = true) -> FocusManager<Id> {
+  claim result.wraps == wraps
+    and result.active_trap() is none
+    and every id: Id { not result.has(id) }
+
   FocusManager { tree: Tree.new(), position: Position.new(), traps: Traps.new(), wraps }
 }
 
-pub fn FocusManager.set_wraps(edit self, wraps: Bool) { @wraps = wraps }
+pub fn FocusManager.set_wraps(edit self, wraps: Bool) {
+  claim identical(self, FocusManager { ..old self, wraps })
+
+  @wraps = wraps
+}
 
 // The item that has the focus. It's none only if no item is eligible.
 pub fn FocusManager.focused(self) -> Id? { @position.current }
@@ -114,6 +123,9 @@ pub fn FocusManager.add(
 ) fails Problem {
   claim succeeds == (not (old self).has(id) and (old @tree).has_place(parent, before))
   claim @keeps_focus_of(old self)
+  claim if succeeds {
+    @puts(old self, id, parent, Settings { role: :item, is_enabled, tab_position, rect })
+  }
 
   @tree.add(id, parent, before, Settings { role: :item, is_enabled, tab_position, rect })
   if @position.current is none and @tree.is_eligible(id, @traps.scope()) {
@@ -134,6 +146,9 @@ pub fn FocusManager.add_group(
 ) fails Problem {
   claim succeeds == (not (old self).has(id) and (old @tree).has_place(parent, before))
   claim @keeps_focus_of(old self)
+  claim if succeeds {
+    @puts(old self, id, parent, Settings { role: :group(entry), is_enabled, tab_position, rect })
+  }
 
   @tree.add(id, parent, before, Settings { role: :group(entry), is_enabled, tab_position, rect })
 }
@@ -150,6 +165,10 @@ pub fn FocusManager.remove(edit self, id: Id) fails Problem {
   claim if succeeds and (old @traps).loses_just_the_top(@tree) { @restores_focus_of(old self) }
   claim every other: Id {
     @has(other) == ((old self).has(other) and not (old @tree).encloses(id, other))
+  }
+
+  claim every other: Id {
+    if @has(other) { @tree.agrees_with(old @tree, other) }
   }
 
   if not @has(id) { fail :unknown_item }
@@ -173,7 +192,10 @@ pub fn FocusManager.remove(edit self, id: Id) fails Problem {
 // item ends up disabled or outside the active trap, and then it goes to a former neighbor.
 pub fn FocusManager.relocate(edit self, id: Id, parent: Id?, before: Id? = none) fails Problem {
   claim succeeds == (old @tree).can_relocate(id, parent, before)
-  claim if succeeds { @tree.parent(id) == parent }
+  claim if succeeds and (old @tree).settings(id) is some(former) {
+    @puts(old self, id, parent, former)
+  }
+
   claim @keeps_focus_of(old self)
 
   stand_in = @stand_in_for(id)
@@ -186,6 +208,10 @@ pub fn FocusManager.relocate(edit self, id: Id, parent: Id?, before: Id? = none)
 pub fn FocusManager.set_enabled(edit self, id: Id, is_enabled: Bool) fails Problem {
   claim succeeds == (old self).has(id)
   claim @keeps_focus_of(old self)
+  claim if (old @tree).settings(id) is some(former) {
+    @puts(old self, id, (old @tree).parent(id), Settings { ..former, is_enabled })
+  }
+
   claim if not is_enabled { @stays_near(old self) }
   claim if succeeds and not is_enabled {
     every other: Id {
@@ -208,6 +234,9 @@ pub fn FocusManager.set_enabled(edit self, id: Id, is_enabled: Bool) fails Probl
 pub fn FocusManager.set_tab_position(edit self, id: Id, tab_position: Int?) fails Problem {
   claim succeeds == (old self).has(id)
   claim @keeps_focus_of(old self)
+  claim if (old @tree).settings(id) is some(former) {
+    @puts(old self, id, (old @tree).parent(id), Settings { ..former, tab_position })
+  }
 
   @tree.configure(id, Settings { ..@settings(id), tab_position })
 }
@@ -216,6 +245,9 @@ pub fn FocusManager.set_tab_position(edit self, id: Id, tab_position: Int?) fail
 pub fn FocusManager.set_rect(edit self, id: Id, rect: Rect?) fails Problem {
   claim succeeds == (old self).has(id)
   claim @keeps_focus_of(old self)
+  claim if (old @tree).settings(id) is some(former) {
+    @puts(old self, id, (old @tree).parent(id), Settings { ..former, rect })
+  }
 
   @tree.configure(id, Settings { ..@settings(id), rect })
 }
@@ -258,10 +290,28 @@ fn FocusManager.way_into(self, id: Id) -> Id? fails Problem {
 }
 
 // Moves to the next item in tab order, and returns whether the focus moved.
-pub fn FocusManager.tab_forward(edit self) -> ignorable Bool { @tab(is_forward: true) }
+pub fn FocusManager.tab_forward(edit self) -> ignorable Bool {
+  spec stops = (old self).tab_order()
+  claim every i, id in stops {
+    if (old self).focused() == id {
+      @focused() == (stops.get(i + 1) else if @wraps { stops[0] } else { id })
+    }
+  }
+
+  @tab(is_forward: true)
+}
 
 // Moves to the previous item in tab order, and returns whether the focus moved.
-pub fn FocusManager.tab_backward(edit self) -> ignorable Bool { @tab(is_forward: false) }
+pub fn FocusManager.tab_backward(edit self) -> ignorable Bool {
+  spec stops = (old self).tab_order()
+  claim every i, id in stops {
+    if (old self).focused() == id {
+      @focused() == (stops.get(i - 1) else if @wraps { stops[stops.size - 1] } else { id })
+    }
+  }
+
+  @tab(is_forward: false)
+}
 
 fn FocusManager.tab(edit self, is_forward: Bool) -> Bool {
   claim @differs_only_in_position(old self)
@@ -340,7 +390,7 @@ pub fn FocusManager.open_trap(edit self, group: Id) fails Problem {
       and top.fallback == (old self).focused()
   }
 
-  claim @keeps_focus_of(old self)
+  claim @keeps_focus_of(old self) and identical(@tree, old @tree)
 
   way_in = @way_into(group)
   wanted = if @has_focus_within(group) { @focused() } else { way_in }
@@ -353,6 +403,7 @@ pub fn FocusManager.open_trap(edit self, group: Id) fails Problem {
 // If it was under another, the focus stays where it is.
 pub fn FocusManager.close_trap(edit self, group: Id) -> ignorable Bool {
   claim result == ((old @traps).find(group) is not none) and @traps.find(group) is none
+  claim identical(@tree, old @tree)
   claim if (old @traps).find(group) is some(index) {
     @traps.has_closed(old @traps, index)
   } else {
@@ -378,6 +429,19 @@ fn FocusManager.settings(self, id: Id) -> Settings fails Problem {
 // Where the focus should go if id is about to be lost, or none if that wouldn't affect it.
 fn FocusManager.stand_in_for(self, id: Id) -> Id? {
   if @has_focus_within(id) { @tree.neighbor(id, @active_trap()) } else { none }
+}
+
+// Whether id now has this parent and these settings, and everything else has those it had before.
+spec fn FocusManager.puts(
+  self,
+  before: FocusManager<Id>,
+  id: Id,
+  parent: Id?,
+  settings: Settings,
+) -> Bool {
+  @tree.parent(id) == parent
+    and @tree.settings(id) == settings
+    and every other: Id { other == id or @tree.agrees_with(before.tree, other) }
 }
 
 // Whether the item that had the focus before a change still has it, if it's still eligible.
