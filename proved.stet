@@ -1,6 +1,6 @@
 // Laws about several calls. Each is a function that makes them, and is only here for its proof.
 
-import ./focus { FocusManager }
+import ./focus { Direction, Entry, FocusManager, Problem, Rect }
 
 // With wrapping on, tabbing backward undoes tabbing forward, and the other way round.
 pub fn tab_there_and_back(edit manager: FocusManager<Int>, is_forward_first: Bool) {
@@ -44,4 +44,60 @@ pub fn tab_one_cycle(edit manager: FocusManager<Int>) -> List<Int> {
 
   prove visited == order[start..] + order[..start] and order == order[..start] + order[start..]
   visited
+}
+
+// One case for each call that edits a manager, with its arguments.
+pub type Call =
+  | set_wraps(Bool)
+  | add(Int, Int?, Int?, Int?, Rect?, Bool)
+  | add_group(Int, Int?, Int?, Int?, Rect?, Bool, Entry)
+  | remove(Int)
+  | relocate(Int, Int?, Int?)
+  | set_enabled(Int, Bool)
+  | set_tab_position(Int, Int?)
+  | set_rect(Int, Rect?)
+  | focus(Int)
+  | tab_forward
+  | tab_backward
+  | focus_first
+  | focus_last
+  | steer(Direction)
+  | open_trap(Int)
+  | close_trap(Int)
+
+// No change panics or loops forever, whatever the state and the arguments.
+pub fn make_any_change(edit manager: FocusManager<Int>, call: Call) fails Problem {
+  claim never panics
+  claim terminates
+
+  match call {
+    :set_wraps(wraps) => manager.set_wraps(wraps)
+    :add(id, parent, before, tab, rect, is_enabled) =>
+      manager.add(id, parent, before, tab, rect, is_enabled)
+    :add_group(id, parent, before, tab, rect, is_enabled, entry) => {
+      manager.add_group(id, parent, before, tab, rect, is_enabled, entry)
+    }
+    :remove(id) => manager.remove(id)
+    :relocate(id, parent, before) => manager.relocate(id, parent, before)
+    :set_enabled(id, is_enabled) => manager.set_enabled(id, is_enabled)
+    :set_tab_position(id, tab) => manager.set_tab_position(id, tab)
+    :set_rect(id, rect) => manager.set_rect(id, rect)
+    :focus(id) => _ = manager.focus(id)
+    :tab_forward => _ = manager.tab_forward()
+    :tab_backward => _ = manager.tab_backward()
+    :focus_first => _ = manager.focus_first()
+    :focus_last => _ = manager.focus_last()
+    :steer(direction) => _ = manager.steer(direction)
+    :open_trap(group) => manager.open_trap(group)
+    :close_trap(group) => _ = manager.close_trap(group)
+  }
+}
+
+// Nor does any call that reads it.
+pub fn read_everything(manager: FocusManager<Int>, id: Int) {
+  claim never panics
+  claim terminates
+
+  _ = (manager.focused(), manager.active_trap(), manager.tab_order(), manager.remembered(id))
+  _ = (manager.has(id), manager.has_focus_within(id), manager.is_eligible(id))
 }

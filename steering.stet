@@ -51,6 +51,8 @@ fn Move.can_reach(self, tree: Tree<Id>, id: Id) -> Bool {
 // it would bring the focus into. So a short row that's given its full width isn't skipped for a
 // longer one beyond it. Regions are handed down in one pass, to keep a move linear in a deep tree.
 fn Move.regions(self, tree: Tree<Id>, scope: Id?) -> Map<Id, Id> {
+  claim every _, region in result { tree.rect(region) is not none }
+
   var regions = Map<Id, Id>()
   for id in tree.walk(scope, only_active: true) {
     parent = tree.parent(id) else continue
@@ -64,7 +66,8 @@ fn Move.regions(self, tree: Tree<Id>, scope: Id?) -> Map<Id, Id> {
   regions
 }
 
-fn Move.score_of(self, tree: Tree<Id>, id: Id) -> geometry.Score {
+// It's inline so that what its caller knows proves that it can't panic.
+inline fn Move.score_of(self, tree: Tree<Id>, id: Id) -> geometry.Score {
   score(@from, tree.rect(id) else panic("what can be reached has a rectangle"), @direction)
 }
 

@@ -43,7 +43,7 @@ type Node<Id: Key + Copy + Owned> { parent: Id?, depth: Size, settings: Settings
 
 // Wherever a parent or a scope is optional, none stands for the top of the tree.
 pub type Tree<Id: Key + Copy + Owned> { nodes: Map<Id, Node<Id>>, children: Map<Id?, List<Id>> }
-  // Every parent is present and less deep than its child, so nothing is inside itself.
+  // Every parent is present and one level above its child, so nothing is inside itself.
   claim every id: Id { is_attached(@nodes, id) }
   // A parent lists each of its children once, and nothing else.
   claim every parent: Id?, id: Id {
@@ -162,13 +162,21 @@ pub fn Tree.walk(self, scope: Id?, only_active: Bool) -> List<Id> {
     pending = @children_to_visit(none, only_active)
   }
 
+  spec var unvisited = @nodes
   while pending.pop() is some(id) {
+    invariant every other: Id {
+      unvisited.has(other) == (@has(other) and visited.count_of(other) == 0)
+    }
+
     invariant every other: Id {
       visited.count_of(other) + pending.count_of(other)
         == Int(@is_found(other, scope, only_active, visited))
     }
 
+    decreases unvisited.size
+
     prove @is_found(id, scope, only_active, visited) and visited.count_of(id) == 0
+    spec unvisited.swap_remove(id)
     pending.append(@children_to_visit(id, only_active))
     visited.push(id)
   }
@@ -302,11 +310,13 @@ fn Tree.check_place(self, parent: Id?, before: Id?) fails Problem {
   if before is some(id) and not (@has(id) and @parent(id) == parent) { fail :not_a_sibling }
 }
 
-fn Tree.depth_below(self, parent: Id?) -> Int {
+// This, link and unlink are inline so that their callers' checks prove that they can't panic.
+inline fn Tree.depth_below(self, parent: Id?) -> Int {
+  proof depths_are_bounded(self)
   if parent is some(id) { @nodes[id].depth + 1 } else { 0 }
 }
 
-fn link<Id: Key + Copy + Owned>(
+inline fn link<Id: Key + Copy + Owned>(
   edit children: Map<Id?, List<Id>>,
   parent: Id?,
   id: Id,
@@ -322,7 +332,7 @@ fn link<Id: Key + Copy + Owned>(
   siblings.insert(siblings.find(sibling) else panic("a parent lists all of its children"), id)
 }
 
-fn unlink<Id: Key + Copy + Owned>(edit children: Map<Id?, List<Id>>, parent: Id?, id: Id) {
+inline fn unlink<Id: Key + Copy + Owned>(edit children: Map<Id?, List<Id>>, parent: Id?, id: Id) {
   claim every group: Id?, child: Id {
     times_listed(children, group, child)
       == if group == parent and child == id { 0 } else { times_listed(old children, group, child) }
@@ -436,8 +446,15 @@ pub fn Tree.relocate(edit self, id: Id, parent: Id?, before: Id?) fails Problem 
 
   unlink(edit @children, @nodes[id].parent, id)
   @nodes[id].parent = parent
+  prove if before is some(sibling) { times_listed(@children, parent, sibling) == 1 }
   link(edit @children, parent, id, before)
-  prove every other: Id { is_attached(@nodes, other) } by { prove is_attached(old @nodes, other) }
+  prove every other: Id { is_attached(@nodes, other) } by {
+    prove is_attached(old @nodes, other)
+    prove moved.count_of(other) == Int(descends(old @nodes, other, id))
+    prove if @parent(other) is some(above) {
+      moved.count_of(above) == Int(descends(old @nodes, above, id))
+    }
+  }
 }
 
 pub fn Tree.configure(edit self, id: Id, settings: Settings) {
@@ -543,8 +560,8 @@ spec fn descends<Id: Key + Copy + Owned>(nodes: Map<Id, Node<Id>>, id: Id, group
 
 spec fn is_attached<Id: Key + Copy + Owned>(nodes: Map<Id, Node<Id>>, id: Id) -> Bool {
   node = nodes.get(id) else return true
-  parent = node.parent else return true
-  nodes.has(parent) and nodes[parent].depth < node.depth
+  parent = node.parent else return node.depth == 0
+  nodes.has(parent) and nodes[parent].depth + 1 == node.depth
 }
 
 spec fn times_listed<Id: Key + Copy + Owned>(

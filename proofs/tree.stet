@@ -220,3 +220,30 @@ pub proof fn nesting_is_transitive<Id: Key + Copy + Owned>(
 
   descent_is_transitive(tree.nodes, id, middle, top)
 }
+
+// Nothing is deeper than the tree is large, so a depth can't overflow.
+proof fn depths_are_bounded<Id: Key + Copy + Owned>(tree: Tree<Id>) {
+  claim every id: Id {
+    if tree.nodes.has(id) { tree.nodes[id].depth < tree.nodes.size }
+  } by {
+    depth_is_bounded(tree, id, SpecMap.of(tree.nodes))
+  }
+}
+
+proof fn depth_is_bounded<Id: Key + Copy + Owned>(
+  tree: Tree<Id>,
+  id: Id,
+  pool: SpecMap<Id, Node<Id>>,
+) {
+  require tree.has(id),
+    every above: Id {
+      if descends(tree.nodes, id, above) { pool.has(above) }
+    }
+
+  decreases tree.nodes[id].depth
+  claim tree.nodes[id].depth < pool.size()
+
+  prove pool.has(id) and pool.without(id).size() == pool.size() - 1
+
+  if tree.parent(id) is some(parent) { depth_is_bounded(tree, parent, pool.without(id)) }
+}
