@@ -1,15 +1,20 @@
 // Runs each kind of call on trees of 100,000 items, both flat and deep, and prints how long it
-// took.
+// took. It fails if one is so slow that it must be scanning the tree once for each item.
 
 import focus { FocusManager, Rect }
 
 const side = 316
 const count = side * side
 
+// A linear call takes tens of milliseconds, and a quadratic one takes tens of seconds or more.
+const time_limit = 5s
+
 fn timed(name: Str, work: fn() -> Bool fails focus.Problem) {
   start = Clock.monotonic()
   if not work() { panic("wrong answer: {name}") }
-  Console.print("{name}: {Clock.monotonic() - start}")
+  elapsed = Clock.monotonic() - start
+  Console.print("{name}: {elapsed}")
+  if elapsed > time_limit { panic("too slow: {name}") }
 }
 
 fn cell(n: Int) -> Rect { Rect { x: n % side, y: n / side, width: 1, height: 1 } }
@@ -54,7 +59,21 @@ fn exercise(shape: Str, parent_of: fn(Int) -> Int) {
   })
 }
 
+// The groups 0 up to `depth` are each inside the one before, and two items are in the last.
+// Steering has to pass over the groups that it's already in, since checking each one's memory
+// climbs the tree.
+fn exercise_groups() {
+  depth = 30_000  // Deep enough to show a quadratic move, without waiting many minutes for it.
+  var screen = FocusManager<Int>.new()
+  screen.add_group(0)
+  for n in 1..depth { screen.add_group(n, parent: n - 1) }
+  screen.add(-1, parent: depth - 1, rect: cell(0))
+  screen.add(-2, parent: depth - 1, rect: cell(1))
+  timed("nested groups, steer", () => screen.steer(:right) and screen.focused() == -2)
+}
+
 fn main() {
   exercise("flat", _ => -1)
   exercise("deep", n => n - 1)
+  exercise_groups()
 }
