@@ -49,21 +49,42 @@ A change fails with a `Problem` if it names an unknown id, adds an id twice, goe
 ## Where the focus goes
 - **Tab** follows the nesting. Among siblings, those with a tab position come first, lowest first, and ties keep their order in the tree.
 - **Steering** considers the eligible items whose rectangles lie in that direction. One that's in line beats one that isn't. Then the nearest wins, with a sideways gap counting double, then the best centered, and then the first in tab order. It never wraps.
-- **Steering into a group** lands on the item that the group remembers, if that lies in the direction too. `entry: :nearest` turns this off. If you give a group a rectangle, it competes by that, so a short row with the full width isn't skipped.
+- **Steering into a group** lands on the item that the group remembers, if that lies in the direction too. `entry: :nearest` turns this off. If you give a group a rectangle, it competes by that, so a short row with the full width isn't skipped. An item's rectangle never stands for its children.
 - **When the focused item is lost,** the focus goes to the next sibling with something eligible, or else an earlier one, or else the parent, and then tries the same one level up. If that takes it into a group, it goes to the item that the group remembers, if any.
 - **When a trap closes,** the focus goes back to the earlier item, or to a neighbor if that was lost meanwhile.
 
-A move scans the tree. With 100,000 items, a tab took about 10 ms and a directional move 20 to 40 ms, and adding them all took 30 ms. Removing an item, or adding one before another, scans its siblings, so to clear a long list, remove its group.
+A move scans the tree. With 100,000 items, a tab took about 10 ms and a directional move 20 to 40 ms, and adding them all took 30 ms. Removing an item, or adding one before another, scans its siblings, so to clear a long list, remove its group. Entering groups whose memory can't be used, or replacing a lost focus, can take time in the square of the tree's depth, which was about 2 s at 10,000 levels.
 
 ## What's proved
-The proofs cover calls that return. They're checked here for Int ids, and in part for the demo's own type.
+The proofs are checked here for Int ids, and in part for the demo's own type. They assume that Stet's standard library does what it claims, and that memory doesn't run out. No rule is left to a check at run time.
+
+**The focus and the tree**
 - After every call, the focus is on an eligible item, or nowhere if there is none.
+- No call panics or loops forever, and a call that fails changes nothing.
+- Adding, moving or configuring something gives it the parent and settings that you asked for, and leaves those of everything else alone. Its place among its siblings is only tested.
 - Removing a group removes exactly what's within it, and disabling one makes exactly that ineligible.
-- With wrapping on, a cycle of tabs visits each eligible item once, and tabbing backward undoes tabbing forward.
+- A change to the tree that closes no trap leaves the focus where it is, if that item is still eligible.
+- If the focused item is removed or disabled, and no trap closes, the focus stays within each of its groups that still has an eligible item. Which item it lands on is only tested.
+
+**Moves**
+- `tab_order` lists each eligible item once. Tab goes to the next or previous one in that list, and `focus_first` and `focus_last` go to its ends. The order of the list is only tested.
+- With wrapping on, a cycle of tabs visits each eligible item once, and tabbing backward undoes tabbing forward. With it off, tabbing stops at the ends.
+- A directional move never takes the focus the wrong way, and it moves whenever an eligible item lies that way. Which of those it chooses is only tested.
+
+**Memory**
+- A group remembers the last item that had the focus in it, and no call changes that while the focus is elsewhere, short of removing the group. `remembered` returns that item if it's still in there and enabled.
+- Focusing a group goes to that item, if it's eligible, and only returns false if nothing in the group is.
+
+**Traps**
+- A trap stays open until it's closed or its group is removed, and the others keep their order.
 - Closing the active trap restores the focus from before it opened, if that item is eligible. So does removing its group, unless that also removes the trap just under it.
-- A change to the tree that closes no trap leaves the focus where it is, if that item is still eligible. A call that fails changes nothing.
-- A directional move never takes the focus the wrong way.
-- Focusing a group goes to the item that `remembered` returns, if it's eligible.
+- `close_trap` on a trap that's under another leaves the focus alone, and hands its earlier items on to that one.
 
 ## What's only tested
-Random calls are compared with a plain model. That checks the order of the tab stops, what each group remembers, which traps stay open, what becomes eligible after an add, an enable or a move, removing several traps at once, and that steering moves whenever something lies that way. Examples check which neighbor steering chooses, and where a lost focus lands. That no call panics or loops forever is also only tested.
+Random calls are compared with a plain model in tests/model.tests, which says exactly where the focus is after each one, what the call returns, and which `Problem` it fails with. It uses up to eight ids on a small screen, in sessions of up to 500 calls. That and the examples in focus.tests check:
+- the order of the tab stops
+- which neighbor steering chooses, and how groups' rectangles and memories affect that
+- where a lost focus lands, and where the focus enters a new trap or a group that remembers nothing
+- where the focus returns when a trap's earlier item is lost, or when several traps are removed at once
+
+Speed is only tested too. test/large.stet fails if one of its calls on a very large tree takes seconds.
