@@ -189,7 +189,6 @@ pub proof fn scopes_nest<Id: Key + Copy + Owned>(tree: Tree<Id>, group: Id, scop
     if scope is some(root) {
       ancestors_are_in_line(tree, common, group, root)
       descent_is_transitive(tree.nodes, a, group, root)
-      descent_is_transitive(tree.nodes, b, root, group)
     }
   }
 }
@@ -242,8 +241,6 @@ proof fn depth_is_bounded<Id: Key + Copy + Owned>(
 
   decreases tree.nodes[id].depth
   claim tree.nodes[id].depth < pool.size()
-
-  prove pool.has(id) and pool.without(id).size() == pool.size() - 1
 
   if tree.parent(id) is some(parent) { depth_is_bounded(tree, parent, pool.without(id)) }
 }
