@@ -45,7 +45,7 @@ pub type FocusManager<Id: Key + Copy + Owned> {
   claim every trap in @traps.stack { @tree.has(trap.root) }
   // Only these calls change which traps are open.
   claim every pub method except [open_trap, close_trap, remove] { identical(@traps, old @traps) }
-  // While a trap is open, nothing changes its record of the earlier focus.
+  // While a trap is open, nothing changes which item it would go back to first.
   claim every pub method except [open_trap] { @traps.is_subset_of(old @traps) }
   claim every pub method except [set_wraps] { @wraps == old @wraps }
   // A refused call changes nothing.
