@@ -77,7 +77,7 @@ The proofs are checked here for Int ids, and in part for the demo's own type. Th
 
 **Traps**
 - A trap stays open until it's closed or its group is removed, and the others keep their order.
-- Closing the active trap restores the focus from before it opened, if that item is eligible. So does removing its group, unless that also removes the trap just under it.
+- Closing the active trap restores the focus from before it opened, if that item is eligible. So does removing its group. If that takes several traps off the top at once, it's the focus from before the lowest of them.
 - `close_trap` on a trap that's under another leaves the focus alone, and hands its earlier items on to that one.
 
 ## What's only tested
@@ -85,6 +85,6 @@ Random calls are compared with a plain model in tests/model.tests, which says ex
 - the order of the tab stops
 - which neighbor steering chooses, and how groups' rectangles and memories affect that
 - where a lost focus lands, and where the focus enters a new trap or a group that remembers nothing
-- where the focus returns when a trap's earlier item is lost, or when several traps are removed at once
+- where the focus returns when a trap's earlier item is lost
 
 Speed is only tested too. test/large.stet fails if one of its calls on a very large tree takes seconds.

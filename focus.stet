@@ -10,7 +10,7 @@ part proofs/focus
 import ./geometry
 import ./position { Position }
 import ./steering
-import ./traps { Traps }
+import ./traps { Trap, Traps }
 import ./tree { Settings, Tree }
 
 // Has the fields x, y, width and height. x grows to the right, and y downward.
@@ -162,7 +162,7 @@ pub fn FocusManager.remove(edit self, id: Id) fails Problem {
   }
 
   claim @traps.roots() == (old @traps).roots().filter(root => @tree.has(root))
-  claim if succeeds and (old @traps).loses_just_the_top(@tree) { @restores_focus_of(old self) }
+  claim @restores_focus_of((old @traps.stack).get((old @traps).unwinds_to(@tree)))
   claim every other: Id {
     @has(other) == ((old self).has(other) and not (old @tree).encloses(id, other))
   }
@@ -411,7 +411,7 @@ pub fn FocusManager.close_trap(edit self, group: Id) -> ignorable Bool {
   }
 
   claim if (old self).active_trap() == group {
-    @restores_focus_of(old self)
+    @restores_focus_of((old @traps.stack).last())
   } else {
     @focused() == (old self).focused()
   }
@@ -461,9 +461,9 @@ spec fn FocusManager.stays_near(self, before: FocusManager<Id>) -> Bool {
   }
 }
 
-// Whether the focus is back on the first of the active trap's earlier items that's still eligible.
-spec fn FocusManager.restores_focus_of(self, before: FocusManager<Id>) -> Bool {
-  trap = before.traps.stack.last() else return true
+// Whether the focus is back on the first of a closed trap's earlier items that's still eligible.
+spec fn FocusManager.restores_focus_of(self, closed: Trap<Id>?) -> Bool {
+  trap = closed else return true
   every i, id in trap.earlier {
     if @is_eligible(id) and every better in trap.earlier[..i] { not @is_eligible(better) } {
       @focused() == id

@@ -78,13 +78,8 @@ pub fn Traps.close_missing(edit self, tree: Tree<Id>) -> Trap<Id>? {
   claim @roots() == (old self).roots().filter(root => tree.has(root))
   claim if result is none { @scope() == (old self).scope() }
 
-  // If the active trap is lost and the one just under it isn't, the active one is the result.
-  spec loses_top = (old self).loses_just_the_top(tree)
-  claim if loses_top {
-    result is some(closed) and closed.earlier == (old @stack).last()?.earlier
-  }
-
-  claim if result is not none { (old self).scope() is some(root) and not tree.has(root) }
+  spec kept = (old self).unwinds_to(tree)
+  claim result?.earlier == (old @stack).get(kept)?.earlier
 
   var last_active: Trap<Id>? = none
   for index in reverse 0..@stack.size {
@@ -97,10 +92,11 @@ pub fn Traps.close_missing(edit self, tree: Tree<Id>) -> Trap<Id>? {
 
     // The traps that have been looked at, and are still open, have their roots.
     invariant every trap in @stack[index..] { tree.has(trap.root) }
-    invariant if loses_top and index < old @stack.size {
-      last_active is some(closed)
-        and closed.earlier == (old @stack).last()?.earlier
-        and (if @scope() is some(root) { tree.has(root) })
+    invariant last_active?.earlier == (old @stack).get(max(index, kept))?.earlier
+    invariant if index >= kept {
+      @stack.size == index
+    } else {
+      @stack.size > index and @scope() == (old self).scope_below(kept)
     }
 
     if not tree.has(@stack[index].root) { last_active = @close(index) else last_active }
@@ -153,8 +149,8 @@ pub spec fn Trap.continues(self, former: Trap<Id>) -> Bool {
   @root == former.root and (former.earlier.is_empty() or @earlier.first() == former.earlier.first())
 }
 
-pub spec fn Traps.loses_just_the_top(self, tree: Tree<Id>) -> Bool {
-  @scope() is some(top)
-    and not tree.has(top)
-    and (if @scope_below(@stack.size - 1) is some(next) { tree.has(next) })
+// The index of the lowest trap that has lost its root, as have all those over it. If the active
+// trap still has its root, that's the size of the stack.
+pub spec fn Traps.unwinds_to(self, tree: Tree<Id>) -> Int {
+  (@roots().find_last_where(root => tree.has(root)) else -1) + 1
 }
