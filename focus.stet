@@ -73,6 +73,8 @@ pub fn FocusManager.focused(self) -> Id? { @position.current }
 
 // Whether the focus is on id, or on something within it.
 pub fn FocusManager.has_focus_within(self, id: Id) -> Bool {
+  claim result == (@focused() == id or @position.is_below(@tree, id))
+
   @focused() is some(focused) and @tree.is_inside(focused, id)
 }
 
@@ -80,7 +82,11 @@ pub fn FocusManager.has_focus_within(self, id: Id) -> Bool {
 pub fn FocusManager.has(self, id: Id) -> Bool { @tree.has(id) }
 
 // The group that the focus is confined to, if any trap is open.
-pub fn FocusManager.active_trap(self) -> Id? { @traps.scope() }
+pub fn FocusManager.active_trap(self) -> Id? {
+  claim result == @traps.stack.last()?.root
+
+  @traps.scope()
+}
 
 // Whether id could have the focus now. A group never could.
 pub fn FocusManager.is_eligible(self, id: Id) -> Bool {
@@ -298,6 +304,8 @@ pub fn FocusManager.tab_forward(edit self) -> ignorable Bool {
     }
   }
 
+  claim result == (@focused() != (old self).focused()) and @differs_only_in_position(old self)
+
   @tab(is_forward: true)
 }
 
@@ -309,6 +317,8 @@ pub fn FocusManager.tab_backward(edit self) -> ignorable Bool {
       @focused() == (stops.get(i - 1) else if @wraps { stops[stops.size - 1] } else { id })
     }
   }
+
+  claim result == (@focused() != (old self).focused()) and @differs_only_in_position(old self)
 
   @tab(is_forward: false)
 }

@@ -93,11 +93,12 @@ pub fn make_any_change(edit manager: FocusManager<Int>, call: Call) fails Proble
   }
 }
 
-// Nor does any call that reads it.
+// Nor does making one, or any call that reads it.
 pub fn read_everything(manager: FocusManager<Int>, id: Int) {
   claim never panics
   claim terminates
 
+  _ = FocusManager<Int>.new(manager.wraps)
   _ = (manager.focused(), manager.active_trap(), manager.tab_order(), manager.remembered(id))
   _ = (manager.has(id), manager.has_focus_within(id), manager.is_eligible(id))
 }
