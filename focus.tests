@@ -226,6 +226,21 @@ test "a trap keeps a focus that's already inside, and otherwise resumes the grou
   expect form.focused() == "row 2"
 }
 
+test "a rebuilt dialog starts at its first item, whatever the group around it remembers" {
+  var form = form()
+  form.add_group("layer")
+  is_shown_first = each(true, false)
+  for _ in 0..2 {
+    form.add_group("ask", parent: "layer", is_enabled: is_shown_first)
+    for id in ["keep", "delete"] { form.add(id, parent: "ask") }
+    form.open_trap("ask")
+    form.set_enabled("ask", true)
+    expect form.focused() == "keep"
+    form.focus("delete")
+    form.remove("ask")
+  }
+}
+
 test "a trap with nothing enabled leaves the focus nowhere" {
   var form = form()
   open_dialog(edit form, "ask")
@@ -441,6 +456,20 @@ test "steering into nested groups resumes the outermost one that asks for it" {
   var menu = nested_page(entry)
   for id in ["far", "aside", "start"] { menu.focus(id) }
   expect menu.steer(:right) and menu.focused() == expected
+}
+
+test "every way into a group whose own item is lost resumes the group inside it" {
+  var menu = nested_page()
+  for id in ["far", "aside", "start"] { menu.focus(id) }
+  menu.remove("aside")
+  match each(0..4) {
+    0 => menu.remove("start")
+    1 => expect menu.steer(:right)
+    2 => expect menu.focus("page")
+    else => menu.open_trap("page")
+  }
+
+  expect menu.focused() == "far" and menu.remembered("row") == "far"
 }
 
 test "nested groups compete by the outermost rectangle that the focus isn't in" {
