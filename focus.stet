@@ -41,6 +41,10 @@ pub type FocusManager<Id: Key + Copy + Owned> {
   claim every group: Id { @tree.has(group) or @position.last_in(group) is none }
   // No call changes what any other group remembers.
   claim every pub method { @keeps_memories_of(old self) }
+  // A focus that isn't sent to a particular item resumes the groups that it enters.
+  claim every pub method except [focus, tab_forward, tab_backward, focus_first, focus_last, steer] {
+    @was_sent(old self) or (old @position).is_respected_by(@focused(), @tree, @traps.scope())
+  }
   // No trap outlives its group.
   claim every trap in @traps.stack { @tree.has(trap.root) }
   // Only these calls change which traps are open.
@@ -270,6 +274,10 @@ pub fn FocusManager.focus(edit self, id: Id) -> ignorable Bool fails Problem {
     @focused() == last
   }
 
+  claim if succeeds and result and @tree.is_group(id) {
+    (old @position).is_respected_by(@focused(), @tree, id)
+  }
+
   claim if succeeds {
     if result { @has_focus_within(id) } else { @focused() == (old self).focused() }
   }
@@ -479,6 +487,14 @@ spec fn FocusManager.restores_focus_of(self, closed: Trap<Id>?) -> Bool {
       @focused() == id
     }
   }
+}
+
+// Whether the focus stayed on its item, or went to a trap's own item or to one of its earlier ones.
+spec fn FocusManager.was_sent(self, before: FocusManager<Id>) -> Bool {
+  id = @focused() else return false
+  id == before.focused()
+    or id == @traps.scope()
+    or any trap in before.traps.stack { trap.earlier.has(id) }
 }
 
 // Whether each group that the focus isn't in remembers what it did before a call.

@@ -114,15 +114,23 @@ pub spec fn Position.records_visit(self, before: Position<Id>, tree: Tree<Id>) -
   }
 }
 
-// Whether going to id would enter a group that remembers an eligible item. One that remembers the
-// current item isn't being entered.
+// Whether going to id would enter a group in the scope that remembers an eligible item. One that
+// remembers the current item isn't being entered.
 pub spec fn Position.can_resume(self, tree: Tree<Id>, scope: Id?, id: Id, group: Id) -> Bool {
   group != id
     and tree.encloses(group, id)
+    and tree.encloses(scope, group)
     and @last_in(group) != @current
     and @last_in(group) is some(last)
     and tree.qualifies(last, group)
     and tree.qualifies(last, scope)
+}
+
+// Whether a landing is on a remembered item, if it enters any group that could resume.
+pub spec fn Position.is_respected_by(self, landing: Id?, tree: Tree<Id>, scope: Id?) -> Bool {
+  id = landing else return true
+  (every group: Id { not @can_resume(tree, scope, id, group) })
+    or any group: Id { tree.encloses(scope, group) and @last_in(group) == id }
 }
 
 // Whether the focus went to the item of the outermost group that could resume, or to id if none

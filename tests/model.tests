@@ -112,8 +112,17 @@ fn Model.way_into(self, id: Id) -> Id? {
     return if @is_eligible(id) { id } else { none }
   }
 
-  if @remembered(id) is some(last) and @is_eligible(last) { return last }
-  @tab_order().first_where(other => @is_within(other, id))
+  if @is_above_focus(id) { return @focused }
+  @resume(try @tab_order().first_where(other => @is_within(other, id)), id, self)
+}
+
+// Where making for `goal` leads, given the groups in `scope` that this enters.
+fn Model.resume(self, goal: Id, scope: Id?, before: Model) -> Id {
+  entered = @path(goal).filter(row => {
+    row.id != goal and @is_inside(row.id, scope) and not before.is_above_focus(row.id)
+  })
+
+  entered.filter_map(row => @remembered(row.id)).first_where(id => @is_eligible(id)) else goal
 }
 
 fn Model.problem_placing(self, id: Id, parent: Id?, before: Id?) -> Problem? {
@@ -177,8 +186,7 @@ fn Model.land(self, wanted: [Id?], near: Id?, before: Model) -> Id? {
   order = @tab_order()
   if wanted.filter_map(id => id).first_where(id => order.has(id)) is some(id) { return id }
   goal = try (order.first_where(id => id == near) else order.first())
-  entered = @path(goal).filter(row => row.id != goal and not before.is_above_focus(row.id))
-  entered.filter_map(row => @remembered(row.id)).first_where(id => order.has(id)) else goal
+  @resume(goal, active_root(@traps), before)
 }
 
 // What's above id but not above the focus, outermost first.
