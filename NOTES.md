@@ -13,12 +13,12 @@
 4. When a dialog closes, I'm back where I was, if that item is still eligible.
 5. A change to the tree doesn't take the focus from an item that can keep it, and a refused change does nothing.
 6. An arrow never takes me the wrong way.
-7. When I go back into a group, I'm where I left it, if that item is still eligible.
+7. When I go back into a group, I'm where I left it, if that item is still eligible. That goes for a group inside the one that I asked for too. Tab, `focus_first` and `focus_last` keep to the tab order, and an arrow to its direction and the group's `entry`.
 
 ## Other rules
 - An id that's removed and added again counts as the same item, for a trap's earlier focus and for the memory of a group that it's put back in. A removed group's own memory is dropped.
 - A group remembers any visit, including one that the focus made by itself, such as to the first item added.
-- A lost focus that enters nested groups resumes the outermost one whose item is eligible. A group that the focus was already in doesn't count.
+- A lost focus that enters nested groups resumes the outermost one whose item is eligible. A group that the focus was already in doesn't count, and nor does one outside the active trap.
 - An item with children remembers them too, for `remembered` and for a lost focus. `focus` and steering treat it as just an item.
 - If a trap's earlier item is removed, its neighbor is chosen then, among what the trap below allows. If it's only disabled or moved, its neighbor is chosen when the trap closes. With no neighbor, the focus makes for the first item.
 - A trap can be anywhere in the tree, and needn't be inside the one below it. It can be on an item, which then counts as inside it.

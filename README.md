@@ -50,6 +50,7 @@ A change fails with a `Problem` if it names an unknown id, adds an id twice, goe
 - **Tab** follows the nesting. Among siblings, those with a tab position come first, lowest first, and ties keep their order in the tree.
 - **Steering** considers the eligible items whose rectangles lie in that direction. One that's in line beats one that isn't. Then the nearest wins, with a sideways gap counting double, then the best centered, and then the first in tab order. It never wraps.
 - **Steering into a group** lands on the item that the group remembers, if that lies in the direction too. `entry: :nearest` turns this off. If you give a group a rectangle, it competes by that, so a short row with the full width isn't skipped. An item's rectangle never stands for its children.
+- **Focusing a group, or opening a trap on it,** goes to the item that it remembers. Failing that, it makes for the first item, and resumes any inner group that this takes it into.
 - **When the focused item is lost,** the focus goes to the next sibling with something eligible, or else an earlier one, or else the parent, and then tries the same one level up. If that takes it into a group, it goes to the item that the group remembers, if any.
 - **When a trap closes,** the focus goes back to the earlier item, or to a neighbor if that was lost meanwhile.
 
@@ -74,6 +75,7 @@ The proofs are checked here for Int ids, and in part for the demo's own type. Th
 **Memory**
 - A group remembers the last item that had the focus in it, and no call changes that while the focus is elsewhere, short of removing the group. `remembered` returns that item if it's still in there and enabled.
 - Focusing a group goes to that item, if it's eligible, and only returns false if nothing in the group is.
+- When the focus enters groups by `focus` on a group, by a trap, or because its item was lost, and one of them remembers an eligible item, it lands on a remembered item. That leaves out groups outside the trap or the focused group, and a trap that goes to its own item or back to an earlier one.
 
 **Traps**
 - A trap stays open until it's closed or its group is removed, and the others keep their order.

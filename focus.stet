@@ -262,9 +262,9 @@ pub fn FocusManager.set_rect(edit self, id: Id, rect: Rect?) fails Problem {
   @tree.configure(id, Settings { ..@settings(id), rect })
 }
 
-// Puts the focus on id. For a group, it goes back to where it last was in there, or else to the
-// first eligible item. Returns false, and leaves the focus alone, if there's nowhere eligible to
-// go.
+// Puts the focus on id. For a group, it goes back to where it last was in there, or else makes
+// for the first eligible item and resumes any inner group that this enters. Returns false, and
+// leaves the focus alone, if there's nowhere eligible to go.
 pub fn FocusManager.focus(edit self, id: Id) -> ignorable Bool fails Problem {
   claim succeeds == (old self).has(id) and @differs_only_in_position(old self)
   claim if (old self).is_eligible(id) { @focused() == id }
@@ -299,7 +299,7 @@ pub fn FocusManager.focus(edit self, id: Id) -> ignorable Bool fails Problem {
 fn FocusManager.way_into(self, id: Id) -> Id? fails Problem {
   match @settings(id).role {
     :item => id
-    :group(_) => @remembered(id) else @tree.tab_order(id).first()
+    :group(_) => @remembered(id) else @position.landing(@tree, id, try @tree.tab_order(id).first())
   }
 }
 

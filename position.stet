@@ -1,7 +1,7 @@
 // Where the focus is, and where it last was in each group. The one way to move it updates both.
 
 import ./traps { Trap }
-import ./tree { Tree }
+import ./tree { Tree, nesting_is_transitive }
 
 // What's remembered may since have been disabled or removed, so it's checked when it's recalled.
 pub type Position<Id: Key + Copy + Owned> { pub readonly current: Id?, last_within: Map<Id, Id> }
@@ -38,18 +38,21 @@ pub fn Position.settle(edit self, tree: Tree<Id>, scope: Id?, wanted: Id?, stand
   claim @is_valid(tree, scope) and @records_visit(old self, tree)
   claim if wanted is some(id) and tree.qualifies(id, scope) { @current == id }
   claim if not (wanted is some(id) and tree.qualifies(id, scope)) {
-    if stand_ins.first() is some(some(id)) and tree.qualifies(id, scope) {
-      @has_resumed(old self, tree, scope, id)
-    }
+    (old self).is_respected_by(@current, tree, scope)
+      and if stand_ins.first() is some(some(id)) and tree.qualifies(id, scope) {
+        (old self).resumes_at(@current, tree, scope, id)
+      }
   }
 
   if wanted is some(id) and tree.is_eligible(id, scope) { return @go_to(tree, id) }
   for stand_in in stand_ins {
-    if stand_in is some(id) and tree.is_eligible(id, scope) { return @resume(tree, scope, id) }
+    if stand_in is some(id) and tree.is_eligible(id, scope) {
+      return @go_to(tree, @landing(tree, scope, id))
+    }
   }
 
   first = tree.tab_order(scope).first() else return @go_to(tree, none)
-  @resume(tree, scope, first)
+  @go_to(tree, @landing(tree, scope, first))
 }
 
 // Goes back to where it was before a trap that has now closed.
@@ -57,23 +60,27 @@ pub fn Position.return_from(edit self, tree: Tree<Id>, scope: Id?, closed: Trap<
   @settle(tree, scope, closed.way_back(tree, scope), closed.stand_ins(tree, scope))
 }
 
-// Goes to id, unless that enters a group which remembers another item. Landing on the group's edge
-// would wipe out its memory, without the user having chosen to go there.
-fn Position.resume(edit self, tree: Tree<Id>, scope: Id?, id: Id) {
-  claim if tree.qualifies(id, scope) { @is_valid(tree, scope) }
-  claim @records_visit(old self, tree)
-  claim @has_resumed(old self, tree, scope, id)
+// Where making for id leads. That's id, unless it would enter a group in the scope that remembers
+// another item. Landing on the group's edge would wipe out its memory, without the user having
+// chosen to go there.
+pub fn Position.landing(self, tree: Tree<Id>, scope: Id?, id: Id) -> Id {
+  claim if tree.qualifies(id, scope) {
+    tree.qualifies(result, scope)
+      and @resumes_at(result, tree, scope, id)
+      and @is_respected_by(result, tree, scope)
+  }
 
-  groups = tree.ancestors(id)
+  groups = tree.ancestors(id, scope)
   for at, group in reverse groups {
     invariant every outer in groups[at..] { not @can_resume(tree, scope, id, outer) }
 
     if @last_within.get(group) == @current { continue }
     last = @recall(tree, group) else continue
-    if tree.is_eligible(last, scope) { return @go_to(tree, last) }
+    proof if scope is some(root) { nesting_is_transitive(tree, last, group, root) }
+    return last
   }
 
-  @go_to(tree, id)
+  id
 }
 
 // The item that last had the focus below group, if that's still an eligible item of the group.
@@ -133,21 +140,12 @@ pub spec fn Position.is_respected_by(self, landing: Id?, tree: Tree<Id>, scope: 
     or any group: Id { tree.encloses(scope, group) and @last_in(group) == id }
 }
 
-// Whether the focus went to the item of the outermost group that could resume, or to id if none
+// Whether a landing is on the item of the outermost group that could resume, or on id if none
 // could.
-pub spec fn Position.has_resumed(
-  self,
-  before: Position<Id>,
-  tree: Tree<Id>,
-  scope: Id?,
-  id: Id,
-) -> Bool {
-  (@current == id and every group: Id { not before.can_resume(tree, scope, id, group) })
-    or any group: Id {
-      before.can_resume(tree, scope, id, group)
-        and @current == before.last_in(group)
-        and every other: Id {
-          if before.can_resume(tree, scope, id, other) { tree.encloses(group, other) }
-        }
+pub spec fn Position.resumes_at(self, landing: Id?, tree: Tree<Id>, scope: Id?, id: Id) -> Bool {
+  (landing == id and every group: Id { not @can_resume(tree, scope, id, group) }) or any group: Id {
+    @can_resume(tree, scope, id, group) and landing == @last_in(group) and every other: Id {
+      if @can_resume(tree, scope, id, other) { tree.encloses(group, other) }
     }
+  }
 }

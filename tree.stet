@@ -78,15 +78,26 @@ fn tab_key(position: Int?) -> (Bool, Int) {
   if position is some(number) { (false, number) } else { (true, 0) }
 }
 
-// Lists what's above id, from its parent up.
-pub fn Tree.ancestors(self, id: Id) -> List<Id> {
-  claim every above: Id { result.has(above) == (above != id and @encloses(above, id)) }
+// Lists what's above id, from its parent up as far as the scope that it's in.
+pub fn Tree.ancestors(self, id: Id, scope: Id? = none) -> List<Id> {
+  spec is_in_scope = scope is none or @encloses(scope, id)
+  claim if is_in_scope {
+    every above: Id {
+      result.has(above) == (above != id and @encloses(above, id) and @encloses(scope, above))
+    }
+  }
+
   claim every j, outer in result {
     every i in 0..j { @encloses(outer, result[i]) and outer != result[i] }
   }
 
   var ancestors = List<Id>(), at = id
-  while @parent(at) is some(parent) {
+  while at != scope and @parent(at) is some(parent) {
+    invariant if is_in_scope {
+      (scope is none or @encloses(scope, at))
+        and every inner in ancestors { @encloses(scope, inner) }
+    }
+
     invariant every above: Id {
       (above != id and @encloses(above, id))
         == (ancestors.has(above) or (above != at and @encloses(above, at)))

@@ -39,7 +39,7 @@ proof fn neighbor_is_near<Id: Key + Copy + Owned>(
   require if before.tree.encloses(scope, id) { before.tree.is_closest_outside(neighbor, id, scope) }
   require if neighbor is some(found) {
     after.tree.qualifies(found, scope)
-      and after.position.has_resumed(waiting, after.tree, scope, found)
+      and waiting.resumes_at(after.position.current, after.tree, scope, found)
   }
 
   claim after.stays_near(before)
