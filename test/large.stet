@@ -63,13 +63,19 @@ fn exercise(shape: Str, parent_of: fn(Int) -> Int) {
 // Steering has to pass over the groups that it's already in, since checking each one's memory
 // climbs the tree.
 fn exercise_groups() {
-  depth = 30_000  // Deep enough to show a quadratic move, without waiting many minutes for it.
+  depth = 50_000  // Deep enough to show a quadratic move, without waiting many minutes for it.
   var screen = FocusManager<Int>.new()
   screen.add_group(0)
   for n in 1..depth { screen.add_group(n, parent: n - 1) }
   screen.add(-1, parent: depth - 1, rect: cell(0))
   screen.add(-2, parent: depth - 1, rect: cell(1))
   timed("nested groups, steer", () => screen.steer(:right) and screen.focused() == -2)
+
+  // Now every group remembers an item that's disabled.
+  screen.add(-3, rect: cell(side))
+  screen.focus(-3)
+  screen.set_enabled(-2, false)
+  timed("nested groups, steer back in", () => screen.steer(:up) and screen.focused() == -1)
 }
 
 fn main() {
