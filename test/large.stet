@@ -78,8 +78,85 @@ fn exercise_groups() {
   timed("nested groups, steer back in", () => screen.steer(:up) and screen.focused() == -1)
 }
 
+// Towers are chains of levels, each inside the one before. `near` and `far` are at the bottom of
+// the tall one, and `outside` is in neither. A `spare` is an empty group beside a level.
+type Place = outside | near | far | level(Int) | spare(Int) | other_tower(Int)
+
+const height = 40_000
+
+fn towers(is_of_items: Bool) -> FocusManager<Place> {
+  var screen = FocusManager<Place>.new()
+  screen.add(:outside, rect: cell(0))
+  screen.add_group(:level(0))
+  screen.add_group(:other_tower(0))
+  for n in 1..=height {
+    parent = Place.level(n - 1)
+    if is_of_items { screen.add(:level(n), parent) } else { screen.add_group(:level(n), parent) }
+    screen.add_group(:spare(n), parent)
+    screen.add_group(:other_tower(n), parent: Place.other_tower(n - 1))
+  }
+
+  screen.add(:near, parent: Place.level(height), rect: cell(1))
+  screen.add(:far, parent: Place.level(height), rect: cell(2))
+  screen
+}
+
+// What happens to `far` while every level remembers it.
+type Mishap = nothing | disabled | removed | moved_away | emptied | top_disabled
+
+fn suffer(edit screen: FocusManager<Place>, mishap: Mishap) {
+  match mishap {
+    :nothing => {}
+    :disabled => screen.set_enabled(:far, false)
+    :removed => screen.remove(:far)
+    :moved_away => screen.relocate(:far, parent: Place.other_tower(height))
+    :emptied => for id in [Place.near, :far] { screen.set_enabled(id, false) }
+    :top_disabled => screen.set_enabled(:level(0), false)
+  }
+}
+
+type Way = trap_closes | tab | steer | focus_top | focus_bottom | trap_top | trap_bottom | lost
+
+fn go_back(edit screen: FocusManager<Place>, way: Way) {
+  match way {
+    :trap_closes => screen.close_trap(:outside)
+    :tab => screen.tab_forward()
+    :steer => screen.steer(:right)
+    :focus_top => screen.focus(:level(0))
+    :focus_bottom => screen.focus(:level(height))
+    :trap_top => screen.open_trap(:level(0))
+    :trap_bottom => screen.open_trap(:level(height))
+    :lost => screen.remove(:outside)
+  }
+}
+
+// Tries every way back into a tower after every mishap, and every mishap with the focus inside.
+fn exercise_towers(is_of_items: Bool) {
+  shape = if is_of_items { "tower of items" } else { "tower of groups" }
+  var inside = towers(is_of_items)
+  inside.focus(:far)
+  for mishap in Mishap.all {
+    timed("{shape}, {mishap.name} under the focus", () => {
+      var screen = copy inside
+      suffer(edit screen, mishap)
+      screen.focused() is not none
+    })
+
+    for way in Way.all {
+      var screen = copy inside
+      if way == :trap_closes { screen.open_trap(:outside) } else { screen.focus(:outside) }
+      suffer(edit screen, mishap)
+      timed("{shape}, {mishap.name}, then {way.name}", () => {
+        go_back(edit screen, way)
+        if screen.focused() is some(id) { screen.is_eligible(id) } else { screen.tab_order() == [] }
+      })
+    }
+  }
+}
+
 fn main() {
   exercise("flat", _ => -1)
   exercise("deep", n => n - 1)
   exercise_groups()
+  for is_of_items in [false, true] { exercise_towers(is_of_items) }
 }
