@@ -1,7 +1,7 @@
 // Where the focus is, and where it last was in each group. The one way to move it updates both.
 
 import ./traps { Trap }
-import ./tree { Tree, nesting_is_transitive }
+import ./tree { Tree, dead_ends_stay_dead, nesting_is_transitive }
 
 // What's remembered may since have been disabled or removed, so it's checked when it's recalled.
 pub type Position<Id: Key + Copy + Owned> { pub readonly current: Id?, last_within: Map<Id, Id> }
@@ -70,14 +70,32 @@ pub fn Position.landing(self, tree: Tree<Id>, scope: Id?, id: Id) -> Id {
       and @is_respected_by(result, tree, scope)
   }
 
-  groups = tree.ancestors(id, scope)
-  for at, group in reverse groups {
-    invariant every outer in groups[at..] { not @can_resume(tree, scope, id, outer) }
+  @resume(tree, scope, id, (_, last) => last != @current)
+}
 
-    if @last_within.get(group) == @current { continue }
-    last = @recall(tree, group) else continue
+// The eligible item that's remembered by the outermost group around id, among those in the scope
+// that `accepts` allows. It's given the group and its item. If there's none, the result is id.
+// This is inline so that each caller's claims can say what its own condition leads to.
+pub inline fn Position.resume(
+  self,
+  tree: Tree<Id>,
+  scope: Id?,
+  id: Id,
+  accepts: pure fn(Id, Id) -> Bool,
+) -> Id {
+  groups = tree.ancestors(id, scope)
+  var dead_ends = Set<Id>()
+  for at, group in reverse groups {
+    invariant every inner in groups[..at] { tree.are_dead_ends(dead_ends, inner) }
+    invariant every outer in groups[at..] {
+      not (@last_in(outer) is some(last) and accepts(outer, last) and tree.qualifies(last, outer))
+    }
+
+    last = @last_within.get(group) else continue
+    if not accepts(group, last) { continue }
     proof if scope is some(root) { nesting_is_transitive(tree, last, group, root) }
-    return last
+    if tree.is_eligible_past(last, group, edit dead_ends) { return last }
+    proof dead_ends_stay_dead(tree, dead_ends, group)
   }
 
   id

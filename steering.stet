@@ -31,13 +31,11 @@ pub fn target<Id: Key + Copy + Owned>(
     (move.score_of(tree, regions.get(id) else id), move.score_of(tree, id))
   })
 
-  for group in reverse tree.ancestors(nearest) {
-    if move.around.has(group) or tree.settings(group)?.role != :group(:remembered) { continue }
-    id = position.recall(tree, group) else continue
-    if move.can_reach(tree, id) and tree.is_eligible(id, scope) { return id }
-  }
-
-  nearest
+  position.resume(tree, scope, nearest, (group, last) => {
+    tree.settings(group)?.role == :group(:remembered)
+      and not move.around.has(group)
+      and move.can_reach(tree, last)
+  })
 }
 
 // `around` has the ancestors of the focused item.

@@ -160,6 +160,35 @@ pub fn Tree.is_eligible(self, id: Id, scope: Id?) -> Bool {
   @is_inside(id, scope) and @nodes[id].settings.role is :item and @is_active(id)
 }
 
+// Does what is_eligible does, for a caller that tries ever smaller groups until one says yes.
+// `dead_ends` collects what turned out to be disabled or outside, so that nothing is climbed twice.
+pub fn Tree.is_eligible_past(self, id: Id, group: Id, edit dead_ends: Set<Id>) -> Bool {
+  claim if result { @qualifies(id, group) }
+  claim if @are_dead_ends(old dead_ends, group) and not result {
+    not @qualifies(id, group) and @are_dead_ends(dead_ends, group)
+  }
+
+  if @settings(id)?.role != :item { return false }
+  var at = id
+  while at != group {
+    invariant @has(at) and @is_live_in(at, group) == @is_live_in(id, group)
+    invariant every other: Id {
+      if dead_ends.has(other) and not (old dead_ends).has(other) {
+        @is_live_in(other, group) == @is_live_in(id, group)
+          and @has(other)
+          and @nodes[other].depth > @nodes[at].depth
+      }
+    }
+
+    decreases @nodes[at].depth
+
+    if not @nodes[at].settings.is_enabled or not dead_ends.add(at) { return false }
+    at = @nodes[at].parent else return false
+  }
+
+  @is_active(group)
+}
+
 // Lists what's inside the scope in tab order, where a parent comes just before its contents.
 pub fn Tree.walk(self, scope: Id?, only_active: Bool) -> List<Id> {
   claim every id: Id {
@@ -548,6 +577,14 @@ pub spec fn Tree.can_relocate(self, id: Id, parent: Id?, before: Id?) -> Bool {
 // Whether id has the same parent and settings in both trees, or is in neither.
 pub spec fn Tree.agrees_with(self, other: Tree<Id>, id: Id) -> Bool {
   @parent(id) == other.parent(id) and @settings(id) == other.settings(id)
+}
+
+pub spec fn Tree.is_live_in(self, id: Id, scope: Id?) -> Bool {
+  @encloses(scope, id) and @is_live(id)
+}
+
+pub spec fn Tree.are_dead_ends(self, ids: Set<Id>, group: Id) -> Bool {
+  every id: Id { not (ids.has(id) and @is_live_in(id, group)) }
 }
 
 pub spec fn Tree.is_live(self, id: Id) -> Bool {
