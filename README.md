@@ -54,7 +54,7 @@ A change fails with a `Problem` if it names an unknown id, adds an id twice, goe
 - **When the focused item is lost,** the focus goes to the next sibling with something eligible, or else an earlier one, or else the parent, and then tries the same one level up. If that takes it into a group, it goes to the item that the group remembers, if any.
 - **When a trap closes,** the focus goes back to the earlier item, or to a neighbor if that was lost meanwhile.
 
-A move scans the tree. With 100,000 items, a tab took about 10 ms and a directional move 20 to 40 ms, and adding them all took 30 ms. Removing an item, or adding one before another, scans its siblings, so to clear a long list, remove its group. Entering groups whose memory can't be used, or replacing a lost focus, can take time in the square of the tree's depth, which was about 2 s at 10,000 levels.
+A move scans the tree. With 100,000 items, a tab took about 10 ms and a directional move 20 to 40 ms, and adding them all took 30 ms. Removing an item, or adding one before another, scans its siblings, so to clear a long list, remove its group. Removing an item that open traps would return to can take a scan for each of those traps.
 
 ## What's proved
 The proofs are checked here for Int ids, and in part for the demo's own type. They assume that Stet's standard library does what it claims, and that memory doesn't run out. No rule is left to a check at run time.

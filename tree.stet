@@ -189,15 +189,19 @@ pub fn Tree.is_eligible_past(self, id: Id, group: Id, edit dead_ends: Set<Id>) -
   @is_active(group)
 }
 
-// Lists what's inside the scope in tab order, where a parent comes just before its contents.
+// Lists what's inside the scope in tab order, where a parent comes just before its contents. It
+// doesn't look at what's above the scope, so that its time doesn't depend on how deep that is.
 pub fn Tree.walk(self, scope: Id?, only_active: Bool) -> List<Id> {
-  claim every id: Id {
-    result.count_of(id) == Int(@is_walked(id, scope, only_active))
+  claim every id in result { @has(id) }
+  claim if not only_active or @is_live_above(scope) {
+    every id: Id {
+      result.count_of(id) == Int(@encloses(scope, id) and (not only_active or @is_live(id)))
+    }
   }
 
   var visited = List<Id>(), pending = List<Id>()
   if scope is some(id) {
-    if @has(id) and (not only_active or @is_active(id)) { pending.push(id) }
+    if @has(id) and (not only_active or @nodes[id].settings.is_enabled) { pending.push(id) }
   } else {
     pending = @children_to_visit(none, only_active)
   }
@@ -248,6 +252,21 @@ pub fn Tree.tab_order(self, scope: Id?) -> List<Id> {
   claim every id: Id { result.count_of(id) == Int(@qualifies(id, scope)) }
   claim every id in result { @qualifies(id, scope) }
 
+  if scope is some(id) and not (@has(id) and @is_active(id)) {
+    prove every other: Id { not @qualifies(other, id) } by { liveness_goes_up(self, other, id) }
+    return []
+  }
+
+  @enabled_items(scope)
+}
+
+// The scope's tab order, for a caller who knows that nothing above the scope is disabled.
+fn Tree.enabled_items(self, scope: Id?) -> List<Id> {
+  claim if @is_live_above(scope) {
+    (every id: Id { result.count_of(id) == Int(@qualifies(id, scope)) })
+      and every id in result { @qualifies(id, scope) }
+  }
+
   @walk(scope, only_active: true).filter(id => @nodes[id].settings.role is :item)
 }
 
@@ -259,9 +278,13 @@ pub fn Tree.neighbor(self, id: Id, scope: Id?) -> Id? {
 
   if not @is_inside(id, scope) { return none }
 
-  var at = id
+  // Nothing in a disabled ancestor can stand in, and above those there's no need to check again.
+  var at = @ancestors(id).last_where(above => not @nodes[above].settings.is_enabled) else id
+  proof search_starts_at(self, id, at, scope)
+  if not @is_inside(at, scope) { return none }
+
   while at != scope {
-    invariant @encloses(scope, at) and @encloses(at, id)
+    invariant @encloses(scope, at) and @encloses(at, id) and @is_live_above(at)
     invariant every other: Id {
       if @qualifies(other, scope) and @encloses(at, other) { @encloses(id, other) }
     }
@@ -272,7 +295,12 @@ pub fn Tree.neighbor(self, id: Id, scope: Id?) -> Id? {
     proof siblings_are_closest(self, id, at, scope)
     siblings = @children_in_tab_order(parent)
     index = siblings.find(at) else panic("a parent lists all of its children")
-    if @nearest_in_siblings(siblings, index) is some(found) { return found }
+    prove every sibling in siblings { @parent(sibling) == parent and @is_live_above(sibling) }
+    if @nearest_in_siblings(siblings, index) is some(found) {
+      prove @encloses(parent, found)
+      return found
+    }
+
     prove every other: Id {
       if @qualifies(other, scope) and @encloses(parent, other) and other != parent {
         @encloses(id, other)
@@ -286,28 +314,31 @@ pub fn Tree.neighbor(self, id: Id, scope: Id?) -> Id? {
     }
 
     at = try parent
-    if @is_eligible(at, scope) { return at }
+    if @nodes[at].settings.role is :item { return at }
   }
 
   none
 }
 
 // The first eligible item in the siblings after an index, or else the last in those before it.
+// Nothing above them may be disabled.
 fn Tree.nearest_in_siblings(self, siblings: [Id], index: Int) -> Id? {
-  claim if result is some(found) {
-    any i, sibling in siblings { i != index and @qualifies(found, sibling) }
-  } else {
-    every i, sibling in siblings {
-      i == index or every other: Id { not @qualifies(other, sibling) }
+  claim if every sibling in siblings { @is_live_above(sibling) } {
+    if result is some(found) {
+      any i, sibling in siblings { i != index and @qualifies(found, sibling) }
+    } else {
+      every i, sibling in siblings {
+        i == index or every other: Id { not @qualifies(other, sibling) }
+      }
     }
   }
 
   for sibling in siblings[index + 1..] {
-    if @tab_order(sibling).first() is some(first) { return first }
+    if @enabled_items(sibling).first() is some(first) { return first }
   }
 
   for sibling in reverse siblings[..index] {
-    if @tab_order(sibling).last() is some(last) { return last }
+    if @enabled_items(sibling).last() is some(last) { return last }
   }
 
   none
@@ -583,6 +614,10 @@ pub spec fn Tree.is_live_in(self, id: Id, scope: Id?) -> Bool {
   @encloses(scope, id) and @is_live(id)
 }
 
+pub spec fn Tree.is_live_above(self, scope: Id?) -> Bool {
+  if scope is some(id) and @parent(id) is some(parent) { @is_live(parent) }
+}
+
 pub spec fn Tree.are_dead_ends(self, ids: Set<Id>, group: Id) -> Bool {
   every id: Id { not (ids.has(id) and @is_live_in(id, group)) }
 }
@@ -620,6 +655,16 @@ spec fn times_listed<Id: Key + Copy + Owned>(
   if children.get(parent) is some(list) { list.count_of(id) } else { 0 }
 }
 
+// Whether id is in the scope, and if it's asked for, enabled all the way up to there.
 spec fn Tree.is_walked(self, id: Id, scope: Id?, only_active: Bool) -> Bool {
-  @encloses(scope, id) and (not only_active or @is_live(id))
+  decreases if @nodes.has(id) { @nodes[id].depth + 1 } else { 0 }
+  claim if result { @encloses(scope, id) }
+  claim if not only_active or @is_live_above(scope) {
+    result == (@encloses(scope, id) and (not only_active or @is_live(id)))
+  }
+
+  node = @nodes.get(id) else return false
+  if only_active and not node.settings.is_enabled { return false }
+  parent = node.parent else return scope is none or id == scope
+  id == scope or @is_walked(parent, scope, only_active)
 }

@@ -256,3 +256,44 @@ pub proof fn dead_ends_stay_dead<Id: Key + Copy + Owned>(tree: Tree<Id>, ids: Se
     }
   }
 }
+
+proof fn liveness_goes_up<Id: Key + Copy + Owned>(tree: Tree<Id>, id: Id, group: Id) {
+  decreases if tree.nodes.has(id) { tree.nodes[id].depth + 1 } else { 0 }
+  claim if tree.is_live_in(id, group) { tree.is_live(group) }
+
+  if tree.parent(id) is some(parent) { liveness_goes_up(tree, parent, group) }
+}
+
+// A search for id's neighbor misses nothing by starting at its outermost disabled ancestor.
+proof fn search_starts_at<Id: Key + Copy + Owned>(tree: Tree<Id>, id: Id, start: Id, scope: Id?) {
+  require tree.encloses(scope, id), tree.encloses(start, id)
+  require start == id or not tree.nodes[start].settings.is_enabled
+  require every above: Id {
+    if above != start and tree.encloses(above, start) and tree.encloses(above, id) {
+      tree.nodes[above].settings.is_enabled
+    }
+  }
+
+  claim tree.is_live_above(start) by {
+    if tree.parent(start) is some(parent) {
+      liveness_means_all_enabled(tree, parent)
+      prove every above: Id {
+        if tree.encloses(above, parent) { tree.nodes[above].settings.is_enabled }
+      } by {
+        descent_is_transitive(tree.nodes, id, start, above)
+      }
+    }
+  }
+
+  claim every other: Id {
+    if tree.qualifies(other, scope) {
+      tree.encloses(scope, start) and (if tree.encloses(start, other) { tree.encloses(id, other) })
+    }
+  } by {
+    liveness_goes_up(tree, other, start)
+    if scope is some(root) {
+      ancestors_are_in_line(tree, id, start, root)
+      descent_is_transitive(tree.nodes, other, root, start)
+    }
+  }
+}
