@@ -93,11 +93,6 @@ pub fn Traps.close_missing(edit self, tree: Tree<Id>) -> Trap<Id>? {
     // The traps that have been looked at, and are still open, have their roots.
     invariant every trap in @stack[index..] { tree.has(trap.root) }
     invariant last_active?.earlier == (old @stack).get(max(index, kept))?.earlier
-    invariant if index >= kept {
-      @stack.size == index
-    } else {
-      @stack.size > index and @scope() == (old self).scope_below(kept)
-    }
 
     if not tree.has(@stack[index].root) { last_active = @close(index) else last_active }
   }

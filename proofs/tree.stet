@@ -291,9 +291,6 @@ proof fn search_starts_at<Id: Key + Copy + Owned>(tree: Tree<Id>, id: Id, start:
     }
   } by {
     liveness_goes_up(tree, other, start)
-    if scope is some(root) {
-      ancestors_are_in_line(tree, id, start, root)
-      descent_is_transitive(tree.nodes, other, root, start)
-    }
+    if scope is some(root) { ancestors_are_in_line(tree, id, start, root) }
   }
 }
