@@ -5,6 +5,9 @@
 - **Does Tab use a group's memory?** No. It would skip items, and the spec says that tabbing visits each one.
 - **Are tab positions global?** No. They order the children of one parent, so a dialog or a row can be numbered without knowing what's around it.
 - **Can the focus be cleared?** No. The spec allows it to be nowhere only if nothing qualifies, so the first eligible item that's added takes it.
+- **Does an item with children resume them, as a group does?** Only for `remembered` and for a lost focus, which can therefore land on a child though the item itself had the focus since. `focus` and steering treat it as just an item. The alternative is that only groups remember.
+- **What if the page behind a dialog is disabled, and the earlier item is removed meanwhile?** Its neighbor is chosen at once, when nothing on the page is eligible, so the focus later comes back at the page's edge and not on the next row. The alternative is to let a disabled neighbor hold the place. The trap alone is enough to keep the focus off the page.
+- **How far back does a chain of dialogs that replace each other remember?** All the way, since any removed id may be added again. That keeps one id for each distinct earlier item until the last dialog closes, and each replacement scans them. The alternative is to drop those that have been removed, and then a rebuilt item wouldn't get the focus back.
 
 ## Rules that must always hold
 1. My keys never go to an item that's gone, disabled or behind a dialog, and the focus is nowhere only if no item could have it.
@@ -19,7 +22,6 @@
 - An id that's removed and added again counts as the same item, for a trap's earlier focus and for the memory of a group that it's put back in. A removed group's own memory is dropped.
 - A group remembers any visit, including one that the focus made by itself, such as to the first item added.
 - A lost focus that enters nested groups resumes the outermost one whose item is eligible. A group that the focus was already in doesn't count, and nor does one outside the active trap.
-- An item with children remembers them too, for `remembered` and for a lost focus. `focus` and steering treat it as just an item.
 - If a trap's earlier item is removed, its neighbor is chosen then, among what the trap below allows. If it's only disabled or moved, its neighbor is chosen when the trap closes. With no neighbor, the focus makes for the first item.
 - A trap can be anywhere in the tree, and needn't be inside the one below it. It can be on an item, which then counts as inside it.
 - Closing a trap that's under another leaves the focus alone. If the upper one's earlier item is lost, it later returns to where the lower one would have. If several closed under it, it tries their earlier items from the top down.

@@ -75,7 +75,7 @@ The proofs are checked here for Int ids, and in part for the demo's own type. Th
 **Memory**
 - A group remembers the last item that had the focus in it, and no call changes that while the focus is elsewhere, short of removing the group. `remembered` returns that item if it's still in there and enabled.
 - Focusing a group goes to that item, if it's eligible, and only returns false if nothing in the group is.
-- When the focus enters groups by `focus` on a group, by a trap, or because its item was lost, and one of them remembers an eligible item, it lands on a remembered item. That leaves out groups outside the trap or the focused group, and a trap that goes to its own item or back to an earlier one.
+- When the focus enters groups by `focus` on a group, by a trap, or because its item was lost, and one of them remembers an eligible item, it lands on a remembered item. Only the groups inside the trap or the focused group count, and the proof also allows a landing on a trap's own item or on one of its earlier ones.
 
 **Traps**
 - A trap stays open until it's closed or its group is removed, and the others keep their order.

@@ -60,8 +60,6 @@ fn exercise(shape: Str, parent_of: fn(Int) -> Int) {
 }
 
 // The groups 0 up to `depth` are each inside the one before, and two items are in the last.
-// Steering has to pass over the groups that it's already in, since checking each one's memory
-// climbs the tree.
 fn exercise_groups() {
   depth = 50_000  // Deep enough to show a quadratic move, without waiting many minutes for it.
   var screen = FocusManager<Int>.new()
