@@ -520,11 +520,7 @@ pub fn Tree.relocate(edit self, id: Id, parent: Id?, before: Id?) fails Problem 
   prove if before is some(sibling) { times_listed(@children, parent, sibling) == 1 }
   link(edit @children, parent, id, before)
   prove every other: Id { is_attached(@nodes, other) } by {
-    prove is_attached(old @nodes, other)
-    prove moved.count_of(other) == Int(descends(old @nodes, other, id))
-    prove if @parent(other) is some(above) {
-      moved.count_of(above) == Int(descends(old @nodes, above, id))
-    }
+    shifting_keeps_attached(old self, @nodes, id, parent, shift, other)
   }
 }
 

@@ -294,3 +294,35 @@ proof fn search_starts_at<Id: Key + Copy + Owned>(tree: Tree<Id>, id: Id, start:
     if scope is some(root) { ancestors_are_in_line(tree, id, start, root) }
   }
 }
+
+// Each node stays one level below its parent, if all that's in id shifts as far as id itself does.
+proof fn shifting_keeps_attached<Id: Key + Copy + Owned>(
+  tree: Tree<Id>,
+  nodes: Map<Id, Node<Id>>,
+  id: Id,
+  parent: Id?,
+  shift: Int,
+  other: Id,
+) {
+  require tree.has(id)
+  require if parent is some(group) {
+    tree.has(group)
+      and not tree.encloses(id, group)
+      and tree.nodes[id].depth + shift == tree.nodes[group].depth + 1
+  } else {
+    tree.nodes[id].depth + shift == 0
+  }
+
+  require every node: Id { nodes.has(node) == tree.has(node) }
+  require every node: Id {
+    if nodes.has(node) {
+      nodes[node].parent == (if node == id { parent } else { tree.nodes[node].parent })
+        and nodes[node].depth
+          == tree.nodes[node].depth + if tree.encloses(id, node) { shift } else { 0 }
+    }
+  }
+
+  claim is_attached(nodes, other)
+
+  prove is_attached(tree.nodes, other)
+}
