@@ -323,6 +323,4 @@ proof fn shifting_keeps_attached<Id: Key + Copy + Owned>(
   }
 
   claim is_attached(nodes, other)
-
-  prove is_attached(tree.nodes, other)
 }
