@@ -358,6 +358,90 @@ test "an item that's rebuilt while a dialog is up gets the focus back" {
   expect form.close_trap("edit") and form.focused() == "row 2"
 }
 
+// A page with a search field, a list of five rows and a button, behind a dialog that opened on r3.
+fn asking_to_delete() -> FocusManager<Text> {
+  var form = FocusManager<Text>.new()
+  form.add_group("page")
+  form.add("search", parent: "page")
+  form.add_group("list", parent: "page")
+  for row in 1..=5 { form.add("r{row}", parent: "list") }
+  form.add("done", parent: "page")
+  form.add_group("dialog")
+  for id in ["ok", "cancel", "help"] { form.add(id, parent: "dialog") }
+  form.focus("r3")
+  form.open_trap("dialog")
+  expect form.focused() == "ok"
+  form
+}
+
+fn remove_while_disabled(edit form: FocusManager<Text>, disabled: Text, ids: [Text]) {
+  form.set_enabled(disabled, false)
+  for id in ids { form.remove(id) }
+  form.set_enabled(disabled, true)
+}
+
+test "a row that's deleted behind a greyed-out page hands its place to the next" {
+  var form = asking_to_delete()
+  remove_while_disabled(edit form, each("page", "list"), ["r3"])
+  if each(true, false) { form.remove("dialog") } else { form.close_trap("dialog") }
+  expect form.focused() == "r4"
+}
+
+test "the place is handed on again as more rows of a greyed-out list are deleted" {
+  var form = asking_to_delete()
+  remove_while_disabled(edit form, "list", ["r3", "r4", "r5"])
+  form.remove("dialog")
+  expect form.focused() == "r2"
+}
+
+test "a row that's disabled by itself is passed over, behind a greyed-out page too" {
+  var form = asking_to_delete()
+  form.set_enabled("r4", false)
+  remove_while_disabled(edit form, "page", ["r3"])
+  if each(false, true) { form.set_enabled("r4", true) }
+  form.remove("dialog")
+  expect form.focused() == "r5"
+}
+
+test "a list that's deleted behind a greyed-out page hands its place to what follows it" {
+  var form = asking_to_delete()
+  remove_while_disabled(edit form, "page", ["list"])
+  expect form.close_trap("dialog") and form.focused() == "done"
+}
+
+test "a greyed-out dialog keeps the place under an alert" {
+  var form = asking_to_delete()
+  form.focus("cancel")
+  form.add_group("alert")
+  form.add("seen", parent: "alert")
+  form.open_trap("alert")
+  remove_while_disabled(edit form, "dialog", ["cancel"])
+  form.remove("alert")
+  expect form.focused() == "help"
+  form.remove("dialog")
+  expect form.focused() == "r3"
+}
+
+test "a list that's still greyed out when the dialog closes doesn't get the focus later" {
+  var form = asking_to_delete()
+  form.set_enabled("list", false)
+  form.remove("r3")
+  form.remove("dialog")
+  expect form.focused() == "done"
+  form.set_enabled("list", true)
+  expect form.focused() == "done"
+}
+
+test "a row that's rebuilt behind a greyed-out page wins over its neighbor" {
+  var form = asking_to_delete()
+  form.set_enabled("page", false)
+  form.remove("r3")
+  form.add("r3", parent: "list")
+  form.set_enabled("page", true)
+  form.remove("dialog")
+  expect form.focused() == "r3"
+}
+
 test "a refused call changes nothing" {
   var form = form()
   form.open_trap("list")
