@@ -52,12 +52,11 @@ pub fn Traps.vacate(edit self, tree: Tree<Id>, id: Id) {
     trap.root == (old @stack)[i].root and trap.earlier == (old @stack)[i].earlier
   }
 
-  // A fallback that moves stays within the trap below, which will be active when it's needed.
+  // A fallback that moves stays close by, whatever is disabled above id for now. It also stays
+  // within the trap below, which will be active when it's needed.
   claim every i, trap in @stack {
     if (old @stack)[i].fallback is some(former) and tree.encloses(id, former) {
-      if trap.fallback is some(next) {
-        tree.qualifies(next, (old self).scope_below(i)) and not tree.encloses(id, next)
-      }
+      tree.is_closest_heir(trap.fallback, id, (old self).scope_below(i))
     } else {
       trap.fallback == (old @stack)[i].fallback
     }

@@ -591,6 +591,27 @@ pub spec fn Tree.is_closest_outside(self, found: Id?, id: Id, scope: Id?) -> Boo
   }
 }
 
+// Whether `other` is outside id, and would qualify if everything above id were enabled.
+pub spec fn Tree.could_inherit(self, other: Id, id: Id, scope: Id?) -> Bool {
+  @encloses(scope, other)
+    and @nodes[other].settings.role is :item
+    and not @encloses(id, other)
+    and every above: Id {
+      if @encloses(above, other) and not @encloses(above, id) { @nodes[above].settings.is_enabled }
+    }
+}
+
+// Whether `found` could inherit id's place, and is in each group around id, up to the top, that has
+// an item that could. Something that's outside the scope has no place in it to hand on.
+pub spec fn Tree.is_closest_heir(self, found: Id?, id: Id, scope: Id?) -> Bool {
+  if not @encloses(scope, id) { return found is none }
+  (if found is some(item) { @could_inherit(item, id, scope) }) and every other: Id, group: Id? {
+    if @could_inherit(other, id, scope) and @encloses(group, id) and @encloses(group, other) {
+      found is some(item) and @encloses(group, item)
+    }
+  }
+}
+
 pub spec fn Tree.has_place(self, parent: Id?, before: Id?) -> Bool {
   (if parent is some(id) { @has(id) })
     and (if before is some(id) { @has(id) and @parent(id) == parent })

@@ -102,6 +102,11 @@ fn Model.neighbor(self, lost: Id, trap: Id?) -> Id? {
     })
 }
 
+fn Model.with_all_enabled_above(self, id: Id) -> Model {
+  rows = @rows.map(row => Row { ..row, is_enabled: row.is_enabled or @is_within(id, row.id) })
+  Model { ..self, rows }
+}
+
 fn Model.remembered(self, group: Id) -> Id? {
   id = try @last_within.get(group)
   if @is_usable(id) and @is_within(id, group) { id } else { none }
@@ -255,7 +260,7 @@ fn Model.take_step(edit self, step: Step) {
       gone = @rows.map(row => row.id).filter(other => @is_within(other, id))
       for at, trap in before_step.traps {
         if trap.near is some(near) and gone.has(near) {
-          @traps[at].near = @neighbor(id, active_root(@traps[..at]))
+          @traps[at].near = @with_all_enabled_above(id).neighbor(id, active_root(@traps[..at]))
         }
       }
 
@@ -438,8 +443,11 @@ fn Model.draw_step(self, edit rng: Rng) -> Step {
     )
   }
 
-  // A step does the most when it's on the focused item, or on one that a trap would return to.
-  in_use = @traps.filter_map(trap => trap.earlier) + @path(@focused).map(row => row.id)
+  // A step does the most when it's on or above the focused item, or one that a trap would return
+  // to.
+  places = [@focused] + @traps.map(trap => trap.near)
+  in_use = @traps.filter_map(trap => trap.earlier)
+    + places.flat_map(place => @path(place)).map(row => row.id)
   target = if rng.chance(0.6) { rng.choice(in_use) else id } else { id }
   match rng.below(32) {
     0..=1 => :remove(target)
@@ -464,4 +472,47 @@ test "over a long session, it does what the model does" (seed: u64) {
   for _ in 0..500 {
     compare_step(edit real, edit model, model.draw_step(edit rng))
   }
+}
+
+// This compares the package with itself, and only uses the model to draw a state. The dialog may
+// be in the page or over other traps.
+test "greying out what's around my row while things are deleted doesn't change where I come back" (
+  seed: u64,
+) {
+  dialog: Id = 7
+  var plain = FocusManager<Id>.new(), model = Model { wraps: true }, rng = random.new(seed)
+  for _ in 0..60 {
+    step = model.draw_step(edit rng)
+    if model.problem_with(step) is not none or (step is :add(row, _) and row.id == dialog) {
+      continue
+    }
+
+    _ = call(edit plain, step)
+    model.take_step(step)
+  }
+
+  holder = if rng.chance(0.3) { model.draw_holder(edit rng) } else { none }
+  plain.add(dialog, parent: holder)
+  plain.open_trap(dialog)
+
+  var greyed = copy plain
+  above = model.path(model.focused).map(row => row.id).filter(id => model.is_above_focus(id))
+  disabled = above.filter(_ => rng.chance(0.7))
+  for id in disabled { greyed.set_enabled(id, false) }
+
+  // Removing a trap would close it, and change which row is mine. The model's tests cover that.
+  trapped = [holder] + model.traps.filter(trap => trap.is_open).map(trap => some(trap.root))
+  spared = trapped.flat_map(id => model.path(id)).map(row => row.id)
+  first = rng.choice(model.path(model.focused))?.id else return
+  for id in [first, rng.below(dialog), rng.below(dialog)] {
+    if not plain.has(id) or spared.has(id) { continue }
+    plain.remove(id)
+    greyed.remove(id)
+  }
+
+  for id in disabled.filter(id => greyed.has(id)) { greyed.set_enabled(id, true) }
+  ending = each(Step.close(dialog), Step.remove(dialog))
+  _ = call(edit plain, ending)
+  _ = call(edit greyed, ending)
+  expect greyed.focused() == plain.focused()
 }
