@@ -6,7 +6,6 @@
 - **Are tab positions global?** No. They order the children of one parent, so a dialog or a row can be numbered without knowing what's around it.
 - **Can the focus be cleared?** No. The spec allows it to be nowhere only if nothing qualifies, so the first eligible item that's added takes it.
 - **Does an item with children resume them, as a group does?** Only for `remembered` and for a lost focus, which can therefore land on a child though the item itself had the focus since. `focus` and steering treat it as just an item. The alternative is that only groups remember.
-- **What if the page behind a dialog is disabled, and the earlier item is removed meanwhile?** Its neighbor is chosen at once, when nothing on the page is eligible, so the focus later comes back at the page's edge and not on the next row. The alternative is to let a disabled neighbor hold the place. The trap alone is enough to keep the focus off the page.
 - **How far back does a chain of dialogs that replace each other remember?** All the way, since any removed id may be added again. That keeps one id for each distinct earlier item until the last dialog closes, and each replacement scans them. The alternative is to drop those that have been removed, and then a rebuilt item wouldn't get the focus back.
 
 ## Rules that must always hold
@@ -17,12 +16,14 @@
 5. A change to the tree doesn't take the focus from an item that can keep it, and a refused change does nothing.
 6. An arrow never takes me the wrong way.
 7. When I go back into a group, I'm where I left it, if that item is still eligible. That goes for a group inside the one that I asked for too. Tab, `focus_first` and `focus_last` keep to the tab order, and an arrow to its direction and the group's `entry`.
+8. If the row that I was on is deleted behind a dialog, I come back beside it, whether or not the page was greyed out at the time, so long as it's enabled again when the dialog closes.
 
 ## Other rules
 - An id that's removed and added again counts as the same item, for a trap's earlier focus and for the memory of a group that it's put back in. A removed group's own memory is dropped.
 - A group remembers any visit, including one that the focus made by itself, such as to the first item added.
 - A lost focus that enters nested groups resumes the outermost one whose item is eligible. A group that the focus was already in doesn't count, and nor does one outside the active trap.
 - If a trap's earlier item is removed, its neighbor is chosen then, among what the trap below allows. If it's only disabled or moved, its neighbor is chosen when the trap closes. With no neighbor, the focus makes for the first item.
+- An earlier item that's been added again wins over any neighbor. If it's removed a second time, the neighbor from the first time still has its place.
 - A trap can be anywhere in the tree, and needn't be inside the one below it. It can be on an item, which then counts as inside it.
 - Closing a trap that's under another leaves the focus alone. If the upper one's earlier item is lost, it later returns to where the lower one would have. If several closed under it, it tries their earlier items from the top down.
 - Closing a trap doesn't disable its group, so those items stay in the tab order until they're removed or disabled.

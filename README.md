@@ -52,7 +52,18 @@ A change fails with a `Problem` if it names an unknown id, adds an id twice, goe
 - **Steering into a group** lands on the item that the group remembers, if that lies in the direction too. `entry: :nearest` turns this off. If you give a group a rectangle, it competes by that, so a short row with the full width isn't skipped. An item's rectangle never stands for its children.
 - **Focusing a group, or opening a trap on it,** goes to the item that it remembers. Failing that, it makes for the first item, and resumes any inner group that this takes it into.
 - **When the focused item is lost,** the focus goes to the next sibling with something eligible, or else an earlier one, or else the parent, and then tries the same one level up. If that takes it into a group, it goes to the item that the group remembers, if any.
-- **When a trap closes,** the focus goes back to the earlier item, or to a neighbor if that was lost meanwhile.
+- **When a trap closes,** the focus goes back to the earlier item, or to a neighbor if that was lost meanwhile. If that neighbor isn't eligible by then, the focus goes on to its neighbor.
+- **When a trap's earlier item is removed,** alone or with a group that holds it, its neighbor is chosen as if everything above what was removed were enabled. Anything else that's disabled is passed over. The same goes if that neighbor is removed in turn.
+
+To grey out a page behind a dialog and keep the user's place, **open the trap before you disable the page, and enable the page before you close the trap.** Nothing waits beyond the closing of the trap, and enabling a page never takes the focus from an item that can keep it.
+
+```stet
+form.open_trap("dialog")
+form.set_enabled("page", false)
+form.remove("row 3")  // This had the focus.
+form.set_enabled("page", true)
+form.remove("dialog")  // The focus is on row 4.
+```
 
 A move scans the tree. With 100,000 items, a tab took about 10 ms and a directional move 20 to 40 ms, and adding them all took 30 ms. Removing an item, or adding one before another, scans its siblings, so to clear a long list, remove its group. Removing an item that open traps would return to can take a scan for each of those traps.
 

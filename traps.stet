@@ -64,7 +64,7 @@ pub fn Traps.vacate(edit self, tree: Tree<Id>, id: Id) {
 
   for index in 0..@stack.size {
     if @stack[index].fallback is some(fallback) and tree.is_inside(fallback, id) {
-      @stack[index].fallback = tree.neighbor(id, @scope_below(index))
+      @stack[index].fallback = tree.heir(id, @scope_below(index))
     }
   }
 }

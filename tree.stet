@@ -193,10 +193,8 @@ pub fn Tree.is_eligible_past(self, id: Id, group: Id, edit dead_ends: Set<Id>) -
 // doesn't look at what's above the scope, so that its time doesn't depend on how deep that is.
 pub fn Tree.walk(self, scope: Id?, only_active: Bool) -> List<Id> {
   claim every id in result { @has(id) }
-  claim if not only_active or @is_live_above(scope) {
-    every id: Id {
-      result.count_of(id) == Int(@encloses(scope, id) and (not only_active or @is_live(id)))
-    }
+  claim every id: Id {
+    result.count_of(id) == Int(@is_walked(id, scope, only_active))
   }
 
   var visited = List<Id>(), pending = List<Id>()
@@ -260,33 +258,41 @@ pub fn Tree.tab_order(self, scope: Id?) -> List<Id> {
   @enabled_items(scope)
 }
 
-// The scope's tab order, for a caller who knows that nothing above the scope is disabled.
+// What the scope's tab order would be if everything above the scope were enabled.
 fn Tree.enabled_items(self, scope: Id?) -> List<Id> {
-  claim if @is_live_above(scope) {
-    (every id: Id { result.count_of(id) == Int(@qualifies(id, scope)) })
-      and every id in result { @qualifies(id, scope) }
-  }
+  claim every id: Id { result.count_of(id) == Int(@is_enabled_item(id, scope)) }
+  claim every id in result { @is_enabled_item(id, scope) }
 
   @walk(scope, only_active: true).filter(id => @nodes[id].settings.role is :item)
 }
 
-// Finds the closest eligible item outside id, to stand in for it. That's in a later sibling, or
-// else an earlier one, or else it's the parent. Failing those, the parent's neighbor will do.
+// Finds the closest eligible item outside id, to stand in for it now.
 pub fn Tree.neighbor(self, id: Id, scope: Id?) -> Id? {
   claim if result is some(found) { @qualifies(found, scope) and not @encloses(id, found) }
   claim if @encloses(scope, id) { @is_closest_outside(result, id, scope) }
 
   if not @is_inside(id, scope) { return none }
 
-  // Nothing in a disabled ancestor can stand in, and above those there's no need to check again.
-  var at = @ancestors(id).last_where(above => not @nodes[above].settings.is_enabled) else id
-  proof search_starts_at(self, id, at, scope)
-  if not @is_inside(at, scope) { return none }
+  // Nothing in a disabled ancestor can stand in, and all that's above the outermost one is enabled.
+  start = @ancestors(id).last_where(above => not @nodes[above].settings.is_enabled) else id
+  proof search_starts_at(self, id, start, scope)
+  found = @heir(start, scope)
+  proof heir_is_neighbor(self, id, start, scope, found)
+  found
+}
 
+// Finds what id's neighbor would be if everything above id were enabled. That's in a later sibling,
+// or else an earlier one, or else it's the parent. Failing those, the parent's heir will do.
+pub fn Tree.heir(self, id: Id, scope: Id?) -> Id? {
+  claim @is_closest_heir(result, id, scope)
+
+  if not @is_inside(id, scope) { return none }
+
+  var at = id
   while at != scope {
-    invariant @encloses(scope, at) and @encloses(at, id) and @is_live_above(at)
+    invariant @encloses(scope, at) and @encloses(at, id)
     invariant every other: Id {
-      if @qualifies(other, scope) and @encloses(at, other) { @encloses(id, other) }
+      not (@could_inherit(other, id, scope) and @encloses(at, other))
     }
 
     decreases @nodes[at].depth
@@ -295,22 +301,21 @@ pub fn Tree.neighbor(self, id: Id, scope: Id?) -> Id? {
     proof siblings_are_closest(self, id, at, scope)
     siblings = @children_in_tab_order(parent)
     index = siblings.find(at) else panic("a parent lists all of its children")
-    prove every sibling in siblings { @parent(sibling) == parent and @is_live_above(sibling) }
+    prove every sibling in siblings { @has(sibling) and @parent(sibling) == parent }
     if @nearest_in_siblings(siblings, index) is some(found) {
-      prove @encloses(parent, found)
+      prove @encloses(parent, found) and @could_inherit(found, id, scope)
       return found
     }
 
     prove every other: Id {
-      if @qualifies(other, scope) and @encloses(parent, other) and other != parent {
-        @encloses(id, other)
-      }
+      if @could_inherit(other, id, scope) and @encloses(parent, other) { other == parent }
     } by {
-      spec child = @child_toward(parent, other)
-      prove siblings.count_of(child) > 0
-      count_of_positive(siblings, child)
-      prove @qualifies(other, child)
-      prove child == at
+      if other != parent {
+        spec child = @child_toward(parent, other)
+        prove siblings.count_of(child) > 0
+        count_of_positive(siblings, child)
+        prove @is_enabled_item(other, child)
+      }
     }
 
     at = try parent
@@ -320,16 +325,13 @@ pub fn Tree.neighbor(self, id: Id, scope: Id?) -> Id? {
   none
 }
 
-// The first eligible item in the siblings after an index, or else the last in those before it.
-// Nothing above them may be disabled.
+// The first enabled item in the siblings after an index, or else the last in those before it.
 fn Tree.nearest_in_siblings(self, siblings: [Id], index: Int) -> Id? {
-  claim if every sibling in siblings { @is_live_above(sibling) } {
-    if result is some(found) {
-      any i, sibling in siblings { i != index and @qualifies(found, sibling) }
-    } else {
-      every i, sibling in siblings {
-        i == index or every other: Id { not @qualifies(other, sibling) }
-      }
+  claim if result is some(found) {
+    any i, sibling in siblings { i != index and @is_enabled_item(found, sibling) }
+  } else {
+    every i, sibling in siblings {
+      i == index or every other: Id { not @is_enabled_item(other, sibling) }
     }
   }
 
@@ -684,4 +686,8 @@ spec fn Tree.is_walked(self, id: Id, scope: Id?, only_active: Bool) -> Bool {
   if only_active and not node.settings.is_enabled { return false }
   parent = node.parent else return scope is none or id == scope
   id == scope or @is_walked(parent, scope, only_active)
+}
+
+spec fn Tree.is_enabled_item(self, id: Id, scope: Id?) -> Bool {
+  @is_walked(id, scope, only_active: true) and @nodes[id].settings.role is :item
 }

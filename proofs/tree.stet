@@ -126,21 +126,21 @@ spec fn Tree.child_toward(self, parent: Id?, id: Id) -> Id {
   if above == parent { id } else { @child_toward(parent, above) }
 }
 
-// If a search for id's neighbor has found nothing up to `at`, the rest of at's parent is closest.
+// If a search for id's heir has found nothing up to `at`, the rest of at's parent is closest. What
+// could inherit there is the parent itself, and the enabled items of at's siblings.
 proof fn siblings_are_closest<Id: Key + Copy + Owned>(tree: Tree<Id>, id: Id, at: Id, scope: Id?) {
-  require at != scope, tree.encloses(scope, at), tree.encloses(at, id)
+  require at != scope, tree.encloses(scope, at), tree.encloses(at, id), tree.encloses(scope, id)
   require every other: Id {
-    if tree.qualifies(other, scope) and tree.encloses(at, other) { tree.encloses(id, other) }
+    not (tree.could_inherit(other, id, scope) and tree.encloses(at, other))
   }
 
   claim every found: Id {
-    if tree.encloses(tree.parent(at), found) {
-      tree.encloses(scope, found) and tree.is_closest_outside(found, id, scope)
+    if tree.encloses(tree.parent(at), found) and tree.could_inherit(found, id, scope) {
+      tree.is_closest_heir(found, id, scope)
     }
   } by {
     prove every other: Id, group: Id? {
-      if tree.qualifies(other, scope)
-          and not tree.encloses(id, other)
+      if tree.could_inherit(other, id, scope)
           and tree.encloses(group, id)
           and tree.encloses(group, other)
           and tree.encloses(tree.parent(at), found) {
@@ -153,26 +153,130 @@ proof fn siblings_are_closest<Id: Key + Copy + Owned>(tree: Tree<Id>, id: Id, at
         if tree.parent(at) is some(p) { descent_is_transitive(tree.nodes, found, p, g) }
       }
     }
-
-    if scope is some(s) and tree.parent(at) is some(p) {
-      descent_is_transitive(tree.nodes, found, p, s)
-    }
   }
 
   claim every found: Id, sibling: Id {
     if sibling != at and tree.parent(sibling) == tree.parent(at) and tree.encloses(sibling, found) {
-      tree.encloses(tree.parent(at), found) and not tree.encloses(id, found)
+      tree.encloses(tree.parent(at), found)
+        and tree.could_inherit(found, id, scope) == tree.is_enabled_item(found, sibling)
     }
   } by {
-    descent_is_transitive(tree.nodes, found, id, at)
-    ancestors_are_in_line(tree, found, at, sibling)
-    if tree.parent(at) is some(p) { descent_is_transitive(tree.nodes, found, sibling, p) }
+    sibling_could_inherit(tree, id, at, scope, sibling, found)
   }
 
   claim if tree.parent(at) is some(parent) {
-    tree.encloses(parent, id) and not tree.encloses(id, parent)
+    tree.encloses(parent, id)
+      and tree.could_inherit(parent, id, scope) == (tree.nodes[parent].settings.role is :item)
   } by {
-    if tree.parent(at) is some(p) { descent_is_transitive(tree.nodes, id, at, p) }
+    if tree.parent(at) is some(p) {
+      descent_is_transitive(tree.nodes, id, at, p)
+      prove every above: Id {
+        if tree.encloses(above, p) { tree.encloses(above, id) }
+      } by {
+        descent_is_transitive(tree.nodes, id, p, above)
+      }
+    }
+  }
+}
+
+// For what's in a sibling of something around id, all that's above that sibling is above id too.
+proof fn sibling_could_inherit<Id: Key + Copy + Owned>(
+  tree: Tree<Id>,
+  id: Id,
+  at: Id,
+  scope: Id?,
+  sibling: Id,
+  found: Id,
+) {
+  require at != scope, tree.encloses(scope, at), tree.encloses(at, id)
+  require sibling != at, tree.parent(sibling) == tree.parent(at), tree.encloses(sibling, found)
+  claim tree.encloses(tree.parent(at), found)
+  claim tree.could_inherit(found, id, scope) == tree.is_enabled_item(found, sibling)
+
+  descent_is_transitive(tree.nodes, found, id, at)
+  ancestors_are_in_line(tree, found, at, sibling)
+  if tree.parent(at) is some(p) {
+    descent_is_transitive(tree.nodes, found, sibling, p)
+    descent_is_transitive(tree.nodes, id, at, p)
+    if scope is some(s) { descent_is_transitive(tree.nodes, found, p, s) }
+  }
+
+  prove tree.encloses(scope, found) and not tree.encloses(id, found)
+  prove every above: Id {
+    if tree.encloses(above, found) { tree.encloses(above, id) != tree.encloses(sibling, above) }
+  } by {
+    ancestors_are_in_line(tree, found, above, sibling)
+    ancestors_are_in_line(tree, id, at, sibling)
+    descent_is_transitive(tree.nodes, id, above, sibling)
+    if tree.parent(at) is some(p) { descent_is_transitive(tree.nodes, id, p, above) }
+  }
+
+  walked_means_all_enabled(tree, found, sibling)
+}
+
+proof fn walked_means_all_enabled<Id: Key + Copy + Owned>(tree: Tree<Id>, id: Id, group: Id) {
+  require tree.encloses(group, id)
+  decreases tree.nodes[id].depth
+  claim tree.is_walked(id, group, only_active: true) == every above: Id {
+    if tree.encloses(above, id) and tree.encloses(group, above) {
+      tree.nodes[above].settings.is_enabled
+    }
+  }
+
+  if id != group and tree.parent(id) is some(parent) {
+    walked_means_all_enabled(tree, parent, group)
+  } else {
+    prove every above: Id {
+      if tree.encloses(above, id) and tree.encloses(group, above) { above == id }
+    } by {
+      nesting_is_transitive(tree, id, above, id)
+    }
+  }
+}
+
+// Where nothing above `start` is disabled, and only id's items are eligible in it, its heir is id's
+// neighbor.
+proof fn heir_is_neighbor<Id: Key + Copy + Owned>(
+  tree: Tree<Id>,
+  id: Id,
+  start: Id,
+  scope: Id?,
+  heir: Id?,
+) {
+  require tree.encloses(start, id), tree.is_closest_heir(heir, start, scope)
+  require every above: Id {
+    if above != start and tree.encloses(above, start) { tree.nodes[above].settings.is_enabled }
+  }
+
+  require every other: Id {
+    if tree.qualifies(other, scope) {
+      tree.encloses(scope, start) and (if tree.encloses(start, other) { tree.encloses(id, other) })
+    }
+  }
+
+  claim if heir is some(found) {
+    tree.qualifies(found, scope) and not tree.encloses(id, found)
+  } by {
+    if heir is some(item) {
+      liveness_means_all_enabled(tree, item)
+      descent_is_transitive(tree.nodes, item, id, start)
+    }
+  }
+
+  claim every other: Id, group: Id? {
+    if tree.qualifies(other, scope)
+        and not tree.encloses(id, other)
+        and tree.encloses(group, id)
+        and tree.encloses(group, other) {
+      heir is some(item) and tree.encloses(group, item)
+    }
+  } by {
+    liveness_means_all_enabled(tree, other)
+    prove tree.could_inherit(other, start, scope)
+    if group is some(g) {
+      ancestors_are_in_line(tree, id, start, g)
+      descent_is_transitive(tree.nodes, other, g, start)
+    }
   }
 }
 
@@ -274,15 +378,10 @@ proof fn search_starts_at<Id: Key + Copy + Owned>(tree: Tree<Id>, id: Id, start:
     }
   }
 
-  claim tree.is_live_above(start) by {
-    if tree.parent(start) is some(parent) {
-      liveness_means_all_enabled(tree, parent)
-      prove every above: Id {
-        if tree.encloses(above, parent) { tree.nodes[above].settings.is_enabled }
-      } by {
-        descent_is_transitive(tree.nodes, id, start, above)
-      }
-    }
+  claim every above: Id {
+    if above != start and tree.encloses(above, start) { tree.nodes[above].settings.is_enabled }
+  } by {
+    descent_is_transitive(tree.nodes, id, start, above)
   }
 
   claim every other: Id {
