@@ -152,9 +152,29 @@ fn exercise_towers(is_of_items: Bool) {
   }
 }
 
+// Takes a tower down from the bottom, behind a dialog and with every level disabled. In a tower of
+// groups, one search climbs all the way to `near`. In one of items, each level hands the place on.
+fn exercise_greyed_tower(is_of_items: Bool) {
+  shape = if is_of_items { "tower of items" } else { "tower of groups" }
+  var screen = towers(is_of_items)
+  screen.relocate(:near, parent: Place.level(0))
+  screen.focus(:far)
+  screen.open_trap(:outside)
+  for n in 0..=height { screen.set_enabled(:level(n), false) }
+  timed("{shape}, greyed out and removed level by level", () => {
+    screen.remove(:far)
+    for n in reverse 1..=height { screen.remove(:level(n)) }
+    screen.set_enabled(:level(0), true)
+    screen.close_trap(:outside) and screen.focused() == :near
+  })
+}
+
 fn main() {
   exercise("flat", _ => -1)
   exercise("deep", n => n - 1)
   exercise_groups()
-  for is_of_items in [false, true] { exercise_towers(is_of_items) }
+  for is_of_items in [false, true] {
+    exercise_towers(is_of_items)
+    exercise_greyed_tower(is_of_items)
+  }
 }
