@@ -172,7 +172,12 @@ pub fn FocusManager.remove(edit self, id: Id) fails Problem {
   }
 
   claim @traps.roots() == (old @traps).roots().filter(root => @tree.has(root))
+  claim if succeeds and @traps.stack.size == old @traps.stack.size {
+    @traps.has_vacated(old @traps, old @tree, id)
+  }
+
   claim @restores_focus_of((old @traps.stack).get((old @traps).unwinds_to(@tree)))
+  claim @falls_back_from(old self, (old @traps.stack).get((old @traps).unwinds_to(@tree)))
   claim every other: Id {
     @has(other) == ((old self).has(other) and not (old @tree).encloses(id, other))
   }
@@ -186,10 +191,15 @@ pub fn FocusManager.remove(edit self, id: Id) fails Problem {
   stand_in = @stand_in_for(id)
   @traps.vacate(@tree, id)
   @position.forget(@tree.remove(id))
+  spec waiting = @position
   if @traps.close_missing(@tree) is some(closed) {
     @position.return_from(@tree, @traps.scope(), closed)
+    prove @falls_back_from(old self, closed) by {
+      if closed.fallback is some(heir) {
+        only_present_groups_resume(old @position, waiting, @focused(), @tree, @traps.scope(), heir)
+      }
+    }
   } else {
-    spec waiting = @position
     spec neighbor = stand_in
     @position.settle(@tree, @traps.scope(), @position.current, [stand_in])
     prove @stays_near(old self) by {
@@ -430,6 +440,7 @@ pub fn FocusManager.close_trap(edit self, group: Id) -> ignorable Bool {
 
   claim if (old self).active_trap() == group {
     @restores_focus_of((old @traps.stack).last())
+      and @falls_back_from(old self, (old @traps.stack).last())
   } else {
     @focused() == (old self).focused()
   }
@@ -486,6 +497,16 @@ spec fn FocusManager.restores_focus_of(self, closed: Trap<Id>?) -> Bool {
     if @is_eligible(id) and every better in trap.earlier[..i] { not @is_eligible(better) } {
       @focused() == id
     }
+  }
+}
+
+// Whether the focus made for a closed trap's fallback, if that's eligible and no earlier item is.
+spec fn FocusManager.falls_back_from(self, before: FocusManager<Id>, closed: Trap<Id>?) -> Bool {
+  trap = closed else return true
+  id = trap.fallback else return true
+  if @tree.qualifies(id, @traps.scope())
+      and every better in trap.earlier { not @tree.qualifies(better, @traps.scope()) } {
+    before.position.resumes_at(@focused(), @tree, @traps.scope(), id)
   }
 }
 

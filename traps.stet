@@ -52,15 +52,7 @@ pub fn Traps.vacate(edit self, tree: Tree<Id>, id: Id) {
     trap.root == (old @stack)[i].root and trap.earlier == (old @stack)[i].earlier
   }
 
-  // A fallback that moves stays close by, whatever is disabled above id for now. It also stays
-  // within the trap below, which will be active when it's needed.
-  claim every i, trap in @stack {
-    if (old @stack)[i].fallback is some(former) and tree.encloses(id, former) {
-      tree.is_closest_heir(trap.fallback, id, (old self).scope_below(i))
-    } else {
-      trap.fallback == (old @stack)[i].fallback
-    }
-  }
+  claim @has_vacated(old self, tree, id)
 
   for index in 0..@stack.size {
     if @stack[index].fallback is some(fallback) and tree.is_inside(fallback, id) {
@@ -78,20 +70,21 @@ pub fn Traps.close_missing(edit self, tree: Tree<Id>) -> Trap<Id>? {
   claim if result is none { @scope() == (old self).scope() }
 
   spec kept = (old self).unwinds_to(tree)
-  claim result?.earlier == (old @stack).get(kept)?.earlier
+  claim result == (old @stack).get(kept)
+  claim if @stack.size == old @stack.size { identical(self, old self) }
 
   var last_active: Trap<Id>? = none
   for index in reverse 0..@stack.size {
-    invariant index <= @stack.size and every i in 0..index {
-      @stack[i].root == (old @stack)[i].root and @stack[i].earlier == (old @stack)[i].earlier
-    }
+    invariant index <= @stack.size <= old @stack.size
+    invariant every i in 0..index { @stack[i] == (old @stack)[i] }
+    invariant if @stack.size == old @stack.size { identical(self, old self) }
 
     invariant @roots()
       == (old self).roots()[..index] + (old self).roots()[index..].filter(root => tree.has(root))
 
     // The traps that have been looked at, and are still open, have their roots.
     invariant every trap in @stack[index..] { tree.has(trap.root) }
-    invariant last_active?.earlier == (old @stack).get(max(index, kept))?.earlier
+    invariant last_active == (old @stack).get(max(index, kept))
 
     if not tree.has(@stack[index].root) { last_active = @close(index) else last_active }
   }
@@ -124,6 +117,19 @@ pub spec fn Traps.has_closed(self, before: Traps<Id>, index: Int) -> Bool {
         trap == before.stack[if i < index { i } else { i + 1 }]
       }
     }
+}
+
+// Whether each fallback that was in id has moved close by, whatever is disabled above id for now,
+// and the rest have stayed put. One that moves stays within the trap below, which will be active
+// when it's needed.
+pub spec fn Traps.has_vacated(self, before: Traps<Id>, tree: Tree<Id>, id: Id) -> Bool {
+  @stack.size == before.stack.size and every i, trap in @stack {
+    if before.stack[i].fallback is some(former) and tree.encloses(id, former) {
+      tree.is_closest_heir(trap.fallback, id, before.stack.get(i - 1)?.root)
+    } else {
+      trap.fallback == before.stack[i].fallback
+    }
+  }
 }
 
 pub spec fn Trap.takes_over(self, upper: Trap<Id>, lower: Trap<Id>) -> Bool {

@@ -75,3 +75,26 @@ proof fn neighbor_is_near<Id: Key + Copy + Owned>(
     tree.nesting_is_transitive(after.tree, landed, resumed, group)
   }
 }
+
+// Forgetting what the removed groups remembered doesn't change where the focus lands.
+proof fn only_present_groups_resume<Id: Key + Copy + Owned>(
+  before: Position<Id>,
+  after: Position<Id>,
+  landing: Id?,
+  tree: Tree<Id>,
+  scope: Id?,
+  id: Id,
+) {
+  require after.current == before.current
+  require every group: Id {
+    if tree.has(group) { after.last_in(group) == before.last_in(group) }
+  }
+
+  claim if after.resumes_at(landing, tree, scope, id) {
+    before.resumes_at(landing, tree, scope, id)
+  }
+
+  prove every group: Id {
+    after.can_resume(tree, scope, id, group) == before.can_resume(tree, scope, id, group)
+  }
+}
