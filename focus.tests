@@ -442,6 +442,18 @@ test "a row that's rebuilt behind a greyed-out page wins over its neighbor" {
   expect form.focused() == "r3"
 }
 
+test "a row that's deleted after its list was rebuilt hands its place to the next" {
+  var form = asking_to_delete()
+  form.set_enabled("page", each(true, false))
+  form.remove("list")
+  form.add_group("list", parent: "page", before: "done")
+  for row in 1..=5 { form.add("r{row}", parent: "list") }
+  form.remove("r3")
+  form.set_enabled("page", true)
+  form.remove("dialog")
+  expect form.focused() == "r4"
+}
+
 test "a refused call changes nothing" {
   var form = form()
   form.open_trap("list")
