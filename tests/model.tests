@@ -259,7 +259,7 @@ fn Model.take_step(edit self, step: Step) {
     :remove(id) => {
       gone = @rows.map(row => row.id).filter(other => @is_within(other, id))
       for at, trap in before_step.traps {
-        if trap.near is some(near) and gone.has(near) {
+        if gone.any(other => other == trap.earlier or other == trap.near) {
           @traps[at].near = @with_all_enabled_above(id).neighbor(id, active_root(@traps[..at]))
         }
       }
