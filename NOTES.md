@@ -23,7 +23,7 @@
 - A group remembers any visit, including one that the focus made by itself, such as to the first item added.
 - A lost focus that enters nested groups resumes the outermost one whose item is eligible. A group that the focus was already in doesn't count, and nor does one outside the active trap.
 - If a trap's earlier item is removed, its neighbor is chosen then, among what the trap below allows. If it's only disabled or moved, its neighbor is chosen when the trap closes. With no neighbor, the focus makes for the first item.
-- An earlier item that's been added again wins over any neighbor. If it's removed a second time, the neighbor from the first time still has its place.
+- An earlier item that's been added again wins over any neighbor. If it's removed a second time, its neighbor is chosen afresh. If it's there but not eligible when the trap closes, the neighbor from its last removal stands in.
 - A trap can be anywhere in the tree, and needn't be inside the one below it. It can be on an item, which then counts as inside it.
 - Closing a trap that's under another leaves the focus alone. If the upper one's earlier item is lost, it later returns to where the lower one would have. If several closed under it, it tries their earlier items from the top down.
 - Closing a trap doesn't disable its group, so those items stay in the tab order until they're removed or disabled.

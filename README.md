@@ -92,15 +92,15 @@ The proofs are checked here for Int ids, and in part for the demo's own type. Th
 - A trap stays open until it's closed or its group is removed, and the others keep their order.
 - Closing the active trap restores the focus from before it opened, if that item is eligible. So does removing its group. If that takes several traps off the top at once, it's the focus from before the lowest of them.
 - `close_trap` on a trap that's under another leaves the focus alone, and hands its earlier items on to that one.
-- If a removal closes no trap, and takes the item that keeps a trap's place, the place goes to an item that's outside what was removed, inside the trap below, and disabled by nothing but what was above the removed one. That item is in the innermost group that has one. Which of those it is, is only tested. If what was removed wasn't inside the trap below, the place is dropped.
-- When the active trap closes and no earlier item is eligible, the focus makes for the item that keeps the place, if that's eligible, and resumes any group that this enters.
+- If a removal closes no trap, and takes a trap's earlier item or the neighbor that keeps its place, the place goes to an item that's outside what was removed, is inside the trap below, and would be enabled if everything above what was removed were. It's in the innermost group that has such an item. Once traps have closed under a trap, this is about the lowest one's earlier item. If what was removed wasn't inside the trap below, the place is dropped.
+- When the active trap closes and no earlier item is eligible, the focus makes for the item that keeps the place, if that's eligible, and resumes any group that this enters. This leaves out a call that closes the trap and removes the earlier item at once.
 
 ## What's only tested
 Random calls are compared with a plain model in tests/model.tests, which says exactly where the focus is after each one, what the call returns, and which `Problem` it fails with. It uses up to eight ids on a small screen, in sessions of up to 500 calls. That and the examples in focus.tests check:
 - the order of the tab stops
 - which neighbor steering chooses, and how groups' rectangles and memories affect that
 - where a lost focus lands, and where the focus enters a new trap or a group that remembers nothing
-- which neighbor keeps a trap's place, and where the focus goes if that isn't eligible, or is removed by the call that closes the trap
+- which neighbor keeps a trap's place, and where the focus goes if that isn't eligible, or if the call that closes the trap also removes it or the earlier item
 
 Another random test deletes the same things behind a dialog with and without greying out the groups around the earlier item, and checks that the focus comes back to the same item.
 

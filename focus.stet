@@ -415,6 +415,7 @@ pub fn FocusManager.open_trap(edit self, group: Id) fails Problem {
       and top.root == group
       and top.earlier.size <= 1
       and top.earlier.first() == (old self).focused()
+      and top.home == (old self).focused()
       and top.fallback == (old self).focused()
   }
 
@@ -504,6 +505,9 @@ spec fn FocusManager.restores_focus_of(self, closed: Trap<Id>?) -> Bool {
 spec fn FocusManager.falls_back_from(self, before: FocusManager<Id>, closed: Trap<Id>?) -> Bool {
   trap = closed else return true
   id = trap.fallback else return true
+
+  // A call that removes the home chooses a new fallback.
+  if trap.home is some(home) and before.has(home) and not @has(home) { return true }
   if @tree.qualifies(id, @traps.scope())
       and every better in trap.earlier { not @tree.qualifies(better, @traps.scope()) } {
     before.position.resumes_at(@focused(), @tree, @traps.scope(), id)

@@ -4,9 +4,9 @@ import ./tree { Problem, Tree }
 
 // `earlier` has the items to go back to, best first: the one that had the focus when the trap
 // opened, and then those of the traps that have closed under it. `fallback` is where to look if
-// none of them can have the focus. It starts out as the earlier item, but moves on when that's
-// removed, since afterward there'd be no telling what was near it.
-pub data Trap<Id: Key + Copy + Owned> { root: Id, earlier: List<Id>, fallback: Id? }
+// none of them can have the focus. It starts out as `home`, the earlier item of the lowest of those
+// traps. It moves on when either is removed, since afterward there'd be no telling what was near.
+pub data Trap<Id: Key + Copy + Owned> { root: Id, earlier: List<Id>, home: Id?, fallback: Id? }
 
 pub type Traps<Id: Key + Copy + Owned> { pub readonly stack: List<Trap<Id>> }
   // A root names just one trap.
@@ -28,7 +28,7 @@ pub fn Traps.find(self, root: Id) -> Int? { @stack.find_where(trap => trap.root 
 pub fn Traps.open(edit self, root: Id, focused: Id?) fails Problem {
   if @find(root) is not none { fail :already_trapped }
   earlier: List<Id> = if focused is some(id) { [id] } else { [] }
-  @stack.push(Trap { root, earlier, fallback: focused })
+  @stack.push(Trap { root, earlier, home: focused, fallback: focused })
 }
 
 // Returns the trap if it was the active one. Otherwise the trap above it takes over its way back.
@@ -41,6 +41,7 @@ pub fn Traps.close(edit self, index: Int) -> Trap<Id>? {
   if index == @stack.size { return closed }
   edit above = @stack[index]
   above.earlier.append(closed.earlier.filter(id => not above.earlier.has(id)))
+  above.home = closed.home
   above.fallback = closed.fallback
   none
 }
@@ -48,14 +49,12 @@ pub fn Traps.close(edit self, index: Int) -> Trap<Id>? {
 // Moves the fallbacks off an item that's about to be removed.
 pub fn Traps.vacate(edit self, tree: Tree<Id>, id: Id) {
   claim @stack.size == old @stack.size and @roots() == (old self).roots()
-  claim every i, trap in @stack {
-    trap.root == (old @stack)[i].root and trap.earlier == (old @stack)[i].earlier
-  }
+  claim every i, trap in @stack { trap == Trap { ..(old @stack)[i], fallback: trap.fallback } }
 
   claim @has_vacated(old self, tree, id)
 
   for index in 0..@stack.size {
-    if @stack[index].fallback is some(fallback) and tree.is_inside(fallback, id) {
+    if @stack[index].has_place_in(tree, id) {
       @stack[index].fallback = tree.heir(id, @scope_below(index))
     }
   }
@@ -84,6 +83,7 @@ pub fn Traps.close_missing(edit self, tree: Tree<Id>) -> Trap<Id>? {
 
     // The traps that have been looked at, and are still open, have their roots.
     invariant every trap in @stack[index..] { tree.has(trap.root) }
+    invariant (@stack.size == index) == (kept <= index)
     invariant last_active == (old @stack).get(max(index, kept))
 
     if not tree.has(@stack[index].root) { last_active = @close(index) else last_active }
@@ -95,6 +95,12 @@ pub fn Traps.close_missing(edit self, tree: Tree<Id>) -> Trap<Id>? {
 // The first of the earlier items that can have the focus back.
 pub fn Trap.way_back(self, tree: Tree<Id>, scope: Id?) -> Id? {
   @earlier.first_where(id => tree.is_eligible(id, scope))
+}
+
+// Whether removing id would take the fallback, or a home that has been added again.
+fn Trap.has_place_in(self, tree: Tree<Id>, id: Id) -> Bool {
+  (@fallback is some(fallback) and tree.is_inside(fallback, id))
+    or (@home != @fallback and @home is some(home) and tree.is_inside(home, id))
 }
 
 // Where the focus should go if it can't go back to an earlier item, best first.
@@ -119,12 +125,13 @@ pub spec fn Traps.has_closed(self, before: Traps<Id>, index: Int) -> Bool {
     }
 }
 
-// Whether each fallback that was in id has moved close by, whatever is disabled above id for now,
-// and the rest have stayed put. One that moves stays within the trap below, which will be active
-// when it's needed.
+// Whether each trap whose home or fallback was in id now has a fallback close by, whatever is
+// disabled above id for now, and the rest have kept theirs. One that moves stays within the trap
+// below, which will be active when it's needed.
 pub spec fn Traps.has_vacated(self, before: Traps<Id>, tree: Tree<Id>, id: Id) -> Bool {
   @stack.size == before.stack.size and every i, trap in @stack {
-    if before.stack[i].fallback is some(former) and tree.encloses(id, former) {
+    if (before.stack[i].home is some(home) and tree.encloses(id, home))
+        or (before.stack[i].fallback is some(former) and tree.encloses(id, former)) {
       tree.is_closest_heir(trap.fallback, id, before.stack.get(i - 1)?.root)
     } else {
       trap.fallback == before.stack[i].fallback
@@ -134,6 +141,7 @@ pub spec fn Traps.has_vacated(self, before: Traps<Id>, tree: Tree<Id>, id: Id) -
 
 pub spec fn Trap.takes_over(self, upper: Trap<Id>, lower: Trap<Id>) -> Bool {
   @root == upper.root
+    and @home == lower.home
     and @fallback == lower.fallback
     and @earlier == upper.earlier + lower.earlier.filter(id => not upper.earlier.has(id))
 }
