@@ -1,12 +1,7 @@
 # Notes
 
 ## Open questions about the spec
-- **What happens to a trap when its group is removed?** It closes, and the earlier focus is restored. Otherwise the focus would be stuck nowhere. A trap whose group is only disabled stays open.
-- **Does Tab use a group's memory?** No. It would skip items, and the spec says that tabbing visits each one.
-- **Are tab positions global?** No. They order the children of one parent, so a dialog or a row can be numbered without knowing what's around it.
-- **Can the focus be cleared?** No. The spec allows it to be nowhere only if nothing qualifies, so the first eligible item that's added takes it.
-- **Does an item with children resume them, as a group does?** Only for `remembered` and for a lost focus, which can therefore land on a child though the item itself had the focus since. `focus` and steering treat it as just an item. The alternative is that only groups remember.
-- **How far back does a chain of dialogs that replace each other remember?** All the way, since any removed id may be added again. That keeps one id for each distinct earlier item until the last dialog closes, and each replacement scans them. The alternative is to drop those that have been removed, and then a rebuilt item wouldn't get the focus back.
+- **What if the focus visits the page again while the dialog is up, and then my row is deleted?** That takes a second trap, on something in the page. The page then remembers that visit, so rules 7 and 8 disagree. Rule 7 wins, as it always has: if that item is still eligible, I come back to it and not beside my row. The alternative is that a deleted row's neighbor overrides a group's memory.
 
 ## Rules that must always hold
 1. My keys never go to an item that's gone, disabled or behind a dialog, and the focus is nowhere only if no item could have it.
@@ -19,6 +14,12 @@
 8. If the row that I was on is deleted behind a dialog, I come back beside it, whether or not the page was greyed out at the time, so long as it's enabled again when the dialog closes.
 
 ## Other rules
+- Removing a trap's group closes the trap, and restores the earlier focus. Disabling the group doesn't close it.
+- Tab ignores a group's memory.
+- Tab positions order the children of one parent.
+- The focus can't be cleared. If it's nowhere, the first item to become eligible takes it.
+- A lost focus resumes an item's children, as `remembered` does, even if the item itself had the focus since. Focusing that item or steering to it treats it as just an item.
+- Dialogs that replace each other remember all the way back. That keeps one id for each distinct earlier item, until the last dialog closes.
 - An id that's removed and added again counts as the same item, for a trap's earlier focus and for the memory of a group that it's put back in. A removed group's own memory is dropped.
 - A group remembers any visit, including one that the focus made by itself, such as to the first item added.
 - A lost focus that enters nested groups resumes the outermost one whose item is eligible. A group that the focus was already in doesn't count, and nor does one outside the active trap.
