@@ -454,6 +454,20 @@ test "a row that's deleted after its list was rebuilt hands its place to the nex
   expect form.focused() == "r4"
 }
 
+test "a page that was visited while the dialog was up resumes there, if my row is gone" {
+  var form = asking_to_delete()
+  form.open_trap("search")
+  form.close_trap("search")
+  if each(true, false) {
+    form.remove("r3")
+  } else {
+    remove_while_disabled(edit form, "page", ["r3"])
+  }
+
+  form.remove("dialog")
+  expect form.focused() == "search"
+}
+
 test "a refused call changes nothing" {
   var form = form()
   form.open_trap("list")
