@@ -74,8 +74,11 @@ pub fn Traps.close_missing(edit self, tree: Tree<Id>) -> Trap<Id>? {
 
   var last_active: Trap<Id>? = none
   for index in reverse 0..@stack.size {
+    // The traps that haven't been looked at are as they were.
     invariant index <= @stack.size <= old @stack.size
     invariant every i in 0..index { @stack[i] == (old @stack)[i] }
+
+    // So is everything, until one closes.
     invariant if @stack.size == old @stack.size { identical(self, old self) }
 
     invariant @roots()
@@ -86,6 +89,9 @@ pub fn Traps.close_missing(edit self, tree: Tree<Id>) -> Trap<Id>? {
     invariant (@stack.size == index) == (kept <= index)
     invariant last_active == (old @stack).get(max(index, kept))
 
+    // Until one is kept, the trap that's looked at is the active one.
+    prove @stack[index] == (old @stack)[index] and (old self).roots()[index] == @stack[index].root
+    prove (kept <= index) == (@stack.size == index + 1 and not tree.has(@stack[index].root))
     if not tree.has(@stack[index].root) { last_active = @close(index) else last_active }
   }
 

@@ -150,7 +150,6 @@ proof fn siblings_are_closest<Id: Key + Copy + Owned>(tree: Tree<Id>, id: Id, at
       if group is some(g) {
         ancestors_are_in_line(tree, id, at, g)
         descent_is_transitive(tree.nodes, other, g, at)
-        if tree.parent(at) is some(p) { descent_is_transitive(tree.nodes, found, p, g) }
       }
     }
   }
@@ -172,8 +171,6 @@ proof fn siblings_are_closest<Id: Key + Copy + Owned>(tree: Tree<Id>, id: Id, at
       descent_is_transitive(tree.nodes, id, at, p)
       prove every above: Id {
         if tree.encloses(above, p) { tree.encloses(above, id) }
-      } by {
-        descent_is_transitive(tree.nodes, id, p, above)
       }
     }
   }
@@ -225,12 +222,6 @@ proof fn walked_means_all_enabled<Id: Key + Copy + Owned>(tree: Tree<Id>, id: Id
 
   if id != group and tree.parent(id) is some(parent) {
     walked_means_all_enabled(tree, parent, group)
-  } else {
-    prove every above: Id {
-      if tree.encloses(above, id) and tree.encloses(group, above) { above == id }
-    } by {
-      nesting_is_transitive(tree, id, above, id)
-    }
   }
 }
 
@@ -273,10 +264,7 @@ proof fn heir_is_neighbor<Id: Key + Copy + Owned>(
   } by {
     liveness_means_all_enabled(tree, other)
     prove tree.could_inherit(other, start, scope)
-    if group is some(g) {
-      ancestors_are_in_line(tree, id, start, g)
-      descent_is_transitive(tree.nodes, other, g, start)
-    }
+    if group is some(g) { ancestors_are_in_line(tree, id, start, g) }
   }
 }
 
