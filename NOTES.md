@@ -1,17 +1,19 @@
 # Notes
 
 ## Open questions about the spec
-- **What if the focus visits the page again while the dialog is up, and then my row is deleted?** That takes a second trap, on something in the page. The page then remembers that visit, so rules 7 and 8 disagree. Rule 7 wins, as it always has: if that item is still eligible, I come back to it and not beside my row. The alternative is that a deleted row's neighbor overrides a group's memory.
+- **Does a Go to that counts as Leave still make the arrow look within its owner first?** As built, no: it's Leave in every way, so the arrow may choose an item outside over a worse one inside. The alternative is that the arrow looks within first whatever has become of the id, and only carries on outward if nothing in there lies that way.
 
 ## Rules that must always hold
-1. My keys never go to an item that's gone, disabled or behind a dialog, and the focus is nowhere only if no item could have it.
+1. My keys never go to an item that's gone, disabled or behind a dialog, whatever an edge says, and the focus is nowhere only if no item could have it.
 2. When I remove or disable a group, that goes for everything within it, and for nothing else.
 3. With wrapping on, Tab takes me to every eligible item once before it repeats, and tabbing backward undoes it.
 4. When a dialog closes, I'm back where I was, if that item is still eligible.
 5. A change to the tree doesn't take the focus from an item that can keep it, and a refused change does nothing.
-6. An arrow never takes me the wrong way.
-7. When I go back into a group, I'm where I left it, if that item is still eligible. That goes for a group inside the one that I asked for too. Tab, `focus_first` and `focus_last` keep to the tab order, and an arrow to its direction and the group's `entry`.
-8. If the row that I was on is deleted behind a dialog, I come back beside it, whether or not the page was greyed out at the time, so long as it's enabled again when the dialog closes.
+6. An arrow never takes me the wrong way, unless a Wrap or a Go to sent me.
+7. When I go back into a group, I'm where I left it, if that item is still eligible. That goes for a group inside the one that I asked for too. Tab, `focus_first` and `focus_last` keep to the tab order, and an arrow to the group's `entry` and, unless it wraps, to its direction. A Go to is like focusing its id.
+8. If the row that I was on is deleted behind a dialog, I come back beside it, whether or not the page was greyed out at the time, so long as it's enabled again when the dialog closes. But if a second trap took the focus into the page while the dialog was up, the page's memory of that visit outranks my row's neighbor.
+9. An arrow never takes me out of something whose edge in that direction is Stop or Wrap.
+10. An arrow moves whenever an eligible item lies that way, unless an edge keeps me from it or sends me to where I already am.
 
 ## Other rules
 - Removing a trap's group closes the trap, and restores the earlier focus. Disabling the group doesn't close it.
@@ -30,4 +32,6 @@
 - Closing a trap doesn't disable its group, so those items stay in the tab order until they're removed or disabled.
 - A rectangle lies in a direction if it's wholly past the focused one, or is in line with it and has both edges further on.
 - Steering into nested groups goes by the outermost one: the first that has a rectangle in that direction, and the first that resumes and whose item lies that way. A group that the focus is already in doesn't count.
-- Steering does nothing if the focused item has no rectangle.
+- If the focused item has no rectangle, only a Go to can steer away from it.
+- An item's edges hold for its children too, as a group's do.
+- A Go to that names the focused item, or a group around it, keeps the focus where it is. It doesn't count as Leave, even if that group reaches beyond a Stop, a Wrap or the active trap.
