@@ -7,6 +7,7 @@ pub module
 
 part proofs/focus
 
+import ./edges as sides
 import ./geometry
 import ./position { Position }
 import ./steering
@@ -21,6 +22,13 @@ pub type Direction = geometry.Direction
 
 // Whether a directional move into a group lands on the :remembered item or the :nearest one.
 pub type Entry = tree.Entry
+
+// What an arrow does once nothing within a group or an item lies its way. It can :leave, :stop,
+// :wrap around to the far side, or :go_to(id).
+pub type Edge<Id: Key + Copy + Owned> = sides.Edge<Id>
+
+// Has an Edge in each of the fields left, right, up and down. One that's left out is :leave.
+pub type Edges<Id: Key + Copy + Owned> = sides.Edges<Id>
 
 // Why a call was refused. A refused call changes nothing.
 pub type Problem = tree.Problem
@@ -113,6 +121,11 @@ pub fn FocusManager.remembered(self, group: Id) -> Id? {
   @position.recall(@tree, group)
 }
 
+// What an arrow does at one edge of id. It's none if there's no such id.
+pub fn FocusManager.edge(self, id: Id, direction: Direction) -> Edge<Id>? {
+  @tree.edge(id, direction)
+}
+
 // Lists the eligible items.
 pub fn FocusManager.tab_order(self) -> List<Id> {
   claim every id: Id { result.count_of(id) == Int(@is_eligible(id)) }
@@ -130,14 +143,15 @@ pub fn FocusManager.add(
   tab_position: Int? = none,
   rect: Rect? = none,
   is_enabled: Bool = true,
+  edges: Edges<Id> = Edges {},
 ) fails Problem {
   claim succeeds == (not (old self).has(id) and (old @tree).has_place(parent, before))
   claim @keeps_focus_of(old self)
   claim if succeeds {
-    @puts(old self, id, parent, Settings { role: :item, is_enabled, tab_position, rect })
+    @puts(old self, id, parent, Settings { role: :item, is_enabled, tab_position, rect, edges })
   }
 
-  @tree.add(id, parent, before, Settings { role: :item, is_enabled, tab_position, rect })
+  @tree.add(id, parent, before, Settings { role: :item, is_enabled, tab_position, rect, edges })
   if @position.current is none and @tree.is_eligible(id, @traps.scope()) {
     @position.go_to(@tree, id)
   }
@@ -153,14 +167,27 @@ pub fn FocusManager.add_group(
   rect: Rect? = none,
   is_enabled: Bool = true,
   entry: Entry = :remembered,
+  edges: Edges<Id> = Edges {},
 ) fails Problem {
   claim succeeds == (not (old self).has(id) and (old @tree).has_place(parent, before))
   claim @keeps_focus_of(old self)
   claim if succeeds {
-    @puts(old self, id, parent, Settings { role: :group(entry), is_enabled, tab_position, rect })
+    @puts(old self, id, parent, Settings {
+      role: :group(entry),
+      is_enabled,
+      tab_position,
+      rect,
+      edges,
+    })
   }
 
-  @tree.add(id, parent, before, Settings { role: :group(entry), is_enabled, tab_position, rect })
+  @tree.add(id, parent, before, Settings {
+    role: :group(entry),
+    is_enabled,
+    tab_position,
+    rect,
+    edges,
+  })
 }
 
 // Removes id and everything within it. If the focus was there, it goes to a neighbor. Any trap
@@ -270,6 +297,23 @@ pub fn FocusManager.set_rect(edit self, id: Id, rect: Rect?) fails Problem {
   }
 
   @tree.configure(id, Settings { ..@settings(id), rect })
+}
+
+// Says what an arrow that starts within id does at one of its edges. The id that a :go_to names
+// needn't be there yet.
+pub fn FocusManager.set_edge(edit self, id: Id, direction: Direction, edge: Edge<Id>)
+    fails Problem {
+  claim succeeds == (old self).has(id) and @focused() == (old self).focused()
+  claim if succeeds { @edge(id, direction) == edge }
+  claim if (old @tree).settings(id) is some(former) {
+    @puts(old self, id, (old @tree).parent(id), Settings {
+      ..former,
+      edges: former.edges.replacing(direction, edge),
+    })
+  }
+
+  settings = @settings(id)
+  @tree.configure(id, Settings { ..settings, edges: settings.edges.replacing(direction, edge) })
 }
 
 // Puts the focus on id. For a group, it goes back to where it last was in there, or else makes
@@ -452,7 +496,7 @@ pub fn FocusManager.close_trap(edit self, group: Id) -> ignorable Bool {
   true
 }
 
-fn FocusManager.settings(self, id: Id) -> Settings fails Problem {
+fn FocusManager.settings(self, id: Id) -> Settings<Id> fails Problem {
   @tree.settings(id) else fail Problem.unknown_item
 }
 
@@ -467,7 +511,7 @@ spec fn FocusManager.puts(
   before: FocusManager<Id>,
   id: Id,
   parent: Id?,
-  settings: Settings,
+  settings: Settings<Id>,
 ) -> Bool {
   @tree.parent(id) == parent
     and @tree.settings(id) == settings

@@ -1,6 +1,6 @@
 // Laws about several calls. Each is a function that makes them, and is only here for its proof.
 
-import ./focus { Direction, Entry, FocusManager, Problem, Rect }
+import ./focus { Direction, Edge, Edges, Entry, FocusManager, Problem, Rect }
 
 // With wrapping on, tabbing backward undoes tabbing forward, and the other way round.
 pub fn tab_there_and_back(edit manager: FocusManager<Int>, is_forward_first: Bool) {
@@ -49,13 +49,14 @@ pub fn tab_one_cycle(edit manager: FocusManager<Int>) -> List<Int> {
 // One case for each call that edits a manager, with its arguments.
 pub type Call =
   | set_wraps(Bool)
-  | add(Int, Int?, Int?, Int?, Rect?, Bool)
-  | add_group(Int, Int?, Int?, Int?, Rect?, Bool, Entry)
+  | add(Int, Int?, Int?, Int?, Rect?, Bool, Edges<Int>)
+  | add_group(Int, Int?, Int?, Int?, Rect?, Bool, Entry, Edges<Int>)
   | remove(Int)
   | relocate(Int, Int?, Int?)
   | set_enabled(Int, Bool)
   | set_tab_position(Int, Int?)
   | set_rect(Int, Rect?)
+  | set_edge(Int, Direction, Edge<Int>)
   | focus(Int)
   | tab_forward
   | tab_backward
@@ -72,16 +73,17 @@ pub fn make_any_change(edit manager: FocusManager<Int>, call: Call) fails Proble
 
   match call {
     :set_wraps(wraps) => manager.set_wraps(wraps)
-    :add(id, parent, before, tab, rect, is_enabled) =>
-      manager.add(id, parent, before, tab, rect, is_enabled)
-    :add_group(id, parent, before, tab, rect, is_enabled, entry) => {
-      manager.add_group(id, parent, before, tab, rect, is_enabled, entry)
+    :add(id, parent, before, tab, rect, is_enabled, edges) =>
+      manager.add(id, parent, before, tab, rect, is_enabled, edges)
+    :add_group(id, parent, before, tab, rect, is_enabled, entry, edges) => {
+      manager.add_group(id, parent, before, tab, rect, is_enabled, entry, edges)
     }
     :remove(id) => manager.remove(id)
     :relocate(id, parent, before) => manager.relocate(id, parent, before)
     :set_enabled(id, is_enabled) => manager.set_enabled(id, is_enabled)
     :set_tab_position(id, tab) => manager.set_tab_position(id, tab)
     :set_rect(id, rect) => manager.set_rect(id, rect)
+    :set_edge(id, direction, edge) => manager.set_edge(id, direction, edge)
     :focus(id) => _ = manager.focus(id)
     :tab_forward => _ = manager.tab_forward()
     :tab_backward => _ = manager.tab_backward()
@@ -94,11 +96,12 @@ pub fn make_any_change(edit manager: FocusManager<Int>, call: Call) fails Proble
 }
 
 // Nor does making one, or any call that reads it.
-pub fn read_everything(manager: FocusManager<Int>, id: Int) {
+pub fn read_everything(manager: FocusManager<Int>, id: Int, direction: Direction) {
   claim never panics
   claim terminates
 
   _ = FocusManager<Int>.new(manager.wraps)
   _ = (manager.focused(), manager.active_trap(), manager.tab_order(), manager.remembered(id))
   _ = (manager.has(id), manager.has_focus_within(id), manager.is_eligible(id))
+  _ = manager.edge(id, direction)
 }

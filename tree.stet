@@ -3,7 +3,8 @@
 
 part proofs/tree
 
-import ./geometry { Rect }
+import ./edges { Edge, Edges }
+import ./geometry { Direction, Rect }
 
 // Where a directional move into a group lands.
 pub type Entry = remembered | nearest
@@ -11,11 +12,12 @@ pub type Entry = remembered | nearest
 // A group holds other items, and never has the focus itself.
 pub type Role = item | group(Entry)
 
-pub data Settings {
+pub data Settings<Id: Key + Copy + Owned> {
   role: Role,
   is_enabled: Bool = true,
   tab_position: Int? = none,
   rect: Rect? = none,
+  edges: Edges<Id> = Edges {},
 }
 
 pub type Problem =
@@ -39,7 +41,7 @@ Problem is Shown {
   }
 }
 
-type Node<Id: Key + Copy + Owned> { parent: Id?, depth: Size, settings: Settings }
+type Node<Id: Key + Copy + Owned> { parent: Id?, depth: Size, settings: Settings<Id> }
 
 // Wherever a parent or a scope is optional, none stands for the top of the tree.
 pub type Tree<Id: Key + Copy + Owned> { nodes: Map<Id, Node<Id>>, children: Map<Id?, List<Id>> }
@@ -60,11 +62,15 @@ pub fn Tree.has(self, id: Id) -> Bool { @nodes.has(id) }
 
 pub fn Tree.parent(self, id: Id) -> Id? { (try @nodes.get(id)).parent }
 
-pub fn Tree.settings(self, id: Id) -> Settings? { (try @nodes.get(id)).settings }
+pub fn Tree.settings(self, id: Id) -> Settings<Id>? { (try @nodes.get(id)).settings }
 
 pub fn Tree.is_group(self, id: Id) -> Bool { @settings(id)?.role is some(:group(_)) }
 
 pub fn Tree.rect(self, id: Id) -> Rect? { (try @nodes.get(id)).settings.rect }
+
+pub fn Tree.edge(self, id: Id, direction: Direction) -> Edge<Id>? {
+  (try @nodes.get(id)).settings.edges.toward(direction)
+}
 
 // Those with a tab position come first. The sort is stable, so ties stay in the tree's order.
 fn Tree.children_in_tab_order(self, parent: Id?) -> List<Id> {
@@ -347,7 +353,7 @@ fn Tree.nearest_in_siblings(self, siblings: [Id], index: Int) -> Id? {
 }
 
 // Adds a child of parent, ahead of the child `before` or else at the end.
-pub fn Tree.add(edit self, id: Id, parent: Id?, before: Id?, settings: Settings) fails Problem {
+pub fn Tree.add(edit self, id: Id, parent: Id?, before: Id?, settings: Settings<Id>) fails Problem {
   claim succeeds == (not (old self).has(id) and (old self).has_place(parent, before))
   claim if succeeds {
     @parent(id) == parent and @settings(id) == settings
@@ -526,7 +532,7 @@ pub fn Tree.relocate(edit self, id: Id, parent: Id?, before: Id?) fails Problem 
   }
 }
 
-pub fn Tree.configure(edit self, id: Id, settings: Settings) {
+pub fn Tree.configure(edit self, id: Id, settings: Settings<Id>) {
   require @has(id)
   claim @settings(id) == settings and @parent(id) == (old self).parent(id)
   claim every other: Id { other == id or @agrees_with(old self, other) }

@@ -1,5 +1,5 @@
-const item = Settings { role: :item }
-const group = Settings { role: :group(:remembered) }
+const item = Settings<Int> { role: :item }
+const group = Settings<Int> { role: :group(:remembered) }
 
 // The top level has 1, the group 20 and 3. That group has 21, and the group 22 with 23 in it.
 fn sample() -> Tree<Int> {
