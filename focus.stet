@@ -427,7 +427,9 @@ pub fn FocusManager.focus_last(edit self) -> ignorable Bool {
   @position.move_to(@tree, @tab_order().last())
 }
 
-// Moves to a neighbor on the screen, and returns whether the focus moved. It never wraps.
+// Moves to a neighbor on the screen, and returns whether the focus moved. It looks within the
+// innermost thing around the focus that has an edge that way, and failing that does as the edge
+// says.
 pub fn FocusManager.steer(edit self, direction: Direction) -> ignorable Bool {
   claim @differs_only_in_position(old self)
   claim if result {

@@ -4,19 +4,49 @@ import ./geometry { Direction, Rect, is_ahead, score }
 import ./position { Position }
 import ./tree { Tree }
 
-// Returns none if the focused item has no rectangle, or no eligible item lies in the direction.
+// Returns none, or the focused item, if the focus should stay.
 pub fn target<Id: Key + Copy + Owned>(
   tree: Tree<Id>,
   position: Position<Id>,
   scope: Id?,
   direction: Direction,
 ) -> Id? {
-  claim if result is some(id) {
-    tree.qualifies(id, scope) and leads_to(tree, position.current, id, direction)
+  owner = edge_owner(tree, try position.current, scope, direction)
+  if search(tree, position, owner else scope, direction, is_wrapping: false) is some(id) {
+    return id
   }
 
+  match try tree.edge(try owner, direction) {
+    :leave | :stop | :go_to(_) => none
+    :wrap => search(tree, position, owner, direction, is_wrapping: true)
+  }
+}
+
+// The innermost thing around the focused item, from itself out to the scope, whose edge counts.
+fn edge_owner<Id: Key + Copy + Owned>(
+  tree: Tree<Id>,
+  focused: Id,
+  scope: Id?,
+  direction: Direction,
+) -> Id? {
+  outward = [focused] + tree.ancestors(focused, scope)
+  outward.first_where(id => tree.edge(id, direction) is some(edge) and edge.is_wall())
+}
+
+// Chooses among the eligible items in the scope that lie in the direction. Returns none if there
+// are none, or the focused item has no rectangle.
+fn search<Id: Key + Copy + Owned>(
+  tree: Tree<Id>,
+  position: Position<Id>,
+  scope: Id?,
+  direction: Direction,
+  is_wrapping: Bool,
+) -> Id? {
+  claim if result is some(id) { tree.qualifies(id, scope) }
   claim if result is some(id) {
-    is_toward(tree, position.current, id, direction)
+    is_wrapping
+      or (is_toward(tree, position.current, id, direction)
+        and leads_to(tree, position.current, id, direction))
   } else {
     every id: Id {
       not (tree.qualifies(id, scope) and is_toward(tree, position.current, id, direction))
@@ -24,7 +54,13 @@ pub fn target<Id: Key + Copy + Owned>(
   }
 
   focused = try position.current
-  move = Move { from: try tree.rect(focused), direction, around: Set.of(tree.ancestors(focused)) }
+  move = Move {
+    from: try tree.rect(focused),
+    direction,
+    is_wrapping,
+    around: Set.of(tree.ancestors(focused)),
+  }
+
   candidates = tree.tab_order(scope).filter(id => move.can_reach(tree, id))
   regions = move.regions(tree, scope)
   nearest = try candidates.min_by(id => {
@@ -39,10 +75,17 @@ pub fn target<Id: Key + Copy + Owned>(
 }
 
 // `around` has the ancestors of the focused item.
-type Move<Id: Key + Copy + Owned> { from: Rect, direction: Direction, around: Set<Id> }
+type Move<Id: Key + Copy + Owned> {
+  from: Rect,
+  direction: Direction,
+  is_wrapping: Bool,
+  around: Set<Id>,
+}
 
+// A wrap starts from so far back that every rectangle lies ahead. That would add the same distance
+// to every score, so `from` can stay where it is.
 fn Move.can_reach(self, tree: Tree<Id>, id: Id) -> Bool {
-  tree.rect(id) is some(rect) and is_ahead(@from, rect, @direction)
+  tree.rect(id) is some(rect) and (@is_wrapping or is_ahead(@from, rect, @direction))
 }
 
 // An item competes first by the rectangle of its region, which is the outermost group with one that

@@ -73,3 +73,105 @@ test "a thing keeps its edges when it's moved, and loses them when it's removed"
   screen.add("b1", parent: "b")
   expect screen.edge("b", :up) == :leave and screen.edge("b1", :up) == :leave
 }
+
+fn expect_move(edit screen: FocusManager<Text>, direction: Direction, to: Text) {
+  expect screen.steer(direction) and screen.focused() == to
+}
+
+fn expect_no_move(edit screen: FocusManager<Text>, direction: Direction) {
+  before = screen.focused()
+  expect not screen.steer(direction) and screen.focused() == before
+}
+
+test "Stop keeps one arrow in a short shelf, and not the others or Tab" {
+  var screen = television()
+  screen.focus("b2")
+  expect_move(edit screen, :right, "a3")
+  screen.set_edge("b", :right, :stop)
+  screen.focus("b2")
+  expect_no_move(edit screen, :right)
+  expect_move(edit screen, :down, "c2")
+  screen.focus("b2")
+  expect screen.tab_forward() and screen.focused() == "c1"
+}
+
+test "Stop doesn't affect an arrow that's coming in, or a lost focus" {
+  var screen = television()
+  for direction in Direction.all { screen.set_edge("b", direction, :stop) }
+  screen.focus("a1")
+  expect_move(edit screen, :down, "b1")
+  screen.set_enabled("b", false)
+  expect screen.focused() == "c1"
+}
+
+test "an arrow looks within an edge's owner first, even if a better item is outside" {
+  var screen = television()
+  screen.relocate("c4", parent: "b")
+  screen.add("beside", rect: tile(3, 1))
+  screen.set_edge("b", :right, each(:stop, :wrap))
+  screen.focus("b2")
+  expect_move(edit screen, :right, "c4")
+}
+
+test "Wrap goes round a shelf, past what's disabled" {
+  var screen = television()
+  for direction in [Direction.left, :right] { screen.set_edge("a", direction, :wrap) }
+  screen.focus("a4")
+  expect_move(edit screen, :right, "a1")
+  expect_move(edit screen, :left, "a4")
+  screen.set_enabled("a1", false)
+  expect_move(edit screen, :right, "a2")
+  for id in ["a3", "a4"] { screen.set_enabled(id, false) }
+  expect_no_move(edit screen, :right)
+  expect_no_move(edit screen, :left)
+}
+
+test "Wrap resumes the group that it comes into" {
+  var screen = television()
+  screen.set_edge("page", :down, :wrap)
+  for id in ["a3", "c1"] { screen.focus(id) }
+  expect_move(edit screen, :down, "a3")
+  screen.set_enabled("a", false)
+  screen.focus("c1")
+  expect_move(edit screen, :down, "b1")
+}
+
+test "Wrap stays on an item that's alone in its column, unless a group's rectangle is in line" {
+  var screen = television()
+  screen.set_edge("page", :down, :wrap)
+  screen.remove("a")
+  screen.focus("c4")
+  expect_no_move(edit screen, :down)
+  screen.set_rect("b", Rect { ..tile(1, 1), width: 780 })
+  expect_move(edit screen, :down, "b2")
+}
+
+test "Wrap stays on an item that has no rectangle" {
+  var screen = television()
+  screen.set_edge("a", :right, :wrap)
+  screen.focus("a4")
+  screen.set_rect("a4", none)
+  expect_no_move(edit screen, :right)
+}
+
+test "Wrap reaches from one end of Int's range to the other" {
+  var screen = television()
+  screen.set_edge("a", :right, :wrap)
+  screen.set_rect("a2", Rect { ..tile(0, 0), x: Int.min_value() })
+  screen.set_rect("a3", Rect { ..tile(0, 0), x: Int.max_value() })
+  screen.focus("a3")
+  expect_move(edit screen, :right, "a2")
+}
+
+test "the active trap's own edges count, and those outside it don't" {
+  var screen = television()
+  screen.set_edge("page", :right, :wrap)
+  screen.set_edge("b", :left, :go_to("menu"))
+  screen.focus("b1")
+  screen.open_trap("b")
+  expect_no_move(edit screen, :left)
+  expect_move(edit screen, :right, "b2")
+  expect_no_move(edit screen, :right)
+  screen.set_edge("b", :right, :wrap)
+  expect_move(edit screen, :right, "b1")
+}

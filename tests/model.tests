@@ -1,7 +1,7 @@
 // Runs random calls through the package and through a slow model that's written from SPEC.md,
 // README.md and NOTES.md. The model says exactly where the focus is after each one.
 
-import focus { Direction, Entry, FocusManager, Problem, Rect }
+import focus { Direction, Edge, Edges, Entry, FocusManager, Problem, Rect }
 import random { Rng }
 
 // With few ids and a small screen, steps often meet.
@@ -18,6 +18,7 @@ data Row {
   tab: Small?,
   spot: Spot?,
   entry: Entry,
+  edges: Edges<Id> = Edges {},
 }
 
 type Step =
@@ -27,6 +28,7 @@ type Step =
   | enable(Id, Bool)
   | number(Id, Small?)
   | place(Id, Spot?)
+  | edge(Id, Direction, Edge<Id>)
   | focus(Id)
   | tab(Bool)
   | first
@@ -50,6 +52,15 @@ data Model {
 }
 
 fn Model.row(self, id: Id) -> edit Row? { @rows.first_where(row => row.id == id) }
+
+fn Row.edge(self, direction: Direction) -> edit Edge<Id> {
+  match direction {
+    :left => @edges.left
+    :right => @edges.right
+    :up => @edges.up
+    :down => @edges.down
+  }
+}
 
 fn Model.has(self, id: Id) -> Bool { @row(id) is not none }
 
@@ -144,7 +155,13 @@ fn Model.problem_with(self, step: Step) -> Problem? {
     :relocate(id, parent, before) if @has(id) => @problem_placing(id, parent, before)
     :relocate(_, _, _) => :unknown_item
     :open(id) if @is_trapped(id) => :already_trapped
-    :remove(id) | :enable(id, _) | :number(id, _) | :place(id, _) | :focus(id) | :open(id) => {
+    :remove(id)
+        | :enable(id, _)
+        | :number(id, _)
+        | :place(id, _)
+        | :edge(id, _, _)
+        | :focus(id)
+        | :open(id) => {
       if @has(id) { none } else { :unknown_item }
     }
     :tab(_) | :first | :last | :wrap(_) | :steer(_) | :close(_) => none
@@ -200,14 +217,39 @@ fn Model.entered(self, id: Id) -> List<Row> {
 }
 
 fn Model.steering_target(self, direction: Direction) -> Id? {
-  from = try @row(try @focused)?.spot
+  trap = active_root(@traps)
+  from = rect_of(@row(try @focused)?.spot)
+  for row in @path(@focused).filter(row => @is_inside(row.id, trap)).reversed() {
+    within = @choose(row.id, from, direction)
+    match row.edge(direction) {
+      :leave | :go_to(_) => {}
+      :stop => return within
+      :wrap => return within else @choose(row.id, slid_back(try from, direction), direction)
+    }
+  }
+
+  @choose(trap, from, direction)
+}
+
+// This is well off the screen, so every spot lies in the direction.
+fn slid_back(rect: Rect, direction: Direction) -> Rect {
+  match direction {
+    :left => Rect { ..rect, x: 100 }
+    :right => Rect { ..rect, x: -100 }
+    :up => Rect { ..rect, y: 100 }
+    :down => Rect { ..rect, y: -100 }
+  }
+}
+
+fn Model.choose(self, scope: Id?, start: Rect?, direction: Direction) -> Id? {
+  from = try start
   ahead = @rows.filter_map(row => {
-    to = try row.spot
+    to = try rect_of(row.spot)
     if lies_toward(from, to, direction) { (row.id, rank(from, to, direction)) } else { none }
   })
 
   ranks = Map.of_pairs(ahead)
-  candidates = @tab_order().filter(id => ranks.has(id))
+  candidates = @tab_order().filter(id => ranks.has(id) and @is_inside(id, scope))
   nearest = try candidates.min_by(id => {
     outermost = @entered(id).first_where(row => row.is_group and ranks.has(row.id))
     (ranks[outermost?.id else id], ranks[id])
@@ -217,11 +259,11 @@ fn Model.steering_target(self, direction: Direction) -> Id? {
   resuming.filter_map(row => @remembered(row.id)).first_where(id => candidates.has(id)) else nearest
 }
 
-fn transposed(spot: Spot) -> Spot {
-  Spot { x: spot.y, y: spot.x, width: spot.height, height: spot.width }
+fn transposed(rect: Rect) -> Rect {
+  Rect { x: rect.y, y: rect.x, width: rect.height, height: rect.width }
 }
 
-fn lies_toward(a: Spot, b: Spot, direction: Direction) -> Bool {
+fn lies_toward(a: Rect, b: Rect, direction: Direction) -> Bool {
   match direction {
     :left => lies_toward(b, a, :right)
     :up => lies_toward(b, a, :down)
@@ -233,12 +275,12 @@ fn lies_toward(a: Spot, b: Spot, direction: Direction) -> Bool {
   }
 }
 
-fn share_rows(a: Spot, b: Spot) -> Bool {
+fn share_rows(a: Rect, b: Rect) -> Bool {
   (a.y, a.height) == (b.y, b.height) or (a.y < b.y + b.height and b.y < a.y + a.height)
 }
 
 // Lower is better: in line, then near, then centered.
-fn rank(a: Spot, b: Spot, direction: Direction) -> (Bool, Int, Int) {
+fn rank(a: Rect, b: Rect, direction: Direction) -> (Bool, Int, Int) {
   match direction {
     :left => rank(b, a, :right)
     :up => rank(b, a, :down)
@@ -274,6 +316,7 @@ fn Model.take_step(edit self, step: Step) {
     :enable(id, is_enabled) => if edit @row(id) is some(row) { row.is_enabled = is_enabled }
     :number(id, tab) => if edit @row(id) is some(row) { row.tab = tab }
     :place(id, spot) => if edit @row(id) is some(row) { row.spot = spot }
+    :edge(id, direction, edge) => if edit @row(id) is some(row) { row.edge(direction) = edge }
     :focus(id) => wanted = @way_into(id) else wanted
     :tab(is_forward) => {
       order = if is_forward { @tab_order() } else { @tab_order().reversed() }
@@ -332,15 +375,17 @@ fn call(edit real: FocusManager<Id>, step: Step) -> Bool? {
         rect_of(row.spot),
         row.is_enabled,
         row.entry,
+        row.edges,
       )
     } else {
-      real.add(row.id, row.parent, before, row.tab, rect_of(row.spot), row.is_enabled)
+      real.add(row.id, row.parent, before, row.tab, rect_of(row.spot), row.is_enabled, row.edges)
     }
     :remove(id) => real.remove(id)
     :relocate(id, parent, before) => real.relocate(id, parent, before)
     :enable(id, is_enabled) => real.set_enabled(id, is_enabled)
     :number(id, tab) => real.set_tab_position(id, tab)
     :place(id, spot) => real.set_rect(id, rect_of(spot))
+    :edge(id, direction, edge) => real.set_edge(id, direction, edge)
     :focus(id) => return real.focus(id)
     :tab(is_forward) => return if is_forward { real.tab_forward() } else { real.tab_backward() }
     :first => return real.focus_first()
@@ -375,6 +420,9 @@ fn compare_step(edit real: FocusManager<Id>, edit model: Model, step: Step) {
     expect real.has(id) == model.has(id) and real.is_eligible(id) == model.is_eligible(id)
     expect real.remembered(id) == model.remembered(id)
     expect real.has_focus_within(id) == model.has_focus_within(id)
+    for direction in Direction.all {
+      expect real.edge(id, direction) == model.row(id).map(row => row.edge(direction))
+    }
   }
 }
 
@@ -471,6 +519,30 @@ test "over a long session, it does what the model does" (seed: u64) {
   var real = FocusManager<Id>.new(), model = Model { wraps: true }, rng = random.new(seed)
   for _ in 0..500 {
     compare_step(edit real, edit model, model.draw_step(edit rng))
+  }
+}
+
+fn draw_edge(edit rng: Rng) -> Edge<Id> {
+  match rng.below(8) {
+    0 => :leave
+    1 => :stop
+    2..=3 => :wrap
+    else => :go_to(rng.below(8))
+  }
+}
+
+// After each step of a session, this may change an edge around the focus, and then presses an
+// arrow.
+test "over a long session with edges, it does what the model does" (seed: u64) {
+  var real = FocusManager<Id>.new(), model = Model { wraps: true }, rng = random.new(seed)
+  for _ in 0..200 {
+    compare_step(edit real, edit model, model.draw_step(edit rng))
+    direction = Direction.all[rng.below(4)]
+    if rng.chance(0.5) and rng.choice(model.path(model.focused))?.id is some(id) {
+      compare_step(edit real, edit model, :edge(id, direction, draw_edge(edit rng)))
+    }
+
+    compare_step(edit real, edit model, :steer(direction))
   }
 }
 
