@@ -4,9 +4,6 @@ import ./geometry { Direction }
 
 pub type Edge<Id: Key + Copy + Owned> = leave | stop | wrap | go_to(Id)
 
-// Whether an arrow can never get out past this edge.
-pub fn Edge.is_wall(self) -> Bool { self is :stop | :wrap }
-
 pub data Edges<Id: Key + Copy + Owned> {
   left: Edge<Id> = :leave,
   right: Edge<Id> = :leave,

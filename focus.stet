@@ -351,10 +351,8 @@ pub fn FocusManager.focus(edit self, id: Id) -> ignorable Bool fails Problem {
 }
 
 fn FocusManager.way_into(self, id: Id) -> Id? fails Problem {
-  match @settings(id).role {
-    :item => id
-    :group(_) => @remembered(id) else @position.landing(@tree, id, try @tree.tab_order(id).first())
-  }
+  if not @has(id) { fail :unknown_item }
+  @position.way_into(@tree, id)
 }
 
 // Moves to the next item in tab order, and returns whether the focus moved.

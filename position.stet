@@ -60,6 +60,13 @@ pub fn Position.return_from(edit self, tree: Tree<Id>, scope: Id?, closed: Trap<
   @settle(tree, scope, closed.way_back(tree, scope), closed.stand_ins(tree, scope))
 }
 
+// Where focusing id leads, if that item is eligible. A group resumes, or else makes for its first
+// item.
+pub fn Position.way_into(self, tree: Tree<Id>, id: Id) -> Id? {
+  if not tree.is_group(id) { return id }
+  @recall(tree, id) else @landing(tree, id, try tree.tab_order(id).first())
+}
+
 // Where making for id leads. That's id, unless it would enter a group in the scope that remembers
 // another item. Landing on the group's edge would wipe out its memory, without the user having
 // chosen to go there.

@@ -17,8 +17,9 @@ pub fn target<Id: Key + Copy + Owned>(
   }
 
   match try tree.edge(try owner, direction) {
-    :leave | :stop | :go_to(_) => none
+    :leave | :stop => none
     :wrap => search(tree, position, owner, direction, is_wrapping: true)
+    :go_to(id) => position.way_into(tree, id)
   }
 }
 
@@ -30,7 +31,15 @@ fn edge_owner<Id: Key + Copy + Owned>(
   direction: Direction,
 ) -> Id? {
   outward = [focused] + tree.ancestors(focused, scope)
-  outward.first_where(id => tree.edge(id, direction) is some(edge) and edge.is_wall())
+  owners = outward.filter(id => tree.edge(id, direction) != :leave)
+  wall = owners.first_where(id => tree.edge(id, direction) is some(:stop | :wrap))
+  if owners.first() == wall { return wall }
+
+  // Every level may have a Go to that leads nowhere, so one scan settles them all.
+  destinations = tree.focusable(wall else scope)
+  owners.first_where(id => {
+    if tree.edge(id, direction) is some(:go_to(to)) { destinations.has(to) } else { true }
+  })
 }
 
 // Chooses among the eligible items in the scope that lie in the direction. Returns none if there

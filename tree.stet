@@ -264,6 +264,22 @@ pub fn Tree.tab_order(self, scope: Id?) -> List<Id> {
   @enabled_items(scope)
 }
 
+// The eligible items in the scope, and every group that holds one, even from above the scope.
+pub fn Tree.focusable(self, scope: Id?) -> Set<Id> {
+  items = @tab_order(scope)
+  var holders = Set<Id>()
+  for item in items { @add_path(item, edit holders) }
+  holders.retain(id => @is_group(id))
+  holders.extend(items)
+  holders
+}
+
+// Adds id and all that's above it to a set of such paths. It stops where it meets one of those.
+fn Tree.add_path(self, id: Id, edit paths: Set<Id>) {
+  var at = id
+  while paths.add(at) { at = @parent(at) else return }
+}
+
 // What the scope's tab order would be if everything above the scope were enabled.
 fn Tree.enabled_items(self, scope: Id?) -> List<Id> {
   claim every id: Id { result.count_of(id) == Int(@is_enabled_item(id, scope)) }

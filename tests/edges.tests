@@ -175,3 +175,96 @@ test "the active trap's own edges count, and those outside it don't" {
   screen.set_edge("b", :right, :wrap)
   expect_move(edit screen, :right, "b1")
 }
+
+test "Go to a group resumes it, whatever the direction or its entry" {
+  var screen = television()
+  screen.set_edge("menu", :right, :go_to("page"))
+  screen.set_edge("menu", :down, :stop)
+  for id in ["c1", "m2"] { screen.focus(id) }
+  expect_move(edit screen, :down, "m3")
+  expect_no_move(edit screen, :down)
+  expect_move(edit screen, :right, "c1")
+
+  screen.add_group("tools", entry: :nearest)
+  for column in 5..=6 {
+    screen.add("t{column}", parent: "tools", rect: tile(column, 2))
+  }
+
+  screen.set_edge("c", :left, :go_to("tools"))
+  for id in ["t6", "c2"] { screen.focus(id) }
+  expect_move(edit screen, :left, "c1")
+  expect_move(edit screen, :left, "t6")
+  expect screen.remembered("c") == "c1"
+}
+
+test "Go to needs no rectangles, and counts whenever its id is there" {
+  var screen = television()
+  screen.set_edge("a", :up, :go_to("search"))
+  screen.focus("a2")
+  expect_no_move(edit screen, :up)
+  screen.add("search")
+  expect_move(edit screen, :up, "search")
+  screen.set_edge("search", :down, :go_to("page"))
+  expect_move(edit screen, :down, "a2")
+  screen.remove("search")
+  screen.add("search")
+  expect_move(edit screen, :up, "search")
+  expect_no_move(edit screen, :down)
+}
+
+test "Go to counts as Leave if it would get out past a Stop or a Wrap" {
+  var screen = television()
+  screen.set_edge("b2", :right, :go_to(each("m1", "menu")))
+  screen.set_edge("page", :right, each(:stop, :wrap))
+  screen.focus("b2")
+  expect_move(edit screen, :right, "a3")
+  screen.set_edge("page", :right, :leave)
+  screen.focus("b2")
+  expect_move(edit screen, :right, "m1")
+}
+
+test "a Go to that can't be focused hands the arrow on to the next edge outward" {
+  var screen = television()
+  screen.set_edge("b", :right, :go_to("menu"))
+  screen.set_edge("page", :right, :go_to("c1"))
+  screen.focus("b2")
+  screen.set_edge("b2", :right, :go_to("m2"))
+  match each(0..4) {
+    0 => screen.remove("menu")
+    1 => screen.set_enabled("menu", false)
+    2 => for id in ["m1", "m2", "m3"] { screen.set_enabled(id, false) }
+    else => screen.open_trap("page")
+  }
+
+  expect_move(edit screen, :right, "a3")
+  expect_move(edit screen, :right, "a4")
+  expect_move(edit screen, :right, "c1")
+}
+
+test "only a Go to that counts has the arrow look within its owner first" {
+  (to, expected) = each(("m1", "c4"), ("ghost", "beside"))
+  var screen = television()
+  screen.relocate("c4", parent: "b")
+  screen.add("beside", rect: tile(3, 1))
+  screen.set_edge("b", :right, :go_to(to))
+  screen.focus("b2")
+  expect_move(edit screen, :right, expected)
+}
+
+test "Go to the focused item or a group around it stays, even if that reaches past a Stop" {
+  var screen = television()
+  screen.set_edge("b2", :right, :go_to(each("b2", "b", "page")))
+  screen.set_edge("b", :right, each(:leave, :stop, :wrap))
+  screen.focus("b2")
+  expect_no_move(edit screen, :right)
+}
+
+test "Go to an item that holds the focus lands on that item, unless that's past a Wrap" {
+  (edge, expected) = each((Edge<Text>.leave, "m1"), (Edge<Text>.wrap, "b1"))
+  var screen = television()
+  screen.relocate("b", parent: "m1")
+  screen.set_edge("b2", :right, :go_to("m1"))
+  screen.set_edge("b", :right, edge)
+  screen.focus("b2")
+  expect_move(edit screen, :right, expected)
+}

@@ -219,10 +219,15 @@ fn Model.entered(self, id: Id) -> List<Row> {
 fn Model.steering_target(self, direction: Direction) -> Id? {
   trap = active_root(@traps)
   from = rect_of(@row(try @focused)?.spot)
-  for row in @path(@focused).filter(row => @is_inside(row.id, trap)).reversed() {
+  outward = @path(@focused).filter(row => @is_inside(row.id, trap)).reversed()
+  walls = outward.filter(row => row.edge(direction) is :stop | :wrap)
+  for row in outward {
     within = @choose(row.id, from, direction)
     match row.edge(direction) {
-      :leave | :go_to(_) => {}
+      :leave => {}
+      :go_to(id) => if @way_into(id) is some(to) and walls.all(wall => @is_within(to, wall.id)) {
+        return within else to
+      }
       :stop => return within
       :wrap => return within else @choose(row.id, slid_back(try from, direction), direction)
     }
