@@ -1,7 +1,7 @@
 // Runs each kind of call on trees of 100,000 items, both flat and deep, and prints how long it
 // took. It fails if one is so slow that it must be scanning the tree once for each item.
 
-import focus { FocusManager, Rect }
+import focus { Edge, FocusManager, Rect }
 
 const side = 316
 const count = side * side
@@ -40,6 +40,14 @@ fn exercise(shape: Str, parent_of: fn(Int) -> Int) {
     screen.focus(0) and screen.steer(:down) and screen.focused() == side
   })
 
+  // Only the outermost edge counts, since the item -2 is outside it.
+  screen.set_edge(-1, :left, :wrap)
+  for n in 0..count { screen.set_edge(n, :left, :go_to(-2)) }
+  timed("{shape}, wrap", () => {
+    screen.focus(count - side) and screen.steer(:left) and screen.focused() == count - 1
+  })
+
+  screen.focus(side)
   timed("{shape}, trap", () => {
     screen.open_trap(-2)
     screen.close_trap(-2) and screen.focused() == side
@@ -169,10 +177,37 @@ fn exercise_greyed_tower(is_of_items: Bool) {
   })
 }
 
+// Presses Right at the bottom of a tower with an edge at every level, and `top` at the top. Nothing
+// lies that way. The other tower holds just `outside`, at its bottom.
+fn steer_past_edges(name: Str, top: Edge<Place>, expected: Place, edge_at: fn(Int) -> Edge<Place>) {
+  var screen = towers(is_of_items: false)
+  screen.relocate(:outside, parent: Place.other_tower(height))
+  screen.set_enabled(:outside, top == :wrap)
+  screen.set_edge(:level(0), :right, top)
+  for n in 1..=height { screen.set_edge(:level(n), :right, edge_at(n)) }
+  screen.focus(:far)
+  timed("an edge at every level, {name}", () => {
+    screen.steer(:right)
+    screen.focused() == expected
+  })
+}
+
+fn exercise_edges() {
+  steer_past_edges("stop", :stop, :far, _ => :stop)
+  steer_past_edges("wrap", :stop, :near, _ => :wrap)
+  steer_past_edges("go to the level itself", :wrap, :far, n => :go_to(:level(n)))
+  steer_past_edges("go to what's absent", :wrap, :near, n => :go_to(:spare(-n)))
+  steer_past_edges("go to an empty group", :wrap, :near, n => :go_to(:spare(n)))
+  steer_past_edges("go to an item past a wrap", :wrap, :near, _ => :go_to(:outside))
+  steer_past_edges("go to a group past a wrap", :wrap, :near, n => :go_to(:other_tower(n)))
+  steer_past_edges("go to what's disabled", :go_to(:near), :near, n => :go_to(:other_tower(n)))
+}
+
 fn main() {
   exercise("flat", _ => -1)
   exercise("deep", n => n - 1)
   exercise_groups()
+  exercise_edges()
   for is_of_items in [false, true] {
     exercise_towers(is_of_items)
     exercise_greyed_tower(is_of_items)
