@@ -10,7 +10,7 @@ part proofs/focus
 import ./edges as sides
 import ./geometry
 import ./position { Position }
-import ./steering
+import ./steering { Arrow }
 import ./traps { Trap, Traps }
 import ./tree { Settings, Tree }
 
@@ -446,7 +446,8 @@ pub fn FocusManager.steer(edit self, direction: Direction) -> ignorable Bool {
     }
   }
 
-  @position.move_to(@tree, steering.target(@tree, @position, @active_trap(), direction))
+  arrow = Arrow { from: @focused() else return false, trap: @active_trap(), direction }
+  @position.move_to(@tree, arrow.target(@tree, @position))
 }
 
 // Confines the focus to a group, until that trap is closed or another is opened over it. The group

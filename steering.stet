@@ -4,73 +4,66 @@ import ./geometry { Direction, Rect, is_ahead, score }
 import ./position { Position }
 import ./tree { Tree }
 
-// Returns none, or the focused item, if the focus should stay.
-pub fn target<Id: Key + Copy + Owned>(
-  tree: Tree<Id>,
-  position: Position<Id>,
-  scope: Id?,
-  direction: Direction,
-) -> Id? {
-  owner = edge_owner(tree, try position.current, scope, direction)
-  if search(tree, position, owner else scope, direction, is_wrapping: false) is some(id) {
+// A press of an arrow, with the focus on `from` and the active trap on `trap`.
+pub data Arrow<Id: Key + Copy + Owned> { from: Id, trap: Id?, direction: Direction }
+
+// Where the arrow leads. That's `from` if the focus should stay.
+pub fn Arrow.target(self, tree: Tree<Id>, position: Position<Id>) -> Id {
+  outward = [@from] + tree.ancestors(@from, @trap)
+  owner = @edge_owner(tree, outward)
+  if @search(tree, position, outward, owner else @trap, is_wrapping: false) is some(id) {
     return id
   }
 
-  match try tree.edge(try owner, direction) {
-    :leave | :stop => none
-    :wrap => search(tree, position, owner, direction, is_wrapping: true)
-    :go_to(id) => position.way_into(tree, id)
+  match tree.edge(owner else return @from, @direction) {
+    some(:wrap) => @search(tree, position, outward, owner, is_wrapping: true) else @from
+    some(:go_to(id)) => position.way_into(tree, id) else panic("a Go to that counts has a way in")
+    else => @from
   }
 }
 
-// The innermost thing around the focused item, from itself out to the scope, whose edge counts.
-fn edge_owner<Id: Key + Copy + Owned>(
-  tree: Tree<Id>,
-  focused: Id,
-  scope: Id?,
-  direction: Direction,
-) -> Id? {
-  outward = [focused] + tree.ancestors(focused, scope)
-  owners = outward.filter(id => tree.edge(id, direction) != :leave)
-  wall = owners.first_where(id => tree.edge(id, direction) is some(:stop | :wrap))
-  if owners.first() == wall { return wall }
+// The first thing whose edge counts, of those from the focused item out to the trap.
+fn Arrow.edge_owner(self, tree: Tree<Id>, outward: [Id]) -> Id? {
+  first = try outward.first_where(id => tree.edge(id, @direction) != :leave)
+  wall = outward.first_where(id => tree.edge(id, @direction) is some(:stop | :wrap))
+  if first == wall { return wall }
 
   // Every level may have a Go to that leads nowhere, so one scan settles them all.
-  destinations = tree.focusable(wall else scope)
-  owners.first_where(id => {
-    if tree.edge(id, direction) is some(:go_to(to)) { destinations.has(to) } else { true }
+  destinations = tree.focusable(wall else @trap)
+  outward.first_where(id => {
+    id == wall or (tree.edge(id, @direction) is some(:go_to(to)) and destinations.has(to))
   })
 }
 
 // Chooses among the eligible items in the scope that lie in the direction. Returns none if there
 // are none, or the focused item has no rectangle.
-fn search<Id: Key + Copy + Owned>(
+fn Arrow.search(
+  self,
   tree: Tree<Id>,
   position: Position<Id>,
+  outward: [Id],
   scope: Id?,
-  direction: Direction,
   is_wrapping: Bool,
 ) -> Id? {
   claim if result is some(id) { tree.qualifies(id, scope) }
   claim if result is some(id) {
     is_wrapping
-      or (is_toward(tree, position.current, id, direction)
-        and leads_to(tree, position.current, id, direction))
+      or (is_toward(tree, @from, id, @direction) and leads_to(tree, @from, id, @direction))
   } else {
     every id: Id {
-      not (tree.qualifies(id, scope) and is_toward(tree, position.current, id, direction))
+      not (tree.qualifies(id, scope) and is_toward(tree, @from, id, @direction))
     }
   }
 
-  focused = try position.current
   move = Move {
-    from: try tree.rect(focused),
-    direction,
+    from: try tree.rect(@from),
+    direction: @direction,
     is_wrapping,
-    around: Set.of(tree.ancestors(focused)),
+    around: Set.of(outward),
   }
 
   candidates = tree.tab_order(scope).filter(id => move.can_reach(tree, id))
+  if candidates.is_empty() { return none }
   regions = move.regions(tree, scope)
   nearest = try candidates.min_by(id => {
     (move.score_of(tree, regions.get(id) else id), move.score_of(tree, id))
@@ -83,7 +76,7 @@ fn search<Id: Key + Copy + Owned>(
   })
 }
 
-// `around` has the ancestors of the focused item.
+// `around` has the focused item and its ancestors, as far as the active trap.
 type Move<Id: Key + Copy + Owned> {
   from: Rect,
   direction: Direction,
@@ -105,6 +98,7 @@ fn Move.regions(self, tree: Tree<Id>, scope: Id?) -> Map<Id, Id> {
 
   var regions = Map<Id, Id>()
   for id in tree.walk(scope, only_active: true) {
+    if id == scope { continue }
     parent = tree.parent(id) else continue
     if regions.get(parent) is some(region) {
       regions[id] = region
