@@ -430,19 +430,30 @@ pub fn FocusManager.focus_last(edit self) -> ignorable Bool {
 // says.
 pub fn FocusManager.steer(edit self, direction: Direction) -> ignorable Bool {
   claim @differs_only_in_position(old self)
-  claim if result {
-    @focused() is some(id) and steering.leads_to(@tree, (old self).focused(), id, direction)
-  } else {
-    @focused() == (old self).focused()
+  claim result == (@focused() != (old self).focused())
+
+  // It follows the innermost edge that counts, and with none, it moves whenever an item lies that
+  // way.
+  claim if (old self).focused() is some(from) {
+    arrow = Arrow { from, trap: @active_trap(), direction }
+    @focused() is some(to) and any owner: Id? {
+      arrow.is_ruled_by(@tree, owner) and arrow.obeys(@tree, old @position, owner, to)
+    }
   }
 
-  // It moves to an item that lies in the direction, whenever an eligible one does.
-  spec from = (old self).focused()
-  claim if result {
-    @focused() is some(id) and steering.is_toward(@tree, from, id, direction)
-  } else {
-    every id: Id {
-      not (@tree.qualifies(id, @traps.scope()) and steering.is_toward(@tree, from, id, direction))
+  // It never takes the focus out of something whose edge is Stop or Wrap.
+  claim every id: Id {
+    if (old self).has_focus_within(id) and @edge(id, direction) is some(:stop | :wrap) {
+      @has_focus_within(id)
+    }
+  }
+
+  // It never goes the wrong way, unless it started in something with a Wrap or a Go to.
+  claim if result and @focused() is some(to) {
+    steering.leads_to(@tree, (old self).focused(), to, direction) or any id: Id {
+      (old @tree).encloses(@active_trap(), id)
+        and (old self).has_focus_within(id)
+        and @edge(id, direction) is some(:wrap | :go_to(_))
     }
   }
 

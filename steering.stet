@@ -1,16 +1,48 @@
 // Chooses the item that a directional move goes to.
 
+part proofs/steering
+
 import ./geometry { Direction, Rect, is_ahead, score }
 import ./position { Position }
-import ./tree { Tree }
+import ./tree { Tree, ancestors_are_in_line, nesting_is_transitive, scopes_nest }
 
 // A press of an arrow, with the focus on `from` and the active trap on `trap`.
 pub data Arrow<Id: Key + Copy + Owned> { from: Id, trap: Id?, direction: Direction }
 
 // Where the arrow leads. That's `from` if the focus should stay.
 pub fn Arrow.target(self, tree: Tree<Id>, position: Position<Id>) -> Id {
+  proved require tree.qualifies(@from, @trap) and position.current == @from
+  proved require every group: Id {
+    if position.is_below(tree, group) { position.last_in(group) == @from }
+  }
+
+  claim tree.qualifies(result, @trap) and @passes_no_wall(tree, result)
+  claim any owner: Id? {
+    @is_ruled_by(tree, owner) and @obeys(tree, position, owner, result)
+  }
+
   outward = [@from] + tree.ancestors(@from, @trap)
   owner = @edge_owner(tree, outward)
+  prove @is_ruled_by(tree, owner)
+  @follow(tree, position, outward, owner)
+}
+
+// Looks within the owner, or the trap if there's none, and failing that does as its edge says.
+fn Arrow.follow(self, tree: Tree<Id>, position: Position<Id>, outward: [Id], owner: Id?) -> Id {
+  proved require tree.qualifies(@from, @trap) and position.current == @from
+  proved require every group: Id {
+    if position.is_below(tree, group) { position.last_in(group) == @from }
+  }
+
+  proved require @is_ruled_by(tree, owner)
+  claim tree.qualifies(result, @trap) and @passes_no_wall(tree, result)
+  claim @obeys(tree, position, owner, result)
+
+  proof innermost_wall_decides(self, tree, owner else @trap)
+  proof if owner is some(id) and tree.edge(id, @direction) is some(:go_to(to)) {
+    group_is_within_walls(self, tree, to)
+  }
+
   if @search(tree, position, outward, owner else @trap, is_wrapping: false) is some(id) {
     return id
   }
@@ -24,15 +56,60 @@ pub fn Arrow.target(self, tree: Tree<Id>, position: Position<Id>) -> Id {
 
 // The first thing whose edge counts, of those from the focused item out to the trap.
 fn Arrow.edge_owner(self, tree: Tree<Id>, outward: [Id]) -> Id? {
+  proved require tree.encloses(@trap, @from)
+  proved require every id: Id { outward.has(id) == @starts_in(tree, id) }
+  proved require every j, outer in outward {
+    every i in 0..j { tree.encloses(outer, outward[i]) }
+  }
+
+  claim @is_ruled_by(tree, result)
+
   first = try outward.first_where(id => tree.edge(id, @direction) != :leave)
   wall = outward.first_where(id => tree.edge(id, @direction) is some(:stop | :wrap))
+  prove every id: Id {
+    if @starts_in(tree, id) and @is_wall(tree, id) {
+      wall is some(inner) and tree.encloses(id, inner)
+    }
+  }
+
   if first == wall { return wall }
+  proof innermost_wall_decides(self, tree, wall else @trap)
+  prove every item: Id {
+    tree.qualifies(item, wall else @trap)
+      == (tree.qualifies(item, @trap) and @passes_no_wall(tree, item))
+  }
 
   // Every level may have a Go to that leads nowhere, so one scan settles them all.
   destinations = tree.focusable(wall else @trap)
-  outward.first_where(id => {
-    id == wall or (tree.edge(id, @direction) is some(:go_to(to)) and destinations.has(to))
-  })
+  prove every id: Id { destinations.has(id) == @can_go_to(tree, id) }
+  @first_to_count(tree, outward, destinations)
+}
+
+// Passes over each Leave, and each Go to that doesn't name one of the destinations.
+fn Arrow.first_to_count(self, tree: Tree<Id>, outward: [Id], destinations: Set<Id>) -> Id? {
+  proved require every id: Id { outward.has(id) == @starts_in(tree, id) }
+  proved require every j, outer in outward {
+    every i in 0..j { tree.encloses(outer, outward[i]) }
+  }
+
+  proved require every id: Id { destinations.has(id) == @can_go_to(tree, id) }
+  claim @is_ruled_by(tree, result)
+
+  for done, id in outward {
+    invariant every inner in outward[..done] { not @heeds(tree, inner) }
+
+    prove @starts_in(tree, id)
+    counts = match tree.edge(id, @direction) {
+      some(:go_to(to)) => destinations.has(to)
+      some(:stop | :wrap) => true
+      else => false
+    }
+
+    prove counts == @heeds(tree, id)
+    if counts { return id }
+  }
+
+  none
 }
 
 // Chooses among the eligible items in the scope that lie in the direction. Returns none if there
@@ -113,6 +190,69 @@ fn Move.regions(self, tree: Tree<Id>, scope: Id?) -> Map<Id, Id> {
 // It's inline so that what its caller knows proves that it can't panic.
 inline fn Move.score_of(self, tree: Tree<Id>, id: Id) -> geometry.Score {
   score(@from, tree.rect(id) else panic("what can be reached has a rectangle"), @direction)
+}
+
+// Whether id is around the focused item or is that item, and isn't outside the trap.
+pub spec fn Arrow.starts_in(self, tree: Tree<Id>, id: Id) -> Bool {
+  tree.encloses(id, @from) and tree.encloses(@trap, id)
+}
+
+spec fn Arrow.is_wall(self, tree: Tree<Id>, id: Id) -> Bool {
+  tree.edge(id, @direction) is some(:stop | :wrap)
+}
+
+// Whether `to` is in everything around the focused item whose edge is Stop or Wrap.
+pub spec fn Arrow.passes_no_wall(self, tree: Tree<Id>, to: Id) -> Bool {
+  every wall: Id {
+    if tree.encloses(wall, @from) and @is_wall(tree, wall) { tree.encloses(wall, to) }
+  }
+}
+
+// Whether the arrow starts in id, and its edge neither is Leave nor counts as that.
+spec fn Arrow.heeds(self, tree: Tree<Id>, id: Id) -> Bool {
+  @starts_in(tree, id)
+    and (@is_wall(tree, id)
+      or (tree.edge(id, @direction) is some(:go_to(to)) and @can_go_to(tree, to)))
+}
+
+spec fn Arrow.can_go_to(self, tree: Tree<Id>, id: Id) -> Bool {
+  any item: Id {
+    tree.qualifies(item, @trap) and tree.stands_for(id, item) and @passes_no_wall(tree, item)
+  }
+}
+
+// Whether the owner is the innermost thing whose edge the arrow heeds, or none if it heeds none.
+pub spec fn Arrow.is_ruled_by(self, tree: Tree<Id>, owner: Id?) -> Bool {
+  (if owner is some(id) { @heeds(tree, id) }) and every other: Id {
+    if @heeds(tree, other) { owner is some(id) and tree.encloses(other, id) }
+  }
+}
+
+// Whether `to` lies in the direction within the owner, or else the trap, if an eligible item does.
+// If none does, it has to be somewhere that the owner's edge leads.
+pub spec fn Arrow.obeys(self, tree: Tree<Id>, position: Position<Id>, owner: Id?, to: Id) -> Bool {
+  scope = owner else @trap
+  if any id: Id {
+    tree.qualifies(id, scope) and is_toward(tree, @from, id, @direction)
+  } {
+    return tree.qualifies(to, scope)
+      and is_toward(tree, @from, to, @direction)
+      and leads_to(tree, @from, to, @direction)
+  }
+
+  holder = owner else return to == @from
+  match tree.edge(holder, @direction) {
+    some(:wrap) => tree.qualifies(to, scope)
+    some(:go_to(id)) => {
+      tree.stands_for(id, to)
+        and if tree.is_group(id)
+            and position.last_in(id) is some(last)
+            and tree.qualifies(last, id) {
+              to == last
+            }
+    }
+    else => to == @from
+  }
 }
 
 pub spec fn leads_to<Id: Key + Copy + Owned>(

@@ -266,9 +266,25 @@ pub fn Tree.tab_order(self, scope: Id?) -> List<Id> {
 
 // The eligible items in the scope, and every group that holds one, even from above the scope.
 pub fn Tree.focusable(self, scope: Id?) -> Set<Id> {
+  claim every id: Id {
+    result.has(id) == any item: Id { @qualifies(item, scope) and @stands_for(id, item) }
+  }
+
   items = @tab_order(scope)
   var holders = Set<Id>()
-  for item in items { @add_path(item, edit holders) }
+  for done, item in items {
+    invariant @has_whole_paths(holders)
+    invariant every id: Id {
+      holders.has(id) == any seen in items[..done] { @encloses(id, seen) }
+    }
+
+    @add_path(item, edit holders)
+  }
+
+  prove every item: Id { items.has(item) == @qualifies(item, scope) } by {
+    count_of_positive(items, item)
+  }
+
   holders.retain(id => @is_group(id))
   holders.extend(items)
   holders
@@ -276,8 +292,37 @@ pub fn Tree.focusable(self, scope: Id?) -> Set<Id> {
 
 // Adds id and all that's above it to a set of such paths. It stops where it meets one of those.
 fn Tree.add_path(self, id: Id, edit paths: Set<Id>) {
+  require @has(id)
+  proved require @has_whole_paths(paths)
+  claim every other: Id {
+    paths.has(other) == ((old paths).has(other) or @encloses(other, id))
+  }
+
+  claim @has_whole_paths(paths) by {
+    prove every inner: Id, above: Id {
+      if @encloses(inner, id) and @encloses(above, inner) { @encloses(above, id) }
+    } by {
+      descent_is_transitive(@nodes, id, inner, above)
+    }
+  }
+
   var at = id
-  while paths.add(at) { at = @parent(at) else return }
+  while not paths.has(at) {
+    invariant @has(at)
+    invariant every other: Id {
+      if @encloses(other, at) { @encloses(other, id) }
+    }
+
+    invariant every other: Id {
+      paths.has(other)
+        == ((old paths).has(other) or (@encloses(other, id) and not @encloses(other, at)))
+    }
+
+    decreases @nodes[at].depth
+
+    paths.add(at)
+    at = @parent(at) else return
+  }
 }
 
 // What the scope's tab order would be if everything above the scope were enabled.
@@ -603,6 +648,11 @@ pub spec fn Tree.encloses(self, scope: Id?, id: Id) -> Bool {
   @nodes.has(id) and (scope is none or (scope is some(group) and descends(@nodes, id, group)))
 }
 
+// Whether id is the item, or a group that holds it.
+pub spec fn Tree.stands_for(self, id: Id, item: Id) -> Bool {
+  id == item or (@is_group(id) and @encloses(id, item))
+}
+
 // Whether `found` is in each group around id, up to the top, that has an eligible item outside id.
 pub spec fn Tree.is_closest_outside(self, found: Id?, id: Id, scope: Id?) -> Bool {
   every other: Id, group: Id? {
@@ -669,6 +719,12 @@ pub spec fn Tree.is_live(self, id: Id) -> Bool {
   node = @nodes.get(id) else return false
   node.settings.is_enabled
     and (node.parent is none or (node.parent is some(parent) and @is_live(parent)))
+}
+
+spec fn Tree.has_whole_paths(self, ids: Set<Id>) -> Bool {
+  every id: Id, above: Id {
+    if ids.has(id) and @encloses(above, id) { ids.has(above) }
+  }
 }
 
 spec fn descends<Id: Key + Copy + Owned>(nodes: Map<Id, Node<Id>>, id: Id, group: Id) -> Bool {
