@@ -345,6 +345,12 @@ pub fn FocusManager.focus(edit self, id: Id) -> ignorable Bool fails Problem {
 
   proof tree.scopes_nest(@tree, id, @active_trap())
   target = @way_into(id) else return false
+
+  // The way into a group is within it, and is the focused item if the group holds that.
+  prove if @tree.is_group(id) {
+    @tree.qualifies(target, id) and if @position.is_below(@tree, id) { @focused() == target }
+  }
+
   if not @is_eligible(target) { return false }
   @position.go_to(@tree, target)
   true

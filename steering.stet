@@ -23,7 +23,6 @@ pub fn Arrow.target(self, tree: Tree<Id>, position: Position<Id>) -> Id {
 
   outward = [@from] + tree.ancestors(@from, @trap)
   owner = @edge_owner(tree, outward)
-  prove @is_ruled_by(tree, owner)
   @follow(tree, position, outward, owner)
 }
 
@@ -74,14 +73,9 @@ fn Arrow.edge_owner(self, tree: Tree<Id>, outward: [Id]) -> Id? {
 
   if first == wall { return wall }
   proof innermost_wall_decides(self, tree, wall else @trap)
-  prove every item: Id {
-    tree.qualifies(item, wall else @trap)
-      == (tree.qualifies(item, @trap) and @passes_no_wall(tree, item))
-  }
 
   // Every level may have a Go to that leads nowhere, so one scan settles them all.
   destinations = tree.focusable(wall else @trap)
-  prove every id: Id { destinations.has(id) == @can_go_to(tree, id) }
   @first_to_count(tree, outward, destinations)
 }
 

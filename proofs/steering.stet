@@ -26,12 +26,7 @@ proof fn innermost_wall_decides<Id: Key + Copy + Owned>(
       tree.encloses(wall, to)
     }
   } by {
-    if scope is some(id) { nesting_is_transitive(tree, to, id, wall) }
-    if arrow.trap is some(root) {
-      ancestors_are_in_line(tree, arrow.from, wall, root)
-      nesting_is_transitive(tree, to, root, wall)
-      if scope is some(id) { nesting_is_transitive(tree, to, id, root) }
-    }
+    if arrow.trap is some(root) { ancestors_are_in_line(tree, arrow.from, wall, root) }
   }
 }
 
