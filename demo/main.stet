@@ -1,6 +1,6 @@
 // A television menu, driven by a fixed run of key presses. Each prints where the focus ends up.
 
-import focus { Direction, FocusManager, Rect }
+import focus { Direction, Edges, FocusManager, Rect }
 
 type Shelf = films | series
 
@@ -9,10 +9,14 @@ type Id = menu | link(Shelf) | shelf(Shelf) | tile(Shelf, Int) | dialog | keep |
 
 fn build_screen() -> FocusManager<Id> {
   var screen = FocusManager<Id>.new()
-  screen.add_group(:menu)
+
+  // The menu ends at its last link, and Right goes back to wherever the films were left.
+  screen.add_group(:menu, edges: Edges { down: :stop, right: :go_to(:shelf(:films)) })
   for row, shelf in Shelf.all {
     screen.add(:link(shelf), parent: Id.menu, rect: cell(0, row))
-    screen.add_group(:shelf(shelf))
+
+    // Each shelf goes round to the right.
+    screen.add_group(:shelf(shelf), edges: Edges { right: :wrap })
     for column in 1..=3 {
       screen.add(:tile(shelf, column), parent: Id.shelf(shelf), rect: cell(column, row))
     }
@@ -56,4 +60,7 @@ fn main() {
   screen.remove(:tile(:films, 2))
   screen.remove(:dialog)
   show(screen, "delete the film")
+
+  // These meet the shelf's Wrap, and then the menu's Stop and its Go to.
+  press(edit screen, [:right, :left, :down, :down, :right])
 }

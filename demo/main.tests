@@ -1,6 +1,6 @@
 import system { FakeLog, FakeStdout }
 
-test "the demo resumes a shelf, and lands beside the deleted film" {
+test "the demo resumes a shelf, lands beside the deleted film, and follows its edges" {
   var stdout = FakeStdout.new()
   code = with Console = edit stdout, Log = FakeLog.new() { main() }
   expect code == 0
@@ -14,5 +14,10 @@ test "the demo resumes a shelf, and lands beside the deleted film" {
     "open a dialog   keep",
     "tab             delete",
     "delete the film tile(films, 3)",
+    "right           tile(films, 1)",
+    "left            link(films)",
+    "down            link(series)",
+    "down            link(series)",
+    "right           tile(films, 1)",
   ]
 }
