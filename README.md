@@ -35,9 +35,10 @@ An item is *eligible* if it and everything above it are enabled, and it's inside
 | Call | What it does |
 |-|-|
 | `new(wraps)`, `set_wraps(wraps)` | Makes a manager, and says whether tabbing wraps around. By default it does. |
-| `add(id, …)`, `add_group(id, …)` | Adds an item or a group. The options are `parent`, `before` (a sibling), `tab_position`, `rect` and `is_enabled`, and for a group, `entry`. |
+| `add(id, …)`, `add_group(id, …)` | Adds an item or a group. The options are `parent`, `before` (a sibling), `tab_position`, `rect`, `is_enabled` and `edges`, and for a group, `entry`. |
 | `remove(id)`, `relocate(id, parent, before)` | Removes or moves something, with all that's within it. |
 | `set_enabled`, `set_tab_position`, `set_rect` | Changes what `add` was given. |
+| `set_edge(id, direction, edge)`, `edge(id, direction)` | Changes or reads what an arrow does at one edge. `edge` returns none for an unknown id. |
 | `focus(id)` | Focuses an item, or goes back to where the focus last was in a group. Returns false if it can't. |
 | `tab_forward()`, `tab_backward()`, `focus_first()`, `focus_last()` | Moves in tab order, and returns whether the focus moved. |
 | `steer(direction)` | Moves `:left`, `:right`, `:up` or `:down`, and returns whether the focus moved. |
@@ -48,7 +49,7 @@ A change fails with a `Problem` if it names an unknown id, adds an id twice, goe
 
 ## Where the focus goes
 - **Tab** follows the nesting. Among siblings, those with a tab position come first, lowest first, and ties keep their order in the tree.
-- **Steering** considers the eligible items whose rectangles lie in that direction. One that's in line beats one that isn't. Then the nearest wins, with a sideways gap counting double, then the best centered, and then the first in tab order. It never wraps.
+- **Steering** considers the eligible items whose rectangles lie in that direction. One that's in line beats one that isn't. Then the nearest wins, with a sideways gap counting double, then the best centered, and then the first in tab order. It only wraps at an edge that says so.
 - **Steering into a group** lands on the item that the group remembers, if that lies in the direction too. `entry: :nearest` turns this off. If you give a group a rectangle, it competes by that, so a short row with the full width isn't skipped. An item's rectangle never stands for its children.
 - **Focusing a group, or opening a trap on it,** goes to the item that it remembers. Failing that, it makes for the first item, and resumes any inner group that this takes it into.
 - **When the focused item is lost,** the focus goes to the next sibling with something eligible, or else an earlier one, or else the parent, and then tries the same one level up. If that takes it into a group, it goes to the item that the group remembers, if any.
@@ -65,7 +66,31 @@ form.set_enabled("page", true)
 form.remove("dialog")  // The focus is on row 4.
 ```
 
-A move scans the tree. With 100,000 items, a tab took about 10 ms and a directional move 20 to 40 ms, and adding them all took 30 ms. Removing an item, or adding one before another, scans its siblings, so to clear a long list, remove its group. Removing an item that open traps would return to can take a scan for each of those traps, and any removal climbs the tree from the focus and from each trap's place, whether or not that's greyed out.
+## Edges
+Every group and item has an edge in each direction, which says what an arrow does once nothing within it lies that way.
+
+| Edge | What the arrow does |
+|-|-|
+| `:leave` | Carries on outward. This is the default. |
+| `:stop` | Leaves the focus where it is. |
+| `:wrap` | Comes in again from the far side. |
+| `:go_to(id)` | Lands where `focus(id)` would, on an item or in a group. |
+
+```stet
+// With `import ui/focus { Edges, FocusManager }`
+screen.add_group("carousel", edges: Edges { left: :wrap, right: :wrap })
+screen.add_group("sidebar", edges: Edges { down: :stop })
+screen.set_edge("sidebar", :right, :go_to("carousel"))
+```
+
+- **An arrow works outward** from the focused item, to the first thing whose edge that way isn't Leave. The active trap's own edges count, and those outside it don't. It steers within that thing alone, and the edge only applies if no eligible item in there lies that way.
+- **Wrap** steers within that thing as if the focused rectangle had slid straight back, until every rectangle lay ahead. The focused item competes too, so the focus stays if that wins, or has no rectangle.
+- **Go to** needs no rectangles, and ignores the direction and the group's `entry`. It counts as Leave while its id is absent or can't be focused, or if it would land outside something around the focus whose edge that way is Stop or Wrap.
+- **Edges only act on arrows that start within their owner.** They don't affect arrows coming in, Tab, `wraps`, `focus`, traps or where a lost focus lands.
+- A thing keeps its edges when it's moved, and loses them when it's removed. Setting one never moves the focus.
+
+## Speed
+A move scans the tree. With 100,000 items, a tab took about 10 ms and a directional move 20 to 50 ms, and adding them all took 30 ms. An arrow that meets a Wrap or a Go to makes a few more scans, however many levels have edges, and took up to 90 ms. Removing an item, or adding one before another, scans its siblings, so to clear a long list, remove its group. Removing an item that open traps would return to can take a scan for each of those traps, and any removal climbs the tree from the focus and from each trap's place, whether or not that's greyed out.
 
 ## What's proved
 The proofs are checked here for Int ids, and in part for the demo's own type. They assume that Stet's standard library does what it claims, and that memory doesn't run out. No rule is left to a check at run time.
@@ -73,7 +98,7 @@ The proofs are checked here for Int ids, and in part for the demo's own type. Th
 **The focus and the tree**
 - After every call, the focus is on an eligible item, or nowhere if there is none.
 - No call panics or loops forever, and a call that fails changes nothing.
-- Adding, moving or configuring something gives it the parent and settings that you asked for, and leaves those of everything else alone. Its place among its siblings is only tested.
+- Adding, moving or configuring something gives it the parent, settings and edges that you asked for, and leaves those of everything else alone. Its place among its siblings is only tested.
 - Removing a group removes exactly what's within it, and disabling one makes exactly that ineligible.
 - A change to the tree that closes no trap leaves the focus where it is, if that item is still eligible.
 - If the focused item is removed or disabled, and no trap closes, the focus stays within each of its groups that still has an eligible item. Which item it lands on is only tested.
@@ -81,7 +106,10 @@ The proofs are checked here for Int ids, and in part for the demo's own type. Th
 **Moves**
 - `tab_order` lists each eligible item once. Tab goes to the next or previous one in that list, and `focus_first` and `focus_last` go to its ends. The order of the list is only tested.
 - With wrapping on, a cycle of tabs visits each eligible item once, and tabbing backward undoes tabbing forward. With it off, tabbing stops at the ends.
-- A directional move never takes the focus the wrong way, and it moves whenever an eligible item lies that way. Which of those it chooses is only tested.
+- An arrow never takes the focus out of something whose edge that way is Stop or Wrap, and it only goes the wrong way by a Wrap or a Go to.
+- An arrow heeds the innermost edge that counts, from the focused item out to the active trap. A Go to counts if it names an eligible item, or a group that holds one, and that item is inside every Stop and Wrap around the focus.
+- If an eligible item lies that way within that edge's owner, or anywhere if no edge counts, the arrow moves to such an item. Which one is only tested.
+- Otherwise the focus stays, unless that edge is a Wrap or a Go to. A Wrap keeps it within the owner. A Go to lands on its item, or in its group, and there on the remembered item if that's eligible. Which item a Wrap chooses, and where a Go to enters a group with nothing to resume, is only tested.
 
 **Memory**
 - A group remembers the last item that had the focus in it, and no call changes that while the focus is elsewhere, short of removing the group. `remembered` returns that item if it's still in there and enabled.
@@ -96,12 +124,13 @@ The proofs are checked here for Int ids, and in part for the demo's own type. Th
 - When the active trap closes and no earlier item is eligible, the focus makes for the item that keeps the place, if that's eligible, and resumes any group that this enters. This leaves out a call that closes the trap and removes the earlier item at once.
 
 ## What's only tested
-Random calls are compared with a plain model in tests/model.tests, which says exactly where the focus is after each one, what the call returns, and which `Problem` it fails with. It uses up to eight ids on a small screen, in sessions of up to 500 calls. That and the examples in focus.tests check:
+Random calls are compared with a plain model in tests/model.tests, which says exactly where the focus is after each one, what the call returns, and which `Problem` it fails with. It uses up to eight ids on a small screen, in sessions of up to 500 calls. That and the examples in focus.tests and tests/edges.tests check:
 - the order of the tab stops
 - which neighbor steering chooses, and how groups' rectangles and memories affect that
+- which item a Wrap chooses, that a Go to lands exactly where `focus` would, and that each field of `Edges` is for the arrow that it names
 - where a lost focus lands, and where the focus enters a new trap or a group that remembers nothing
 - which neighbor keeps a trap's place, and where the focus goes if that isn't eligible, or if the call that closes the trap also removes it or the earlier item
 
 Another random test deletes the same things behind a dialog with and without greying out the groups around the earlier item, and checks that the focus comes back to the same item.
 
-Speed is only tested too. test/large.stet fails if one of its calls on a very large tree takes seconds.
+Speed is only tested too. test/large.stet fails if one of its calls on a very large tree takes seconds, even with an edge at every level.
