@@ -9,70 +9,61 @@ import ./tree { Tree, ancestors_are_in_line, nesting_is_transitive, scopes_nest 
 // A press of an arrow, with the focus on `from` and the active trap on `trap`.
 pub data Arrow<Id: Key + Copy + Owned> { from: Id, trap: Id?, direction: Direction }
 
-// Where the arrow leads. That's `from` if the focus should stay.
-pub fn Arrow.target(self, tree: Tree<Id>, position: Position<Id>) -> Id {
-  proved require tree.qualifies(@from, @trap) and position.current == @from
-  proved require every group: Id {
-    if position.is_below(tree, group) { position.last_in(group) == @from }
-  }
-
-  claim tree.qualifies(result, @trap) and @passes_no_wall(tree, result)
-  claim any owner: Id? {
-    @is_ruled_by(tree, owner) and @obeys(tree, position, owner, result)
+// Where the arrow leads. That's none or `from` if the focus should stay.
+//
+// The claims here have conditions, since a `proved require` would have each program that imports
+// the package prove them again for its own Id.
+pub fn Arrow.target(self, tree: Tree<Id>, position: Position<Id>) -> Id? {
+  spec to = result else @from
+  claim if @starts_at(tree, position) {
+    tree.qualifies(to, @trap) and @passes_no_wall(tree, to) and any owner: Id? {
+      @is_ruled_by(tree, owner) and @obeys(tree, position, owner, to)
+    }
   }
 
   outward = [@from] + tree.ancestors(@from, @trap)
-  owner = @edge_owner(tree, outward)
-  @follow(tree, position, outward, owner)
+  @follow(tree, position, outward, @edge_owner(tree, outward))
 }
 
 // Looks within the owner, or the trap if there's none, and failing that does as its edge says.
-fn Arrow.follow(self, tree: Tree<Id>, position: Position<Id>, outward: [Id], owner: Id?) -> Id {
-  proved require tree.qualifies(@from, @trap) and position.current == @from
-  proved require every group: Id {
-    if position.is_below(tree, group) { position.last_in(group) == @from }
-  }
+fn Arrow.follow(self, tree: Tree<Id>, position: Position<Id>, outward: [Id], owner: Id?) -> Id? {
+  spec is_sound = @starts_at(tree, position) and @is_ruled_by(tree, owner)
+  spec to = result else @from
+  claim if is_sound { tree.qualifies(to, @trap) and @passes_no_wall(tree, to) }
+  claim if is_sound { @obeys(tree, position, owner, to) }
 
-  proved require @is_ruled_by(tree, owner)
-  claim tree.qualifies(result, @trap) and @passes_no_wall(tree, result)
-  claim @obeys(tree, position, owner, result)
-
-  proof innermost_wall_decides(self, tree, owner else @trap)
-  proof if owner is some(id) and tree.edge(id, @direction) is some(:go_to(to)) {
-    group_is_within_walls(self, tree, to)
+  proof if is_sound {
+    innermost_wall_decides(self, tree, owner else @trap)
+    if owner is some(id) and tree.edge(id, @direction) is some(:go_to(goal)) {
+      group_is_within_walls(self, tree, goal)
+    }
   }
 
   if @search(tree, position, outward, owner else @trap, is_wrapping: false) is some(id) {
     return id
   }
 
-  match tree.edge(owner else return @from, @direction) {
-    some(:wrap) => @search(tree, position, outward, owner, is_wrapping: true) else @from
-    some(:go_to(id)) => position.way_into(tree, id) else panic("a Go to that counts has a way in")
-    else => @from
+  match try tree.edge(try owner, @direction) {
+    :leave | :stop => none
+    :wrap => @search(tree, position, outward, owner, is_wrapping: true)
+    :go_to(id) => position.way_into(tree, id)
   }
 }
 
 // The first thing whose edge counts, of those from the focused item out to the trap.
 fn Arrow.edge_owner(self, tree: Tree<Id>, outward: [Id]) -> Id? {
-  proved require tree.encloses(@trap, @from)
-  proved require every id: Id { outward.has(id) == @starts_in(tree, id) }
-  proved require every j, outer in outward {
-    every i in 0..j { tree.encloses(outer, outward[i]) }
-  }
-
-  claim @is_ruled_by(tree, result)
+  claim if @runs_through(tree, outward) { @is_ruled_by(tree, result) }
 
   first = try outward.first_where(id => tree.edge(id, @direction) != :leave)
   wall = outward.first_where(id => tree.edge(id, @direction) is some(:stop | :wrap))
   prove every id: Id {
-    if @starts_in(tree, id) and @is_wall(tree, id) {
+    if @runs_through(tree, outward) and @starts_in(tree, id) and @is_wall(tree, id) {
       wall is some(inner) and tree.encloses(id, inner)
     }
   }
 
   if first == wall { return wall }
-  proof innermost_wall_decides(self, tree, wall else @trap)
+  proof if @runs_through(tree, outward) { innermost_wall_decides(self, tree, wall else @trap) }
 
   // Every level may have a Go to that leads nowhere, so one scan settles them all.
   destinations = tree.focusable(wall else @trap)
@@ -81,25 +72,22 @@ fn Arrow.edge_owner(self, tree: Tree<Id>, outward: [Id]) -> Id? {
 
 // Passes over each Leave, and each Go to that doesn't name one of the destinations.
 fn Arrow.first_to_count(self, tree: Tree<Id>, outward: [Id], destinations: Set<Id>) -> Id? {
-  proved require every id: Id { outward.has(id) == @starts_in(tree, id) }
-  proved require every j, outer in outward {
-    every i in 0..j { tree.encloses(outer, outward[i]) }
-  }
-
-  proved require every id: Id { destinations.has(id) == @can_go_to(tree, id) }
-  claim @is_ruled_by(tree, result)
+  spec is_sound = @runs_through(tree, outward)
+    and every id: Id { destinations.has(id) == @can_go_to(tree, id) }
+  claim if is_sound { @is_ruled_by(tree, result) }
 
   for done, id in outward {
-    invariant every inner in outward[..done] { not @heeds(tree, inner) }
+    invariant if is_sound {
+      every inner in outward[..done] { not @heeds(tree, inner) }
+    }
 
-    prove @starts_in(tree, id)
     counts = match tree.edge(id, @direction) {
       some(:go_to(to)) => destinations.has(to)
       some(:stop | :wrap) => true
       else => false
     }
 
-    prove counts == @heeds(tree, id)
+    prove if is_sound { @starts_in(tree, id) and counts == @heeds(tree, id) }
     if counts { return id }
   }
 
@@ -184,6 +172,22 @@ fn Move.regions(self, tree: Tree<Id>, scope: Id?) -> Map<Id, Id> {
 // It's inline so that what its caller knows proves that it can't panic.
 inline fn Move.score_of(self, tree: Tree<Id>, id: Id) -> geometry.Score {
   score(@from, tree.rect(id) else panic("what can be reached has a rectangle"), @direction)
+}
+
+// Whether the focus is on `from`, which is eligible, and each group around it remembers that.
+pub spec fn Arrow.starts_at(self, tree: Tree<Id>, position: Position<Id>) -> Bool {
+  tree.qualifies(@from, @trap) and position.current == @from and every group: Id {
+    if position.is_below(tree, group) { position.last_in(group) == @from }
+  }
+}
+
+// Whether these are the things that the arrow starts in, from the innermost out.
+spec fn Arrow.runs_through(self, tree: Tree<Id>, outward: [Id]) -> Bool {
+  tree.encloses(@trap, @from)
+    and (every id: Id { outward.has(id) == @starts_in(tree, id) })
+    and every j, outer in outward {
+      every i in 0..j { tree.encloses(outer, outward[i]) }
+    }
 }
 
 // Whether id is around the focused item or is that item, and isn't outside the trap.

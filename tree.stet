@@ -293,12 +293,13 @@ pub fn Tree.focusable(self, scope: Id?) -> Set<Id> {
 // Adds id and all that's above it to a set of such paths. It stops where it meets one of those.
 fn Tree.add_path(self, id: Id, edit paths: Set<Id>) {
   require @has(id)
-  proved require @has_whole_paths(paths)
-  claim every other: Id {
-    paths.has(other) == ((old paths).has(other) or @encloses(other, id))
+  claim if @has_whole_paths(old paths) {
+    every other: Id {
+      paths.has(other) == ((old paths).has(other) or @encloses(other, id))
+    }
   }
 
-  claim @has_whole_paths(paths) by {
+  claim if @has_whole_paths(old paths) { @has_whole_paths(paths) } by {
     prove every inner: Id, above: Id {
       if @encloses(inner, id) and @encloses(above, inner) { @encloses(above, id) }
     } by {
