@@ -56,6 +56,8 @@ fn Arrow.edge_owner(self, tree: Tree<Id>, outward: [Id]) -> Id? {
 
   first = try outward.first_where(id => tree.edge(id, @direction) != :leave)
   wall = outward.first_where(id => tree.edge(id, @direction) is some(:stop | :wrap))
+
+  // Every other Stop or Wrap is around that one.
   prove every id: Id {
     if @runs_through(tree, outward) and @starts_in(tree, id) and @is_wall(tree, id) {
       wall is some(inner) and tree.encloses(id, inner)
