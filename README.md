@@ -90,7 +90,7 @@ screen.set_edge("sidebar", :right, :go_to("carousel"))
 - A thing keeps its edges when it's moved, and loses them when it's removed. Setting one never moves the focus.
 
 ## Speed
-A move scans the tree. With 100,000 items, a tab took about 10 ms and a directional move 20 to 50 ms, and adding them all took 30 ms. An arrow that meets a Wrap or a Go to makes a few more scans, however many levels have edges, and took up to 90 ms. Removing an item, or adding one before another, scans its siblings, so to clear a long list, remove its group. Removing an item that open traps would return to can take a scan for each of those traps, and any removal climbs the tree from the focus and from each trap's place, whether or not that's greyed out.
+A move scans the tree. With 100,000 items, a tab took about 10 ms and a directional move 20 to 50 ms, and adding them all took 30 ms. An arrow that meets a Wrap or a Go to makes a few more scans, however many levels have edges, and took up to about 100 ms. Removing an item, or adding one before another, scans its siblings, so to clear a long list, remove its group. Removing an item that open traps would return to can take a scan for each of those traps, and any removal climbs the tree from the focus and from each trap's place, whether or not that's greyed out.
 
 ## What's proved
 The proofs are checked here for Int ids, and in part for the demo's own type. They assume that Stet's standard library does what it claims, and that memory doesn't run out. No rule is left to a check at run time.
