@@ -1,7 +1,8 @@
 # Notes
 
 ## Open questions about the spec
-- **Does a Go to that counts as Leave still make the arrow look within its owner first?** As built, no: it's Leave in every way, so the arrow may choose an item outside over a worse one inside. The alternative is that the arrow looks within first whatever has become of the id, and only carries on outward if nothing in there lies that way.
+- **Should a start outrank the memory of an inner group that holds it?** Say page remembers nothing eligible and starts on c2, but I left its shelf c on c4. The ticket says that the focus lands on the start, and rule 7 that I'm back where I left c. As built, rule 7 wins, so it's c4.
+- **Should an arrow land on a start that doesn't lie its way?** The ticket only has it pass over one with no rectangle, but rule 6 forbids going the wrong way. As built, it passes over that start too, as it does a remembered item.
 
 ## Rules that must always hold
 1. My keys never go to an item that's gone, disabled or behind a dialog, whatever an edge says, and the focus is nowhere only if no item could have it.
@@ -14,6 +15,8 @@
 8. If the row that I was on is deleted behind a dialog, I come back beside it, whether or not the page was greyed out at the time, so long as it's enabled again when the dialog closes. But if a second trap took the focus into the page while the dialog was up, the page's memory of that visit outranks my row's neighbor.
 9. An arrow never takes me out of something whose edge in that direction is Stop or Wrap.
 10. An arrow moves whenever an eligible item lies that way, unless an edge keeps me from it or sends me to where I already am.
+11. Naming, changing or clearing a start never moves my focus.
+12. A group's start never takes me outside that group.
 
 ## Other rules
 - Removing a trap's group closes the trap, and restores the earlier focus. Disabling the group doesn't close it.
@@ -35,3 +38,9 @@
 - If the focused item has no rectangle, only a Go to can steer away from it.
 - An item's edges hold for its children too, as a group's do.
 - A Go to that names the focused item, or a group around it, keeps the focus where it is. It doesn't count as Leave, even if that group reaches beyond a Stop, a Wrap or the active trap.
+- A Go to that counts as Leave is Leave in every way. It doesn't make the arrow look within its owner first.
+- Focusing a group, opening a trap on it or a Go to that names it ignores the starts of the groups around it, as it does their memories.
+- A group that remembers an eligible item has no use for its start, even for an arrow that can't reach that item.
+- A start among an item's children isn't outranked by what that item remembers. Only a group's memory does that.
+- Closing a trap ignores starts, and so does a focus that was nowhere. So a dialog that's filled or enabled after its trap opens doesn't begin on its start.
+- A start is just an id. It reads back as it was named even while it doesn't count, and counts again if that item comes back.
