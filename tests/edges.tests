@@ -197,6 +197,14 @@ test "Go to a group resumes it, whatever the direction or its entry" {
   expect screen.remembered("c") == "c1"
 }
 
+test "Go to a group that remembers nothing eligible resumes an inner group" {
+  var screen = television()
+  for id in ["a3", "c1", "m1"] { screen.focus(id) }
+  screen.remove("c1")
+  screen.set_edge("menu", :right, :go_to("page"))
+  expect_move(edit screen, :right, "a3")
+}
+
 test "Go to needs no rectangles, and counts whenever its id is there" {
   var screen = television()
   screen.set_edge("a", :up, :go_to("search"))
@@ -249,6 +257,14 @@ test "only a Go to that counts has the arrow look within its owner first" {
   screen.set_edge("b", :right, :go_to(to))
   screen.focus("b2")
   expect_move(edit screen, :right, expected)
+}
+
+test "a Go to that counts as Leave lets the arrow out, though an item within lies that way" {
+  var screen = television()
+  screen.set_edge("page", :left, :go_to("ghost"))
+  screen.set_enabled("b1", false)
+  screen.focus("b2")
+  expect_move(edit screen, :left, "m1")
 }
 
 test "Go to the focused item or a group around it stays, even if that reaches past a Stop" {
