@@ -126,6 +126,10 @@ pub fn FocusManager.edge(self, id: Id, direction: Direction) -> Edge<Id>? {
   @tree.edge(id, direction)
 }
 
+// The start that a group names, whether or not it counts now. It's none for an item or an unknown
+// id.
+pub fn FocusManager.start(self, group: Id) -> Id? { @tree.start(group) }
+
 // Lists the eligible items.
 pub fn FocusManager.tab_order(self) -> List<Id> {
   claim every id: Id { result.count_of(id) == Int(@is_eligible(id)) }
@@ -157,7 +161,7 @@ pub fn FocusManager.add(
   }
 }
 
-// Adds a group, which holds other items and never has the focus itself.
+// Adds a group, which holds other items and never has the focus itself. For `start`, see set_start.
 pub fn FocusManager.add_group(
   edit self,
   id: Id,
@@ -168,6 +172,7 @@ pub fn FocusManager.add_group(
   is_enabled: Bool = true,
   entry: Entry = :remembered,
   edges: Edges<Id> = Edges {},
+  start: Id? = none,
 ) fails Problem {
   claim succeeds == (not (old self).has(id) and (old @tree).has_place(parent, before))
   claim @keeps_focus_of(old self)
@@ -178,6 +183,7 @@ pub fn FocusManager.add_group(
       tab_position,
       rect,
       edges,
+      start,
     })
   }
 
@@ -187,6 +193,7 @@ pub fn FocusManager.add_group(
     tab_position,
     rect,
     edges,
+    start,
   })
 }
 
@@ -314,6 +321,21 @@ pub fn FocusManager.set_edge(edit self, id: Id, direction: Direction, edge: Edge
 
   settings = @settings(id)
   @tree.configure(id, Settings { ..settings, edges: settings.edges.replacing(direction, edge) })
+}
+
+// Names the item that the focus lands on when it enters a group that remembers no eligible item, or
+// clears that with none. A start only counts while it's an enabled item within the group, and it
+// needn't be there yet.
+pub fn FocusManager.set_start(edit self, group: Id, start: Id?) fails Problem {
+  claim succeeds == (old @tree).is_group(group) and @focused() == (old self).focused()
+  claim if succeeds { @start(group) == start }
+  claim if succeeds and (old @tree).settings(group) is some(former) {
+    @puts(old self, group, (old @tree).parent(group), Settings { ..former, start })
+  }
+
+  settings = @settings(group)
+  if settings.role is :item { fail :not_a_group }
+  @tree.configure(group, Settings { ..settings, start })
 }
 
 // Puts the focus on id. For a group, it goes back to where it last was in there, or else makes

@@ -50,13 +50,14 @@ pub fn tab_one_cycle(edit manager: FocusManager<Int>) -> List<Int> {
 pub type Call =
   | set_wraps(Bool)
   | add(Int, Int?, Int?, Int?, Rect?, Bool, Edges<Int>)
-  | add_group(Int, Int?, Int?, Int?, Rect?, Bool, Entry, Edges<Int>)
+  | add_group(Int, Int?, Int?, Int?, Rect?, Bool, Entry, Edges<Int>, Int?)
   | remove(Int)
   | relocate(Int, Int?, Int?)
   | set_enabled(Int, Bool)
   | set_tab_position(Int, Int?)
   | set_rect(Int, Rect?)
   | set_edge(Int, Direction, Edge<Int>)
+  | set_start(Int, Int?)
   | focus(Int)
   | tab_forward
   | tab_backward
@@ -75,8 +76,8 @@ pub fn make_any_change(edit manager: FocusManager<Int>, call: Call) fails Proble
     :set_wraps(wraps) => manager.set_wraps(wraps)
     :add(id, parent, before, tab, rect, is_enabled, edges) =>
       manager.add(id, parent, before, tab, rect, is_enabled, edges)
-    :add_group(id, parent, before, tab, rect, is_enabled, entry, edges) => {
-      manager.add_group(id, parent, before, tab, rect, is_enabled, entry, edges)
+    :add_group(id, parent, before, tab, rect, is_enabled, entry, edges, start) => {
+      manager.add_group(id, parent, before, tab, rect, is_enabled, entry, edges, start)
     }
     :remove(id) => manager.remove(id)
     :relocate(id, parent, before) => manager.relocate(id, parent, before)
@@ -84,6 +85,7 @@ pub fn make_any_change(edit manager: FocusManager<Int>, call: Call) fails Proble
     :set_tab_position(id, tab) => manager.set_tab_position(id, tab)
     :set_rect(id, rect) => manager.set_rect(id, rect)
     :set_edge(id, direction, edge) => manager.set_edge(id, direction, edge)
+    :set_start(group, start) => manager.set_start(group, start)
     :focus(id) => _ = manager.focus(id)
     :tab_forward => _ = manager.tab_forward()
     :tab_backward => _ = manager.tab_backward()
@@ -103,5 +105,5 @@ pub fn read_everything(manager: FocusManager<Int>, id: Int, direction: Direction
   _ = FocusManager<Int>.new(manager.wraps)
   _ = (manager.focused(), manager.active_trap(), manager.tab_order(), manager.remembered(id))
   _ = (manager.has(id), manager.has_focus_within(id), manager.is_eligible(id))
-  _ = manager.edge(id, direction)
+  _ = (manager.edge(id, direction), manager.start(id))
 }

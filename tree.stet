@@ -18,6 +18,7 @@ pub data Settings<Id: Key + Copy + Owned> {
   tab_position: Int? = none,
   rect: Rect? = none,
   edges: Edges<Id> = Edges {},
+  start: Id? = none,
 }
 
 pub type Problem =
@@ -27,6 +28,7 @@ pub type Problem =
   | not_a_sibling
   | inside_itself
   | already_trapped
+  | not_a_group
 
 Problem is Shown {
   fn text(self) -> Text {
@@ -37,6 +39,7 @@ Problem is Shown {
       :not_a_sibling => "the item to go before isn't another child of that parent"
       :inside_itself => "an item can't be moved inside itself"
       :already_trapped => "a trap is already open on that item"
+      :not_a_group => "only a group can have a start"
     }
   }
 }
@@ -67,6 +70,8 @@ pub fn Tree.settings(self, id: Id) -> Settings<Id>? { (try @nodes.get(id)).setti
 pub fn Tree.is_group(self, id: Id) -> Bool { @settings(id)?.role is some(:group(_)) }
 
 pub fn Tree.rect(self, id: Id) -> Rect? { (try @nodes.get(id)).settings.rect }
+
+pub fn Tree.start(self, id: Id) -> Id? { (try @nodes.get(id)).settings.start }
 
 pub fn Tree.edge(self, id: Id, direction: Direction) -> Edge<Id>? {
   (try @nodes.get(id)).settings.edges.toward(direction)

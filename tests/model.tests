@@ -9,7 +9,7 @@ type Id = Int where 0 <= it <= 7
 type Small = Int where 0 <= it <= 3
 data Spot { x: Small, y: Small, width: Small, height: Small }
 
-// An item has no use for its entry.
+// An item has no use for its entry or its start.
 data Row {
   id: Id,
   parent: Id?,
@@ -19,6 +19,7 @@ data Row {
   spot: Spot?,
   entry: Entry,
   edges: Edges<Id> = Edges {},
+  start: Id? = none,
 }
 
 type Step =
@@ -29,6 +30,7 @@ type Step =
   | number(Id, Small?)
   | place(Id, Spot?)
   | edge(Id, Direction, Edge<Id>)
+  | start(Id, Id?)
   | focus(Id)
   | tab(Bool)
   | first
@@ -63,6 +65,11 @@ fn Row.edge(self, direction: Direction) -> edit Edge<Id> {
 }
 
 fn Model.has(self, id: Id) -> Bool { @row(id) is not none }
+
+fn Model.start(self, id: Id) -> Id? {
+  row = try @row(id)
+  if row.is_group { row.start } else { none }
+}
 
 // The rows from the top of the tree down to id.
 fn Model.path(self, id: Id?) -> List<Row> {
@@ -155,11 +162,13 @@ fn Model.problem_with(self, step: Step) -> Problem? {
     :relocate(id, parent, before) if @has(id) => @problem_placing(id, parent, before)
     :relocate(_, _, _) => :unknown_item
     :open(id) if @is_trapped(id) => :already_trapped
+    :start(id, _) if @row(id)?.is_group == false => :not_a_group
     :remove(id)
         | :enable(id, _)
         | :number(id, _)
         | :place(id, _)
         | :edge(id, _, _)
+        | :start(id, _)
         | :focus(id)
         | :open(id) => {
       if @has(id) { none } else { :unknown_item }
@@ -322,6 +331,7 @@ fn Model.take_step(edit self, step: Step) {
     :number(id, tab) => if edit @row(id) is some(row) { row.tab = tab }
     :place(id, spot) => if edit @row(id) is some(row) { row.spot = spot }
     :edge(id, direction, edge) => if edit @row(id) is some(row) { row.edge(direction) = edge }
+    :start(id, start) => if edit @row(id) is some(row) { row.start = start }
     :focus(id) => wanted = @way_into(id) else wanted
     :tab(is_forward) => {
       order = if is_forward { @tab_order() } else { @tab_order().reversed() }
@@ -381,6 +391,7 @@ fn call(edit real: FocusManager<Id>, step: Step) -> Bool? {
         row.is_enabled,
         row.entry,
         row.edges,
+        row.start,
       )
     } else {
       real.add(row.id, row.parent, before, row.tab, rect_of(row.spot), row.is_enabled, row.edges)
@@ -391,6 +402,7 @@ fn call(edit real: FocusManager<Id>, step: Step) -> Bool? {
     :number(id, tab) => real.set_tab_position(id, tab)
     :place(id, spot) => real.set_rect(id, rect_of(spot))
     :edge(id, direction, edge) => real.set_edge(id, direction, edge)
+    :start(id, start) => real.set_start(id, start)
     :focus(id) => return real.focus(id)
     :tab(is_forward) => return if is_forward { real.tab_forward() } else { real.tab_backward() }
     :first => return real.focus_first()
@@ -424,6 +436,7 @@ fn compare_step(edit real: FocusManager<Id>, edit model: Model, step: Step) {
   for id in 0..8 {
     expect real.has(id) == model.has(id) and real.is_eligible(id) == model.is_eligible(id)
     expect real.remembered(id) == model.remembered(id)
+    expect real.start(id) == model.start(id)
     expect real.has_focus_within(id) == model.has_focus_within(id)
     for direction in Direction.all {
       expect real.edge(id, direction) == model.row(id).map(row => row.edge(direction))
