@@ -339,8 +339,8 @@ pub fn FocusManager.set_start(edit self, group: Id, start: Id?) fails Problem {
 }
 
 // Puts the focus on id. For a group, it goes back to where it last was in there, or else makes
-// for the first eligible item and resumes any inner group that this enters. Returns false, and
-// leaves the focus alone, if there's nowhere eligible to go.
+// for its start or its first eligible item, and heeds any inner group that this enters. Returns
+// false, and leaves the focus alone, if there's nowhere eligible to go.
 pub fn FocusManager.focus(edit self, id: Id) -> ignorable Bool fails Problem {
   claim succeeds == (old self).has(id) and @differs_only_in_position(old self)
   claim if (old self).is_eligible(id) { @focused() == id }

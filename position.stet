@@ -60,11 +60,13 @@ pub fn Position.return_from(edit self, tree: Tree<Id>, scope: Id?, closed: Trap<
   @settle(tree, scope, closed.way_back(tree, scope), closed.stand_ins(tree, scope))
 }
 
-// Where focusing id leads, if that item is eligible. A group resumes, or else makes for its first
-// item.
+// Where focusing id leads, if that item is eligible. A group resumes, or else is entered toward its
+// first item.
 pub fn Position.way_into(self, tree: Tree<Id>, id: Id) -> Id? {
   if not tree.is_group(id) { return id }
-  @recall(tree, id) else @landing(tree, id, try tree.tab_order(id).first())
+  if @recall(tree, id) is some(last) { return last }
+  goal = @start_toward(tree, id, try tree.tab_order(id).first(), (_, _) => true)
+  @resume(tree, id, goal, (group, _) => tree.is_group(group))
 }
 
 // Where making for id leads. That's id, unless it would enter a group in the scope that remembers
@@ -78,6 +80,31 @@ pub fn Position.landing(self, tree: Tree<Id>, scope: Id?, id: Id) -> Id {
   }
 
   @resume(tree, scope, id, (_, last) => last != @current)
+}
+
+// The eligible start of the outermost group around id that remembers no eligible item, among those
+// in the scope that `accepts` allows. It's given the group and its start. If there's none, the
+// result is id. Callers resume from here, so that a start never wipes out a group's memory.
+pub inline fn Position.start_toward(
+  self,
+  tree: Tree<Id>,
+  scope: Id?,
+  id: Id,
+  accepts: pure fn(Id, Id) -> Bool,
+) -> Id {
+  groups = tree.ancestors(id, scope).filter(group => tree.start(group) is not none)
+  var depths = tree.depths_of(groups)
+  for group in reverse groups {
+    start = tree.start(group) else continue
+    if not accepts(group, start) { continue }
+    if @last_within.get(group) is some(last) and tree.is_eligible_among(last, group, edit depths) {
+      continue
+    }
+
+    if tree.is_eligible_among(start, group, edit depths) { return start }
+  }
+
+  id
 }
 
 // The eligible item that's remembered by the outermost group around id, among those in the scope

@@ -200,6 +200,29 @@ pub fn Tree.is_eligible_past(self, id: Id, group: Id, edit dead_ends: Set<Id>) -
   @is_active(group)
 }
 
+// Prepares for is_eligible_among, given groups that are all around one eligible item.
+pub fn Tree.depths_of(self, groups: [Id]) -> Map<Id, Int> {
+  var depths = Map<Id, Int>()
+  for group in groups { depths[group] = @nodes[group].depth }
+  depths
+}
+
+// Does what is_eligible does, for a caller that asks about many nested groups, and carries on after
+// a yes. So that nothing is climbed twice, `depths` notes for all that's passed how deep the
+// innermost of those groups around it is. That's -1 for what's disabled or outside them all.
+pub fn Tree.is_eligible_among(self, id: Id, group: Id, edit depths: Map<Id, Int>) -> Bool {
+  if @settings(id)?.role != :item { return false }
+  var passed = List<Id>(), at = id
+  while not depths.has(at) and @nodes[at].settings.is_enabled and @parent(at) is some(parent) {
+    passed.push(at)
+    at = parent
+  }
+
+  depth = depths.get(at) else -1
+  for other in passed { depths[other] = depth }
+  depth >= @nodes[group].depth
+}
+
 // Lists what's inside the scope in tab order, where a parent comes just before its contents. It
 // doesn't look at what's above the scope, so that its time doesn't depend on how deep that is.
 pub fn Tree.walk(self, scope: Id?, only_active: Bool) -> List<Id> {

@@ -136,7 +136,24 @@ fn Model.way_into(self, id: Id) -> Id? {
   }
 
   if @is_above_focus(id) { return @focused }
-  @resume(try @tab_order().first_where(other => @is_within(other, id)), id, self)
+  first = try @tab_order().first_where(other => @is_within(other, id))
+  @enter(first, @rows.filter(row => row.is_group and @is_within(row.id, id)), @tab_order())
+}
+
+// Goes down toward `goal`, until one of `groups` that this enters sends the focus to one of
+// `items`. On the way down to a start, only a memory can still do that.
+fn Model.enter(self, goal: Id, groups: [Row], items: [Id], is_start: Bool = false) -> Id {
+  for row in @entered(goal).filter(row => groups.has(row)) {
+    if @remembered(row.id) is some(last) {
+      if items.has(last) { return last }
+    } else if not is_start and row.start is some(start) {
+      if items.has(start) and @is_within(start, row.id) {
+        return @enter(start, groups, items, is_start: true)
+      }
+    }
+  }
+
+  goal
 }
 
 // Where making for `goal` leads, given the groups in `scope` that this enters.
