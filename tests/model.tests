@@ -286,8 +286,7 @@ fn Model.choose(self, scope: Id?, start: Rect?, direction: Direction) -> Id? {
     (ranks[outermost?.id else id], ranks[id])
   })
 
-  resuming = @entered(nearest).filter(row => row.is_group and row.entry == :remembered)
-  resuming.filter_map(row => @remembered(row.id)).first_where(id => candidates.has(id)) else nearest
+  @enter(nearest, @rows.filter(row => row.is_group and row.entry == :remembered), candidates)
 }
 
 fn transposed(rect: Rect) -> Rect {
@@ -578,6 +577,68 @@ test "over a long session with edges, it does what the model does" (seed: u64) {
     }
 
     compare_step(edit real, edit model, :steer(direction))
+  }
+}
+
+// Mostly something within the group.
+fn Model.draw_start(self, group: Id, edit rng: Rng) -> Id? {
+  match rng.below(8) {
+    0 => none
+    1 => rng.below(8)
+    else => rng.choice(@rows.filter(row => row.id != group and @is_within(row.id, group)))?.id
+  }
+}
+
+test "over a long session with starts, it does what the model does" (seed: u64) {
+  var real = FocusManager<Id>.new(), model = Model { wraps: true }, rng = random.new(seed)
+  for _ in 0..120 {
+    compare_step(edit real, edit model, model.draw_step(edit rng))
+    id = model.draw_holder(edit rng) else continue
+    direction = Direction.all[rng.below(4)]
+    compare_step(edit real, edit model, :start(id, model.draw_start(id, edit rng)))
+    compare_step(edit real, edit model, :edge(id, direction, draw_edge(edit rng)))
+    compare_step(edit real, edit model, :steer(direction))
+  }
+}
+
+// 0 is an item at the top, 1 to 3 are groups, and the rest are items. All but 0 are inside 1.
+fn draw_nested_row(id: Id, edit rng: Rng) -> Row {
+  holders = if rng.chance(0.1) { id - 1 } else { min(id - 1, 3) }
+  Row {
+    id,
+    parent: if holders > 0 { 1 + rng.below(holders) } else { none },
+    is_group: 1 <= id <= 3,
+    is_enabled: true,
+    tab: draw_tab(edit rng),
+    spot: draw_spot(edit rng),
+    entry: if rng.chance(0.2) { :nearest } else { :remembered },
+  }
+}
+
+// In a long session most groups remember something, which hides their starts. So each of these is
+// short. It visits a few items, leaves, may disable the last of them, and comes back in.
+test "entering nested groups with starts, it does what the model does" (seed: u64) {
+  var rng = random.new(seed)
+  for _ in 0..20 {
+    var real = FocusManager<Id>.new(), model = Model { wraps: true }
+    for id in 0..8 {
+      compare_step(edit real, edit model, :add(draw_nested_row(id, edit rng), none))
+    }
+
+    var steps = List<Step>()
+    for group in 1..=3 { steps.push(:start(group, model.draw_start(group, edit rng))) }
+    visits = List.filled_by(rng.below(3), _ => 4 + rng.below(4))
+    for id in visits + [0] { steps.push(:focus(id)) }
+    if rng.chance(0.7) and visits.last() is some(id) { steps.push(:enable(id, false)) }
+    steps.push(:edge(0, Direction.all[rng.below(4)], :go_to(1)))
+    steps.push(model.draw_step(edit rng))
+    for step in steps { compare_step(edit real, edit model, step) }
+
+    group: Id = 1 + rng.below(2)
+    for way_in in Direction.all.map(way => Step.steer(way)) + [:focus(group), :open(group)] {
+      var entering = copy real, expected = copy model
+      compare_step(edit entering, edit expected, way_in)
+    }
   }
 }
 

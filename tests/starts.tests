@@ -1,5 +1,5 @@
 import focus { FocusManager }
-import ./helpers { expect_move, television }
+import ./helpers { expect_move, television, tile }
 
 test "a start can be given when a group is added, changed, cleared and read back" {
   var screen = television()
@@ -171,4 +171,61 @@ test "a focus that was nowhere ignores starts, and so does closing a trap" {
   screen.remove("menu")
   screen.close_trap("c")
   expect screen.focused() == "a1"
+}
+
+test "an arrow comes in on the start, and after that on what the group remembers" {
+  var screen = television()
+  screen.set_start("c", "c3")
+  screen.focus("b1")
+  expect_move(edit screen, :down, "c3")
+  expect_move(edit screen, :left, "c2")
+  expect_move(edit screen, :up, "b1")
+  expect_move(edit screen, :down, "c2")
+}
+
+test "an arrow passes over a start with no rectangle or the wrong way, and a Go to doesn't" {
+  (rect, expected) = each((some(tile(2, 2)), "c2"), (none, "a3"), (some(tile(-1, 2)), "a3"))
+  var screen = television()
+  screen.set_start("a", "a3")
+  screen.set_start("page", "c2")
+  screen.set_rect("c2", rect)
+  expect_entry(screen, "page", "c2")
+  expect_move(edit screen, :right, expected)
+}
+
+test "the entry nearest turns off a group's own start, and only for an arrow" {
+  var screen = television()
+  screen.add_group("frame", entry: :nearest, start: "c2")
+  screen.relocate("page", parent: "frame")
+  inner = each(none, some("a3"))
+  screen.set_start("a", inner)
+  expect_entry(screen, "frame", "c2")
+  expect_move(edit screen, :right, inner else "a1")
+}
+
+test "an arrow that a start sends into an inner group resumes it, if that item lies its way" {
+  (rect, expected) = each((tile(4, 2), "c4"), (tile(-1, 2), "c2"))
+  var screen = television()
+  screen.set_start("page", "c2")
+  screen.set_rect("c4", rect)
+  for id in ["a3", "c4", "b1", "m1"] { screen.focus(id) }
+  screen.remove("b1")
+  expect_move(edit screen, :right, expected)
+}
+
+test "a remembered item that an arrow can't reach still turns off the start" {
+  var screen = television()
+  screen.set_start("c", "c3")
+  for id in ["c4", "b1"] { screen.focus(id) }
+  screen.set_rect("c4", each(none, some(tile(5, 0))))
+  expect_move(edit screen, :down, "c1")
+}
+
+test "a Wrap lands on the start of a group that it comes into, and not of its owner" {
+  var screen = television()
+  screen.set_edge("page", :down, :wrap)
+  screen.set_start("page", "b2")
+  screen.set_start("a", "a3")
+  screen.focus("c1")
+  expect_move(edit screen, :down, "a3")
 }
