@@ -86,7 +86,7 @@ fn exercise_groups() {
 
 // Towers are chains of levels, each inside the one before. `near` and `far` are at the bottom of
 // the tall one, and `outside` is in neither. A `spare` is an empty group beside a level.
-type Place = outside | near | far | level(Int) | spare(Int) | other_tower(Int)
+type Place = outside | near | far | stray | level(Int) | spare(Int) | other_tower(Int)
 
 const height = 40_000
 
@@ -203,11 +203,43 @@ fn exercise_edges() {
   steer_past_edges("go to what's disabled", :go_to(:near), :near, n => :go_to(:other_tower(n)))
 }
 
+// Comes into a tower that has a start at every level. Each level remembers `stray`, which is at the
+// bottom and has no rectangle. While that's enabled, it turns off every start, and yet an arrow
+// can't land on it.
+fn enter_past_starts(name: Str, expected: Place, start_at: fn(Int) -> Place) {
+  var outside = towers(is_of_items: false)
+  outside.add(:stray, parent: Place.level(height))
+  outside.relocate(:outside, parent: Place.other_tower(height))
+  for id in [Place.stray, :outside] { outside.focus(id) }
+  for n in 0..=height { outside.set_start(:level(n), start_at(n)) }
+  for (is_remembered, way) in [
+    (true, Way.steer),
+    (false, Way.steer),
+    (false, Way.focus_top),
+    (false, Way.trap_top),
+  ] {
+    var screen = copy outside
+    screen.set_enabled(:stray, is_remembered)
+    timed("a start at every level, {name}, remembered {is_remembered}, {way.name}", () => {
+      go_back(edit screen, way)
+      screen.focused() == if is_remembered { Place.near } else { expected }
+    })
+  }
+}
+
+fn exercise_starts() {
+  enter_past_starts("at the bottom", :far, _ => :far)
+  enter_past_starts("absent", :near, n => :spare(-n))
+  enter_past_starts("disabled", :far, n => if n < height { :stray } else { :far })
+  enter_past_starts("outside", :far, n => if n < height { :outside } else { :far })
+}
+
 fn main() {
   exercise("flat", _ => -1)
   exercise("deep", n => n - 1)
   exercise_groups()
   exercise_edges()
+  exercise_starts()
   for is_of_items in [false, true] {
     exercise_towers(is_of_items)
     exercise_greyed_tower(is_of_items)
