@@ -65,8 +65,7 @@ pub fn Position.return_from(edit self, tree: Tree<Id>, scope: Id?, closed: Trap<
 pub fn Position.way_into(self, tree: Tree<Id>, id: Id) -> Id? {
   if not tree.is_group(id) { return id }
   if @recall(tree, id) is some(last) { return last }
-  goal = @start_toward(tree, id, try tree.tab_order(id).first(), (_, _) => true)
-  @resume(tree, id, goal, (group, _) => tree.is_group(group))
+  @enter(tree, id, try tree.tab_order(id).first(), (group, _) => tree.is_group(group))
 }
 
 // Where making for id leads. That's id, unless it would enter a group in the scope that remembers
@@ -82,10 +81,22 @@ pub fn Position.landing(self, tree: Tree<Id>, scope: Id?, id: Id) -> Id {
   @resume(tree, scope, id, (_, last) => last != @current)
 }
 
+// Where making for id leads, for a move that heeds starts as well as memories. A start only changes
+// what the move makes for, so it never wipes out the memory of a group that holds it.
+pub inline fn Position.enter(
+  self,
+  tree: Tree<Id>,
+  scope: Id?,
+  id: Id,
+  accepts: pure fn(Id, Id) -> Bool,
+) -> Id {
+  @resume(tree, scope, @start_toward(tree, scope, id, accepts), accepts)
+}
+
 // The eligible start of the outermost group around id that remembers no eligible item, among those
 // in the scope that `accepts` allows. It's given the group and its start. If there's none, the
-// result is id. Callers resume from here, so that a start never wipes out a group's memory.
-pub inline fn Position.start_toward(
+// result is id.
+inline fn Position.start_toward(
   self,
   tree: Tree<Id>,
   scope: Id?,
@@ -110,7 +121,7 @@ pub inline fn Position.start_toward(
 // The eligible item that's remembered by the outermost group around id, among those in the scope
 // that `accepts` allows. It's given the group and its item. If there's none, the result is id.
 // This is inline so that each caller's claims can say what its own condition leads to.
-pub inline fn Position.resume(
+inline fn Position.resume(
   self,
   tree: Tree<Id>,
   scope: Id?,

@@ -130,9 +130,11 @@ fn Arrow.search(
     (move.score_of(tree, regions.get(id) else id), move.score_of(tree, id))
   })
 
-  goal =
-    position.start_toward(tree, scope, nearest, (group, id) => move.can_divert(tree, group, id))
-  position.resume(tree, scope, goal, (group, id) => move.can_divert(tree, group, id))
+  position.enter(tree, scope, nearest, (group, item) => {
+    tree.settings(group)?.role == :group(:remembered)
+      and not move.around.has(group)
+      and move.can_reach(tree, item)
+  })
 }
 
 // `around` has the focused item and its ancestors, as far as the active trap.
@@ -147,13 +149,6 @@ type Move<Id: Key + Copy + Owned> {
 // to every score, so `from` can stay where it is.
 fn Move.can_reach(self, tree: Tree<Id>, id: Id) -> Bool {
   tree.rect(id) is some(rect) and (@is_wrapping or is_ahead(@from, rect, @direction))
-}
-
-// Whether a group may send the move on to id, which is its start or the item that it remembers.
-fn Move.can_divert(self, tree: Tree<Id>, group: Id, id: Id) -> Bool {
-  tree.settings(group)?.role == :group(:remembered)
-    and not @around.has(group)
-    and @can_reach(tree, id)
 }
 
 // An item competes first by the rectangle of its region, which is the outermost group with one that
