@@ -49,8 +49,17 @@ pub type FocusManager<Id: Key + Copy + Owned> {
   claim every group: Id { @tree.has(group) or @position.last_in(group) is none }
   // No call changes what any other group remembers.
   claim every pub method { @keeps_memories_of(old self) }
-  // A focus that isn't sent to a particular item resumes the groups that it enters.
-  claim every pub method except [focus, tab_forward, tab_backward, focus_first, focus_last, steer] {
+  // A focus that isn't sent to a particular item resumes the groups that it enters. The calls that
+  // heed starts say so for themselves.
+  claim every pub method except [
+    focus,
+    tab_forward,
+    tab_backward,
+    focus_first,
+    focus_last,
+    steer,
+    open_trap,
+  ] {
     @was_sent(old self) or (old @position).is_respected_by(@focused(), @tree, @traps.scope())
   }
   // No trap outlives its group.
@@ -351,7 +360,7 @@ pub fn FocusManager.focus(edit self, id: Id) -> ignorable Bool fails Problem {
   }
 
   claim if succeeds and result and @tree.is_group(id) {
-    (old @position).is_respected_by(@focused(), @tree, id)
+    @focused() is some(landing) and (old @position).enters_at(landing, @tree, id)
   }
 
   claim if succeeds {
@@ -504,11 +513,19 @@ pub fn FocusManager.open_trap(edit self, group: Id) fails Problem {
   }
 
   claim @keeps_focus_of(old self) and identical(@tree, old @tree)
+  claim if @focused() != (old self).focused() and @focused() is some(landing) {
+    if @tree.is_group(group) {
+      (old @position).enters_at(landing, @tree, group)
+    } else {
+      landing == group
+    }
+  }
 
   way_in = @way_into(group)
   wanted = if @has_focus_within(group) { @focused() } else { way_in }
   @traps.open(group, @focused())
   @position.settle(@tree, group, wanted, [])
+  proof if @position.current is some(id) { tree.liveness_goes_up(@tree, id, group) }
 }
 
 // Closes the trap on a group, and returns false if there was none. If it was the active trap, the

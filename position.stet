@@ -1,7 +1,9 @@
 // Where the focus is, and where it last was in each group. The one way to move it updates both.
 
+part proofs/position
+
 import ./traps { Trap }
-import ./tree { Tree, dead_ends_stay_dead, nesting_is_transitive }
+import ./tree { Tree, ancestors_are_in_line, dead_ends_stay_dead, nesting_is_transitive }
 
 // What's remembered may since have been disabled or removed, so it's checked when it's recalled.
 pub type Position<Id: Key + Copy + Owned> { pub readonly current: Id?, last_within: Map<Id, Id> }
@@ -63,6 +65,15 @@ pub fn Position.return_from(edit self, tree: Tree<Id>, scope: Id?, closed: Trap<
 // Where focusing id leads, if that item is eligible. A group resumes, or else is entered toward its
 // first item.
 pub fn Position.way_into(self, tree: Tree<Id>, id: Id) -> Id? {
+  claim if not tree.is_group(id) { result == id }
+  claim if tree.is_group(id) {
+    if result is some(landing) {
+      @enters_at(landing, tree, id)
+    } else {
+      every item: Id { not tree.qualifies(item, id) }
+    }
+  }
+
   if not tree.is_group(id) { return id }
   if @recall(tree, id) is some(last) { return last }
   @enter(tree, id, try tree.tab_order(id).first(), (group, _) => tree.is_group(group))
@@ -83,36 +94,87 @@ pub fn Position.landing(self, tree: Tree<Id>, scope: Id?, id: Id) -> Id {
 
 // Where making for id leads, for a move that heeds starts as well as memories. A start only changes
 // what the move makes for, so it never wipes out the memory of a group that holds it.
-pub inline fn Position.enter(
+pub fn Position.enter(
   self,
   tree: Tree<Id>,
   scope: Id?,
   id: Id,
   accepts: pure fn(Id, Id) -> Bool,
 ) -> Id {
-  @resume(tree, scope, @start_toward(tree, scope, id, accepts), accepts)
+  claim if tree.qualifies(id, scope) {
+    tree.qualifies(result, scope) and @heeds_starts(result, tree, scope, accepts)
+  }
+
+  claim if tree.qualifies(id, scope) {
+    result == id or any group: Id { accepts(group, result) }
+  }
+
+  claim if tree.qualifies(id, scope) { @heeds_memories(result, tree, scope, accepts) }
+
+  // A group's start never takes the move outside that group.
+  claim if tree.qualifies(id, scope) { @stays_in_sender(result, tree, scope, id, accepts) }
+
+  goal = @start_toward(tree, scope, id, accepts)
+  landing = @resume(tree, scope, goal, accepts)
+  proof if tree.qualifies(id, scope) {
+    starts_are_heeded(self, tree, scope, id, goal, landing, accepts)
+    leaves_only_if_sent(self, tree, scope, id, goal, landing, accepts)
+  }
+
+  landing
 }
 
 // The eligible start of the outermost group around id that remembers no eligible item, among those
 // in the scope that `accepts` allows. It's given the group and its start. If there's none, the
 // result is id.
-inline fn Position.start_toward(
+fn Position.start_toward(
   self,
   tree: Tree<Id>,
   scope: Id?,
   id: Id,
   accepts: pure fn(Id, Id) -> Bool,
 ) -> Id {
+  claim if tree.qualifies(id, scope) {
+    tree.qualifies(result, scope) and @makes_for(result, tree, scope, id, accepts)
+  }
+
   groups = tree.ancestors(id, scope).filter(group => tree.start(group) is not none)
+  prove if tree.qualifies(id, scope) {
+    every group: Id {
+      groups.has(group) == (tree.is_between(scope, group, id) and tree.start(group) is not none)
+    }
+  }
+
+  prove every j, outer in groups {
+    every i in 0..j { tree.encloses(outer, groups[i]) }
+  }
+
   var depths = tree.depths_of(groups)
-  for group in reverse groups {
+  for at, group in reverse groups {
+    invariant if tree.qualifies(id, scope) {
+      (every other in groups { tree.tells_what_is_in(depths, other) })
+        and every outer in groups[at..] { not @sends_to_start(tree, outer, accepts) }
+    }
+
     start = tree.start(group) else continue
     if not accepts(group, start) { continue }
     if @last_within.get(group) is some(last) and tree.is_eligible_among(last, group, edit depths) {
       continue
     }
 
-    if tree.is_eligible_among(start, group, edit depths) { return start }
+    if tree.is_eligible_among(start, group, edit depths) {
+      prove if tree.qualifies(id, scope) { @is_first_start(tree, scope, group, id, accepts) } by {
+        prove every outer: Id {
+          not (tree.is_between(scope, outer, group) and @sends_to_start(tree, outer, accepts))
+        } by {
+          nesting_is_transitive(tree, id, group, outer)
+          nesting_is_transitive(tree, group, outer, outer)
+        }
+      }
+
+      proof if scope is some(root) { nesting_is_transitive(tree, start, group, root) }
+      return start
+    }
   }
 
   id
@@ -120,14 +182,17 @@ inline fn Position.start_toward(
 
 // The eligible item that's remembered by the outermost group around id, among those in the scope
 // that `accepts` allows. It's given the group and its item. If there's none, the result is id.
-// This is inline so that each caller's claims can say what its own condition leads to.
-inline fn Position.resume(
+fn Position.resume(
   self,
   tree: Tree<Id>,
   scope: Id?,
   id: Id,
   accepts: pure fn(Id, Id) -> Bool,
 ) -> Id {
+  claim if tree.qualifies(id, scope) {
+    tree.qualifies(result, scope) and @arrives_at(result, tree, scope, id, accepts)
+  }
+
   groups = tree.ancestors(id, scope)
   var dead_ends = Set<Id>()
   for at, group in reverse groups {
@@ -211,4 +276,144 @@ pub spec fn Position.resumes_at(self, landing: Id?, tree: Tree<Id>, scope: Id?, 
       if @can_resume(tree, scope, id, other) { tree.encloses(group, other) }
     }
   }
+}
+
+// Whether a group remembers no eligible item, and has a start that counts and that `accepts`
+// allows.
+spec fn Position.sends_to_start(
+  self,
+  tree: Tree<Id>,
+  group: Id,
+  accepts: pure fn(Id, Id) -> Bool,
+) -> Bool {
+  not (@last_in(group) is some(last) and tree.qualifies(last, group))
+    and tree.start(group) is some(start)
+    and tree.qualifies(start, group)
+    and accepts(group, start)
+}
+
+// Whether a group remembers an eligible item that `accepts` allows.
+spec fn Position.sends_back(
+  self,
+  tree: Tree<Id>,
+  group: Id,
+  accepts: pure fn(Id, Id) -> Bool,
+) -> Bool {
+  @last_in(group) is some(last) and tree.qualifies(last, group) and accepts(group, last)
+}
+
+// Whether a group is the outermost one around id, in the scope, that sends a move to its start.
+spec fn Position.is_first_start(
+  self,
+  tree: Tree<Id>,
+  scope: Id?,
+  group: Id,
+  id: Id,
+  accepts: pure fn(Id, Id) -> Bool,
+) -> Bool {
+  tree.is_between(scope, group, id) and @sends_to_start(tree, group, accepts) and every outer: Id {
+    not (tree.is_between(scope, outer, group) and @sends_to_start(tree, outer, accepts))
+  }
+}
+
+// Whether the goal is the first start on the way to id, or is id if there's none.
+spec fn Position.makes_for(
+  self,
+  goal: Id,
+  tree: Tree<Id>,
+  scope: Id?,
+  id: Id,
+  accepts: pure fn(Id, Id) -> Bool,
+) -> Bool {
+  (goal == id and every group: Id {
+    not (tree.is_between(scope, group, id) and @sends_to_start(tree, group, accepts))
+  })
+    or any group: Id {
+      @is_first_start(tree, scope, group, id, accepts) and tree.start(group) == goal
+    }
+}
+
+// Whether a landing is on the item of the outermost group around the goal, in the scope, that sends
+// it back, or is on the goal if none does.
+spec fn Position.arrives_at(
+  self,
+  landing: Id,
+  tree: Tree<Id>,
+  scope: Id?,
+  goal: Id,
+  accepts: pure fn(Id, Id) -> Bool,
+) -> Bool {
+  (landing == goal and every group: Id {
+    not (tree.is_between(scope, group, goal) and @sends_back(tree, group, accepts))
+  })
+    or any group: Id {
+      tree.is_between(scope, group, goal)
+        and @sends_back(tree, group, accepts)
+        and @last_in(group) == landing
+        and every other: Id {
+          if tree.is_between(scope, other, goal) and @sends_back(tree, other, accepts) {
+            tree.encloses(group, other)
+          }
+        }
+    }
+}
+
+// Whether a landing is on a remembered item, if any group around it in the scope sends a move back.
+spec fn Position.heeds_memories(
+  self,
+  landing: Id,
+  tree: Tree<Id>,
+  scope: Id?,
+  accepts: pure fn(Id, Id) -> Bool,
+) -> Bool {
+  (every group: Id {
+    not (tree.is_between(scope, group, landing) and @sends_back(tree, group, accepts))
+  }) or any group: Id { tree.encloses(scope, group) and @last_in(group) == landing }
+}
+
+// Whether a landing made for the first start on its way, unless a group further out sent it back.
+pub spec fn Position.heeds_starts(
+  self,
+  landing: Id,
+  tree: Tree<Id>,
+  scope: Id?,
+  accepts: pure fn(Id, Id) -> Bool,
+) -> Bool {
+  every group: Id {
+    if @is_first_start(tree, scope, group, landing, accepts) and every outer: Id {
+      not (tree.is_between(scope, outer, group) and @sends_back(tree, outer, accepts))
+    } {
+      tree.start(group) is some(start) and @arrives_at(landing, tree, scope, start, accepts)
+    }
+  }
+}
+
+// Whether a landing is in each group around id, unless one further out sent it elsewhere within
+// itself.
+spec fn Position.stays_in_sender(
+  self,
+  landing: Id,
+  tree: Tree<Id>,
+  scope: Id?,
+  id: Id,
+  accepts: pure fn(Id, Id) -> Bool,
+) -> Bool {
+  every group: Id {
+    if tree.is_between(scope, group, id) and not tree.encloses(group, landing) {
+      any outer: Id {
+        tree.is_between(scope, outer, group)
+          and tree.encloses(outer, landing)
+          and (@sends_to_start(tree, outer, accepts) or @sends_back(tree, outer, accepts))
+      }
+    }
+  }
+}
+
+// Whether a landing is in a group that was asked for by name, and heeds the memories and the starts
+// of that group and those within it.
+pub spec fn Position.enters_at(self, landing: Id, tree: Tree<Id>, id: Id) -> Bool {
+  tree.qualifies(landing, id)
+    and (if @last_in(id) is some(last) and tree.qualifies(last, id) { landing == last })
+    and @heeds_memories(landing, tree, id, (group, _) => tree.is_group(group))
+    and @heeds_starts(landing, tree, id, (group, _) => tree.is_group(group))
 }

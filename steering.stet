@@ -3,7 +3,7 @@
 part proofs/steering
 
 import ./geometry { Direction, Rect, is_ahead, score }
-import ./position { Position }
+import ./position { Position, only_answers_matter }
 import ./tree { Tree, ancestors_are_in_line, nesting_is_transitive, scopes_nest }
 
 // A press of an arrow, with the focus on `from` and the active trap on `trap`.
@@ -27,7 +27,8 @@ pub fn Arrow.target(self, tree: Tree<Id>, position: Position<Id>) -> Id? {
 
 // Looks within the owner, or the trap if there's none, and failing that does as its edge says.
 fn Arrow.follow(self, tree: Tree<Id>, position: Position<Id>, outward: [Id], owner: Id?) -> Id? {
-  spec is_sound = @starts_at(tree, position) and @is_ruled_by(tree, owner)
+  spec is_sound =
+    @starts_at(tree, position) and @runs_through(tree, outward) and @is_ruled_by(tree, owner)
   spec to = result else @from
   claim if is_sound { tree.qualifies(to, @trap) and @passes_no_wall(tree, to) }
   claim if is_sound { @obeys(tree, position, owner, to) }
@@ -116,6 +117,10 @@ fn Arrow.search(
     }
   }
 
+  claim if @runs_through(tree, outward) and result is some(id) {
+    @heeds_starts(tree, position, scope, id, is_wrapping)
+  }
+
   move = Move {
     from: try tree.rect(@from),
     direction: @direction,
@@ -130,11 +135,20 @@ fn Arrow.search(
     (move.score_of(tree, regions.get(id) else id), move.score_of(tree, id))
   })
 
-  position.enter(tree, scope, nearest, (group, item) => {
-    tree.settings(group)?.role == :group(:remembered)
-      and not move.around.has(group)
-      and move.can_reach(tree, item)
-  })
+  landing =
+    position.enter(tree, scope, nearest, (group, item) => move.can_divert(tree, group, item))
+  proof if @runs_through(tree, outward) {
+    only_answers_matter(
+      position,
+      landing,
+      tree,
+      scope,
+      (group, item) => move.can_divert(tree, group, item),
+      (group, item) => @can_divert(tree, group, item, is_wrapping),
+    )
+  }
+
+  landing
 }
 
 // `around` has the focused item and its ancestors, as far as the active trap.
@@ -149,6 +163,13 @@ type Move<Id: Key + Copy + Owned> {
 // to every score, so `from` can stay where it is.
 fn Move.can_reach(self, tree: Tree<Id>, id: Id) -> Bool {
   tree.rect(id) is some(rect) and (@is_wrapping or is_ahead(@from, rect, @direction))
+}
+
+// Whether a group may send the move on to an item, which is its start or the one that it remembers.
+fn Move.can_divert(self, tree: Tree<Id>, group: Id, item: Id) -> Bool {
+  tree.settings(group)?.role == :group(:remembered)
+    and not @around.has(group)
+    and @can_reach(tree, item)
 }
 
 // An item competes first by the rectangle of its region, which is the outermost group with one that
@@ -238,21 +259,41 @@ pub spec fn Arrow.obeys(self, tree: Tree<Id>, position: Position<Id>, owner: Id?
     return tree.qualifies(to, scope)
       and is_toward(tree, @from, to, @direction)
       and leads_to(tree, @from, to, @direction)
+      and @heeds_starts(tree, position, scope, to, is_wrapping: false)
   }
 
   holder = owner else return to == @from
   match tree.edge(holder, @direction) {
     some(:wrap) => tree.qualifies(to, scope)
-    some(:go_to(id)) => {
-      tree.stands_for(id, to)
-        and if tree.is_group(id)
-            and position.last_in(id) is some(last)
-            and tree.qualifies(last, id) {
-              to == last
-            }
-    }
+      and (to == @from or @heeds_starts(tree, position, scope, to, is_wrapping: true))
+    some(:go_to(id)) => if tree.is_group(id) { position.enters_at(to, tree, id) } else { to == id }
     else => to == @from
   }
+}
+
+// Whether the arrow would be coming into a group whose entry isn't :nearest, and can reach the
+// item.
+spec fn Arrow.can_divert(self, tree: Tree<Id>, group: Id, item: Id, is_wrapping: Bool) -> Bool {
+  tree.settings(group)?.role == :group(:remembered)
+    and not @starts_in(tree, group)
+    and tree.rect(item) is not none
+    and (is_wrapping or is_toward(tree, @from, item, @direction))
+}
+
+spec fn Arrow.heeds_starts(
+  self,
+  tree: Tree<Id>,
+  position: Position<Id>,
+  scope: Id?,
+  to: Id,
+  is_wrapping: Bool,
+) -> Bool {
+  position.heeds_starts(
+    to,
+    tree,
+    scope,
+    (group, item) => @can_divert(tree, group, item, is_wrapping),
+  )
 }
 
 pub spec fn leads_to<Id: Key + Copy + Owned>(

@@ -202,8 +202,30 @@ pub fn Tree.is_eligible_past(self, id: Id, group: Id, edit dead_ends: Set<Id>) -
 
 // Prepares for is_eligible_among, given groups that are all around one eligible item.
 pub fn Tree.depths_of(self, groups: [Id]) -> Map<Id, Int> {
+  require groups.all(group => @has(group))
+  claim every item: Id {
+    if @is_live(item) and every group in groups { @encloses(group, item) } {
+      every group in groups { @tells_what_is_in(result, group) }
+    }
+  } by {
+    prove every a in groups, b in groups {
+      @is_live_in(a, b) == (@nodes[a].depth >= @nodes[b].depth)
+    } by {
+      liveness_goes_up(self, item, a)
+      ancestors_are_in_line(self, item, a, b)
+    }
+  }
+
   var depths = Map<Id, Int>()
-  for group in groups { depths[group] = @nodes[group].depth }
+  for done, group in groups {
+    invariant every id: Id {
+      depths.has(id) == groups[..done].has(id)
+        and if depths.has(id) { @has(id) and depths[id] == @nodes[id].depth }
+    }
+
+    depths[group] = @nodes[group].depth
+  }
+
   depths
 }
 
@@ -211,9 +233,25 @@ pub fn Tree.depths_of(self, groups: [Id]) -> Map<Id, Int> {
 // a yes. So that nothing is climbed twice, `depths` notes for all that's passed how deep the
 // innermost of those groups around it is. That's -1 for what's disabled or outside them all.
 pub fn Tree.is_eligible_among(self, id: Id, group: Id, edit depths: Map<Id, Int>) -> Bool {
+  require @has(group)
+  claim if @tells_what_is_in(old depths, group) { result == @qualifies(id, group) }
+  claim every other: Id {
+    if @tells_what_is_in(old depths, other) { @tells_what_is_in(depths, other) }
+  }
+
   if @settings(id)?.role != :item { return false }
   var passed = List<Id>(), at = id
   while not depths.has(at) and @nodes[at].settings.is_enabled and @parent(at) is some(parent) {
+    invariant @has(at) and every inner in passed { not depths.has(inner) }
+    invariant every other: Id {
+      if @tells_what_is_in(depths, other) {
+        @is_live_in(id, other) == @is_live_in(at, other)
+          and every inner in passed { @is_live_in(inner, other) == @is_live_in(at, other) }
+      }
+    }
+
+    decreases @nodes[at].depth
+
     passed.push(at)
     at = parent
   }
@@ -677,6 +715,11 @@ pub spec fn Tree.encloses(self, scope: Id?, id: Id) -> Bool {
   @nodes.has(id) and (scope is none or (scope is some(group) and descends(@nodes, id, group)))
 }
 
+// Whether a group is above id, and is the scope or is inside it.
+pub spec fn Tree.is_between(self, scope: Id?, group: Id, id: Id) -> Bool {
+  group != id and @encloses(group, id) and @encloses(scope, group)
+}
+
 // Whether id is the item, or a group that holds it.
 pub spec fn Tree.stands_for(self, id: Id, item: Id) -> Bool {
   id == item or (@is_group(id) and @encloses(id, item))
@@ -740,6 +783,16 @@ pub spec fn Tree.is_live_above(self, scope: Id?) -> Bool {
 
 pub spec fn Tree.are_dead_ends(self, ids: Set<Id>, group: Id) -> Bool {
   every id: Id { not (ids.has(id) and @is_live_in(id, group)) }
+}
+
+// Whether those of the ids that are enabled and within the group are just the ones noted as being
+// at least as deep as it is.
+pub spec fn Tree.tells_what_is_in(self, depths: Map<Id, Int>, group: Id) -> Bool {
+  @has(group) and depths.has(group) and every id: Id {
+    if depths.has(id) {
+      @is_live_in(id, group) == (depths[id] >= @nodes[group].depth)
+    }
+  }
 }
 
 pub spec fn Tree.is_live(self, id: Id) -> Bool {

@@ -349,7 +349,7 @@ pub proof fn dead_ends_stay_dead<Id: Key + Copy + Owned>(tree: Tree<Id>, ids: Se
   }
 }
 
-proof fn liveness_goes_up<Id: Key + Copy + Owned>(tree: Tree<Id>, id: Id, group: Id) {
+pub proof fn liveness_goes_up<Id: Key + Copy + Owned>(tree: Tree<Id>, id: Id, group: Id) {
   decreases if tree.nodes.has(id) { tree.nodes[id].depth + 1 } else { 0 }
   claim if tree.is_live_in(id, group) { tree.is_live(group) }
 
