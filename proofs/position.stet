@@ -34,9 +34,6 @@ proof fn starts_are_heeded<Id: Key + Copy + Owned>(
         and tree.encloses(first, goal) {
       group == first
     }
-  } by {
-    ancestors_are_in_line(tree, goal, group, first)
-    nesting_is_transitive(tree, id, first, group)
   }
 }
 
@@ -74,7 +71,6 @@ proof fn leaves_only_if_sent<Id: Key + Copy + Owned>(
     }
   } by {
     ancestors_are_in_line(tree, id, group, sender)
-    nesting_is_transitive(tree, landing, sender, group)
   }
 }
 
