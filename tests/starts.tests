@@ -96,6 +96,14 @@ test "a start doesn't count if it's a group, or is only within the group that wa
   expect_entry(screen, "page", "a1")
 }
 
+test "a start can't reach into another group, even under an outer group with a start" {
+  var screen = television()
+  screen.set_start("page", "ghost")
+  screen.set_start("a", "c2")
+  expect_entry(screen, "page", "a1")
+  expect_move(edit screen, :right, "a1")
+}
+
 test "a start counts again when its item comes back" {
   var screen = television()
   screen.set_start("page", "c2")
