@@ -35,23 +35,24 @@ An item is *eligible* if it and everything above it are enabled, and it's inside
 | Call | What it does |
 |-|-|
 | `new(wraps)`, `set_wraps(wraps)` | Makes a manager, and says whether tabbing wraps around. By default it does. |
-| `add(id, …)`, `add_group(id, …)` | Adds an item or a group. The options are `parent`, `before` (a sibling), `tab_position`, `rect`, `is_enabled` and `edges`, and for a group, `entry`. |
+| `add(id, …)`, `add_group(id, …)` | Adds an item or a group. The options are `parent`, `before` (a sibling), `tab_position`, `rect`, `is_enabled` and `edges`, and for a group, `entry` and `start`. |
 | `remove(id)`, `relocate(id, parent, before)` | Removes or moves something, with all that's within it. |
 | `set_enabled`, `set_tab_position`, `set_rect` | Changes what `add` was given. |
 | `set_edge(id, direction, edge)`, `edge(id, direction)` | Changes or reads what an arrow does at one edge. `edge` returns none for an unknown id. |
-| `focus(id)` | Focuses an item, or goes back to where the focus last was in a group. Returns false if it can't. |
+| `set_start(group, id)`, `start(group)` | Changes or reads the item that a group starts on. Setting none clears it. |
+| `focus(id)` | Focuses an item, or goes back to where the focus last was in a group, or else to its start. Returns false if it can't. |
 | `tab_forward()`, `tab_backward()`, `focus_first()`, `focus_last()` | Moves in tab order, and returns whether the focus moved. |
 | `steer(direction)` | Moves `:left`, `:right`, `:up` or `:down`, and returns whether the focus moved. |
 | `open_trap(group)`, `close_trap(group)` | Confines the focus to a group, and gives it back afterward. |
 | `focused()`, `has_focus_within(id)`, `has(id)`, `is_eligible(id)`, `tab_order()`, `remembered(group)`, `active_trap()` | Reads the state. |
 
-A change fails with a `Problem` if it names an unknown id, adds an id twice, goes before something that isn't a sibling, moves a group inside itself or opens a trap twice. `close_trap` just returns false if there's no such trap.
+A change fails with a `Problem` if it names an unknown id, adds an id twice, goes before something that isn't a sibling, moves a group inside itself, opens a trap twice or sets a start on an item. `close_trap` just returns false if there's no such trap.
 
 ## Where the focus goes
 - **Tab** follows the nesting. Among siblings, those with a tab position come first, lowest first, and ties keep their order in the tree.
 - **Steering** considers the eligible items whose rectangles lie in that direction. One that's in line beats one that isn't. Then the nearest wins, with a sideways gap counting double, then the best centered, and then the first in tab order. It only wraps at an edge that says so.
-- **Steering into a group** lands on the item that the group remembers, if that lies in the direction too. `entry: :nearest` turns this off. If you give a group a rectangle, it competes by that, so a short row with the full width isn't skipped. An item's rectangle never stands for its children.
-- **Focusing a group, or opening a trap on it,** goes to the item that it remembers. Failing that, it makes for the first item, and resumes any inner group that this takes it into.
+- **Steering into a group** lands on the item that the group remembers, or on its start if it remembers none, so long as that lies in the direction too. `entry: :nearest` turns this off. If you give a group a rectangle, it competes by that, so a short row with the full width isn't skipped. An item's rectangle never stands for its children.
+- **Focusing a group, or opening a trap on it,** goes to the item that it remembers. Failing that, it makes for its start or else its first item, and heeds any inner group that this takes it into.
 - **When the focused item is lost,** the focus goes to the next sibling with something eligible, or else an earlier one, or else the parent, and then tries the same one level up. If that takes it into a group, it goes to the item that the group remembers, if any.
 - **When a trap closes,** the focus goes back to the earlier item, or to a neighbor if that was lost meanwhile. If that neighbor isn't eligible by then, the focus goes on to its neighbor.
 - **When a trap's earlier item is removed,** alone or with a group that holds it, its neighbor is chosen as if everything above what was removed were enabled. Anything else that's disabled is passed over. The same goes if that neighbor is removed in turn.
@@ -89,8 +90,28 @@ screen.set_edge("sidebar", :right, :go_to("carousel"))
 - **Edges only act on arrows that start within their owner.** They don't affect arrows coming in, Tab, `wraps`, `focus`, traps or where a lost focus lands.
 - A thing keeps its edges when it's moved, and loses them when it's removed. Setting one never moves the focus.
 
+## Starts
+A group can name a *start*, which is one item at any depth within it. When the focus enters a group that remembers no eligible item, it lands there.
+
+```stet
+screen.add_group("dialog", start: "keep")  // It needn't be there yet.
+screen.add("delete", parent: "dialog")
+screen.add("keep", parent: "dialog")
+screen.open_trap("dialog")  // The focus is on keep.
+
+screen.set_start("episodes", "episode 4")
+screen.set_start("episodes", none)  // This clears it.
+```
+
+- **Starts apply** to focusing a group, opening a trap, a Go to and an arrow that comes in. Tab, `focus_first`, `focus_last` and a lost focus ignore them.
+- **The outermost start decides,** if a move enters several groups. Asking for a group by name leaves out those around it.
+- **Memory comes first.** That includes the visit that the focus makes by itself to the first item added. If a start is in an inner group that remembers an eligible item, the focus resumes that group.
+- **A start only counts while it's an enabled item within its group.** Otherwise the group acts as if it had none.
+- **An arrow passes over a start** if the group's `entry` is `:nearest`, if the start has no rectangle or, unless the arrow is wrapping, if it doesn't lie that way. A Go to doesn't.
+- A group keeps its start when it's moved, and loses it when it's removed. Setting one never moves the focus.
+
 ## Speed
-A move scans the tree. With 100,000 items, a tab took about 10 ms and a directional move 20 to 50 ms, and adding them all took 30 ms. An arrow that meets a Wrap or a Go to makes a few more scans, however many levels have edges, and took up to about 100 ms. Removing an item, or adding one before another, scans its siblings, so to clear a long list, remove its group. Removing an item that open traps would return to can take a scan for each of those traps, and any removal climbs the tree from the focus and from each trap's place, whether or not that's greyed out.
+A move scans the tree. With 100,000 items, a tab took about 10 ms and a directional move 20 to 50 ms, and adding them all took 30 ms. An arrow that meets a Wrap or a Go to makes a few more scans, however many levels have edges, and took up to about 100 ms. Starts add a few climbs of the tree, however many levels have one. With a start at each of 40,000 levels, an arrow took 50 to 60 ms, against about 45 ms with none. Removing an item, or adding one before another, scans its siblings, so to clear a long list, remove its group. Removing an item that open traps would return to can take a scan for each of those traps, and any removal climbs the tree from the focus and from each trap's place, whether or not that's greyed out.
 
 ## What's proved
 The proofs are checked here for Int ids, and in part for the demo's own type. They assume that Stet's standard library does what it claims, and that memory doesn't run out. No rule is left to a check at run time.
@@ -98,7 +119,7 @@ The proofs are checked here for Int ids, and in part for the demo's own type. Th
 **The focus and the tree**
 - After every call, the focus is on an eligible item, or nowhere if there is none.
 - No call panics or loops forever, and a call that fails changes nothing.
-- Adding, moving or configuring something gives it the parent, settings and edges that you asked for, and leaves those of everything else alone. Its place among its siblings is only tested.
+- Adding, moving or configuring something gives it the parent, settings, edges and start that you asked for, and leaves those of everything else alone. Its place among its siblings is only tested.
 - Removing a group removes exactly what's within it, and disabling one makes exactly that ineligible.
 - A change to the tree that closes no trap leaves the focus where it is, if that item is still eligible.
 - If the focused item is removed or disabled, and no trap closes, the focus stays within each of its groups that still has an eligible item. Which item it lands on is only tested.
@@ -109,12 +130,19 @@ The proofs are checked here for Int ids, and in part for the demo's own type. Th
 - An arrow never takes the focus out of something whose edge that way is Stop or Wrap, and it only goes the wrong way by a Wrap or a Go to.
 - An arrow heeds the innermost edge that counts, from the focused item out to the active trap. A Go to counts if it names an eligible item, or a group that holds one, and that item is inside every Stop and Wrap around the focus.
 - If an eligible item lies that way within that edge's owner, or anywhere if no edge counts, the arrow moves to such an item. Which one is only tested.
-- Otherwise the focus stays, unless that edge is a Wrap or a Go to. A Wrap keeps it within the owner. A Go to lands on its item, or in its group, and there on the remembered item if that's eligible. Which item a Wrap chooses, and where a Go to enters a group with nothing to resume, is only tested.
+- Otherwise the focus stays, unless that edge is a Wrap or a Go to. A Wrap keeps it within the owner. A Go to lands on its item, or in its group, and there on the remembered item if that's eligible. Which item a Wrap chooses, and where a Go to enters a group with nothing to resume and no start, is only tested.
 
 **Memory**
 - A group remembers the last item that had the focus in it, and no call changes that while the focus is elsewhere, short of removing the group. `remembered` returns that item if it's still in there and enabled.
 - Focusing a group goes to that item, if it's eligible, and only returns false if nothing in the group is.
-- When the focus enters groups by `focus` on a group, by a trap, or because its item was lost, and one of them remembers an eligible item, it lands on a remembered item. Only the groups inside the trap or the focused group count, and the proof also allows a landing on a trap's own item or on one of its earlier ones.
+- When the focus enters groups by `focus` on a group, by a Go to, by a trap, or because its item was lost, and one of them remembers an eligible item, it lands on a remembered item. Only the groups inside the trap or the group that was asked for count, and the proof also allows a landing on a trap's own item or on one of its earlier ones.
+
+**Starts**
+- Naming, changing or clearing a start never moves the focus. `set_start` is refused for an item or an unknown id, and never for a group.
+- A group's start never takes the focus outside that group.
+- After `focus` on a group, a Go to or a trap that moves the focus as it opens, take the groups around the focus, out to the one that was asked for. If the outermost with a start that counts or an eligible memory has only the start, the focus is on that start. But if groups that hold the start remember eligible items, it's on the outermost one's item.
+- The same goes for the groups that an arrow comes into, leaving out those whose `entry` is `:nearest`, and those whose remembered item, or else whose start, the arrow can't reach.
+- Which inner group a move makes for is only tested. So is that a lost focus ignores starts, and that an arrow passes over the ones that it should.
 
 **Traps**
 - A trap stays open until it's closed or its group is removed, and the others keep their order.
@@ -124,13 +152,13 @@ The proofs are checked here for Int ids, and in part for the demo's own type. Th
 - When the active trap closes and no earlier item is eligible, the focus makes for the item that keeps the place, if that's eligible, and resumes any group that this enters. This leaves out a call that closes the trap and removes the earlier item at once.
 
 ## What's only tested
-Random calls are compared with a plain model in tests/model.tests, which says exactly where the focus is after each one, what the call returns, and which `Problem` it fails with. It uses up to eight ids on a small screen, in sessions of up to 500 calls. That and the examples in focus.tests and tests/edges.tests check:
+Random calls are compared with a plain model in tests/model.tests, which says exactly where the focus is after each one, what the call returns, and which `Problem` it fails with. It uses up to eight ids on a small screen, in sessions of up to 500 calls. That and the examples in focus.tests, tests/edges.tests and tests/starts.tests check:
 - the order of the tab stops
 - which neighbor steering chooses, and how groups' rectangles and memories affect that
 - which item a Wrap chooses, that a Go to lands exactly where `focus` would, and that each field of `Edges` is for the arrow that it names
-- where a lost focus lands, and where the focus enters a new trap or a group that remembers nothing
+- where a lost focus lands, and where the focus enters a new trap or a group that remembers nothing and has no start that counts
 - which neighbor keeps a trap's place, and where the focus goes if that isn't eligible, or if the call that closes the trap also removes it or the earlier item
 
 Another random test deletes the same things behind a dialog with and without greying out the groups around the earlier item, and checks that the focus comes back to the same item.
 
-Speed is only tested too. test/large.stet fails if one of its calls on a very large tree takes seconds, even with an edge at every level.
+Speed is only tested too. test/large.stet fails if one of its calls on a very large tree takes seconds, even with an edge or a start at every level.
