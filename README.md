@@ -130,26 +130,29 @@ The proofs are checked here for Int ids, and in part for the demo's own type. Th
 - An arrow never takes the focus out of something whose edge that way is Stop or Wrap, and it only goes the wrong way by a Wrap or a Go to.
 - An arrow heeds the innermost edge that counts, from the focused item out to the active trap. A Go to counts if it names an eligible item, or a group that holds one, and that item is inside every Stop and Wrap around the focus.
 - If an eligible item lies that way within that edge's owner, or anywhere if no edge counts, the arrow moves to such an item. Which one is only tested.
-- Otherwise the focus stays, unless that edge is a Wrap or a Go to. A Wrap keeps it within the owner. A Go to lands on its item, or in its group, and there on the remembered item if that's eligible. Which item a Wrap chooses, and where a Go to enters a group with nothing to resume and no start, is only tested.
+- Otherwise the focus stays, unless that edge is a Wrap or a Go to. A Go to lands on its item, or in its group. A Wrap keeps the focus within the owner, but whether it moves at all, and to which item, is only tested.
 
 **Memory**
 - A group remembers the last item that had the focus in it, and no call changes that while the focus is elsewhere, short of removing the group. `remembered` returns that item if it's still in there and enabled.
-- Focusing a group goes to that item, if it's eligible, and only returns false if nothing in the group is.
-- When the focus enters groups by `focus` on a group, by a Go to, by a trap, or because its item was lost, and one of them remembers an eligible item, it lands on a remembered item. Only the groups inside the trap or the group that was asked for count, and the proof also allows a landing on a trap's own item or on one of its earlier ones.
+- Focusing a group, or a Go to that names it, goes to that item if it's eligible. `focus` on a group only returns false if nothing in it is eligible.
+- If the focus enters several groups and one of them remembers an eligible item, it lands on a remembered item. Which group's item is only tested. This covers `focus` on a group, a Go to, a trap and a lost focus, and only the groups inside the trap or the group that was asked for. The proof also allows a landing on a trap's own item, or on one that a trap would go back to.
+- That an arrow without a Go to resumes the group that it comes into is only tested.
 
 **Starts**
 - Naming, changing or clearing a start never moves the focus. `set_start` is refused for an item or an unknown id, and never for a group.
 - A group's start never takes the focus outside that group.
-- After `focus` on a group, a Go to or a trap that moves the focus as it opens, take the groups around the focus, out to the one that was asked for. If the outermost with a start that counts or an eligible memory has only the start, the focus is on that start. But if groups that hold the start remember eligible items, it's on the outermost one's item.
-- The same goes for the groups that an arrow comes into, leaving out those whose `entry` is `:nearest`, and those whose remembered item, or else whose start, the arrow can't reach.
-- Which inner group a move makes for is only tested. So is that a lost focus ignores starts, and that an arrow passes over the ones that it should.
+- When the focus enters a group that has a start and remembers no eligible item, it lands on the start, unless an outer group that it also enters has a start or an eligible memory. But if the start is in inner groups that remember eligible items, it resumes the outermost of those.
+- That's proved for `focus` on a group, a Go to and opening a trap, leaving out the groups around the one that was asked for. It doesn't cover a trap that opens with the focus already inside, as it is if a dialog was filled while the focus was nowhere. The focus then stays where it is.
+- It's also proved for an arrow, leaving out any group whose `entry` is `:nearest`, or that would send the arrow to an item that it can't reach.
+- Which group an arrow makes for, and which inner group any move does, is only tested. So is that a lost focus ignores starts, and that an arrow passes over the ones that it should.
 
 **Traps**
 - A trap stays open until it's closed or its group is removed, and the others keep their order.
 - Closing the active trap restores the focus from before it opened, if that item is eligible. So does removing its group. If that takes several traps off the top at once, it's the focus from before the lowest of them.
-- `close_trap` on a trap that's under another leaves the focus alone, and hands its earlier items on to that one.
-- If a removal closes no trap, and takes a trap's earlier item or the neighbor that keeps its place, the place goes to an item that's outside what was removed, is inside the trap below, and would be enabled if everything above what was removed were. It's in the innermost group that has such an item. Once traps have closed under a trap, this is about the lowest one's earlier item. If what was removed wasn't inside the trap below, the place is dropped.
-- When the active trap closes and no earlier item is eligible, the focus makes for the item that keeps the place, if that's eligible, and resumes any group that this enters. This leaves out a call that closes the trap and removes the earlier item at once.
+- `close_trap` on a trap that's under another leaves the focus alone, and the upper trap takes over the items that the lower one would have gone back to. That removing the lower trap's group hands them on too is only tested.
+- When a trap's earlier item is removed, a neighbor keeps its place, and likewise when that neighbor is removed. It's an item inside the trap below that would be enabled if everything above what was removed were, and it's from the innermost group that has one. There's no neighbor if what was removed wasn't inside the trap below. A trap that has taken over from others only keeps the lowest one's place.
+- When the active trap closes and no earlier item is eligible, the focus makes for that neighbor, if it's eligible, and resumes any group that this enters.
+- Where the place goes is only tested if one removal both takes it and closes a trap.
 
 ## What's only tested
 Random calls are compared with a plain model in tests/model.tests, which says exactly where the focus is after each one, what the call returns, and which `Problem` it fails with. It uses up to eight ids on a small screen, in sessions of up to 500 calls. That and the examples in focus.tests, tests/edges.tests and tests/starts.tests check:
