@@ -1,4 +1,5 @@
 import focus { FocusManager }
+import random { Rng }
 
 fn add_list(edit form: FocusManager<Text>, rows: [Int], before: Text? = none) {
   form.add_group("list", parent: "page", before: before)
@@ -69,4 +70,67 @@ test "a dialog that's filled after its trap opens begins on the first item added
   form.open_trap("dialog")
   add_buttons(edit form, "dialog")
   expect form.focused() == "delete"
+}
+
+// Fills a group with items and inner groups, in any order and with starts of their own, and returns
+// the items.
+fn fill_at_random(edit form: FocusManager<Text>, group: Text, edit rng: Rng) -> List<Text> {
+  var parents: List<Text> = [group], items = List<Text>()
+  for n in 0..8 {
+    id = "{group} {n}"
+    parent = parents[rng.below(parents.size)]
+    tab_position = rng.below(3)
+    if n < 7 and rng.chance(0.4) {
+      form.add_group(id, parent, tab_position: tab_position, start: "{group} {rng.below(8)}")
+      parents.push(id)
+    } else {
+      form.add(id, parent, tab_position: tab_position)
+      items.push(id)
+      if rng.chance(0.2) { parents.push(id) }
+    }
+  }
+
+  items
+}
+
+type Backdrop = nothing | page | greyed_page | empty_trap | dialog_just_removed
+
+fn behind(backdrop: Backdrop) -> FocusManager<Text> {
+  var form = page()
+  match backdrop {
+    :nothing => form.remove("page")
+    :page => {}
+    :greyed_page => form.set_enabled("page", false)
+    :empty_trap => {
+      form.add_group("waiting")
+      form.open_trap("waiting")
+    }
+    :dialog_just_removed => {
+      add_dialog(edit form)
+      form.open_trap("dialog")
+      form.set_enabled("page", false)
+      form.remove("dialog")
+    }
+  }
+
+  form
+}
+
+test "a newly filled dialog begins on its start, whatever is behind it and however it's shown" (
+  seed: u64,
+) {
+  var form = behind(each(Backdrop.all)), rng = random.new(seed)
+  form.add_group("hidden", is_enabled: false)
+  (parent, is_enabled) = each<(Text?, Bool)>((none, true), (none, false), (some("hidden"), true))
+  form.add_group("dialog", parent, is_enabled: is_enabled)
+  items = fill_at_random(edit form, "dialog", edit rng)
+  start = items[rng.below(items.size)]
+  form.set_start("dialog", start)
+
+  is_opened_first = each(true, false)
+  if is_opened_first { form.open_trap("dialog") }
+  form.set_enabled("dialog", true)
+  form.relocate("dialog", parent: none)
+  if not is_opened_first { form.open_trap("dialog") }
+  expect form.focused() == start
 }

@@ -44,13 +44,15 @@ type Step =
 // trap that closes under another stays in the list, no longer open, until that one closes too.
 data Trap { root: Id, earlier: Id?, near: Id?, is_open: Bool = true }
 
-// Siblings are in the order of their rows.
+// Siblings are in the order of their rows. `taken_on_add` is an item that the focus took as it was
+// added, until the focus moves or that item is focused.
 data Model {
   wraps: Bool,
   rows: List<Row> = [],
   traps: List<Trap> = [],
   last_within: Map<Id, Id> = Map(),
   focused: Id? = none,
+  taken_on_add: Id? = none,
 }
 
 fn Model.row(self, id: Id) -> edit Row? { @rows.first_where(row => row.id == id) }
@@ -154,6 +156,23 @@ fn Model.enter(self, goal: Id, groups: [Row], items: [Id], is_start: Bool = fals
   }
 
   goal
+}
+
+// Where a new trap takes a focus that's in it already, if that visit is no memory.
+fn Model.start_around_focus(self, trap: Id) -> Id? {
+  order = @tab_order()
+  groups = @rows.filter(row => row.is_group and @is_within(row.id, trap))
+  deciding = try @path(@focused).first_where(row => {
+    groups.has(row) and order.any(id => id == row.start and @is_within(id, row.id))
+  })
+
+  @enter(try deciding.start, groups, order, is_start: true)
+}
+
+// Where a focus that's nowhere goes, as if the active trap or the whole tree had been focused.
+fn Model.way_from_nowhere(self) -> Id? {
+  groups = @rows.filter(row => row.is_group and @is_inside(row.id, active_root(@traps)))
+  @enter(try @tab_order().first(), groups, @tab_order())
 }
 
 // Where making for `goal` leads, given the groups in `scope` that this enters.
@@ -361,15 +380,27 @@ fn Model.take_step(edit self, step: Step) {
     :steer(direction) => wanted = @steering_target(direction) else wanted
     :open(id) => {
       @traps.push(Trap { root: id, earlier: @focused, near: @focused })
-      if not @tab_order().any(other => other == wanted) { wanted = @way_into(id) }
+      if not @tab_order().any(other => other == wanted) {
+        wanted = @way_into(id)
+      } else if @taken_on_add == wanted {
+        wanted = @start_around_focus(id) else wanted
+      }
     }
     :close(id) => unwound = @close_all([id])
   }
+
+  if @focused is none and step is :enable(_, _) | :relocate(_, _, _) { wanted = @way_from_nowhere() }
 
   @focused = if unwound.last() is some(lowest) {
     @land(unwound.map(trap => trap.earlier), @at_or_beside(lowest.near), before_step)
   } else {
     @land([wanted], before_step.stand_in(step), before_step)
+  }
+
+  if @focused != before_step.focused {
+    @taken_on_add = if step is :add(_, _) { @focused } else { none }
+  } else if step is :focus(id) and id == @focused {
+    @taken_on_add = none
   }
 
   focused = @focused else return
@@ -639,6 +670,37 @@ test "entering nested groups with starts, it does what the model does" (seed: u6
       var entering = copy real, expected = copy model
       compare_step(edit entering, edit expected, way_in)
     }
+  }
+}
+
+// In a long session the focus is seldom nowhere. Here it is while nested groups with starts are
+// filled, or until they're enabled or moved. Those groups may remember an earlier visit.
+test "coming to nested groups from nowhere, it does what the model does" (seed: u64) {
+  var rng = random.new(seed)
+  for _ in 0..20 {
+    var real = FocusManager<Id>.new(), model = Model { wraps: true }
+    hiding = Row { ..draw_nested_row(0, edit rng), is_group: true, is_enabled: false }
+    compare_step(edit real, edit model, :add(hiding, none))
+    for id in 1..8 {
+      row = Row { ..draw_nested_row(id, edit rng), is_enabled: id > 1 or rng.chance(0.6) }
+      compare_step(edit real, edit model, :add(row, none))
+    }
+
+    var steps = List<Step>()
+    for group in 1..=3 { steps.push(:start(group, model.draw_start(group, edit rng))) }
+    for _ in 0..rng.below(3) { steps.push(model.draw_step(edit rng)) }
+    for _ in 0..8 {
+      group: Id = 1 + rng.below(3)
+      steps.push(match rng.below(8) {
+        0 => :relocate(group, 0, none)
+        1 => :relocate(group, none, none)
+        2 => :enable(1 + rng.below(7), false)
+        3..=4 => :enable(group, true)
+        else => :open(group)
+      })
+    }
+
+    for step in steps { compare_step(edit real, edit model, step) }
   }
 }
 
