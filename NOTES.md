@@ -1,8 +1,8 @@
 # Notes
 
 ## Open questions about the spec
-- **Should a start outrank the memory of an inner group that holds it?** Say page remembers nothing eligible and starts on c2, but I left its shelf c on c4. The ticket says that the focus lands on the start, and rule 7 that I'm back where I left c. As built, rule 7 wins, so it's c4.
-- **Should an arrow land on a start that doesn't lie its way?** The ticket only has it pass over one with no rectangle, but rule 6 forbids going the wrong way. As built, it passes over that start too, as it does a remembered item.
+- **Should a new dialog begin on its start if a lost focus or a closing trap got into it first?** Say I fill the dialog, then disable the page, and only then open the trap. The ticket wants a newly filled dialog to begin on its start, but also has a lost focus ignore starts, and only discounts a visit to an item as it's added. As built, the dialog opens where the lost focus landed, which may be Delete. It also resumes Delete if the focus took that as it was added, and has left since. Rule 13 makes those exceptions.
+- **Does focusing a group count as focusing the item that the focus took as it was added?** As built, only `focus` with that item's own id does. So filling a dialog, focusing it and opening its trap begins on the start, as it does if the focus was elsewhere.
 
 ## Rules that must always hold
 1. My keys never go to an item that's gone, disabled or behind a dialog, whatever an edge says, and the focus is nowhere only if no item could have it.
@@ -17,16 +17,17 @@
 10. An arrow moves whenever an eligible item lies that way, unless an edge keeps me from it or sends me to where I already am.
 11. Naming, changing or clearing a start never moves my focus.
 12. A group's start never takes me outside that group.
+13. A dialog that's newly filled and then opened begins on its start, also if the focus was nowhere. That's so long as the focus hasn't been on another of its items, other than one that it took as it was added and is still on.
 
 ## Other rules
 - Removing a trap's group closes the trap, and restores the earlier focus. Disabling the group doesn't close it.
 - Tab ignores a group's memory.
 - Tab positions order the children of one parent.
-- The focus can't be cleared. If it's nowhere, the first item to become eligible takes it.
+- The focus can't be cleared. If it's nowhere, it comes back as soon as an item is eligible.
 - A lost focus resumes an item's children, as `remembered` does, even if the item itself had the focus since. Focusing that item or steering to it treats it as just an item.
 - Dialogs that replace each other remember all the way back. That keeps one id for each distinct earlier item, until the last dialog closes.
 - An id that's removed and added again counts as the same item, for a trap's earlier focus and for the memory of a group that it's put back in. A removed group's own memory is dropped.
-- A group remembers any visit, including one that the focus made by itself, such as to the first item added.
+- A group remembers any visit, including one that the focus made by itself, such as to the first item added. A trap that opens around that item passes over the memory, and doesn't erase it.
 - A lost focus that enters nested groups resumes the outermost one whose item is eligible. A group that the focus was already in doesn't count, and nor does one outside the active trap.
 - If a trap's earlier item is removed, its neighbor is chosen then, among what the trap below allows. If it's only disabled or moved, its neighbor is chosen when the trap closes. With no neighbor, the focus makes for the first item.
 - An earlier item that's been added again wins over any neighbor. If it's removed a second time, its neighbor is chosen afresh. If it's there but not eligible when the trap closes, the neighbor from its last removal stands in.
@@ -42,5 +43,6 @@
 - Focusing a group, opening a trap on it or a Go to that names it ignores the starts of the groups around it, as it does their memories.
 - A group that remembers an eligible item has no use for its start, even for an arrow that can't reach that item.
 - A start among an item's children isn't outranked by what that item remembers. Only a group's memory does that.
-- Closing a trap ignores starts, and so does a focus that was nowhere. So a dialog that's filled or enabled after its trap opens doesn't begin on its start.
+- An inner group's memory outranks an outer group's start. If page remembers nothing eligible and starts on c2, but I left its shelf c on c4, I land on c4.
+- An arrow passes over a start that doesn't lie its way, as it does a remembered item.
 - A start is just an id. It reads back as it was named even while it doesn't count, and counts again if that item comes back.

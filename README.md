@@ -94,18 +94,30 @@ screen.set_edge("sidebar", :right, :go_to("carousel"))
 A group can name a *start*, which is one item at any depth within it. When the focus enters a group that remembers no eligible item, it lands there.
 
 ```stet
-screen.add_group("dialog", start: "keep")  // It needn't be there yet.
-screen.add("delete", parent: "dialog")
-screen.add("keep", parent: "dialog")
-screen.open_trap("dialog")  // The focus is on keep.
+import ui/focus { FocusManager }
 
-screen.set_start("episodes", "episode 4")
-screen.set_start("episodes", none)  // This clears it.
+fn main() {
+  var screen = FocusManager<Text>.new()
+  screen.add_group("dialog", start: "keep")  // It needn't be there yet.
+  screen.add("delete", parent: "dialog")
+  screen.add("keep", parent: "dialog")
+  screen.open_trap("dialog")
+  Console.print(screen.focused() else "nowhere")  // keep
+
+  screen.set_start("dialog", none)  // This clears it.
+  Console.print(screen.start("dialog") else "no start")  // no start
+}
 ```
 
-- **Starts apply** to focusing a group, opening a trap, a Go to and an arrow that comes in. Tab, `focus_first`, `focus_last` and a lost focus ignore them.
+**Fill a dialog before you open its trap.** In a trap that's open and empty, the first item that you add takes the focus, and adding another never takes it away. Open the trap before you disable the page, too, or the lost focus may get into the dialog first, and it then stays where it landed.
+
+**A dialog that's kept resumes** where it was left, which may be on Delete. To begin on the start each time, remove the dialog and add it again.
+
+- **Starts apply** to focusing a group, opening a trap, a Go to and an arrow that comes in. Tab, `focus_first`, `focus_last`, a lost focus and a closing trap ignore them.
+- **A focus that's nowhere heeds them too,** when enabling or moving something gives it somewhere to go. It enters the active trap, or the whole tree if there's none, as focusing a group does.
 - **The outermost start decides,** if a move enters several groups. Asking for a group by name leaves out those around it.
-- **Memory comes first.** That includes the visit that the focus makes by itself to the first item added. If a start is in an inner group that remembers an eligible item, the focus resumes that group.
+- **Memory comes first.** If a start is in an inner group that remembers an eligible item, the focus resumes that group.
+- **A trap that opens around the focus leaves it there,** unless the focus took that item as it was added, and has neither moved nor been put on it by name since. That visit is no memory for the trap, though it is for any other move. Of the groups around the focus, from the trap's group inward, the outermost whose start counts decides, and other groups that hold that start still resume. With no such start, the focus stays.
 - **A start only counts while it's an enabled item within its group.** Otherwise the group acts as if it had none.
 - **An arrow passes over a start** if the group's `entry` is `:nearest`, if the start has no rectangle or, unless the arrow is wrapping, if it doesn't lie that way. A Go to doesn't.
 - A group keeps its start when it's moved, and loses it when it's removed. Setting one never moves the focus.

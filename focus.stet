@@ -166,7 +166,7 @@ pub fn FocusManager.add(
 
   @tree.add(id, parent, before, Settings { role: :item, is_enabled, tab_position, rect, edges })
   if @position.current is none and @tree.is_eligible(id, @traps.scope()) {
-    @position.go_to(@tree, id)
+    @position.take_added(@tree, id)
   }
 }
 
@@ -263,6 +263,7 @@ pub fn FocusManager.relocate(edit self, id: Id, parent: Id?, before: Id? = none)
 
   stand_in = @stand_in_for(id)
   @tree.relocate(id, parent, before)
+  if @position.current is none { return @position.come_in(@tree, @traps.scope()) }
   @position.settle(@tree, @traps.scope(), @position.current, [stand_in])
 }
 
@@ -284,6 +285,7 @@ pub fn FocusManager.set_enabled(edit self, id: Id, is_enabled: Bool) fails Probl
 
   stand_in = if is_enabled { none } else { @stand_in_for(id) }
   @tree.configure(id, Settings { ..@settings(id), is_enabled })
+  if @position.current is none { return @position.come_in(@tree, @traps.scope()) }
   spec neighbor = stand_in
   @position.settle(@tree, @traps.scope(), @position.current, [stand_in])
   prove if not is_enabled { @stays_near(old self) } by {
@@ -384,6 +386,7 @@ pub fn FocusManager.focus(edit self, id: Id) -> ignorable Bool fails Problem {
 
   if not @is_eligible(target) { return false }
   @position.go_to(@tree, target)
+  if target == id { @position.mark_chosen() }
   true
 }
 
@@ -499,7 +502,8 @@ pub fn FocusManager.steer(edit self, direction: Direction) -> ignorable Bool {
 }
 
 // Confines the focus to a group, until that trap is closed or another is opened over it. The group
-// can be anywhere in the tree. If the focus isn't in it yet, it enters as it would by `focus`.
+// can be anywhere in the tree. If the focus isn't in it yet, it enters as it would by `focus`. If
+// it's only in there because it took an item as that was added, it still makes for the start.
 pub fn FocusManager.open_trap(edit self, group: Id) fails Problem {
   claim succeeds == ((old self).has(group) and (old @traps).find(group) is none)
   claim if succeeds {
@@ -522,7 +526,7 @@ pub fn FocusManager.open_trap(edit self, group: Id) fails Problem {
   }
 
   way_in = @way_into(group)
-  wanted = if @has_focus_within(group) { @focused() } else { way_in }
+  wanted = if @has_focus_within(group) { @position.way_within(@tree, group) } else { way_in }
   @traps.open(group, @focused())
   @position.settle(@tree, group, wanted, [])
   proof if @position.current is some(id) { tree.liveness_goes_up(@tree, id, group) }

@@ -6,14 +6,23 @@ import ./traps { Trap }
 import ./tree { Tree, ancestors_are_in_line, dead_ends_stay_dead, nesting_is_transitive }
 
 // What's remembered may since have been disabled or removed, so it's checked when it's recalled.
-pub type Position<Id: Key + Copy + Owned> { pub readonly current: Id?, last_within: Map<Id, Id> }
+// `is_unchosen` says that the focus took its item as that was added, and that since then it hasn't
+// moved and nobody has asked for that item.
+pub type Position<Id: Key + Copy + Owned> {
+  pub readonly current: Id?,
+  pub readonly is_unchosen: Bool,
+  last_within: Map<Id, Id>,
+}
 
-pub fn Position.new() -> Position<Id> { Position { current: none, last_within: Map() } }
+pub fn Position.new() -> Position<Id> {
+  Position { current: none, is_unchosen: false, last_within: Map() }
+}
 
 pub fn Position.go_to(edit self, tree: Tree<Id>, target: Id?) {
   claim @current == target
   claim @records_visit(old self, tree)
 
+  if target != @current { @is_unchosen = false }
   @current = target
   id = target else return
   groups = tree.ancestors(id)
@@ -26,6 +35,14 @@ pub fn Position.go_to(edit self, tree: Tree<Id>, target: Id?) {
     @last_within[group] = id
   }
 }
+
+// Goes to an item that has just been added, since nothing else is eligible.
+pub fn Position.take_added(edit self, tree: Tree<Id>, id: Id) {
+  @go_to(tree, id)
+  @is_unchosen = true
+}
+
+pub fn Position.mark_chosen(edit self) { @is_unchosen = false }
 
 // Goes to the target if there is one, and returns whether the focus moved.
 pub fn Position.move_to(edit self, tree: Tree<Id>, target: Id?) -> Bool {
@@ -57,6 +74,12 @@ pub fn Position.settle(edit self, tree: Tree<Id>, scope: Id?, wanted: Id?, stand
   @go_to(tree, @landing(tree, scope, first))
 }
 
+// Comes in from nowhere if anything is eligible now, as if the scope had been focused.
+pub fn Position.come_in(edit self, tree: Tree<Id>, scope: Id?) {
+  first = tree.tab_order(scope).first() else return
+  @go_to(tree, @enter(tree, scope, first, (group, _) => tree.is_group(group)))
+}
+
 // Goes back to where it was before a trap that has now closed.
 pub fn Position.return_from(edit self, tree: Tree<Id>, scope: Id?, closed: Trap<Id>) {
   @settle(tree, scope, closed.way_back(tree, scope), closed.stand_ins(tree, scope))
@@ -77,6 +100,17 @@ pub fn Position.way_into(self, tree: Tree<Id>, id: Id) -> Id? {
   if not tree.is_group(id) { return id }
   if @recall(tree, id) is some(last) { return last }
   @enter(tree, id, try tree.tab_order(id).first(), (group, _) => tree.is_group(group))
+}
+
+// Where a trap that opens around the focus takes it. A visit that nobody chose is no memory here,
+// or a dialog that's filled while the focus is nowhere would open on whatever was added first.
+pub fn Position.way_within(self, tree: Tree<Id>, root: Id) -> Id? {
+  id = try @current
+  if not @is_unchosen { return id }
+
+  var unvisited = copy self
+  unvisited.forget(tree.ancestors(id, root))
+  unvisited.enter(tree, root, id, (group, _) => tree.is_group(group))
 }
 
 // Where making for id leads. That's id, unless it would enter a group in the scope that remembers

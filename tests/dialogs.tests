@@ -42,6 +42,41 @@ test "an item that's focused by name keeps the focus when its dialog opens" {
   expect form.focused() == "delete"
 }
 
+test "a dialog still opens on its start after calls that neither move the focus nor name its item" {
+  var form = FocusManager<Text>.new()
+  add_dialog(edit form)
+  match each(0..5) {
+    0 => form.focus("dialog")
+    1 => form.focus_first()
+    2 => form.set_enabled("delete", true)
+    3 => form.relocate("delete", parent: "dialog")
+    else => form.open_trap("delete")
+  }
+
+  form.open_trap("dialog")
+  expect form.focused() == "keep"
+}
+
+test "a focus that has moved, even away and back, stays when a dialog opens around it" {
+  var form = FocusManager<Text>.new()
+  add_dialog(edit form)
+  expect form.tab_forward() and form.tab_backward()
+  form.open_trap("dialog")
+  expect form.focused() == "delete"
+}
+
+test "a dialog that's kept resumes, whether it's enabled before its trap opens or after" {
+  var form = page()
+  add_dialog(edit form)
+  form.open_trap("dialog")
+  form.focus("delete")
+  form.close_trap("dialog")
+  form.set_enabled("dialog", each(true, false))
+  form.open_trap("dialog")
+  form.set_enabled("dialog", true)
+  expect form.focused() == "delete"
+}
+
 test "a dialog over a greyed-out page opens on its start, and gives my place back" {
   var form = page()
   form.set_enabled("page", false)

@@ -389,7 +389,9 @@ fn Model.take_step(edit self, step: Step) {
     :close(id) => unwound = @close_all([id])
   }
 
-  if @focused is none and step is :enable(_, _) | :relocate(_, _, _) { wanted = @way_from_nowhere() }
+  if @focused is none and step is :enable(_, _) | :relocate(_, _, _) {
+    wanted = @way_from_nowhere()
+  }
 
   @focused = if unwound.last() is some(lowest) {
     @land(unwound.map(trap => trap.earlier), @at_or_beside(lowest.near), before_step)

@@ -167,14 +167,14 @@ test "going to the first or last item ignores starts" {
   expect screen.focus_last() and screen.focused() == "c4"
 }
 
-test "a focus that was nowhere ignores starts, and so does closing a trap" {
+test "a focus that was nowhere heeds starts, and closing a trap doesn't" {
   var screen = television()
   screen.set_start("a", "a3")
   screen.set_start("c", "c3")
   screen.set_enabled("c", false)
   screen.open_trap("c")
   screen.set_enabled("c", true)
-  expect screen.focused() == "c1"
+  expect screen.focused() == "c3"
   screen.relocate("c", parent: none)
   screen.remove("menu")
   screen.close_trap("c")
