@@ -169,3 +169,36 @@ test "a newly filled dialog begins on its start, whatever is behind it and howev
   if not is_opened_first { form.open_trap("dialog") }
   expect form.focused() == start
 }
+
+fn dialog_over_page() -> FocusManager<Text> {
+  var form = page()
+  add_dialog(edit form)
+  form.open_trap("dialog")
+  form
+}
+
+test "rebuilding the list after my row is deleted doesn't keep me from its neighbor" {
+  var form = dialog_over_page()
+  for id in ["r3", "list"] { form.remove(id) }
+  add_list(edit form, [1, 2, 4, 5], before: each(none, some("done")))
+  form.remove("dialog")
+  expect form.focused() == "r4"
+}
+
+test "removing each row and adding the others again doesn't keep me from my row's neighbor" {
+  var form = dialog_over_page()
+  for row in 1..=5 { form.remove("r{row}") }
+  for row in [1, 2, 4, 5] { form.add("r{row}", parent: "list") }
+  form.remove("dialog")
+  expect form.focused() == "r4"
+}
+
+test "in a rebuilt list I'm on my row, or else its neighbor, or else beside the old list" {
+  (rows, expected) =
+    each<(List<Int>, Text)>(([1, 2, 3, 4, 5], "r3"), ([1, 2, 4, 5], "r4"), ([1, 2, 5], "done"))
+  var form = dialog_over_page()
+  form.remove("list")
+  add_list(edit form, rows, before: each(none, some("done")))
+  form.remove("dialog")
+  expect form.focused() == expected
+}
