@@ -107,25 +107,42 @@ test "a dialog that's filled after its trap opens begins on the first item added
   expect form.focused() == "delete"
 }
 
-// Fills a group with items and inner groups, in any order and with starts of their own, and returns
-// the items.
-fn fill_at_random(edit form: FocusManager<Text>, group: Text, edit rng: Rng) -> List<Text> {
-  var parents: List<Text> = [group], items = List<Text>()
+data Part { id: Text, parent: Text, is_group: Bool, tab_position: Int, start: Text }
+
+// Draws the contents of a group: items and inner groups, in any order and with starts of their own.
+fn draw_parts(group: Text, edit rng: Rng) -> List<Part> {
+  var parents: List<Text> = [group], parts = List<Part>()
   for n in 0..8 {
-    id = "{group} {n}"
-    parent = parents[rng.below(parents.size)]
-    tab_position = rng.below(3)
-    if n < 7 and rng.chance(0.4) {
-      form.add_group(id, parent, tab_position: tab_position, start: "{group} {rng.below(8)}")
-      parents.push(id)
-    } else {
-      form.add(id, parent, tab_position: tab_position)
-      items.push(id)
-      if rng.chance(0.2) { parents.push(id) }
+    part = Part {
+      id: "{group} {n}",
+      parent: parents[rng.below(parents.size)],
+      is_group: n < 7 and rng.chance(0.4),
+      tab_position: rng.below(3),
+      start: "{group} {rng.below(8)}",
     }
+
+    if part.is_group or rng.chance(0.2) { parents.push(part.id) }
+    parts.push(part)
   }
 
-  items
+  parts
+}
+
+fn draw_item(parts: [Part], edit rng: Rng) -> Text {
+  items = parts.filter(part => not part.is_group)
+  items[rng.below(items.size)].id
+}
+
+// Adds each part that's missing and has its parent.
+fn fill(edit form: FocusManager<Text>, parts: [Part]) {
+  for part in parts {
+    if form.has(part.id) or not form.has(part.parent) { continue }
+    if part.is_group {
+      form.add_group(part.id, part.parent, tab_position: part.tab_position, start: part.start)
+    } else {
+      form.add(part.id, part.parent, tab_position: part.tab_position)
+    }
+  }
 }
 
 type Backdrop = nothing | page | greyed_page | empty_trap | dialog_just_removed
@@ -158,8 +175,9 @@ test "a newly filled dialog begins on its start, whatever is behind it and howev
   form.add_group("hidden", is_enabled: false)
   (parent, is_enabled) = each<(Text?, Bool)>((none, true), (none, false), (some("hidden"), true))
   form.add_group("dialog", parent, is_enabled: is_enabled)
-  items = fill_at_random(edit form, "dialog", edit rng)
-  start = items[rng.below(items.size)]
+  parts = draw_parts("dialog", edit rng)
+  fill(edit form, parts)
+  start = draw_item(parts, edit rng)
   form.set_start("dialog", start)
 
   is_opened_first = each(true, false)
@@ -201,4 +219,39 @@ test "in a rebuilt list I'm on my row, or else its neighbor, or else beside the 
   add_list(edit form, rows, before: each(none, some("done")))
   form.remove("dialog")
   expect form.focused() == expected
+}
+
+test "however a list is reloaded, I come back where I would have if just my row had gone" (
+  seed: u64,
+) {
+  var plain = page(), rng = random.new(seed)
+  plain.focus("search")
+  plain.remove("list")
+  plain.add_group("list", parent: "page", before: "done")
+  parts = draw_parts("list", edit rng)
+  fill(edit plain, parts)
+  mine = draw_item(parts, edit rng)
+  plain.focus(mine)
+  ids: List<Text> = parts.map(part => part.id) + ["list"]
+  around = ids.filter(id => plain.has_focus_within(id))
+  add_dialog(edit plain)
+  plain.open_trap("dialog")
+
+  var reloaded = copy plain
+  plain.remove(mine)
+  reloaded.set_enabled("page", each(true, false))
+  reloaded.remove(around[rng.below(around.size)])
+  for _ in 0..=rng.below(3) {
+    for id in ids {
+      if reloaded.has(id) and rng.chance(0.5) { reloaded.remove(id) }
+    }
+
+    if not reloaded.has("list") { reloaded.add_group("list", parent: "page") }
+    fill(edit reloaded, parts.filter(part => part.id != mine))
+  }
+
+  reloaded.set_enabled("page", true)
+  plain.remove("dialog")
+  if each(true, false) { reloaded.remove("dialog") } else { reloaded.close_trap("dialog") }
+  expect reloaded.focused() == plain.focused()
 }

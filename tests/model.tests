@@ -40,9 +40,10 @@ type Step =
   | open(Id)
   | close(Id)
 
-// `earlier` had the focus when the trap opened, and `near` is that or what has taken its place. A
-// trap that closes under another stays in the list, no longer open, until that one closes too.
-data Trap { root: Id, earlier: Id?, near: Id?, is_open: Bool = true }
+// `earlier` had the focus when the trap opened, and `near` is that or what has taken its place.
+// `noted` was beside it when it was last removed. A trap that closes under another stays in the
+// list, no longer open, until that one closes too.
+data Trap { root: Id, earlier: Id?, near: Id?, noted: Id? = none, is_open: Bool = true }
 
 // Siblings are in the order of their rows. `taken_on_add` is an item that the focus took as it was
 // added, until the focus moves or that item is focused.
@@ -353,6 +354,10 @@ fn Model.take_step(edit self, step: Step) {
         if gone.any(other => other == trap.earlier or other == trap.near) {
           @traps[at].near = @with_all_enabled_above(id).neighbor(id, active_root(@traps[..at]))
         }
+
+        if trap.earlier is some(mine) and gone.has(mine) {
+          @traps[at].noted = @with_all_enabled_above(mine).neighbor(mine, active_root(@traps[..at]))
+        }
       }
 
       @rows.retain(row => not gone.has(row.id))
@@ -394,7 +399,8 @@ fn Model.take_step(edit self, step: Step) {
   }
 
   @focused = if unwound.last() is some(lowest) {
-    @land(unwound.map(trap => trap.earlier), @at_or_beside(lowest.near), before_step)
+    near = @tab_order().first_where(id => id == lowest.noted) else @at_or_beside(lowest.near)
+    @land(unwound.map(trap => trap.earlier), near, before_step)
   } else {
     @land([wanted], before_step.stand_in(step), before_step)
   }
