@@ -12,7 +12,7 @@
 5. A change to the tree doesn't take the focus from an item that can keep it, and a refused change does nothing.
 6. An arrow never takes me the wrong way, unless a Wrap or a Go to sent me.
 7. When I go back into a group, I'm where I left it, if that item is still eligible. That goes for a group inside the one that I asked for too. Tab, `focus_first` and `focus_last` keep to the tab order, and an arrow to the group's `entry` and, unless it wraps, to its direction. A Go to is like focusing its id.
-8. If the row that I was on is deleted behind a dialog, I come back beside it, whether or not the page was greyed out at the time, so long as it's enabled again when the dialog closes. But if a second trap took the focus into the page while the dialog was up, the page's memory of that visit outranks my row's neighbor.
+8. If the row that I was on is deleted behind a dialog, I come back to the neighbor that it had at that moment, if that's eligible when the dialog closes. Reloading the list doesn't keep me from it, and nor does greying out a group around my row, though items that are disabled one by one are passed over. There are three exceptions. A group that the focus enters on the way resumes, as the page does if a second trap took the focus into it meanwhile. If a trap closes under the dialog, I go back to that trap's place instead. And a row that wasn't inside the trap below has no neighbor.
 9. An arrow never takes me out of something whose edge in that direction is Stop or Wrap.
 10. An arrow moves whenever an eligible item lies that way, unless an edge keeps me from it or sends me to where I already am.
 11. Naming, changing or clearing a start never moves my focus.
@@ -30,9 +30,10 @@
 - A group remembers any visit, including one that the focus made by itself, such as to the first item added. A trap that opens around that item passes over the memory, and doesn't erase it.
 - A lost focus that enters nested groups resumes the outermost one whose item is eligible. A group that the focus was already in doesn't count, and nor does one outside the active trap.
 - If a trap's earlier item is removed, its neighbor is chosen then, among what the trap below allows. If it's only disabled or moved, its neighbor is chosen when the trap closes. With no neighbor, the focus makes for the first item.
+- An earlier item's neighbor can be any item, even one in the dialog itself if that's kept. Moving the item to a disabled group isn't removing it, so its neighbor is then whatever is near that group.
 - An earlier item that's been added again wins over any neighbor. If it's removed a second time, its neighbor is chosen afresh. If it's there but not eligible when the trap closes, the neighbor from its last removal stands in.
 - A trap can be anywhere in the tree, and needn't be inside the one below it. It can be on an item, which then counts as inside it.
-- Closing a trap that's under another leaves the focus alone. If the upper one's earlier item is lost, it later returns to where the lower one would have. If several closed under it, it tries their earlier items from the top down.
+- Closing a trap that's under another leaves the focus alone. If the upper one's earlier item is lost, it later returns to where the lower one would have. If several closed under it, it tries their earlier items from the top down, and then only the lowest one's neighbor.
 - Closing a trap doesn't disable its group, so those items stay in the tab order until they're removed or disabled.
 - A rectangle lies in a direction if it's wholly past the focused one, or is in line with it and has both edges further on.
 - Steering into nested groups goes by the outermost one: the first that has a rectangle in that direction, and the first that resumes and whose item lies that way. A group that the focus is already in doesn't count.

@@ -54,8 +54,10 @@ A change fails with a `Problem` if it names an unknown id, adds an id twice, goe
 - **Steering into a group** lands on the item that the group remembers, or on its start if it remembers none, so long as that lies in the direction too. `entry: :nearest` turns this off. If you give a group a rectangle, it competes by that, so a short row with the full width isn't skipped. An item's rectangle never stands for its children.
 - **Focusing a group, or opening a trap on it,** goes to the item that it remembers. Failing that, it makes for its start or else its first item, and heeds any inner group that this takes it into.
 - **When the focused item is lost,** the focus goes to the next sibling with something eligible, or else an earlier one, or else the parent, and then tries the same one level up. If that takes it into a group, it goes to the item that the group remembers, if any.
-- **When a trap closes,** the focus goes back to the earlier item, or to a neighbor if that was lost meanwhile. If that neighbor isn't eligible by then, the focus goes on to its neighbor.
-- **When a trap's earlier item is removed,** alone or with a group that holds it, its neighbor is chosen as if everything above what was removed were enabled. Anything else that's disabled is passed over. The same goes if that neighbor is removed in turn.
+- **When a trap closes,** the focus goes back to the earlier item. If that's been removed, it makes for the neighbor that was noted then. Failing those, it makes for the trap's *place*, which begins on the earlier item, or for something near the place if that isn't eligible.
+- **When a trap's earlier item is removed,** alone or with a group that holds it, the trap notes the neighbor that the item would get if it alone were removed. The place goes to a neighbor of all that was removed, and moves on whenever its item is removed in turn. Each is chosen as if everything above what's lost were enabled, and anything else that's disabled is passed over.
+
+So you can reload a list behind a dialog. The user comes back to their row or to its neighbor, even if that was removed and added again. **Only that one neighbor is noted.** If it isn't in the new list either, they come back beside the list, and not on another row. It's also noted from the rows that are left at that moment, so to clear a list, remove its group or go from the top down.
 
 To grey out a page behind a dialog and keep the user's place, **open the trap before you disable the page, and enable the page before you close the trap.** Nothing waits beyond the closing of the trap, and enabling a page never takes the focus from an item that can keep it.
 

@@ -6,7 +6,15 @@ import ./tree { Problem, Tree }
 // opened, and then those of the traps that have closed under it. `fallback` is where to look if
 // none of them can have the focus. It starts out as `home`, the earlier item of the lowest of those
 // traps. It moves on when either is removed, since afterward there'd be no telling what was near.
-pub data Trap<Id: Key + Copy + Owned> { root: Id, earlier: List<Id>, home: Id?, fallback: Id? }
+// `neighbor` was beside the home when that was last removed, and comes ahead of the fallback. It
+// doesn't move on, so it still counts if its list is rebuilt.
+pub data Trap<Id: Key + Copy + Owned> {
+  root: Id,
+  earlier: List<Id>,
+  home: Id?,
+  neighbor: Id?,
+  fallback: Id?,
+}
 
 pub type Traps<Id: Key + Copy + Owned> { pub readonly stack: List<Trap<Id>> }
   // A root names just one trap.
@@ -28,7 +36,7 @@ pub fn Traps.find(self, root: Id) -> Int? { @stack.find_where(trap => trap.root 
 pub fn Traps.open(edit self, root: Id, focused: Id?) fails Problem {
   if @find(root) is not none { fail :already_trapped }
   earlier: List<Id> = if focused is some(id) { [id] } else { [] }
-  @stack.push(Trap { root, earlier, home: focused, fallback: focused })
+  @stack.push(Trap { root, earlier, home: focused, neighbor: none, fallback: focused })
 }
 
 // Returns the trap if it was the active one. Otherwise the trap above it takes over its way back.
@@ -42,11 +50,13 @@ pub fn Traps.close(edit self, index: Int) -> Trap<Id>? {
   edit above = @stack[index]
   above.earlier.append(closed.earlier.filter(id => not above.earlier.has(id)))
   above.home = closed.home
+  above.neighbor = closed.neighbor
   above.fallback = closed.fallback
   none
 }
 
-// Moves the fallbacks off an item that's about to be removed.
+// Moves the fallbacks off an item that's about to be removed, and notes the neighbor of each home
+// that goes with it.
 pub fn Traps.vacate(edit self, tree: Tree<Id>, id: Id) {
   claim @stack.size == old @stack.size and @roots() == (old self).roots()
   claim every i, trap in @stack { trap == Trap { ..(old @stack)[i], fallback: trap.fallback } }
@@ -54,9 +64,8 @@ pub fn Traps.vacate(edit self, tree: Tree<Id>, id: Id) {
   claim @has_vacated(old self, tree, id)
 
   for index in 0..@stack.size {
-    if @stack[index].has_place_in(tree, id) {
-      @stack[index].fallback = tree.heir(id, @scope_below(index))
-    }
+    scope = @scope_below(index)
+    @stack[index].vacate(tree, id, scope)
   }
 }
 
@@ -103,16 +112,20 @@ pub fn Trap.way_back(self, tree: Tree<Id>, scope: Id?) -> Id? {
   @earlier.first_where(id => tree.is_eligible(id, scope))
 }
 
-// Whether removing id would take the fallback, or a home that has been added again.
-fn Trap.has_place_in(self, tree: Tree<Id>, id: Id) -> Bool {
-  (@fallback is some(fallback) and tree.is_inside(fallback, id))
-    or (@home != @fallback and @home is some(home) and tree.is_inside(home, id))
+// The home may have been added again since the fallback moved on.
+fn Trap.vacate(edit self, tree: Tree<Id>, id: Id, scope: Id?) {
+  if @home is some(home) and tree.is_inside(home, id) {
+    @neighbor = tree.heir(home, scope)
+    @fallback = if home == id { @neighbor } else { tree.heir(id, scope) }
+  } else if @fallback != @home and @fallback is some(fallback) and tree.is_inside(fallback, id) {
+    @fallback = tree.heir(id, scope)
+  }
 }
 
 // Where the focus should go if it can't go back to an earlier item, best first.
 pub fn Trap.stand_ins(self, tree: Tree<Id>, scope: Id?) -> List<Id?> {
   near = if @fallback is some(id) { tree.neighbor(id, scope) } else { none }
-  [@fallback, near]
+  [@neighbor, @fallback, near]
 }
 
 pub spec fn Traps.roots(self) -> [Id] { @stack.map(trap => trap.root) }

@@ -255,3 +255,23 @@ test "however a list is reloaded, I come back where I would have if just my row 
   if each(true, false) { reloaded.remove("dialog") } else { reloaded.close_trap("dialog") }
   expect reloaded.focused() == plain.focused()
 }
+
+test "the neighbor is the one that my row had when it was last removed" {
+  var form = dialog_over_page()
+  form.remove("list")
+  add_list(edit form, [1, 3, 2, 4, 5])
+  form.remove("list")
+  add_list(edit form, [1, 2, 4, 5])
+  form.remove("dialog")
+  expect form.focused() == "r2"
+}
+
+test "a dialog that outlives the one below it returns to that one's neighbor in a rebuilt list" {
+  var form = dialog_over_page()
+  form.add("alert")
+  form.open_trap("alert")
+  for id in each(["list", "dialog"], ["dialog", "list"]) { form.remove(id) }
+  add_list(edit form, [1, 2, 4, 5])
+  form.remove("alert")
+  expect form.focused() == "r4"
+}
