@@ -1,0 +1,40 @@
+import focus { FocusManager, Rect }
+import ./helpers { expect_move, tile }
+
+// The groups page, short and long all have the full width.
+//            search
+//   s1 s2
+//   l1 l2 l3 l4
+fn rows_in_a_page() -> FocusManager<Text> {
+  var screen = FocusManager<Text>.new()
+  screen.add("search", rect: tile(3, 0))
+  screen.add_group("page", rect: Rect { x: 0, y: 120, width: 780, height: 220 })
+  for at, (row, letter, count) in [("short", "s", 2), ("long", "l", 4)] {
+    screen.add_group(row, parent: "page", rect: Rect { ..tile(0, at + 1), width: 780 })
+    for n in 1..=count {
+      screen.add("{letter}{n}", parent: row, rect: tile(n - 1, at + 1))
+    }
+  }
+
+  screen
+}
+
+test "a short row with the full width isn't skipped in a page that has a rectangle" {
+  var screen = rows_in_a_page()
+  expect_move(edit screen, :down, "s2")
+}
+
+test "a row with nothing eligible doesn't compete" {
+  var screen = rows_in_a_page()
+  for id in ["s1", "s2"] { screen.set_enabled(id, false) }
+  expect_move(edit screen, :down, "l4")
+}
+
+test "a Wrap doesn't skip a short row either" {
+  var screen = rows_in_a_page()
+  screen.add_group("all")
+  screen.set_edge("all", :down, :wrap)
+  for id in ["page", "search"] { screen.relocate(id, parent: "all") }
+  screen.set_rect("search", tile(3, 3))
+  expect_move(edit screen, :down, "s2")
+}
