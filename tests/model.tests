@@ -302,8 +302,9 @@ fn Model.choose(self, scope: Id?, start: Rect?, direction: Direction) -> Id? {
   ranks = Map.of_pairs(ahead)
   candidates = @tab_order().filter(id => ranks.has(id) and @is_inside(id, scope))
   nearest = try candidates.min_by(id => {
-    outermost = @entered(id).first_where(row => row.is_group and ranks.has(row.id))
-    (ranks[outermost?.id else id], ranks[id])
+    // Once an item has run out of groups, it goes by its own rectangle.
+    groups = @entered(id).filter(row => row.is_group and ranks.has(row.id))
+    List.filled_by(@rows.size, level => ranks[groups.get(level)?.id else id])
   })
 
   @enter(nearest, @rows.filter(row => row.is_group and row.entry == :remembered), candidates)
@@ -677,6 +678,29 @@ test "entering nested groups with starts, it does what the model does" (seed: u6
     for way_in in Direction.all.map(way => Step.steer(way)) + [:focus(group), :open(group)] {
       var entering = copy real, expected = copy model
       compare_step(edit entering, edit expected, way_in)
+    }
+  }
+}
+
+// Rectangles seldom tie in a long session, so these are all drawn from three.
+test "steering among nested rectangles that tie, it does what the model does" (seed: u64) {
+  var rng = random.new(seed)
+  for _ in 0..20 {
+    var real = FocusManager<Id>.new(), model = Model { wraps: true }
+    spots = List.filled_by(3, _ => draw_spot(edit rng))
+    for id in 0..8 {
+      row = Row { ..draw_nested_row(id, edit rng), entry: :nearest }
+      spot = if id == 0 { row.spot } else { spots[rng.below(3)] }
+      parent = if rng.chance(0.2) { none } else { row.parent }
+      compare_step(edit real, edit model, :add(Row { ..row, spot, parent }, none))
+    }
+
+    compare_step(edit real, edit model, :edge(1, Direction.all[rng.below(4)], :wrap))
+    for direction in Direction.all {
+      var steering = copy real, expected = copy model
+      for _ in 0..2 {
+        compare_step(edit steering, edit expected, :steer(direction))
+      }
     }
   }
 }

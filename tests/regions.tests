@@ -1,4 +1,5 @@
 import focus { FocusManager, Rect }
+import random
 import ./helpers { expect_move, tile }
 
 // The groups page, short and long all have the full width.
@@ -37,4 +38,35 @@ test "a Wrap doesn't skip a short row either" {
   for id in ["page", "search"] { screen.relocate(id, parent: "all") }
   screen.set_rect("search", tile(3, 3))
   expect_move(edit screen, :down, "s2")
+}
+
+// The rows are in sections, which nest. Most of those have a rectangle, which just covers their
+// rows.
+test "Down never skips a row with the full width, whatever is around it" (seed: u64) {
+  var screen = FocusManager<Text>.new(), rng = random.new(seed)
+  rows = 2 + rng.below(5)
+  screen.add("search", rect: tile(rng.below(4), 0))
+
+  // Each section is listed with its last row.
+  var sections = List<(Text, Int)>()
+  for row in 1..=rows {
+    sections.retain(((_, last)) => last >= row)
+    for level in 0..rng.below(4) {
+      (parent, limit) = (sections.last()?.0, sections.last()?.1 else rows)
+      last = row + rng.below(limit - row + 1)
+      rect = Rect { ..tile(0, row), width: 780, height: (last - row) * 120 + 100 }
+      id = "section {row} {level}"
+      screen.add_group(id, parent, rect: if rng.chance(0.8) { rect } else { none })
+      sections.push((id, last))
+    }
+
+    screen.add_group("row {row}", sections.last()?.0, rect: Rect { ..tile(0, row), width: 780 })
+    for column in 0..=rng.below(4) {
+      screen.add("{row} {column}", parent: "row {row}", rect: tile(column, row))
+    }
+  }
+
+  for row in 1..=rows {
+    expect screen.steer(:down) and screen.has_focus_within("row {row}")
+  }
 }
