@@ -36,7 +36,8 @@
 - Closing a trap that's under another leaves the focus alone. If the upper one's earlier item is lost, it later returns to where the lower one would have. If several closed under it, it tries their earlier items from the top down, and then only the lowest one's neighbor.
 - Closing a trap doesn't disable its group, so those items stay in the tab order until they're removed or disabled.
 - A rectangle lies in a direction if it's wholly past the focused one, or is in line with it and has both edges further on.
-- Steering into nested groups goes by the outermost one: the first that has a rectangle in that direction, and the first that resumes and whose item lies that way. A group that the focus is already in doesn't count.
+- Steering into nested groups resumes the outermost one that asks for it and whose item lies that way. A group that the focus is already in doesn't count.
+- An item that has no more rectangles around it competes by its own at every level further in, even against a group's.
 - If the focused item has no rectangle, only a Go to can steer away from it.
 - An item's edges hold for its children too, as a group's do.
 - A Go to that names the focused item, or a group around it, keeps the focus where it is. It doesn't count as Leave, even if that group reaches beyond a Stop, a Wrap or the active trap.

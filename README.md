@@ -51,7 +51,8 @@ A change fails with a `Problem` if it names an unknown id, adds an id twice, goe
 ## Where the focus goes
 - **Tab** follows the nesting. Among siblings, those with a tab position come first, lowest first, and ties keep their order in the tree.
 - **Steering** considers the eligible items whose rectangles lie in that direction. One that's in line beats one that isn't. Then the nearest wins, with a sideways gap counting double, then the best centered, and then the first in tab order. It only wraps at an edge that says so.
-- **Steering into a group** lands on the item that the group remembers, or on its start if it remembers none, so long as that lies in the direction too. `entry: :nearest` turns this off. If you give a group a rectangle, it competes by that, so a short row with the full width isn't skipped. An item's rectangle never stands for its children.
+- **Steering into a group** lands on the item that the group remembers, or on its start if it remembers none, so long as that lies in the direction too. `entry: :nearest` turns this off.
+- **If you give a group a rectangle, it competes by that,** so a short row with the full width isn't skipped. Nested groups compete outermost first. Among those that tie, the next rectangle inward decides, and at last the item's own. Memories and starts apply afterward. A group's rectangle doesn't count if it doesn't lie that way, or the focus is already in that group. An item's never stands for its children.
 - **Focusing a group, or opening a trap on it,** goes to the item that it remembers. Failing that, it makes for its start or else its first item, and heeds any inner group that this takes it into.
 - **When the focused item is lost,** the focus goes to the next sibling with something eligible, or else an earlier one, or else the parent, and then tries the same one level up. If that takes it into a group, it goes to the item that the group remembers, if any.
 - **When a trap closes,** the focus goes back to the earlier item. If that's been removed, it makes for the neighbor that was noted then. Failing those, it makes for the trap's *place*, which begins on the earlier item, or for something near the place if that isn't eligible.

@@ -582,7 +582,7 @@ test "every way into a group whose own item is lost resumes the group inside it"
   expect menu.focused() == "far" and menu.remembered("row") == "far"
 }
 
-test "nested groups compete by the outermost rectangle that the focus isn't in" {
+test "nested groups compete first by the outermost rectangle that the focus isn't in" {
   var menu = nested_page()
   menu.add("rival", rect: tile(5, 0))
   menu.set_rect("page", tile(6, 0))

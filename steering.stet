@@ -130,11 +130,7 @@ fn Arrow.search(
 
   candidates = tree.tab_order(scope).filter(id => move.can_reach(tree, id))
   if candidates.is_empty() { return none }
-  regions = move.regions(tree, scope)
-  nearest = try candidates.min_by(id => {
-    (move.score_of(tree, regions.get(id) else id), move.score_of(tree, id))
-  })
-
+  nearest = try move.nearest(tree, scope, candidates)
   landing =
     position.enter(tree, scope, nearest, (group, item) => move.can_divert(tree, group, item))
   proof if @runs_through(tree, outward) {
@@ -159,6 +155,9 @@ type Move<Id: Key + Copy + Owned> {
   around: Set<Id>,
 }
 
+// An item that a move could go to, or a region that holds one.
+data Rival<Id: Key + Copy + Owned> { id: Id, score: geometry.Score }
+
 // A wrap starts from so far back that every rectangle lies ahead. That would add the same distance
 // to every score, so `from` can stay where it is.
 fn Move.can_reach(self, tree: Tree<Id>, id: Id) -> Bool {
@@ -172,9 +171,55 @@ fn Move.can_divert(self, tree: Tree<Id>, group: Id, item: Id) -> Bool {
     and @can_reach(tree, item)
 }
 
-// An item competes first by the rectangle of its region, which is the outermost group with one that
-// it would bring the focus into. So a short row that's given its full width isn't skipped for a
-// longer one beyond it. Regions are handed down in one pass, to keep a move linear in a deep tree.
+// The best of the candidates, which are in tab order. They compete by their regions' rectangles,
+// from the outermost in, and at last by their own. So a short row that's given its full width isn't
+// skipped for a longer one beyond it.
+fn Move.nearest(self, tree: Tree<Id>, scope: Id?, candidates: [Id]) -> Id? {
+  rivals = @rivals(tree, scope, candidates)
+  var round = copy try rivals.get(none)
+  loop {
+    best = (try round.min_by(rival => rival.score)).score
+    round.retain(rival => rival.score == best)
+    item = round.first_where(rival => not rivals.has(rival.id))?.id
+    if round.all(rival => not rivals.has(rival.id)) { return item }
+
+    // Each region gives way to what's in it. Items that tie now always will, so only the first goes
+    // on, and the rounds take linear time in all.
+    var next = List<Rival<Id>>()
+    for rival in round {
+      if rivals.get(rival.id) is some(within) {
+        next.extend(within)
+      } else if rival.id == item {
+        next.push(rival)
+      }
+    }
+
+    round = next
+  }
+}
+
+// Lists what competes directly in each region that holds a candidate, in tab order. What's in no
+// region is listed under none.
+fn Move.rivals(self, tree: Tree<Id>, scope: Id?, candidates: [Id]) -> Map<Id?, List<Rival<Id>>> {
+  regions = @regions(tree, scope)
+  var rivals = Map<Id?, List<Rival<Id>>>()
+  for candidate in candidates {
+    var id = candidate
+    loop {
+      region = regions.get(id)
+      is_listed = rivals.has(region)
+      rivals.get_or_insert(region, []).push(Rival { id, score: @score_of(tree, id) })
+      if is_listed { break }
+      id = region else break
+    }
+  }
+
+  rivals
+}
+
+// The innermost region around each id that's in one. A region is a group that the move would enter,
+// and whose rectangle it can reach. They're handed down in one pass, to keep a move linear in a
+// deep tree.
 fn Move.regions(self, tree: Tree<Id>, scope: Id?) -> Map<Id, Id> {
   claim every _, region in result { tree.rect(region) is not none }
 
@@ -182,10 +227,10 @@ fn Move.regions(self, tree: Tree<Id>, scope: Id?) -> Map<Id, Id> {
   for id in tree.walk(scope, only_active: true) {
     if id == scope { continue }
     parent = tree.parent(id) else continue
-    if regions.get(parent) is some(region) {
-      regions[id] = region
-    } else if tree.is_group(parent) and not @around.has(parent) and @can_reach(tree, parent) {
+    if tree.is_group(parent) and not @around.has(parent) and @can_reach(tree, parent) {
       regions[id] = parent
+    } else if regions.get(parent) is some(region) {
+      regions[id] = region
     }
   }
 

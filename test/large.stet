@@ -234,12 +234,42 @@ fn exercise_starts() {
   enter_past_starts("outside", :far, n => if n < height { :outside } else { :far })
 }
 
+// Comes into a tower whose groups all have the rectangle of `far`, so that they tie at every level.
+// So does an item beside each of them, if there are any, and then `near` wins in the last round.
+fn enter_past_rectangles(has_items: Bool, is_wrapping: Bool) {
+  var screen = towers(is_of_items: false)
+  for n in 0..=height {
+    screen.set_rect(:level(n), cell(2))
+    if has_items {
+      screen.add(:spare(-n - 1), parent: Place.level(n), rect: cell(2))
+    }
+  }
+
+  if is_wrapping {
+    screen.relocate(:level(0), parent: Place.other_tower(0))
+    screen.relocate(:outside, parent: Place.other_tower(0))
+    screen.set_edge(:other_tower(0), :right, :wrap)
+    screen.set_rect(:outside, cell(3))
+  }
+
+  timed("a rectangle at every level, items {has_items}, wrapping {is_wrapping}", () => {
+    screen.steer(:right) and screen.focused() == :near
+  })
+}
+
+fn exercise_rectangles() {
+  for has_items in [false, true] {
+    for is_wrapping in [false, true] { enter_past_rectangles(has_items, is_wrapping) }
+  }
+}
+
 fn main() {
   exercise("flat", _ => -1)
   exercise("deep", n => n - 1)
   exercise_groups()
   exercise_edges()
   exercise_starts()
+  exercise_rectangles()
   for is_of_items in [false, true] {
     exercise_towers(is_of_items)
     exercise_greyed_tower(is_of_items)

@@ -70,3 +70,13 @@ test "Down never skips a row with the full width, whatever is around it" (seed: 
     expect screen.steer(:down) and screen.has_focus_within("row {row}")
   }
 }
+
+test "an item that ties with a group meets what's in that group" {
+  (inner, expected) = each((tile(1, 0), "inner"), (tile(2, 0), "bare"), (tile(3, 0), "bare"))
+  var screen = FocusManager<Text>.new()
+  screen.add("from", rect: tile(0, 0))
+  screen.add("bare", rect: tile(2, 0))
+  screen.add_group("group", rect: tile(2, 0))
+  screen.add("inner", parent: "group", rect: inner)
+  expect_move(edit screen, :right, expected)
+}
