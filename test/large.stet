@@ -263,6 +263,28 @@ fn exercise_rectangles() {
   }
 }
 
+// The group -1 holds the items 0 up to `rows`, which are disabled, as by a filter that matches
+// nothing.
+fn filtered_list(rows: Int) -> FocusManager<Int> {
+  var screen = FocusManager<Int>.new()
+  screen.add_group(-1)
+  for n in 0..rows { screen.add(n, parent: -1, is_enabled: false) }
+  screen
+}
+
+fn exercise_filtered_list() {
+  var screen = filtered_list(count)
+  timed("focus nowhere, disable each row again", () => {
+    for n in 0..count { screen.set_enabled(n, false) }
+    screen.focused() is none
+  })
+
+  timed("focus nowhere, remove each row", () => {
+    for n in reverse 0..count { screen.remove(n) }
+    screen.focused() is none
+  })
+}
+
 fn main() {
   exercise("flat", _ => -1)
   exercise("deep", n => n - 1)
@@ -270,6 +292,7 @@ fn main() {
   exercise_edges()
   exercise_starts()
   exercise_rectangles()
+  exercise_filtered_list()
   for is_of_items in [false, true] {
     exercise_towers(is_of_items)
     exercise_greyed_tower(is_of_items)
