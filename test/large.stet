@@ -285,6 +285,48 @@ fn exercise_filtered_list() {
   })
 }
 
+// Why the focus is nowhere. With a trap, an item outside it is enabled.
+type Void = no_trap | trap_on_the_list | trap_on_another_list
+
+type RowChange = disable | enable | number | place | reorder | move | add_to | remove
+
+// Makes each change to every row of a long list, and none gives the focus anywhere to go. A row is
+// a group with a disabled item.
+fn change_rows_in_void(void: Void) {
+  rows = 50_000
+  var empty = filtered_list(rows)
+  for list in [-2, -3] { empty.add_group(list) }
+  for n in 0..rows {
+    empty.add_group(rows + n, parent: -2)
+    empty.add(2 * rows + n, parent: rows + n, is_enabled: false)
+  }
+
+  if void != :no_trap {
+    empty.add(-4)
+    empty.open_trap(if void == :trap_on_the_list { -2 } else { -1 })
+  }
+
+  for change in RowChange.all {
+    var screen = copy empty
+    timed("focus nowhere, {void.name}, {change.name} each row", () => {
+      for row in reverse rows..2 * rows {
+        match change {
+          :disable => screen.set_enabled(row, false)
+          :enable => screen.set_enabled(row, true)
+          :number => screen.set_tab_position(row, 1)
+          :place => screen.set_rect(row, cell(row))
+          :reorder => screen.relocate(row, parent: -2)
+          :move => screen.relocate(row, parent: -3)
+          :add_to => screen.add(2 * rows + row, parent: row, is_enabled: false)
+          :remove => screen.remove(row)
+        }
+      }
+
+      screen.focused() is none
+    })
+  }
+}
+
 fn main() {
   exercise("flat", _ => -1)
   exercise("deep", n => n - 1)
@@ -292,6 +334,7 @@ fn main() {
   exercise_edges()
   exercise_starts()
   exercise_rectangles()
+  for void in Void.all { change_rows_in_void(void) }
   exercise_filtered_list()
   for is_of_items in [false, true] {
     exercise_towers(is_of_items)
