@@ -126,7 +126,13 @@ fn main() {
 - A group keeps its start when it's moved, and loses it when it's removed. Setting one never moves the focus.
 
 ## Speed
-A move scans the tree. With 100,000 items, a tab took about 10 ms and a directional move 20 to 50 ms, and adding them all took 30 ms. An arrow that meets a Wrap or a Go to makes a few more scans, however many levels have edges, and took up to about 100 ms. Starts add a few climbs of the tree, however many levels have one. With a start at each of 40,000 levels, an arrow took 50 to 60 ms, against about 45 ms with none. Removing an item, or adding one before another, scans its siblings, so to clear a long list, remove its group. Removing an item that open traps would return to can take a scan for each of those traps, and any removal climbs the tree from the focus and from each trap's place, whether or not that's greyed out.
+A move scans the tree. With 100,000 items, a tab took about 10 ms and a directional move 20 to 50 ms, and adding them all took 30 ms. An arrow that meets a Wrap or a Go to makes a few more scans, however many levels have edges, and took up to about 100 ms. Starts add a few climbs of the tree, however many levels have one. With a start at each of 40,000 levels, an arrow took 50 to 60 ms, against about 45 ms with none. With a rectangle at each of those levels, it took 50 to 110 ms.
+
+While the focus is nowhere, changing a row costs about what it does with the focus elsewhere. Disabling 100,000 rows took about 5 ms, and removing them from the bottom up about 15 ms.
+
+**Disabling a long list from the top down is slow while it holds the focus,** since each call moves the focus on, and that scans the list. For 100,000 rows it takes minutes. So does any other order that keeps hitting the focused row. Instead, disable the list's group, or leave the focused row until last, or focus something outside the list first.
+
+Removing or moving an item other than the last, or adding one before another, scans its siblings, so to clear a long list, remove its group. Removing an item that open traps would return to can take two scans for each of those traps, and any removal climbs the tree from the focus and from each trap's place, whether or not that's greyed out.
 
 ## What's proved
 The proofs are checked here for Int ids, and in part for the demo's own type. They assume that Stet's standard library does what it claims, and that memory doesn't run out. No rule is left to a check at run time.

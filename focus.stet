@@ -242,7 +242,7 @@ pub fn FocusManager.remove(edit self, id: Id) fails Problem {
         only_present_groups_resume(old @position, waiting, @focused(), @tree, @traps.scope(), heir)
       }
     }
-  } else {
+  } else if @position.current is not none {
     spec neighbor = stand_in
     @position.settle(@tree, @traps.scope(), @position.current, [stand_in])
     prove @stays_near(old self) by {
@@ -263,7 +263,7 @@ pub fn FocusManager.relocate(edit self, id: Id, parent: Id?, before: Id? = none)
 
   stand_in = @stand_in_for(id)
   @tree.relocate(id, parent, before)
-  if @position.current is none { return @position.come_in(@tree, @traps.scope()) }
+  if @position.current is none { return @position.come_in(@tree, @traps.scope(), id) }
   @position.settle(@tree, @traps.scope(), @position.current, [stand_in])
 }
 
@@ -285,7 +285,11 @@ pub fn FocusManager.set_enabled(edit self, id: Id, is_enabled: Bool) fails Probl
 
   stand_in = if is_enabled { none } else { @stand_in_for(id) }
   @tree.configure(id, Settings { ..@settings(id), is_enabled })
-  if @position.current is none { return @position.come_in(@tree, @traps.scope()) }
+  if @position.current is none {
+    if is_enabled { @position.come_in(@tree, @traps.scope(), id) }
+    return
+  }
+
   spec neighbor = stand_in
   @position.settle(@tree, @traps.scope(), @position.current, [stand_in])
   prove if not is_enabled { @stays_near(old self) } by {

@@ -74,9 +74,10 @@ pub fn Position.settle(edit self, tree: Tree<Id>, scope: Id?, wanted: Id?, stand
   @go_to(tree, @landing(tree, scope, first))
 }
 
-// Comes in from nowhere if anything is eligible now, as if the scope had been focused.
-pub fn Position.come_in(edit self, tree: Tree<Id>, scope: Id?) {
-  first = tree.tab_order(scope).first() else return
+// Comes in from nowhere if anything is eligible now, as if the scope had been focused. Such an item
+// can only be within what has changed, so the rest of the tree isn't scanned.
+pub fn Position.come_in(edit self, tree: Tree<Id>, scope: Id?, changed: Id) {
+  first = tree.first_eligible_in(changed, scope) else return
   @go_to(tree, @enter(tree, scope, first, (group, _) => tree.is_group(group)))
 }
 

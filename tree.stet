@@ -330,6 +330,12 @@ pub fn Tree.tab_order(self, scope: Id?) -> List<Id> {
   @enabled_items(scope)
 }
 
+// The first of the eligible items that are within id. It looks at nothing else.
+pub fn Tree.first_eligible_in(self, id: Id, scope: Id?) -> Id? {
+  if @is_inside(id, scope) { return @tab_order(id).first() }
+  if scope is some(root) and @is_inside(root, id) { @tab_order(root).first() } else { none }
+}
+
 // The eligible items in the scope, and every group that holds one, even from above the scope.
 pub fn Tree.focusable(self, scope: Id?) -> Set<Id> {
   claim every id: Id {
@@ -545,7 +551,9 @@ inline fn unlink<Id: Key + Copy + Owned>(edit children: Map<Id?, List<Id>>, pare
       == if group == parent and child == id { 0 } else { times_listed(old children, group, child) }
   }
 
-  children[parent].retain(child => child != id)
+  // Emptying a list from the bottom up needs no scans.
+  edit siblings = children[parent]
+  if siblings.last() == id { siblings.pop() } else { siblings.retain(child => child != id) }
 }
 
 // Removes id and everything inside it, and returns all of their ids.

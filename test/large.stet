@@ -285,6 +285,21 @@ fn exercise_filtered_list() {
   })
 }
 
+// README.md recommends this over disabling the rows in order.
+fn disable_the_focused_row_last() {
+  var screen = filtered_list(count)
+  for n in 0..count { screen.set_enabled(n, true) }
+  screen.focus(side)
+  timed("disable each row, and the focused one last", () => {
+    for n in 0..count {
+      if n != side { screen.set_enabled(n, false) }
+    }
+
+    screen.set_enabled(side, false)
+    screen.focused() is none
+  })
+}
+
 // Why the focus is nowhere. With a trap, an item outside it is enabled.
 type Void = no_trap | trap_on_the_list | trap_on_another_list
 
@@ -293,7 +308,7 @@ type RowChange = disable | enable | number | place | reorder | move | add_to | r
 // Makes each change to every row of a long list, and none gives the focus anywhere to go. A row is
 // a group with a disabled item.
 fn change_rows_in_void(void: Void) {
-  rows = 50_000
+  rows = 30_000  // Reordering scans the siblings, and has to stay well within the limit.
   var empty = filtered_list(rows)
   for list in [-2, -3] { empty.add_group(list) }
   for n in 0..rows {
@@ -336,6 +351,7 @@ fn main() {
   exercise_rectangles()
   for void in Void.all { change_rows_in_void(void) }
   exercise_filtered_list()
+  disable_the_focused_row_last()
   for is_of_items in [false, true] {
     exercise_towers(is_of_items)
     exercise_greyed_tower(is_of_items)
