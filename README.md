@@ -93,6 +93,26 @@ screen.set_edge("sidebar", :right, :go_to("carousel"))
 - **Edges only act on arrows that start within their owner.** They don't affect arrows coming in, Tab, `wraps`, `focus`, traps or where a lost focus lands.
 - A thing keeps its edges when it's moved, and loses them when it's removed. Setting one never moves the focus.
 
+**A menu in sections that wraps gets stuck** on the last item of each, since an arrow resumes each section where it was left, just as it does a shelf. With m1 to m3 in one and m4 to m6 in another, Down goes from m6 to m3, and then back to m6. Give the sections `entry: :nearest`, and it goes round every item.
+
+```stet
+import ui/focus { Edges, FocusManager, Rect }
+
+fn main() {
+  var screen = FocusManager<Text>.new()
+  screen.add_group("menu", edges: Edges { down: :wrap })
+  screen.add_group("top", parent: "menu", entry: :nearest)
+  screen.add_group("bottom", parent: "menu", entry: :nearest)
+  for n in 1..=6 {
+    rect = Rect { x: 0, y: (n - 1) * 60, width: 150, height: 50 }
+    screen.add("m{n}", parent: if n <= 3 { "top" } else { "bottom" }, rect: rect)
+  }
+
+  for _ in 0..6 { screen.steer(:down) }
+  Console.print(screen.focused() else "nowhere")  // m1
+}
+```
+
 ## Starts
 A group can name a *start*, which is one item at any depth within it. When the focus enters a group that remembers no eligible item, it lands there.
 

@@ -1,4 +1,4 @@
-import focus { Direction, Edge, Edges, FocusManager, Rect }
+import focus { Direction, Edge, Edges, Entry, FocusManager, Rect }
 import ./helpers { expect_move, expect_no_move, television, tile }
 
 // Left, right, up and down.
@@ -242,4 +242,20 @@ test "Go to an item that holds the focus lands on that item, unless that's past 
   screen.set_edge("b", :right, edge)
   screen.focus("b2")
   expect_move(edit screen, :right, expected)
+}
+
+test "a menu in sections that wraps resumes each one, unless their entry is nearest" {
+  (entry, stops) = each<(Entry, List<Int>)>(
+    (:remembered, [2, 3, 4, 5, 6, 3, 6]),
+    (:nearest, [2, 3, 4, 5, 6, 1, 2]),
+  )
+  var screen = FocusManager<Text>.new()
+  screen.add_group("menu", edges: Edges { down: :wrap })
+  for section in ["top", "bottom"] { screen.add_group(section, parent: "menu", entry: entry) }
+  for n in 1..=6 {
+    rect = Rect { x: 0, y: (n - 1) * 60, width: 150, height: 50 }
+    screen.add("m{n}", parent: if n <= 3 { "top" } else { "bottom" }, rect: rect)
+  }
+
+  for n in stops { expect_move(edit screen, :down, "m{n}") }
 }
