@@ -109,9 +109,8 @@ pub fn Position.way_within(self, tree: Tree<Id>, root: Id) -> Id? {
   id = try @current
   if not @is_unchosen { return id }
 
-  var unvisited = copy self
-  unvisited.forget(tree.ancestors(id, root))
-  unvisited.enter(tree, root, id, (group, _) => tree.is_group(group))
+  goal = Position<Id>.new().start_toward(tree, root, id, (group, _) => tree.is_group(group))
+  @resume(tree, root, goal, (group, last) => tree.is_group(group) and last != id)
 }
 
 // Where making for id leads. That's id, unless it would enter a group in the scope that remembers
