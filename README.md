@@ -176,33 +176,36 @@ The proofs are checked here for Int ids, and in part for the demo's own type. Th
 **Memory**
 - A group remembers the last item that had the focus in it, and no call changes that while the focus is elsewhere, short of removing the group. `remembered` returns that item if it's still in there and enabled.
 - Focusing a group, or a Go to that names it, goes to that item if it's eligible. `focus` on a group only returns false if nothing in it is eligible.
-- If the focus enters several groups and one of them remembers an eligible item, it lands on a remembered item. Which group's item is only tested. This covers `focus` on a group, a Go to, a trap and a lost focus, and only the groups inside the trap or the group that was asked for. The proof also allows a landing on a trap's own item, or on one that a trap would go back to.
+- If the focus enters several groups and one of them remembers an eligible item, it lands on a remembered item. Which group's item is only tested. This covers `focus` on a group, a Go to, a trap that the focus comes into, a lost focus and one that was nowhere, and only the groups inside the trap or the group that was asked for. The proof also allows a landing on a trap's own item, or on one that a trap would go back to.
 - That an arrow without a Go to resumes the group that it comes into is only tested.
 
 **Starts**
 - Naming, changing or clearing a start never moves the focus. `set_start` is refused for an item or an unknown id, and never for a group.
 - A group's start never takes the focus outside that group.
 - When the focus enters a group that has a start and remembers no eligible item, it lands on the start, unless an outer group that it also enters has a start or an eligible memory. But if the start is in inner groups that remember eligible items, it resumes the outermost of those.
-- That's proved for `focus` on a group, a Go to and opening a trap, leaving out the groups around the one that was asked for. It doesn't cover a trap that opens with the focus already inside, as it is if a dialog was filled while the focus was nowhere. The focus then stays where it is.
+- That's proved for `focus` on a group, a Go to and a trap that opens with the focus outside it, leaving out the groups around the one that was asked for. So it is for a focus that was nowhere until something was enabled or moved, leaving out the groups around the active trap.
 - It's also proved for an arrow, leaving out any group whose `entry` is `:nearest`, or that would send the arrow to an item that it can't reach.
+- A trap that opens around the focus leaves it there, unless it took its item as that was added, and has neither moved nor been put on it by name since. Then it makes for the outermost start that counts around it, from the trap's group inward, and resumes only groups that it isn't in. With no such start, it stays.
+- If you add a group at the top with a start, add items to it that include that start, and open its trap, the focus is on the start, whatever came before. Dialogs of other shapes are tested as a whole, and not proved.
 - Which group an arrow makes for, and which inner group any move does, is only tested. So is that a lost focus ignores starts, and that an arrow passes over the ones that it should.
 
 **Traps**
 - A trap stays open until it's closed or its group is removed, and the others keep their order.
 - Closing the active trap restores the focus from before it opened, if that item is eligible. So does removing its group. If that takes several traps off the top at once, it's the focus from before the lowest of them.
 - `close_trap` on a trap that's under another leaves the focus alone, and the upper trap takes over the items that the lower one would have gone back to. That removing the lower trap's group hands them on too is only tested.
-- When a trap's earlier item is removed, a neighbor keeps its place, and likewise when that neighbor is removed. It's an item inside the trap below that would be enabled if everything above what was removed were, and it's from the innermost group that has one. There's no neighbor if what was removed wasn't inside the trap below. A trap that has taken over from others only keeps the lowest one's place.
-- When the active trap closes and no earlier item is eligible, the focus makes for that neighbor, if it's eligible, and resumes any group that this enters.
-- Where the place goes is only tested if one removal both takes it and closes a trap.
+- When a trap's earlier item is removed, a neighbor of what was removed keeps its place, and likewise when that neighbor is removed. It's an item inside the trap below that would be enabled if everything above what was removed were, and it's from the innermost group that has one. There's no neighbor if what was removed wasn't inside the trap below.
+- The trap also notes such a neighbor of the earlier item alone, and keeps that note whatever else is removed or added. A trap that has taken over from others only keeps the lowest one's note and place.
+- When the active trap closes and no earlier item is eligible, the focus makes for the noted neighbor if that's eligible, or else for the place if that is, and resumes any group that this enters.
+- What's noted and where the place goes are only tested for a removal that also closes a trap.
 
 ## What's only tested
-Random calls are compared with a plain model in tests/model.tests, which says exactly where the focus is after each one, what the call returns, and which `Problem` it fails with. It uses up to eight ids on a small screen, in sessions of up to 500 calls. That and the examples in focus.tests, tests/edges.tests and tests/starts.tests check:
+Random calls are compared with a plain model in tests/model.tests, which says exactly where the focus is after each one, what the call returns, and which `Problem` it fails with. It uses up to eight ids on a small screen, in sessions of up to 500 calls. That and the examples in focus.tests and tests/ check:
 - the order of the tab stops
 - which neighbor steering chooses, and how groups' rectangles and memories affect that
 - which item a Wrap chooses, that a Go to lands exactly where `focus` would, and that each field of `Edges` is for the arrow that it names
 - where a lost focus lands, and where the focus enters a new trap or a group that remembers nothing and has no start that counts
-- which neighbor keeps a trap's place, and where the focus goes if that isn't eligible, or if the call that closes the trap also removes it or the earlier item
+- which neighbor a trap notes and which keeps its place, and where the focus goes if neither is eligible, or if the call that closes the trap also removes it or the earlier item
 
-Another random test deletes the same things behind a dialog with and without greying out the groups around the earlier item, and checks that the focus comes back to the same item.
+Another random test deletes the same things behind a dialog with and without greying out the groups around the earlier item, and checks that the focus comes back to the same item. Others check that a newly filled dialog of any shape begins on its start, that reloading a list brings the focus back where deleting just its row would, and that Down skips no row with the full width in nested sections.
 
-Speed is only tested too. test/large.stet fails if one of its calls on a very large tree takes seconds, even with an edge or a start at every level.
+Speed is only tested too. test/large.stet fails if one of its calls on a very large tree takes seconds, even with an edge, a start or a rectangle at every level, or if changing every row of a long list does while the focus is nowhere. test/readme.sh runs the whole programs on this page.

@@ -52,6 +52,8 @@ pub type FocusManager<Id: Key + Copy + Owned> {
   // A focus that isn't sent to a particular item resumes the groups that it enters. The calls that
   // heed starts say so for themselves.
   claim every pub method except [
+    relocate,
+    set_enabled,
     focus,
     tab_forward,
     tab_backward,
@@ -59,9 +61,9 @@ pub type FocusManager<Id: Key + Copy + Owned> {
     focus_last,
     steer,
     open_trap,
-  ] {
-    @was_sent(old self) or (old @position).is_respected_by(@focused(), @tree, @traps.scope())
-  }
+  ] { @resumes_from(old self) }
+  // Only adding an item leaves the focus unchosen, and that lasts until it moves or is asked for.
+  claim every pub method except [add, focus] { @position.stays_unchosen(old @position) }
   // No trap outlives its group.
   claim every trap in @traps.stack { @tree.has(trap.root) }
   // Only these calls change which traps are open.
@@ -160,6 +162,7 @@ pub fn FocusManager.add(
 ) fails Problem {
   claim succeeds == (not (old self).has(id) and (old @tree).has_place(parent, before))
   claim @keeps_focus_of(old self)
+  claim @position.is_unchosen == (old @position.is_unchosen or @focused() != (old self).focused())
   claim if succeeds {
     @puts(old self, id, parent, Settings { role: :item, is_enabled, tab_position, rect, edges })
   }
@@ -216,7 +219,7 @@ pub fn FocusManager.remove(edit self, id: Id) fails Problem {
 
   claim @traps.roots() == (old @traps).roots().filter(root => @tree.has(root))
   claim if succeeds and @traps.stack.size == old @traps.stack.size {
-    @traps.has_vacated(old @traps, old @tree, id)
+    @traps.has_vacated(old @traps, old @tree, id) and @traps.has_noted(old @traps, old @tree, id)
   }
 
   claim @restores_focus_of((old @traps.stack).get((old @traps).unwinds_to(@tree)))
@@ -238,7 +241,7 @@ pub fn FocusManager.remove(edit self, id: Id) fails Problem {
   if @traps.close_missing(@tree) is some(closed) {
     @position.return_from(@tree, @traps.scope(), closed)
     prove @falls_back_from(old self, closed) by {
-      if closed.fallback is some(heir) {
+      if closed.first_choice(@tree, @traps.scope()) is some(heir) {
         only_present_groups_resume(old @position, waiting, @focused(), @tree, @traps.scope(), heir)
       }
     }
@@ -259,11 +262,15 @@ pub fn FocusManager.relocate(edit self, id: Id, parent: Id?, before: Id? = none)
     @puts(old self, id, parent, former)
   }
 
-  claim @keeps_focus_of(old self)
+  claim @keeps_focus_of(old self) and @resumes_or_comes_in(old self)
 
   stand_in = @stand_in_for(id)
   @tree.relocate(id, parent, before)
-  if @position.current is none { return @position.come_in(@tree, @traps.scope(), id) }
+  if @position.current is none {
+    proof tree.gains_are_within(old @tree, @tree, id, @traps.scope())
+    return @position.come_in(@tree, @traps.scope(), id)
+  }
+
   @position.settle(@tree, @traps.scope(), @position.current, [stand_in])
 }
 
@@ -271,7 +278,7 @@ pub fn FocusManager.relocate(edit self, id: Id, parent: Id?, before: Id? = none)
 // disabled by itself stays that way when the group is enabled again.
 pub fn FocusManager.set_enabled(edit self, id: Id, is_enabled: Bool) fails Problem {
   claim succeeds == (old self).has(id)
-  claim @keeps_focus_of(old self)
+  claim @keeps_focus_of(old self) and @resumes_or_comes_in(old self)
   claim if (old @tree).settings(id) is some(former) {
     @puts(old self, id, (old @tree).parent(id), Settings { ..former, is_enabled })
   }
@@ -286,6 +293,7 @@ pub fn FocusManager.set_enabled(edit self, id: Id, is_enabled: Bool) fails Probl
   stand_in = if is_enabled { none } else { @stand_in_for(id) }
   @tree.configure(id, Settings { ..@settings(id), is_enabled })
   if @position.current is none {
+    proof tree.gains_are_within(old @tree, @tree, id, @traps.scope())
     if is_enabled { @position.come_in(@tree, @traps.scope(), id) }
     return
   }
@@ -359,6 +367,12 @@ pub fn FocusManager.set_start(edit self, group: Id, start: Id?) fails Problem {
 pub fn FocusManager.focus(edit self, id: Id) -> ignorable Bool fails Problem {
   claim succeeds == (old self).has(id) and @differs_only_in_position(old self)
   claim if (old self).is_eligible(id) { @focused() == id }
+  claim if @focused() == id {
+    not @position.is_unchosen
+  } else {
+    @position.stays_unchosen(old @position)
+  }
+
   claim if @tree.settings(id)?.role is some(:group(_))
       and (old self).remembered(id) is some(last)
       and @is_eligible(last) {
@@ -517,11 +531,19 @@ pub fn FocusManager.open_trap(edit self, group: Id) fails Problem {
       and top.earlier.size <= 1
       and top.earlier.first() == (old self).focused()
       and top.home == (old self).focused()
+      and top.neighbor is none
       and top.fallback == (old self).focused()
   }
 
-  claim @keeps_focus_of(old self) and identical(@tree, old @tree)
-  claim if @focused() != (old self).focused() and @focused() is some(landing) {
+  spec starts_over = old @position.is_unchosen and (old self).has_focus_within(group)
+  claim identical(@tree, old @tree)
+  claim if succeeds and starts_over {
+    @focused() is some(landing) and (old @position).starts_over_at(landing, @tree, group)
+  } else {
+    @keeps_focus_of(old self)
+  }
+
+  claim if not starts_over and @focused() != (old self).focused() and @focused() is some(landing) {
     if @tree.is_group(group) {
       (old @position).enters_at(landing, @tree, group)
     } else {
@@ -610,16 +632,31 @@ spec fn FocusManager.restores_focus_of(self, closed: Trap<Id>?) -> Bool {
   }
 }
 
-// Whether the focus made for a closed trap's fallback, if that's eligible and no earlier item is.
+// Whether the focus made for a closed trap's neighbor, or else its fallback, if that's eligible and
+// no earlier item is.
 spec fn FocusManager.falls_back_from(self, before: FocusManager<Id>, closed: Trap<Id>?) -> Bool {
   trap = closed else return true
-  id = trap.fallback else return true
+  id = trap.first_choice(@tree, @traps.scope()) else return true
 
-  // A call that removes the home chooses a new fallback.
+  // A call that removes the home chooses both afresh.
   if trap.home is some(home) and before.has(home) and not @has(home) { return true }
   if @tree.qualifies(id, @traps.scope())
       and every better in trap.earlier { not @tree.qualifies(better, @traps.scope()) } {
     before.position.resumes_at(@focused(), @tree, @traps.scope(), id)
+  }
+}
+
+// Whether the focus resumed the groups that it entered, unless it was sent to a particular item.
+spec fn FocusManager.resumes_from(self, before: FocusManager<Id>) -> Bool {
+  @was_sent(before) or before.position.is_respected_by(@focused(), @tree, @traps.scope())
+}
+
+// The same, except that a focus that was nowhere heeds starts too.
+spec fn FocusManager.resumes_or_comes_in(self, before: FocusManager<Id>) -> Bool {
+  if before.focused() is none and @focused() is some(landing) {
+    before.position.heeds_groups(landing, @tree, @traps.scope())
+  } else {
+    @resumes_from(before)
   }
 }
 

@@ -20,7 +20,7 @@ pub fn Position.new() -> Position<Id> {
 
 pub fn Position.go_to(edit self, tree: Tree<Id>, target: Id?) {
   claim @current == target
-  claim @records_visit(old self, tree)
+  claim @records_visit(old self, tree) and @stays_unchosen(old self)
 
   if target != @current { @is_unchosen = false }
   @current = target
@@ -54,13 +54,16 @@ pub fn Position.move_to(edit self, tree: Tree<Id>, target: Id?) -> Bool {
 // Goes to the wanted item if it's eligible. Otherwise it makes for the first of the stand-ins that
 // is, or else for the start of the tab order.
 pub fn Position.settle(edit self, tree: Tree<Id>, scope: Id?, wanted: Id?, stand_ins: [Id?]) {
-  claim @is_valid(tree, scope) and @records_visit(old self, tree)
+  claim @is_valid(tree, scope) and @records_visit(old self, tree) and @stays_unchosen(old self)
   claim if wanted is some(id) and tree.qualifies(id, scope) { @current == id }
   claim if not (wanted is some(id) and tree.qualifies(id, scope)) {
-    (old self).is_respected_by(@current, tree, scope)
-      and if stand_ins.first() is some(some(id)) and tree.qualifies(id, scope) {
+    (old self).is_respected_by(@current, tree, scope) and every i, stand_in in stand_ins {
+      if stand_in is some(id) and tree.qualifies(id, scope) and every better in stand_ins[..i] {
+        not (better is some(other) and tree.qualifies(other, scope))
+      } {
         (old self).resumes_at(@current, tree, scope, id)
       }
+    }
   }
 
   if wanted is some(id) and tree.is_eligible(id, scope) { return @go_to(tree, id) }
@@ -77,6 +80,11 @@ pub fn Position.settle(edit self, tree: Tree<Id>, scope: Id?, wanted: Id?, stand
 // Comes in from nowhere if anything is eligible now, as if the scope had been focused. Such an item
 // can only be within what has changed, so the rest of the tree isn't scanned.
 pub fn Position.come_in(edit self, tree: Tree<Id>, scope: Id?, changed: Id) {
+  require @current is none
+  claim @records_visit(old self, tree) and @stays_unchosen(old self)
+  claim if tree.has_all_eligible_in(changed, scope) { @is_valid(tree, scope) }
+  claim if @current is some(landing) { (old self).heeds_groups(landing, tree, scope) }
+
   first = tree.first_eligible_in(changed, scope) else return
   @go_to(tree, @enter(tree, scope, first, (group, _) => tree.is_group(group)))
 }
@@ -106,10 +114,30 @@ pub fn Position.way_into(self, tree: Tree<Id>, id: Id) -> Id? {
 // Where a trap that opens around the focus takes it. A visit that nobody chose is no memory here,
 // or a dialog that's filled while the focus is nowhere would open on whatever was added first.
 pub fn Position.way_within(self, tree: Tree<Id>, root: Id) -> Id? {
+  claim if not @is_unchosen { result == @current }
+  claim if @is_unchosen and @current is some(id) and tree.qualifies(id, root) and every group: Id {
+    if @is_below(tree, group) { @last_in(group) == id }
+  } {
+    result is some(landing)
+      and tree.qualifies(landing, root)
+      and @starts_over_at(landing, tree, root)
+  }
+
   id = try @current
   if not @is_unchosen { return id }
 
-  goal = Position<Id>.new().start_toward(tree, root, id, (group, _) => tree.is_group(group))
+  unvisited = Position<Id>.new()
+  goal = unvisited.start_toward(tree, root, id, (group, _) => tree.is_group(group))
+  prove every other: Id {
+    unvisited.sends_to_start(tree, other, (group, _) => tree.is_group(group))
+      == tree.start_counts(other)
+  }
+
+  prove every other: Id {
+    unvisited.is_first_start(tree, root, other, id, (group, _) => tree.is_group(group))
+      == tree.has_outermost_start(root, other, id)
+  }
+
   @resume(tree, root, goal, (group, last) => tree.is_group(group) and last != id)
 }
 
@@ -283,6 +311,11 @@ pub spec fn Position.records_visit(self, before: Position<Id>, tree: Tree<Id>) -
   }
 }
 
+// A focus is only unchosen for as long as it doesn't move.
+pub spec fn Position.stays_unchosen(self, before: Position<Id>) -> Bool {
+  @is_unchosen == (before.is_unchosen and @current == before.current)
+}
+
 // Whether going to id would enter a group in the scope that remembers an eligible item. One that
 // remembers the current item isn't being entered.
 pub spec fn Position.can_resume(self, tree: Tree<Id>, scope: Id?, id: Id, group: Id) -> Bool {
@@ -448,6 +481,31 @@ spec fn Position.stays_in_sender(
 pub spec fn Position.enters_at(self, landing: Id, tree: Tree<Id>, id: Id) -> Bool {
   tree.qualifies(landing, id)
     and (if @last_in(id) is some(last) and tree.qualifies(last, id) { landing == last })
-    and @heeds_memories(landing, tree, id, (group, _) => tree.is_group(group))
-    and @heeds_starts(landing, tree, id, (group, _) => tree.is_group(group))
+    and @heeds_groups(landing, tree, id)
+}
+
+// Whether a landing heeds the memories and the starts of the groups in the scope.
+pub spec fn Position.heeds_groups(self, landing: Id, tree: Tree<Id>, scope: Id?) -> Bool {
+  @heeds_memories(landing, tree, scope, (group, _) => tree.is_group(group))
+    and @heeds_starts(landing, tree, scope, (group, _) => tree.is_group(group))
+}
+
+// Whether a landing made for the outermost start that counts, of the groups around the focus from
+// root inward, and resumed only groups that remember something else. With no such start, it stays.
+pub spec fn Position.starts_over_at(self, landing: Id, tree: Tree<Id>, root: Id) -> Bool {
+  id = @current else return false
+  (landing == id and every group: Id {
+    not (tree.is_between(root, group, id) and tree.start_counts(group))
+  })
+    or any first: Id {
+      tree.has_outermost_start(root, first, id)
+        and tree.start(first) is some(start)
+        and @arrives_at(
+          landing,
+          tree,
+          root,
+          start,
+          (group, last) => tree.is_group(group) and last != id,
+        )
+    }
 }

@@ -46,6 +46,26 @@ pub fn tab_one_cycle(edit manager: FocusManager<Int>) -> List<Int> {
   visited
 }
 
+// A dialog that's added, filled and opened begins on its start, wherever the focus was, even
+// nowhere.
+pub fn open_new_dialog(edit manager: FocusManager<Int>, dialog: Int, items: [Int], start: Int)
+    fails Problem {
+  claim if succeeds and items.has(start) { manager.focused() == start }
+
+  manager.add_group(dialog, start: start)
+  for done, item in items {
+    invariant manager.is_new_dialog(dialog, items[..done], start)
+
+    spec before = manager
+    manager.add(item, parent: dialog)
+    proof focus.dialog_grows(before, manager, dialog, items[..done], item, start)
+  }
+
+  spec filled = manager
+  manager.open_trap(dialog)
+  proof if items.has(start) { focus.dialog_begins(filled, manager, dialog, items, start) }
+}
+
 // One case for each call that edits a manager, with its arguments.
 pub type Call =
   | set_wraps(Bool)

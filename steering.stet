@@ -175,9 +175,19 @@ fn Move.can_divert(self, tree: Tree<Id>, group: Id, item: Id) -> Bool {
 // from the outermost in, and at last by their own. So a short row that's given its full width isn't
 // skipped for a longer one beyond it.
 fn Move.nearest(self, tree: Tree<Id>, scope: Id?, candidates: [Id]) -> Id? {
+  require candidates.all(id => tree.rect(id) is not none)
+  claim if result is some(id) { candidates.has(id) } else { candidates.is_empty() }
+
   rivals = @rivals(tree, scope, candidates)
   var round = copy try rivals.get(none)
+  spec var level = 0
   loop {
+    invariant not round.is_empty() and every rival in round {
+      if rivals.has(rival.id) { tree.depth(rival.id) >= level } else { candidates.has(rival.id) }
+    }
+
+    decreases Int.max_value() - level
+
     best = (try round.min_by(rival => rival.score)).score
     round.retain(rival => rival.score == best)
     item = round.first_where(rival => not rivals.has(rival.id))?.id
@@ -186,7 +196,12 @@ fn Move.nearest(self, tree: Tree<Id>, scope: Id?, candidates: [Id]) -> Id? {
     // Each region gives way to what's in it. Items that tie now always will, so only the first goes
     // on, and the rounds take linear time in all.
     var next = List<Rival<Id>>()
-    for rival in round {
+    for done, rival in round {
+      invariant if round[..done].any(other => rivals.has(other.id)) { not next.is_empty() }
+      invariant every other in next {
+        if rivals.has(other.id) { tree.depth(other.id) > level } else { candidates.has(other.id) }
+      }
+
       if rivals.get(rival.id) is some(within) {
         next.extend(within)
       } else if rival.id == item {
@@ -195,17 +210,36 @@ fn Move.nearest(self, tree: Tree<Id>, scope: Id?, candidates: [Id]) -> Id? {
     }
 
     round = next
+    spec level += 1
   }
 }
 
 // Lists what competes directly in each region that holds a candidate, in tab order. What's in no
 // region is listed under none.
 fn Move.rivals(self, tree: Tree<Id>, scope: Id?, candidates: [Id]) -> Map<Id?, List<Rival<Id>>> {
+  require candidates.all(id => tree.rect(id) is not none)
+  claim leads_down_to(result, tree, candidates) and (candidates.is_empty() or result.has(none))
+
   regions = @regions(tree, scope)
   var rivals = Map<Id?, List<Rival<Id>>>()
-  for candidate in candidates {
+  for done, candidate in candidates {
+    invariant leads_down_to(rivals, tree, candidates)
+    invariant if done == 0 {
+      every region: Id? { not rivals.has(region) }
+    } else {
+      rivals.has(none)
+    }
+
     var id = candidate
     loop {
+      invariant leads_down_to(rivals, tree, candidates)
+      invariant tree.rect(id) is not none and (id == candidate or rivals.has(id))
+      invariant rivals.has(none) or every region: Id? {
+        if rivals.has(region) { tree.depth(region) >= tree.depth(id) }
+      }
+
+      decreases tree.depth(id)
+
       region = regions.get(id)
       is_listed = rivals.has(region)
       rivals.get_or_insert(region, []).push(Rival { id, score: @score_of(tree, id) })
@@ -221,7 +255,9 @@ fn Move.rivals(self, tree: Tree<Id>, scope: Id?, candidates: [Id]) -> Map<Id?, L
 // and whose rectangle it can reach. They're handed down in one pass, to keep a move linear in a
 // deep tree.
 fn Move.regions(self, tree: Tree<Id>, scope: Id?) -> Map<Id, Id> {
-  claim every _, region in result { tree.rect(region) is not none }
+  claim every id, region in result {
+    tree.rect(region) is not none and tree.depth(region) < tree.depth(id)
+  }
 
   var regions = Map<Id, Id>()
   for id in tree.walk(scope, only_active: true) {
@@ -240,6 +276,20 @@ fn Move.regions(self, tree: Tree<Id>, scope: Id?) -> Map<Id, Id> {
 // It's inline so that what its caller knows proves that it can't panic.
 inline fn Move.score_of(self, tree: Tree<Id>, id: Id) -> geometry.Score {
   score(@from, tree.rect(id) else panic("what can be reached has a rectangle"), @direction)
+}
+
+// Whether each region lists something, and only candidates and deeper regions.
+spec fn leads_down_to<Id: Key + Copy + Owned>(
+  rivals: Map<Id?, List<Rival<Id>>>,
+  tree: Tree<Id>,
+  candidates: [Id],
+) -> Bool {
+  every region, within in rivals {
+    not within.is_empty() and every rival in within {
+      tree.depth(rival.id) > tree.depth(region)
+        and (candidates.has(rival.id) or rivals.has(rival.id))
+    }
+  }
 }
 
 // Whether the focus is on `from`, which is eligible, and each group around it remembers that.

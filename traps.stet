@@ -59,9 +59,11 @@ pub fn Traps.close(edit self, index: Int) -> Trap<Id>? {
 // that goes with it.
 pub fn Traps.vacate(edit self, tree: Tree<Id>, id: Id) {
   claim @stack.size == old @stack.size and @roots() == (old self).roots()
-  claim every i, trap in @stack { trap == Trap { ..(old @stack)[i], fallback: trap.fallback } }
+  claim every i, trap in @stack {
+    trap == Trap { ..(old @stack)[i], neighbor: trap.neighbor, fallback: trap.fallback }
+  }
 
-  claim @has_vacated(old self, tree, id)
+  claim @has_vacated(old self, tree, id) and @has_noted(old self, tree, id)
 
   for index in 0..@stack.size {
     scope = @scope_below(index)
@@ -158,9 +160,27 @@ pub spec fn Traps.has_vacated(self, before: Traps<Id>, tree: Tree<Id>, id: Id) -
   }
 }
 
+// Whether each trap whose home was in id has noted what would be close by if just the home had
+// gone, and the rest have kept what they noted, even if that was in id.
+pub spec fn Traps.has_noted(self, before: Traps<Id>, tree: Tree<Id>, id: Id) -> Bool {
+  @stack.size == before.stack.size and every i, trap in @stack {
+    if before.stack[i].home is some(home) and tree.encloses(id, home) {
+      tree.is_closest_heir(trap.neighbor, home, before.stack.get(i - 1)?.root)
+    } else {
+      trap.neighbor == before.stack[i].neighbor
+    }
+  }
+}
+
+// The neighbor if that's eligible, and otherwise the fallback.
+pub spec fn Trap.first_choice(self, tree: Tree<Id>, scope: Id?) -> Id? {
+  if @neighbor is some(id) and tree.qualifies(id, scope) { @neighbor } else { @fallback }
+}
+
 pub spec fn Trap.takes_over(self, upper: Trap<Id>, lower: Trap<Id>) -> Bool {
   @root == upper.root
     and @home == lower.home
+    and @neighbor == lower.neighbor
     and @fallback == lower.fallback
     and @earlier == upper.earlier + lower.earlier.filter(id => not upper.earlier.has(id))
 }

@@ -332,6 +332,18 @@ pub fn Tree.tab_order(self, scope: Id?) -> List<Id> {
 
 // The first of the eligible items that are within id. It looks at nothing else.
 pub fn Tree.first_eligible_in(self, id: Id, scope: Id?) -> Id? {
+  claim if result is some(found) { @qualifies(found, scope) } by {
+    if result is some(first) and scope is some(root) {
+      nesting_is_transitive(self, first, id, root)
+    }
+  }
+
+  claim every other: Id {
+    if @qualifies(other, scope) and @encloses(id, other) { result is not none }
+  } by {
+    if scope is some(root) { ancestors_are_in_line(self, other, id, root) }
+  }
+
   if @is_inside(id, scope) { return @tab_order(id).first() }
   if scope is some(root) and @is_inside(root, id) { @tab_order(root).first() } else { none }
 }
@@ -546,9 +558,11 @@ inline fn link<Id: Key + Copy + Owned>(
 }
 
 inline fn unlink<Id: Key + Copy + Owned>(edit children: Map<Id?, List<Id>>, parent: Id?, id: Id) {
-  claim every group: Id?, child: Id {
-    times_listed(children, group, child)
-      == if group == parent and child == id { 0 } else { times_listed(old children, group, child) }
+  claim if times_listed(old children, parent, id) == 1 {
+    every group: Id?, child: Id {
+      times_listed(children, group, child)
+        == times_listed(old children, group, child) - Int(group == parent and child == id)
+    }
   }
 
   // Emptying a list from the bottom up needs no scans.
@@ -731,6 +745,29 @@ pub spec fn Tree.is_between(self, scope: Id?, group: Id, id: Id) -> Bool {
 // Whether id is the item, or a group that holds it.
 pub spec fn Tree.stands_for(self, id: Id, item: Id) -> Bool {
   id == item or (@is_group(id) and @encloses(id, item))
+}
+
+pub spec fn Tree.has_all_eligible_in(self, id: Id, scope: Id?) -> Bool {
+  every other: Id {
+    if @qualifies(other, scope) { @encloses(id, other) }
+  }
+}
+
+// Whether a group's start is an enabled item within it.
+pub spec fn Tree.start_counts(self, group: Id) -> Bool {
+  @is_group(group) and @start(group) is some(start) and @qualifies(start, group)
+}
+
+// Whether a group is the outermost one around id, from root inward, whose start counts.
+pub spec fn Tree.has_outermost_start(self, root: Id, group: Id, id: Id) -> Bool {
+  @is_between(root, group, id) and @start_counts(group) and every outer: Id {
+    not (@is_between(root, outer, group) and @start_counts(outer))
+  }
+}
+
+// It's -1 for the top of the tree, and for what isn't there.
+pub spec fn Tree.depth(self, id: Id?) -> Int {
+  if id is some(key) and @nodes.has(key) { @nodes[key].depth } else { -1 }
 }
 
 // Whether `found` is in each group around id, up to the top, that has an eligible item outside id.

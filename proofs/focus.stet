@@ -98,3 +98,73 @@ proof fn only_present_groups_resume<Id: Key + Copy + Owned>(
     after.can_resume(tree, scope, id, group) == before.can_resume(tree, scope, id, group)
   }
 }
+
+// Whether a group holds just these items, which are enabled, and the focus has been on none of them
+// other than one that it's on, unchosen.
+internal spec fn FocusManager.is_new_dialog(self, dialog: Id, items: [Id], start: Id) -> Bool {
+  @tree.is_group(dialog)
+    and @tree.parent(dialog) is none
+    and @tree.settings(dialog)?.is_enabled == true
+    and @tree.start(dialog) == start
+    and (every id: Id {
+      (id != dialog and @tree.encloses(dialog, id)) == items.has(id)
+    })
+    and (every id in items { @tree.parent(id) == dialog and @tree.qualifies(id, dialog) })
+    and if @position.is_below(@tree, dialog) {
+      @position.is_unchosen
+    } else {
+      @position.last_in(dialog) is none
+    }
+}
+
+internal proof fn dialog_grows<Id: Key + Copy + Owned>(
+  before: FocusManager<Id>,
+  after: FocusManager<Id>,
+  dialog: Id,
+  items: [Id],
+  item: Id,
+  start: Id,
+) {
+  require before.is_new_dialog(dialog, items, start), not before.has(item)
+  require after.puts(before, item, dialog, Settings { role: :item })
+  require after.keeps_memories_of(before)
+  require after.focused() == before.focused()
+    or (after.focused() == item and after.position.is_unchosen)
+  require if before.position.is_unchosen { after.position.is_unchosen }
+  require every other: Id, scope: Id? {
+    other == item
+      or (after.tree.encloses(scope, other) == before.tree.encloses(scope, other)
+        and after.tree.qualifies(other, scope) == before.tree.qualifies(other, scope))
+  }
+
+  claim after.is_new_dialog(dialog, items + [item], start)
+}
+
+// The dialog is the only group around its items, so it decides, and nothing can resume.
+internal proof fn dialog_begins<Id: Key + Copy + Owned>(
+  before: FocusManager<Id>,
+  after: FocusManager<Id>,
+  dialog: Id,
+  items: [Id],
+  start: Id,
+) {
+  require before.is_new_dialog(dialog, items, start), items.has(start)
+  require identical(after.tree, before.tree), after.traps.scope() == dialog
+  require after.focused() is some(landing)
+    and if before.position.is_below(before.tree, dialog) {
+      before.position.starts_over_at(landing, before.tree, dialog)
+    } else {
+      before.position.enters_at(landing, before.tree, dialog)
+    }
+
+  claim after.focused() == start
+
+  landing = after.position.current else return
+  prove every group: Id, id: Id {
+    before.tree.is_between(dialog, group, id) == (group == dialog and items.has(id))
+  } by {
+    tree.nesting_is_transitive(before.tree, id, group, dialog)
+  }
+
+  prove before.tree.is_between(dialog, dialog, landing) and before.tree.start_counts(dialog)
+}

@@ -61,6 +61,27 @@ proof fn only_ancestors_matter<Id: Key + Copy + Owned>(
   if a.parent(id) is some(parent) { only_ancestors_matter(a, b, parent, scope) }
 }
 
+// If nothing was eligible before a change to id, then whatever is eligible afterward is within id.
+pub proof fn gains_are_within<Id: Key + Copy + Owned>(
+  before: Tree<Id>,
+  after: Tree<Id>,
+  id: Id,
+  scope: Id?,
+) {
+  require every other: Id { other == id or after.agrees_with(before, other) }
+  require every other: Id { not before.qualifies(other, scope) }
+  claim after.has_all_eligible_in(id, scope)
+
+  prove every other: Id {
+    not after.qualifies(other, scope) or after.encloses(id, other)
+  } by {
+    if after.has(other) and not after.encloses(id, other) {
+      only_ancestors_matter(after, before, other, scope)
+      prove after.agrees_with(before, other) and not before.qualifies(other, scope)
+    }
+  }
+}
+
 // What's left after removing all that's in `removed` is where it was, and as live as it was.
 proof fn removal_spares_the_rest<Id: Key + Copy + Owned>(
   a: Tree<Id>,
