@@ -77,7 +77,6 @@ pub proof fn gains_are_within<Id: Key + Copy + Owned>(
   } by {
     if after.has(other) and not after.encloses(id, other) {
       only_ancestors_matter(after, before, other, scope)
-      prove after.agrees_with(before, other) and not before.qualifies(other, scope)
     }
   }
 }
@@ -168,10 +167,7 @@ proof fn siblings_are_closest<Id: Key + Copy + Owned>(tree: Tree<Id>, id: Id, at
         tree.encloses(group, found)
       }
     } by {
-      if group is some(g) {
-        ancestors_are_in_line(tree, id, at, g)
-        descent_is_transitive(tree.nodes, other, g, at)
-      }
+      if group is some(g) { ancestors_are_in_line(tree, id, at, g) }
     }
   }
 
