@@ -279,6 +279,13 @@ fn exercise_filtered_list() {
     screen.focused() is none
   })
 
+  var moving = copy screen
+  moving.add_group(-2)
+  timed("focus nowhere, move each row", () => {
+    for n in reverse 0..count { moving.relocate(n, parent: -2) }
+    moving.focused() is none
+  })
+
   timed("focus nowhere, remove each row", () => {
     for n in reverse 0..count { screen.remove(n) }
     screen.focused() is none
