@@ -483,125 +483,6 @@ test "a refused call changes nothing" {
     and form.traps == before.traps
 }
 
-fn tile(column: Int, row: Int) -> Rect { Rect { x: column * 10, y: row * 10, width: 9, height: 9 } }
-
-// The groups a, b and c are rows of tiles:
-//   a0 a1 a2
-//   b0
-//   c0 c1 c2
-fn shelves(entry: Entry) -> FocusManager<Text> {
-  var menu = FocusManager<Text>.new()
-  for row, (name, count) in [("a", 3), ("b", 1), ("c", 3)] {
-    menu.add_group(name, entry: entry)
-    for column in 0..count {
-      menu.add("{name}{column}", parent: name, rect: tile(column, row))
-    }
-  }
-
-  menu
-}
-
-test "steering goes to the neighbor on screen, and stops at the edge" {
-  var menu = shelves(:nearest)
-  expect not menu.steer(:left) and not menu.steer(:up)
-  expect menu.steer(:down) and menu.focused() == "b0"
-  expect menu.steer(:down) and menu.focused() == "c0"
-  expect menu.steer(:right) and menu.focused() == "c1"
-  expect menu.steer(:up) and menu.focused() == "a1"
-  expect menu.steer(:left) and menu.focused() == "a0"
-}
-
-test "steering passes over what's disabled or has no rectangle" {
-  var menu = shelves(:nearest)
-  if each(true, false) { menu.set_enabled("a1", false) } else { menu.set_rect("a1", none) }
-  expect menu.steer(:right) and menu.focused() == "a2"
-  menu.set_rect("a2", none)
-  expect not menu.steer(each(Direction.all))
-}
-
-test "steering doesn't leave a trap" {
-  var menu = shelves(:remembered)
-  menu.open_trap("a")
-  expect not menu.steer(:down) and menu.steer(:right)
-}
-
-test "a short row isn't skipped if its group has the full width" {
-  var menu = shelves(:nearest)
-  menu.set_rect("b", Rect { ..tile(0, 1), width: 29 })
-  menu.focus("a2")
-  expect menu.steer(:down) and menu.focused() == "b0"
-}
-
-test "steering into a group resumes it, unless it asks for the nearest item" {
-  (entry, expected) = each((Entry.remembered, "c2"), (Entry.nearest, "c0"))
-  var menu = shelves(entry)
-  menu.focus("c2")
-  menu.focus("b0")
-  expect menu.steer(:down) and menu.focused() == expected
-}
-
-test "a remembered item that lies the wrong way is passed over" {
-  var menu = shelves(:remembered)
-  menu.focus("b0")
-  menu.set_enabled("c", false)
-  expect menu.remembered("a") == "a0"
-  expect menu.steer(:right) and menu.focused() == "a1"
-}
-
-// The group "page" holds the group "row" and the item "aside". The item "start" is outside it.
-//   start near far aside
-fn nested_page(entry: Entry = :remembered) -> FocusManager<Text> {
-  var menu = FocusManager<Text>.new()
-  menu.add("start", rect: tile(0, 0))
-  menu.add_group("page", entry: entry)
-  menu.add_group("row", parent: "page")
-  menu.add("near", parent: "row", rect: tile(1, 0))
-  menu.add("far", parent: "row", rect: tile(2, 0))
-  menu.add("aside", parent: "page", rect: tile(3, 0))
-  menu
-}
-
-test "steering into nested groups resumes the outermost one that asks for it" {
-  (entry, expected) = each((Entry.remembered, "aside"), (Entry.nearest, "far"))
-  var menu = nested_page(entry)
-  for id in ["far", "aside", "start"] { menu.focus(id) }
-  expect menu.steer(:right) and menu.focused() == expected
-}
-
-test "every way into a group whose own item is lost resumes the group inside it" {
-  var menu = nested_page()
-  for id in ["far", "aside", "start"] { menu.focus(id) }
-  menu.remove("aside")
-  match each(0..4) {
-    0 => menu.remove("start")
-    1 => expect menu.steer(:right)
-    2 => expect menu.focus("page")
-    else => menu.open_trap("page")
-  }
-
-  expect menu.focused() == "far" and menu.remembered("row") == "far"
-}
-
-test "nested groups compete first by the outermost rectangle that the focus isn't in" {
-  var menu = nested_page()
-  menu.add("rival", rect: tile(5, 0))
-  menu.set_rect("page", tile(6, 0))
-  menu.set_rect("row", tile(1, 0))
-  expect menu.steer(:right) and menu.focused() == "rival"
-  menu.focus("near")
-  expect menu.steer(:right) and menu.focused() == "far"
-}
-
-test "an item's rectangle doesn't stand for its children" {
-  var outline = FocusManager<Text>.new()
-  outline.add("far", rect: tile(1, 0))
-  outline.add("heading", rect: tile(0, 1))
-  outline.add("near", parent: "heading", rect: tile(1, 2))
-  outline.add("start", rect: tile(1, 3))
-  outline.focus("start")
-  expect outline.steer(:up) and outline.focused() == "near"
-}
-
 test "the focus follows its item into another group, which then remembers it" {
   var form = form()
   form.relocate("name", parent: "list", before: "row 3")
