@@ -1,5 +1,5 @@
 import focus { Direction, Edge, Edges, Entry, FocusManager, Rect }
-import ./helpers { expect_move, expect_no_move, television, tile }
+import ./screens { expect_move, expect_no_move, television, tile }
 
 // Left, right, up and down.
 fn edges_of(screen: FocusManager<Text>, id: Text) -> List<Edge<Text>> {

@@ -1,5 +1,5 @@
 import focus { FocusManager }
-import ./helpers { expect_move, television, tile }
+import ./screens { expect_move, television, tile }
 
 test "a start can be given when a group is added, changed, cleared and read back" {
   var screen = television()

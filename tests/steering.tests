@@ -2,7 +2,7 @@
 
 import focus { Direction, Entry, FocusManager, Rect }
 import random
-import ./helpers { expect_move, tile }
+import ./screens { expect_move, tile }
 
 // The groups a, b and c are rows of tiles:
 //   a0 a1 a2
