@@ -276,3 +276,66 @@ test "a dialog that outlives the one below it returns to that one's neighbor in 
   form.remove("alert")
   expect form.focused() == "r4"
 }
+
+test "clearing a list from the bottom up brings me back to the row above mine" {
+  var form = dialog_over_page()
+  for row in reverse 1..=5 { form.remove("r{row}") }
+  for row in [1, 2, 4, 5] { form.add("r{row}", parent: "list") }
+  form.remove("dialog")
+  expect form.focused() == "r2"
+}
+
+test "behind a dialog, I follow a row that's moved to a disabled group, and end up beside that" {
+  (has_dialog, expected) = each((true, "done"), (false, "r4"))
+  var form = page()
+  form.add_group("trash", is_enabled: false)
+  if has_dialog {
+    add_dialog(edit form)
+    form.open_trap("dialog")
+  }
+
+  form.relocate("r3", parent: "trash")
+  if has_dialog { form.remove("dialog") }
+  expect form.focused() == expected
+}
+
+test "a page that's greyed out item by item loses my place if my row is deleted" {
+  var form = dialog_over_page()
+  others: List<Text> = ["search", "r1", "r2", "r4", "r5", "done"]
+  for id in others + ["r3"] { form.set_enabled(id, false) }
+  form.remove("r3")
+  for id in others { form.set_enabled(id, true) }
+  form.remove("dialog")
+  expect form.focused() == "done"
+}
+
+test "if my row is gone and a trap closed under the dialog, I go back to where that one opened" {
+  var form = page()
+  add_dialog(edit form)
+  form.focus("search")
+  form.open_trap("page")
+  form.focus("r3")
+  form.open_trap("dialog")
+  form.remove("r3")
+  expect form.close_trap("page") and form.focused() == "keep"
+  form.remove("dialog")
+  expect form.focused() == "search"
+}
+
+test "a dialog inside a list makes the list forget where I left it" {
+  var form = page()
+  form.focus("search")
+  add_dialog(edit form, parent: "list")
+  form.open_trap("dialog")
+  form.remove("dialog")
+  expect form.focus("list") and form.focused() == "r1"
+}
+
+test "a dialog that's kept beside my deleted row gets the focus as its trap closes" {
+  var form = page()
+  form.focus("r5")
+  add_dialog(edit form, parent: "list")
+  form.open_trap("dialog")
+  form.remove("r5")
+  expect form.close_trap("dialog") and form.focused() == "delete"
+}

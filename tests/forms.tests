@@ -27,13 +27,17 @@ pub fn add_list(edit form: FocusManager<Text>, rows: [Int], before: Text? = none
 }
 
 // The group page holds search, the group list with r1 to r5, and done. The focus is on r3.
-pub fn page() -> FocusManager<Text> {
-  var form = FocusManager<Text>.new()
+pub fn add_page(edit form: FocusManager<Text>) {
   form.add_group("page")
   form.add("search", parent: "page")
   add_list(edit form, [1, 2, 3, 4, 5])
   form.add("done", parent: "page")
   form.focus("r3")
+}
+
+pub fn page() -> FocusManager<Text> {
+  var form = FocusManager<Text>.new()
+  add_page(edit form)
   form
 }
 
@@ -42,8 +46,8 @@ pub fn add_buttons(edit form: FocusManager<Text>, parent: Text) {
 }
 
 // The group dialog holds delete and then keep, which is its start.
-pub fn add_dialog(edit form: FocusManager<Text>, is_enabled: Bool = true) {
-  form.add_group("dialog", is_enabled: is_enabled, start: "keep")
+pub fn add_dialog(edit form: FocusManager<Text>, parent: Text? = none, is_enabled: Bool = true) {
+  form.add_group("dialog", parent, is_enabled: is_enabled, start: "keep")
   add_buttons(edit form, "dialog")
 }
 

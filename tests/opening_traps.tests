@@ -2,7 +2,9 @@
 
 import focus { FocusManager }
 import random
-import ./forms { add_buttons, add_dialog, draw_item, draw_parts, fill, form, open_dialog, page }
+import ./forms {
+  add_buttons, add_dialog, add_page, draw_item, draw_parts, fill, form, open_dialog, page,
+}
 
 test "a trap confines the focus, and closing it restores the focus" {
   var form = form()
@@ -178,4 +180,26 @@ test "a newly filled dialog begins on its start, whatever is behind it and howev
   form.relocate("dialog", parent: none)
   if not is_opened_first { form.open_trap("dialog") }
   expect form.focused() == start
+}
+
+test "a new dialog that a lost focus got into first opens where that landed" {
+  var form = page()
+  add_dialog(edit form)
+  form.set_enabled("page", false)
+  expect form.focused() == "delete"
+  form.open_trap("dialog")
+  expect form.focused() == "delete"
+  form.set_enabled("page", true)
+  form.remove("dialog")
+  expect form.focused() == "r3"
+}
+
+test "a dialog resumes an item that took the focus as it was added, if the focus has left since" {
+  var form = FocusManager<Text>.new()
+  add_dialog(edit form)
+  add_page(edit form)
+  form.open_trap("dialog")
+  expect form.focused() == "delete"
+  form.remove("dialog")
+  expect form.focused() == "r3"
 }

@@ -2,7 +2,7 @@
 
 import focus { Direction, Entry, FocusManager, Rect }
 import random
-import ./screens { expect_move, tile }
+import ./screens { expect_move, expect_no_move, tile }
 
 // The groups a, b and c are rows of tiles:
 //   a0 a1 a2
@@ -198,4 +198,36 @@ test "an item that ties with a group meets what's in that group" {
   screen.add_group("group", rect: tile(2, 0))
   screen.add("inner", parent: "group", rect: inner)
   expect_move(edit screen, :right, expected)
+}
+
+// Two rows of keys, with the lower one half a key to the right.
+fn keyboard(width: Size, height: Size) -> FocusManager<Text> {
+  var screen = FocusManager<Text>.new()
+  for row, keys in [["Q", "W", "E", "R"], ["A", "S", "D", "F"]] {
+    for column, key in keys {
+      screen.add(key, rect: Rect { x: column * 4 + row * 2, y: row * 2, width, height })
+    }
+  }
+
+  screen
+}
+
+test "Right zigzags between staggered rows that share a border" {
+  var screen = keyboard(width: 5, height: 3)
+  for key in ["A", "W", "S", "E"] { expect_move(edit screen, :right, key) }
+}
+
+test "Right keeps to one of two staggered rows that share no border" {
+  var screen = keyboard(width: 4, height: 2)
+  for key in ["W", "E", "R"] { expect_move(edit screen, :right, key) }
+  expect_no_move(edit screen, :right)
+}
+
+test "no arrow goes from a card to a button within its rectangle, though Tab does" {
+  var screen = FocusManager<Text>.new()
+  screen.add("card", rect: Rect { x: 0, y: 0, width: 180, height: 100 })
+  screen.add("button", parent: "card", rect: Rect { x: 140, y: 60, width: 30, height: 30 })
+  expect screen.focused() == "card"
+  for direction in Direction.all { expect_no_move(edit screen, direction) }
+  expect screen.tab_forward() and screen.focused() == "button"
 }
