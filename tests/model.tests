@@ -1,16 +1,15 @@
-// Runs random calls through the package and through a slow model that's written from SPEC.md,
-// README.md and NOTES.md. The model says exactly where the focus is after each one.
+// A slow, plain model of the package, written from SPEC.md, README.md and NOTES.md. It says exactly
+// where the focus is after each call, and shares no code with the package.
 
-import focus { Direction, Edge, Edges, Entry, FocusManager, Problem, Rect }
-import random { Rng }
+import focus { Direction, Edge, Edges, Entry, Problem, Rect }
 
 // With few ids and a small screen, steps often meet.
-type Id = Int where 0 <= it <= 7
-type Small = Int where 0 <= it <= 3
-data Spot { x: Small, y: Small, width: Small, height: Small }
+pub type Id = Int where 0 <= it <= 7
+pub type Small = Int where 0 <= it <= 3
+pub data Spot { x: Small, y: Small, width: Small, height: Small }
 
 // An item has no use for its entry or its start.
-data Row {
+pub data Row {
   id: Id,
   parent: Id?,
   is_group: Bool,
@@ -22,7 +21,7 @@ data Row {
   start: Id? = none,
 }
 
-type Step =
+pub type Step =
   | add(Row, Id?)
   | remove(Id)
   | relocate(Id, Id?, Id?)
@@ -43,11 +42,11 @@ type Step =
 // `earlier` had the focus when the trap opened, and `near` is that or what has taken its place.
 // `noted` was beside it when it was last removed. A trap that closes under another stays in the
 // list, no longer open, until that one closes too.
-data Trap { root: Id, earlier: Id?, near: Id?, noted: Id? = none, is_open: Bool = true }
+pub data Trap { root: Id, earlier: Id?, near: Id?, noted: Id? = none, is_open: Bool = true }
 
 // Siblings are in the order of their rows. `taken_on_add` is an item that the focus took as it was
 // added, until the focus moves or that item is focused.
-data Model {
+pub data Model {
   wraps: Bool,
   rows: List<Row> = [],
   traps: List<Trap> = [],
@@ -56,9 +55,9 @@ data Model {
   taken_on_add: Id? = none,
 }
 
-fn Model.row(self, id: Id) -> edit Row? { @rows.first_where(row => row.id == id) }
+pub fn Model.row(self, id: Id) -> edit Row? { @rows.first_where(row => row.id == id) }
 
-fn Row.edge(self, direction: Direction) -> edit Edge<Id> {
+pub fn Row.edge(self, direction: Direction) -> edit Edge<Id> {
   match direction {
     :left => @edges.left
     :right => @edges.right
@@ -67,24 +66,24 @@ fn Row.edge(self, direction: Direction) -> edit Edge<Id> {
   }
 }
 
-fn Model.has(self, id: Id) -> Bool { @row(id) is not none }
+pub fn Model.has(self, id: Id) -> Bool { @row(id) is not none }
 
-fn Model.start(self, id: Id) -> Id? {
+pub fn Model.start(self, id: Id) -> Id? {
   row = try @row(id)
   if row.is_group { row.start } else { none }
 }
 
 // The rows from the top of the tree down to id.
-fn Model.path(self, id: Id?) -> List<Row> {
+pub fn Model.path(self, id: Id?) -> List<Row> {
   row = @row(id else return []) else return []
   @path(row.parent) + [row]
 }
 
-fn Model.is_within(self, id: Id, group: Id) -> Bool { @path(id).any(row => row.id == group) }
+pub fn Model.is_within(self, id: Id, group: Id) -> Bool { @path(id).any(row => row.id == group) }
 
-fn Model.has_focus_within(self, id: Id) -> Bool { @path(@focused).any(row => row.id == id) }
+pub fn Model.has_focus_within(self, id: Id) -> Bool { @path(@focused).any(row => row.id == id) }
 
-fn Model.is_above_focus(self, id: Id) -> Bool { id != @focused and @has_focus_within(id) }
+pub fn Model.is_above_focus(self, id: Id) -> Bool { id != @focused and @has_focus_within(id) }
 
 fn Model.is_usable(self, id: Id) -> Bool {
   @row(id)?.is_group == false and @path(id).all(row => row.is_enabled)
@@ -94,9 +93,9 @@ fn Model.is_inside(self, id: Id, trap: Id?) -> Bool {
   trap is none or @path(id).any(row => row.id == trap)
 }
 
-fn active_root(traps: [Trap]) -> Id? { traps.last_where(trap => trap.is_open)?.root }
+pub fn active_root(traps: [Trap]) -> Id? { traps.last_where(trap => trap.is_open)?.root }
 
-fn Model.is_eligible(self, id: Id) -> Bool {
+pub fn Model.is_eligible(self, id: Id) -> Bool {
   @is_usable(id) and @is_inside(id, active_root(@traps))
 }
 
@@ -107,7 +106,7 @@ fn Model.outline(self) -> List<Id> {
   })
 }
 
-fn Model.tab_order(self) -> List<Id> { @outline().filter(id => @is_eligible(id)) }
+pub fn Model.tab_order(self) -> List<Id> { @outline().filter(id => @is_eligible(id)) }
 
 // Of the items outside `lost`, those that share the most ancestors with it come first. Among them,
 // it's the next in tab order, or else the one before.
@@ -128,7 +127,7 @@ fn Model.with_all_enabled_above(self, id: Id) -> Model {
   Model { ..self, rows }
 }
 
-fn Model.remembered(self, group: Id) -> Id? {
+pub fn Model.remembered(self, group: Id) -> Id? {
   id = try @last_within.get(group)
   if @is_usable(id) and @is_within(id, group) { id } else { none }
 }
@@ -192,7 +191,7 @@ fn Model.problem_placing(self, id: Id, parent: Id?, before: Id?) -> Problem? {
   if parent is some(group) and @is_within(group, id) { :inside_itself } else { none }
 }
 
-fn Model.problem_with(self, step: Step) -> Problem? {
+pub fn Model.problem_with(self, step: Step) -> Problem? {
   match step {
     :add(row, _) if @has(row.id) => :already_added
     :add(row, before) => @problem_placing(row.id, row.parent, before)
@@ -217,7 +216,7 @@ fn Model.problem_with(self, step: Step) -> Problem? {
 fn Model.is_trapped(self, id: Id) -> Bool { @traps.any(trap => trap.is_open and trap.root == id) }
 
 // What a call returns, given where it left the focus. It's none for a call that has no result.
-fn Model.answer(self, step: Step, focused: Id?) -> Bool? {
+pub fn Model.answer(self, step: Step, focused: Id?) -> Bool? {
   match step {
     :focus(id) => @way_into(id) is not none
     :close(id) => @is_trapped(id)
@@ -344,7 +343,7 @@ fn rank(a: Rect, b: Rect, direction: Direction) -> (Bool, Int, Int) {
   }
 }
 
-fn Model.take_step(edit self, step: Step) {
+pub fn Model.take_step(edit self, step: Step) {
   before_step = self
   var wanted = @focused, unwound = List<Trap>()
   match step {
@@ -431,350 +430,6 @@ fn Model.stand_in(self, step: Step) -> Id? {
   }
 }
 
-fn rect_of(spot: Spot?) -> Rect? {
+pub fn rect_of(spot: Spot?) -> Rect? {
   spot.map(it => Rect { x: it.x, y: it.y, width: it.width, height: it.height })
-}
-
-fn call(edit real: FocusManager<Id>, step: Step) -> Bool? {
-  match step {
-    :add(row, before) => if row.is_group {
-      real.add_group(
-        row.id,
-        row.parent,
-        before,
-        row.tab,
-        rect_of(row.spot),
-        row.is_enabled,
-        row.entry,
-        row.edges,
-        row.start,
-      )
-    } else {
-      real.add(row.id, row.parent, before, row.tab, rect_of(row.spot), row.is_enabled, row.edges)
-    }
-    :remove(id) => real.remove(id)
-    :relocate(id, parent, before) => real.relocate(id, parent, before)
-    :enable(id, is_enabled) => real.set_enabled(id, is_enabled)
-    :number(id, tab) => real.set_tab_position(id, tab)
-    :place(id, spot) => real.set_rect(id, rect_of(spot))
-    :edge(id, direction, edge) => real.set_edge(id, direction, edge)
-    :start(id, start) => real.set_start(id, start)
-    :focus(id) => return real.focus(id)
-    :tab(is_forward) => return if is_forward { real.tab_forward() } else { real.tab_backward() }
-    :first => return real.focus_first()
-    :last => return real.focus_last()
-    :wrap(wraps) => real.set_wraps(wraps)
-    :steer(direction) => return real.steer(direction)
-    :open(id) => real.open_trap(id)
-    :close(id) => return real.close_trap(id)
-  }
-
-  none
-}
-
-fn refusal(edit real: FocusManager<Id>, step: Step) -> Problem? {
-  _ = call(edit real, step) catch problem { return problem }
-  none
-}
-
-fn compare_step(edit real: FocusManager<Id>, edit model: Model, step: Step) {
-  if model.problem_with(step) is some(problem) {
-    expect refusal(edit real, step) == problem
-  } else {
-    answer = call(edit real, step)
-    expect answer == model.answer(step, real.focused())
-    model.take_step(step)
-  }
-
-  expect real.focused() == model.focused
-  expect real.tab_order() == model.tab_order()
-  expect real.active_trap() == active_root(model.traps)
-  for id in 0..8 {
-    expect real.has(id) == model.has(id) and real.is_eligible(id) == model.is_eligible(id)
-    expect real.remembered(id) == model.remembered(id)
-    expect real.start(id) == model.start(id)
-    expect real.has_focus_within(id) == model.has_focus_within(id)
-    for direction in Direction.all {
-      expect real.edge(id, direction) == model.row(id).map(row => row.edge(direction))
-    }
-  }
-}
-
-fn compare(steps: [Step], wraps: Bool) {
-  var real = FocusManager<Id>.new(wraps), model = Model { wraps }
-  for step in steps { compare_step(edit real, edit model, step) }
-}
-
-test "from an empty tree, it does what the model does" (steps: List<Step>, wraps: Bool) {
-  compare(steps, wraps)
-}
-
-// Random steps seldom build much of a tree, so this starts with every id in use. 0 to 2 are groups.
-test "from a full tree, it does what the model does" (
-  parents: [Small; 8],
-  spots: [Spot; 8],
-  steps: List<Step>,
-  wraps: Bool,
-) {
-  setup = List.filled_by(8, id => {
-    parent: Id? = if parents[id] < id { parents[id] } else { none }
-    Step.add(
-      Row {
-        id,
-        parent,
-        is_group: id < 3,
-        is_enabled: true,
-        tab: none,
-        spot: spots[id],
-        entry: :remembered,
-      },
-      none,
-    )
-  })
-
-  compare(setup + steps, wraps)
-}
-
-fn draw_spot(edit rng: Rng) -> Spot? {
-  if rng.chance(0.15) { return none }
-  Spot { x: rng.below(4), y: rng.below(4), width: rng.below(3), height: rng.below(3) }
-}
-
-fn draw_tab(edit rng: Rng) -> Small? {
-  if rng.chance(0.3) { rng.below(4) } else { none }
-}
-
-// Mostly a group, and seldom an item.
-fn Model.draw_holder(self, edit rng: Rng) -> Id? {
-  is_any = rng.chance(0.2)
-  rng.choice(@rows.filter(row => is_any or row.is_group))?.id
-}
-
-// Draws a step that's likely to be accepted, and that keeps the tree full and mostly enabled.
-fn Model.draw_step(self, edit rng: Rng) -> Step {
-  id: Id = rng.below(8)
-  parent = if rng.chance(0.3) { none } else { @draw_holder(edit rng) }
-  siblings = @rows.filter(row => row.parent == parent)
-  before = if rng.chance(0.5) { rng.choice(siblings)?.id } else { none }
-  if not @has(id) {
-    (tab, spot) = (draw_tab(edit rng), draw_spot(edit rng))
-    entry: Entry = if rng.chance(0.3) { :nearest } else { :remembered }
-    return :add(
-      Row { id, parent, is_group: rng.chance(0.35), is_enabled: true, tab, spot, entry },
-      before,
-    )
-  }
-
-  // A step does the most when it's on or above the focused item, or one that a trap would return
-  // to.
-  places = [@focused] + @traps.map(trap => trap.near)
-  in_use = @traps.filter_map(trap => trap.earlier)
-    + places.flat_map(place => @path(place)).map(row => row.id)
-  target = if rng.chance(0.6) { rng.choice(in_use) else id } else { id }
-  match rng.below(32) {
-    0..=1 => :remove(target)
-    2..=3 => :relocate(target, parent, before)
-    4..=5 => :enable(target, false)
-    6..=9 => :enable(rng.choice(@rows.filter(row => not row.is_enabled))?.id else id, true)
-    10 => :number(id, draw_tab(edit rng))
-    11..=12 => :place(id, draw_spot(edit rng))
-    13..=16 => :focus(id)
-    17..=18 => :tab(rng.chance(0.5))
-    19 => rng.choice([Step.first, :last, :wrap(not @wraps)]) else :first
-    20..=24 => :steer(Direction.all[rng.below(4)])
-    25..=27 => :open(@draw_holder(edit rng) else id)
-    else => :close(rng.choice(@traps.filter(trap => trap.is_open))?.root else id)
-  }
-}
-
-// Generated lists are too short to fill nested groups' memories, or to stack traps and then lose
-// the items that they'd return to.
-test "over a long session, it does what the model does" (seed: u64) {
-  var real = FocusManager<Id>.new(), model = Model { wraps: true }, rng = random.new(seed)
-  for _ in 0..500 {
-    compare_step(edit real, edit model, model.draw_step(edit rng))
-  }
-}
-
-fn draw_edge(edit rng: Rng) -> Edge<Id> {
-  match rng.below(8) {
-    0 => :leave
-    1 => :stop
-    2..=3 => :wrap
-    else => :go_to(rng.below(8))
-  }
-}
-
-// After each step of a session, this may change an edge around the focus, and then presses an
-// arrow.
-test "over a long session with edges, it does what the model does" (seed: u64) {
-  var real = FocusManager<Id>.new(), model = Model { wraps: true }, rng = random.new(seed)
-  for _ in 0..200 {
-    compare_step(edit real, edit model, model.draw_step(edit rng))
-    direction = Direction.all[rng.below(4)]
-    if rng.chance(0.5) and rng.choice(model.path(model.focused))?.id is some(id) {
-      compare_step(edit real, edit model, :edge(id, direction, draw_edge(edit rng)))
-    }
-
-    compare_step(edit real, edit model, :steer(direction))
-  }
-}
-
-// Mostly something within the group.
-fn Model.draw_start(self, group: Id, edit rng: Rng) -> Id? {
-  match rng.below(8) {
-    0 => none
-    1 => rng.below(8)
-    else => rng.choice(@rows.filter(row => row.id != group and @is_within(row.id, group)))?.id
-  }
-}
-
-test "over a long session with starts, it does what the model does" (seed: u64) {
-  var real = FocusManager<Id>.new(), model = Model { wraps: true }, rng = random.new(seed)
-  for _ in 0..120 {
-    compare_step(edit real, edit model, model.draw_step(edit rng))
-    id = model.draw_holder(edit rng) else continue
-    direction = Direction.all[rng.below(4)]
-    compare_step(edit real, edit model, :start(id, model.draw_start(id, edit rng)))
-    compare_step(edit real, edit model, :edge(id, direction, draw_edge(edit rng)))
-    compare_step(edit real, edit model, :steer(direction))
-  }
-}
-
-// 0 is an item at the top, 1 to 3 are groups, and the rest are items. All but 0 are inside 1.
-fn draw_nested_row(id: Id, edit rng: Rng) -> Row {
-  holders = if rng.chance(0.1) { id - 1 } else { min(id - 1, 3) }
-  Row {
-    id,
-    parent: if holders > 0 { 1 + rng.below(holders) } else { none },
-    is_group: 1 <= id <= 3,
-    is_enabled: true,
-    tab: draw_tab(edit rng),
-    spot: draw_spot(edit rng),
-    entry: if rng.chance(0.2) { :nearest } else { :remembered },
-  }
-}
-
-// In a long session most groups remember something, which hides their starts. So each of these is
-// short. It visits a few items, leaves, may disable the last of them, and comes back in.
-test "entering nested groups with starts, it does what the model does" (seed: u64) {
-  var rng = random.new(seed)
-  for _ in 0..20 {
-    var real = FocusManager<Id>.new(), model = Model { wraps: true }
-    for id in 0..8 {
-      compare_step(edit real, edit model, :add(draw_nested_row(id, edit rng), none))
-    }
-
-    var steps = List<Step>()
-    for group in 1..=3 { steps.push(:start(group, model.draw_start(group, edit rng))) }
-    visits = List.filled_by(rng.below(3), _ => 4 + rng.below(4))
-    for id in visits + [0] { steps.push(:focus(id)) }
-    if rng.chance(0.7) and visits.last() is some(id) { steps.push(:enable(id, false)) }
-    steps.push(:edge(0, Direction.all[rng.below(4)], :go_to(1)))
-    steps.push(model.draw_step(edit rng))
-    for step in steps { compare_step(edit real, edit model, step) }
-
-    group: Id = 1 + rng.below(2)
-    for way_in in Direction.all.map(way => Step.steer(way)) + [:focus(group), :open(group)] {
-      var entering = copy real, expected = copy model
-      compare_step(edit entering, edit expected, way_in)
-    }
-  }
-}
-
-// Rectangles seldom tie in a long session, so these are all drawn from three.
-test "steering among nested rectangles that tie, it does what the model does" (seed: u64) {
-  var rng = random.new(seed)
-  for _ in 0..20 {
-    var real = FocusManager<Id>.new(), model = Model { wraps: true }
-    spots = List.filled_by(3, _ => draw_spot(edit rng))
-    for id in 0..8 {
-      row = Row { ..draw_nested_row(id, edit rng), entry: :nearest }
-      spot = if id == 0 { row.spot } else { spots[rng.below(3)] }
-      parent = if rng.chance(0.2) { none } else { row.parent }
-      compare_step(edit real, edit model, :add(Row { ..row, spot, parent }, none))
-    }
-
-    compare_step(edit real, edit model, :edge(1, Direction.all[rng.below(4)], :wrap))
-    for direction in Direction.all {
-      var steering = copy real, expected = copy model
-      for _ in 0..2 {
-        compare_step(edit steering, edit expected, :steer(direction))
-      }
-    }
-  }
-}
-
-// In a long session the focus is seldom nowhere. Here it is while nested groups with starts are
-// filled, or until they're enabled or moved. Those groups may remember an earlier visit.
-test "coming to nested groups from nowhere, it does what the model does" (seed: u64) {
-  var rng = random.new(seed)
-  for _ in 0..20 {
-    var real = FocusManager<Id>.new(), model = Model { wraps: true }
-    hiding = Row { ..draw_nested_row(0, edit rng), is_group: true, is_enabled: false }
-    compare_step(edit real, edit model, :add(hiding, none))
-    for id in 1..8 {
-      row = Row { ..draw_nested_row(id, edit rng), is_enabled: id > 1 or rng.chance(0.6) }
-      compare_step(edit real, edit model, :add(row, none))
-    }
-
-    var steps = List<Step>()
-    for group in 1..=3 { steps.push(:start(group, model.draw_start(group, edit rng))) }
-    for _ in 0..rng.below(3) { steps.push(model.draw_step(edit rng)) }
-    for _ in 0..8 {
-      group: Id = 1 + rng.below(3)
-      steps.push(match rng.below(8) {
-        0 => :relocate(group, 0, none)
-        1 => :relocate(group, none, none)
-        2 => :enable(1 + rng.below(7), false)
-        3..=4 => :enable(group, true)
-        else => :open(group)
-      })
-    }
-
-    for step in steps { compare_step(edit real, edit model, step) }
-  }
-}
-
-// This compares the package with itself, and only uses the model to draw a state. The dialog may
-// be in the page or over other traps.
-test "greying out what's around my row while things are deleted doesn't change where I come back" (
-  seed: u64,
-) {
-  dialog: Id = 7
-  var plain = FocusManager<Id>.new(), model = Model { wraps: true }, rng = random.new(seed)
-  for _ in 0..60 {
-    step = model.draw_step(edit rng)
-    if model.problem_with(step) is not none or (step is :add(row, _) and row.id == dialog) {
-      continue
-    }
-
-    _ = call(edit plain, step)
-    model.take_step(step)
-  }
-
-  holder = if rng.chance(0.3) { model.draw_holder(edit rng) } else { none }
-  plain.add(dialog, parent: holder)
-  plain.open_trap(dialog)
-
-  var greyed = copy plain
-  above = model.path(model.focused).map(row => row.id).filter(id => model.is_above_focus(id))
-  disabled = above.filter(_ => rng.chance(0.7))
-  for id in disabled { greyed.set_enabled(id, false) }
-
-  // Removing a trap would close it, and change which row is mine. The model's tests cover that.
-  trapped = [holder] + model.traps.filter(trap => trap.is_open).map(trap => some(trap.root))
-  spared = trapped.flat_map(id => model.path(id)).map(row => row.id)
-  first = rng.choice(model.path(model.focused))?.id else return
-  for id in [first, rng.below(dialog), rng.below(dialog)] {
-    if not plain.has(id) or spared.has(id) { continue }
-    plain.remove(id)
-    greyed.remove(id)
-  }
-
-  for id in disabled.filter(id => greyed.has(id)) { greyed.set_enabled(id, true) }
-  ending = each(Step.close(dialog), Step.remove(dialog))
-  _ = call(edit plain, ending)
-  _ = call(edit greyed, ending)
-  expect greyed.focused() == plain.focused()
 }
