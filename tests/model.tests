@@ -344,26 +344,23 @@ fn rank(a: Rect, b: Rect, direction: Direction) -> (Bool, Int, Int) {
 }
 
 pub fn Model.take_step(edit self, step: Step) {
-  before_step = self
-  var wanted = @focused, unwound = List<Trap>()
+  before = self
+  @apply(step)
+  unwound = @close_all(before.closed_by(step))
+  @focused = if unwound.is_empty() {
+    @land([@wanted_after(step)], before.stand_in(step), before)
+  } else {
+    @way_back(unwound, before)
+  }
+
+  @note_visit(step, before)
+}
+
+// Does all that a step does, short of closing traps and moving the focus.
+fn Model.apply(edit self, step: Step) {
   match step {
     :add(row, before) => @put(row, before)
-    :remove(id) => {
-      gone = @rows.map(row => row.id).filter(other => @is_within(other, id))
-      for at, trap in before_step.traps {
-        if gone.any(other => other == trap.earlier or other == trap.near) {
-          @traps[at].near = @with_all_enabled_above(id).neighbor(id, active_root(@traps[..at]))
-        }
-
-        if trap.earlier is some(mine) and gone.has(mine) {
-          @traps[at].noted = @with_all_enabled_above(mine).neighbor(mine, active_root(@traps[..at]))
-        }
-      }
-
-      @rows.retain(row => not gone.has(row.id))
-      @last_within.retain((group, _) => not gone.has(group))
-      unwound = @close_all(gone)
-    }
+    :remove(id) => @remove(id)
     :relocate(id, parent, before) => if @row(id) is some(row) {
       @put(Row { ..row, parent }, before)
     }
@@ -372,40 +369,71 @@ pub fn Model.take_step(edit self, step: Step) {
     :place(id, spot) => if edit @row(id) is some(row) { row.spot = spot }
     :edge(id, direction, edge) => if edit @row(id) is some(row) { row.edge(direction) = edge }
     :start(id, start) => if edit @row(id) is some(row) { row.start = start }
-    :focus(id) => wanted = @way_into(id) else wanted
-    :tab(is_forward) => {
-      order = if is_forward { @tab_order() } else { @tab_order().reversed() }
-      if order.find_where(id => id == wanted) is some(at) {
-        wanted = order.get(at + 1) else if @wraps { order[0] } else { order[at] }
-      }
-    }
-    :first => wanted = @tab_order().first()
-    :last => wanted = @tab_order().last()
     :wrap(wraps) => @wraps = wraps
-    :steer(direction) => wanted = @steering_target(direction) else wanted
-    :open(id) => {
-      @traps.push(Trap { root: id, earlier: @focused, near: @focused })
-      if not @tab_order().any(other => other == wanted) {
-        wanted = @way_into(id)
-      } else if @taken_on_add == wanted {
-        wanted = @start_around_focus(id) else wanted
-      }
+    :open(id) => @traps.push(Trap { root: id, earlier: @focused, near: @focused })
+    :focus(_) | :tab(_) | :first | :last | :steer(_) | :close(_) => {}
+  }
+}
+
+fn Model.all_within(self, id: Id) -> List<Id> {
+  @rows.map(row => row.id).filter(other => @is_within(other, id))
+}
+
+fn Model.remove(edit self, id: Id) {
+  gone = @all_within(id)
+  for at, trap in copy @traps {
+    if gone.any(other => other == trap.earlier or other == trap.near) {
+      @traps[at].near = @with_all_enabled_above(id).neighbor(id, active_root(@traps[..at]))
     }
-    :close(id) => unwound = @close_all([id])
+
+    if trap.earlier is some(mine) and gone.has(mine) {
+      @traps[at].noted = @with_all_enabled_above(mine).neighbor(mine, active_root(@traps[..at]))
+    }
   }
 
-  if @focused is none and step is :enable(_, _) | :relocate(_, _, _) {
-    wanted = @way_from_nowhere()
-  }
+  @rows.retain(row => not gone.has(row.id))
+  @last_within.retain((group, _) => not gone.has(group))
+}
 
-  @focused = if unwound.last() is some(lowest) {
-    near = @tab_order().first_where(id => id == lowest.noted) else @at_or_beside(lowest.near)
-    @land(unwound.map(trap => trap.earlier), near, before_step)
-  } else {
-    @land([wanted], before_step.stand_in(step), before_step)
+// The roots whose traps a step would close.
+fn Model.closed_by(self, step: Step) -> List<Id> {
+  match step {
+    :remove(id) => @all_within(id)
+    :close(id) => [id]
+    else => []
   }
+}
 
-  if @focused != before_step.focused {
+// The item that a step asks for, once it has been applied. That may not be eligible.
+fn Model.wanted_after(self, step: Step) -> Id? {
+  match step {
+    :focus(id) => @way_into(id) else @focused
+    :tab(is_forward) => @tab_target(is_forward)
+    :first => @tab_order().first()
+    :last => @tab_order().last()
+    :steer(direction) => @steering_target(direction) else @focused
+    :open(id) if not @has_focus_within(id) => @way_into(id)
+    :open(id) if @taken_on_add == @focused => @start_around_focus(id) else @focused
+    :enable(_, _) | :relocate(_, _, _) if @focused is none => @way_from_nowhere()
+    else => @focused
+  }
+}
+
+fn Model.tab_target(self, is_forward: Bool) -> Id? {
+  order = if is_forward { @tab_order() } else { @tab_order().reversed() }
+  at = try order.find(try @focused)
+  order.get(at + 1) else if @wraps { order[0] } else { order[at] }
+}
+
+// Where the focus goes once these traps have come off the top, from the top down.
+fn Model.way_back(self, unwound: [Trap], before: Model) -> Id? {
+  lowest = try unwound.last()
+  near = @tab_order().first_where(id => id == lowest.noted) else @at_or_beside(lowest.near)
+  @land(unwound.map(trap => trap.earlier), near, before)
+}
+
+fn Model.note_visit(edit self, step: Step, before: Model) {
+  if @focused != before.focused {
     @taken_on_add = if step is :add(_, _) { @focused } else { none }
   } else if step is :focus(id) and id == @focused {
     @taken_on_add = none

@@ -47,36 +47,52 @@ fn refusal(edit real: FocusManager<Id>, step: Step) -> Problem? {
   none
 }
 
-fn compare_step(edit real: FocusManager<Id>, edit model: Model, step: Step) {
-  if model.problem_with(step) is some(problem) {
-    expect refusal(edit real, step) == problem
+// A manager and a model that have been given the same steps.
+data Session { real: FocusManager<Id>, model: Model }
+
+fn Session.new(wraps: Bool = true) -> Session {
+  Session { real: FocusManager.new(wraps), model: Model { wraps } }
+}
+
+fn Session.run(edit self, step: Step) {
+  if @model.problem_with(step) is some(problem) {
+    expect refusal(edit @real, step) == problem
   } else {
-    answer = call(edit real, step)
-    expect answer == model.answer(step, real.focused())
-    model.take_step(step)
+    answer = call(edit @real, step)
+    expect answer == @model.answer(step, @real.focused())
+    @model.take_step(step)
   }
 
-  expect real.focused() == model.focused
-  expect real.tab_order() == model.tab_order()
-  expect real.active_trap() == active_root(model.traps)
+  @expect_agreement()
+}
+
+fn Session.run_all(edit self, steps: [Step]) {
+  for step in steps { @run(step) }
+}
+
+// Runs the steps on a copy, so that others can be tried from the same state.
+fn Session.try_out(self, steps: [Step]) {
+  var branch = copy self
+  branch.run_all(steps)
+}
+
+fn Session.expect_agreement(self) {
+  expect @real.focused() == @model.focused
+  expect @real.tab_order() == @model.tab_order()
+  expect @real.active_trap() == active_root(@model.traps)
   for id in 0..8 {
-    expect real.has(id) == model.has(id) and real.is_eligible(id) == model.is_eligible(id)
-    expect real.remembered(id) == model.remembered(id)
-    expect real.start(id) == model.start(id)
-    expect real.has_focus_within(id) == model.has_focus_within(id)
+    expect @real.has(id) == @model.has(id) and @real.is_eligible(id) == @model.is_eligible(id)
+    expect @real.remembered(id) == @model.remembered(id)
+    expect @real.start(id) == @model.start(id)
+    expect @real.has_focus_within(id) == @model.has_focus_within(id)
     for direction in Direction.all {
-      expect real.edge(id, direction) == model.row(id).map(row => row.edge(direction))
+      expect @real.edge(id, direction) == @model.row(id).map(row => row.edge(direction))
     }
   }
 }
 
-fn compare(steps: [Step], wraps: Bool) {
-  var real = FocusManager<Id>.new(wraps), model = Model { wraps }
-  for step in steps { compare_step(edit real, edit model, step) }
-}
-
 test "from an empty tree, it does what the model does" (steps: List<Step>, wraps: Bool) {
-  compare(steps, wraps)
+  Session(wraps).try_out(steps)
 }
 
 // Random steps seldom build much of a tree, so this starts with every id in use. 0 to 2 are groups.
@@ -102,42 +118,40 @@ test "from a full tree, it does what the model does" (
     )
   })
 
-  compare(setup + steps, wraps)
+  Session(wraps).try_out(setup + steps)
 }
 
 // Generated lists are too short to fill nested groups' memories, or to stack traps and then lose
 // the items that they'd return to.
 test "over a long session, it does what the model does" (seed: u64) {
-  var real = FocusManager<Id>.new(), model = Model { wraps: true }, rng = random.new(seed)
-  for _ in 0..500 {
-    compare_step(edit real, edit model, draw_step(model, edit rng))
-  }
+  var session = Session(), rng = random.new(seed)
+  for _ in 0..500 { session.run(draw_step(session.model, edit rng)) }
 }
 
 // After each step of a session, this may change an edge around the focus, and then presses an
 // arrow.
 test "over a long session with edges, it does what the model does" (seed: u64) {
-  var real = FocusManager<Id>.new(), model = Model { wraps: true }, rng = random.new(seed)
+  var session = Session(), rng = random.new(seed)
   for _ in 0..200 {
-    compare_step(edit real, edit model, draw_step(model, edit rng))
+    session.run(draw_step(session.model, edit rng))
     direction = Direction.all[rng.below(4)]
-    if rng.chance(0.5) and rng.choice(model.path(model.focused))?.id is some(id) {
-      compare_step(edit real, edit model, :edge(id, direction, draw_edge(edit rng)))
+    if rng.chance(0.5) and rng.choice(session.model.path(session.model.focused))?.id is some(id) {
+      session.run(:edge(id, direction, draw_edge(edit rng)))
     }
 
-    compare_step(edit real, edit model, :steer(direction))
+    session.run(:steer(direction))
   }
 }
 
 test "over a long session with starts, it does what the model does" (seed: u64) {
-  var real = FocusManager<Id>.new(), model = Model { wraps: true }, rng = random.new(seed)
+  var session = Session(), rng = random.new(seed)
   for _ in 0..120 {
-    compare_step(edit real, edit model, draw_step(model, edit rng))
-    id = draw_holder(model, edit rng) else continue
+    session.run(draw_step(session.model, edit rng))
+    id = draw_holder(session.model, edit rng) else continue
     direction = Direction.all[rng.below(4)]
-    compare_step(edit real, edit model, :start(id, draw_start(model, id, edit rng)))
-    compare_step(edit real, edit model, :edge(id, direction, draw_edge(edit rng)))
-    compare_step(edit real, edit model, :steer(direction))
+    session.run(:start(id, draw_start(session.model, id, edit rng)))
+    session.run(:edge(id, direction, draw_edge(edit rng)))
+    session.run(:steer(direction))
   }
 }
 
@@ -146,27 +160,24 @@ test "over a long session with starts, it does what the model does" (seed: u64) 
 test "entering nested groups with starts, it does what the model does" (seed: u64) {
   var rng = random.new(seed)
   for _ in 0..20 {
-    var real = FocusManager<Id>.new(), model = Model { wraps: true }
-    for id in 0..8 {
-      compare_step(edit real, edit model, :add(draw_nested_row(id, edit rng), none))
-    }
+    var session = Session()
+    for id in 0..8 { session.run(:add(draw_nested_row(id, edit rng), none)) }
 
     var steps = List<Step>()
     for group in 1..=3 {
-      steps.push(:start(group, draw_start(model, group, edit rng)))
+      steps.push(:start(group, draw_start(session.model, group, edit rng)))
     }
 
     visits = List.filled_by(rng.below(3), _ => 4 + rng.below(4))
     for id in visits + [0] { steps.push(:focus(id)) }
     if rng.chance(0.7) and visits.last() is some(id) { steps.push(:enable(id, false)) }
     steps.push(:edge(0, Direction.all[rng.below(4)], :go_to(1)))
-    steps.push(draw_step(model, edit rng))
-    for step in steps { compare_step(edit real, edit model, step) }
+    steps.push(draw_step(session.model, edit rng))
+    session.run_all(steps)
 
     group: Id = 1 + rng.below(2)
     for way_in in Direction.all.map(way => Step.steer(way)) + [:focus(group), :open(group)] {
-      var entering = copy real, expected = copy model
-      compare_step(edit entering, edit expected, way_in)
+      session.try_out([way_in])
     }
   }
 }
@@ -175,22 +186,17 @@ test "entering nested groups with starts, it does what the model does" (seed: u6
 test "steering among nested rectangles that tie, it does what the model does" (seed: u64) {
   var rng = random.new(seed)
   for _ in 0..20 {
-    var real = FocusManager<Id>.new(), model = Model { wraps: true }
+    var session = Session()
     spots = List.filled_by(3, _ => draw_spot(edit rng))
     for id in 0..8 {
       row = Row { ..draw_nested_row(id, edit rng), entry: :nearest }
       spot = if id == 0 { row.spot } else { spots[rng.below(3)] }
       parent = if rng.chance(0.2) { none } else { row.parent }
-      compare_step(edit real, edit model, :add(Row { ..row, spot, parent }, none))
+      session.run(:add(Row { ..row, spot, parent }, none))
     }
 
-    compare_step(edit real, edit model, :edge(1, Direction.all[rng.below(4)], :wrap))
-    for direction in Direction.all {
-      var steering = copy real, expected = copy model
-      for _ in 0..2 {
-        compare_step(edit steering, edit expected, :steer(direction))
-      }
-    }
+    session.run(:edge(1, Direction.all[rng.below(4)], :wrap))
+    for direction in Direction.all { session.try_out([:steer(direction), :steer(direction)]) }
   }
 }
 
@@ -199,20 +205,20 @@ test "steering among nested rectangles that tie, it does what the model does" (s
 test "coming to nested groups from nowhere, it does what the model does" (seed: u64) {
   var rng = random.new(seed)
   for _ in 0..20 {
-    var real = FocusManager<Id>.new(), model = Model { wraps: true }
+    var session = Session()
     hiding = Row { ..draw_nested_row(0, edit rng), is_group: true, is_enabled: false }
-    compare_step(edit real, edit model, :add(hiding, none))
+    session.run(:add(hiding, none))
     for id in 1..8 {
       row = Row { ..draw_nested_row(id, edit rng), is_enabled: id > 1 or rng.chance(0.6) }
-      compare_step(edit real, edit model, :add(row, none))
+      session.run(:add(row, none))
     }
 
     var steps = List<Step>()
     for group in 1..=3 {
-      steps.push(:start(group, draw_start(model, group, edit rng)))
+      steps.push(:start(group, draw_start(session.model, group, edit rng)))
     }
 
-    for _ in 0..rng.below(3) { steps.push(draw_step(model, edit rng)) }
+    for _ in 0..rng.below(3) { steps.push(draw_step(session.model, edit rng)) }
     for _ in 0..8 {
       group: Id = 1 + rng.below(3)
       steps.push(match rng.below(8) {
@@ -224,27 +230,24 @@ test "coming to nested groups from nowhere, it does what the model does" (seed: 
       })
     }
 
-    for step in steps { compare_step(edit real, edit model, step) }
+    session.run_all(steps)
   }
 }
 
-// This compares the package with itself, and only uses the model to draw a state. The dialog may
-// be in the page or over other traps.
+// From a drawn state, this compares the package with itself. The dialog may be in the page or over
+// other traps.
 test "greying out what's around my row while things are deleted doesn't change where I come back" (
   seed: u64,
 ) {
   dialog: Id = 7
-  var plain = FocusManager<Id>.new(), model = Model { wraps: true }, rng = random.new(seed)
+  var session = Session(), rng = random.new(seed)
   for _ in 0..60 {
-    step = draw_step(model, edit rng)
-    if model.problem_with(step) is not none or (step is :add(row, _) and row.id == dialog) {
-      continue
-    }
-
-    _ = call(edit plain, step)
-    model.take_step(step)
+    step = draw_step(session.model, edit rng)
+    if not (step is :add(row, _) and row.id == dialog) { session.run(step) }
   }
 
+  model = session.model
+  var plain = copy session.real
   holder = if rng.chance(0.3) { draw_holder(model, edit rng) } else { none }
   plain.add(dialog, parent: holder)
   plain.open_trap(dialog)
