@@ -69,7 +69,7 @@ pub type FocusManager<Id: Key + Copy + Owned> {
   // Only these calls change which traps are open.
   claim every pub method except [open_trap, close_trap, remove] { identical(@traps, old @traps) }
   // While a trap is open, nothing changes which item it would go back to first.
-  claim every pub method except [open_trap] { @traps.is_subset_of(old @traps) }
+  claim every pub method except [open_trap] { @traps.keeps_earlier_items_of(old @traps) }
   claim every pub method except [set_wraps] { @wraps == old @wraps }
   // A refused call changes nothing.
   claim every pub method {
@@ -160,7 +160,7 @@ pub fn FocusManager.add(
   is_enabled: Bool = true,
   edges: Edges<Id> = Edges {},
 ) fails Problem {
-  claim succeeds == (not (old self).has(id) and (old @tree).has_place(parent, before))
+  claim succeeds == (not (old self).has(id) and (old @tree).has_slot(parent, before))
   claim @keeps_focus_of(old self)
   claim @position.is_unchosen == (old @position.is_unchosen or @focused() != (old self).focused())
   claim if succeeds {
@@ -186,7 +186,7 @@ pub fn FocusManager.add_group(
   edges: Edges<Id> = Edges {},
   start: Id? = none,
 ) fails Problem {
-  claim succeeds == (not (old self).has(id) and (old @tree).has_place(parent, before))
+  claim succeeds == (not (old self).has(id) and (old @tree).has_slot(parent, before))
   claim @keeps_focus_of(old self)
   claim if succeeds {
     @puts(old self, id, parent, Settings {
@@ -219,11 +219,12 @@ pub fn FocusManager.remove(edit self, id: Id) fails Problem {
 
   claim @traps.roots() == (old @traps).roots().filter(root => @tree.has(root))
   claim if succeeds and @traps.stack.size == old @traps.stack.size {
-    @traps.has_vacated(old @traps, old @tree, id) and @traps.has_noted(old @traps, old @tree, id)
+    @traps.has_moved_places(old @traps, old @tree, id)
+      and @traps.has_noted_heirs(old @traps, old @tree, id)
   }
 
   claim @restores_focus_of((old @traps.stack).get((old @traps).unwinds_to(@tree)))
-  claim @falls_back_from(old self, (old @traps.stack).get((old @traps).unwinds_to(@tree)))
+  claim @follows_heir_or_place_of(old self, (old @traps.stack).get((old @traps).unwinds_to(@tree)))
   claim every other: Id {
     @has(other) == ((old self).has(other) and not (old @tree).encloses(id, other))
   }
@@ -234,20 +235,19 @@ pub fn FocusManager.remove(edit self, id: Id) fails Problem {
 
   if not @has(id) { fail :unknown_item }
 
-  stand_in = @stand_in_for(id)
-  @traps.vacate(@tree, id)
+  neighbor = @neighbor_for_focus(id)
+  @traps.note_removal(@tree, id)
   @position.forget(@tree.remove(id))
   spec waiting = @position
   if @traps.close_missing(@tree) is some(closed) {
     @position.return_from(@tree, @traps.scope(), closed)
-    prove @falls_back_from(old self, closed) by {
-      if closed.first_choice(@tree, @traps.scope()) is some(heir) {
-        only_present_groups_resume(old @position, waiting, @focused(), @tree, @traps.scope(), heir)
+    prove @follows_heir_or_place_of(old self, closed) by {
+      if closed.heir_or_place(@tree, @traps.scope()) is some(aim) {
+        only_present_groups_resume(old @position, waiting, @focused(), @tree, @traps.scope(), aim)
       }
     }
   } else if @position.current is not none {
-    spec neighbor = stand_in
-    @position.settle(@tree, @traps.scope(), @position.current, [stand_in])
+    @position.settle(@tree, @traps.scope(), @position.current, neighbor)
     prove @stays_near(old self) by {
       if (old self).has_focus_within(id) { neighbor_is_near(old self, self, waiting, id, neighbor) }
     }
@@ -264,14 +264,14 @@ pub fn FocusManager.relocate(edit self, id: Id, parent: Id?, before: Id? = none)
 
   claim @keeps_focus_of(old self) and @resumes_or_comes_in(old self)
 
-  stand_in = @stand_in_for(id)
+  neighbor = @neighbor_for_focus(id)
   @tree.relocate(id, parent, before)
   if @position.current is none {
     proof tree.gains_are_within(old @tree, @tree, id, @traps.scope())
     return @position.come_in(@tree, @traps.scope(), id)
   }
 
-  @position.settle(@tree, @traps.scope(), @position.current, [stand_in])
+  @position.settle(@tree, @traps.scope(), @position.current, neighbor)
 }
 
 // Disabling a group disables everything within it. Each item keeps its own setting, so one that was
@@ -290,7 +290,7 @@ pub fn FocusManager.set_enabled(edit self, id: Id, is_enabled: Bool) fails Probl
     }
   }
 
-  stand_in = if is_enabled { none } else { @stand_in_for(id) }
+  neighbor = if is_enabled { none } else { @neighbor_for_focus(id) }
   @tree.configure(id, Settings { ..@settings(id), is_enabled })
   if @position.current is none {
     proof tree.gains_are_within(old @tree, @tree, id, @traps.scope())
@@ -298,8 +298,7 @@ pub fn FocusManager.set_enabled(edit self, id: Id, is_enabled: Bool) fails Probl
     return
   }
 
-  spec neighbor = stand_in
-  @position.settle(@tree, @traps.scope(), @position.current, [stand_in])
+  @position.settle(@tree, @traps.scope(), @position.current, neighbor)
   prove if not is_enabled { @stays_near(old self) } by {
     if (old self).has_focus_within(id) {
       neighbor_is_near(old self, self, old @position, id, neighbor)
@@ -530,9 +529,9 @@ pub fn FocusManager.open_trap(edit self, group: Id) fails Problem {
       and top.root == group
       and top.earlier.size <= 1
       and top.earlier.first() == (old self).focused()
-      and top.home == (old self).focused()
-      and top.neighbor is none
-      and top.fallback == (old self).focused()
+      and top.lowest_earlier == (old self).focused()
+      and top.heir is none
+      and top.place == (old self).focused()
   }
 
   spec starts_over = old @position.is_unchosen and (old self).has_focus_within(group)
@@ -554,12 +553,12 @@ pub fn FocusManager.open_trap(edit self, group: Id) fails Problem {
   way_in = @way_into(group)
   wanted = if @has_focus_within(group) { @position.way_within(@tree, group) } else { way_in }
   @traps.open(group, @focused())
-  @position.settle(@tree, group, wanted, [])
+  @position.settle(@tree, group, wanted, none)
   proof if @position.current is some(id) { tree.liveness_goes_up(@tree, id, group) }
 }
 
 // Closes the trap on a group, and returns false if there was none. If it was the active trap, the
-// focus goes back to the item that had it when the trap opened, or else to a neighbor of that one.
+// focus goes back to the item that had it when the trap opened, or else to its heir or its place.
 // If it was under another, the focus stays where it is.
 pub fn FocusManager.close_trap(edit self, group: Id) -> ignorable Bool {
   claim result == ((old @traps).find(group) is not none) and @traps.find(group) is none
@@ -572,7 +571,7 @@ pub fn FocusManager.close_trap(edit self, group: Id) -> ignorable Bool {
 
   claim if (old self).active_trap() == group {
     @restores_focus_of((old @traps.stack).last())
-      and @falls_back_from(old self, (old @traps.stack).last())
+      and @follows_heir_or_place_of(old self, (old @traps.stack).last())
   } else {
     @focused() == (old self).focused()
   }
@@ -588,7 +587,7 @@ fn FocusManager.settings(self, id: Id) -> Settings<Id> fails Problem {
 }
 
 // Where the focus should go if id is about to be lost, or none if that wouldn't affect it.
-fn FocusManager.stand_in_for(self, id: Id) -> Id? {
+fn FocusManager.neighbor_for_focus(self, id: Id) -> Id? {
   if @has_focus_within(id) { @tree.neighbor(id, @active_trap()) } else { none }
 }
 
@@ -632,14 +631,21 @@ spec fn FocusManager.restores_focus_of(self, closed: Trap<Id>?) -> Bool {
   }
 }
 
-// Whether the focus made for a closed trap's neighbor, or else its fallback, if that's eligible and
+// Whether the focus made for a closed trap's heir, or else its place, if that's eligible and
 // no earlier item is.
-spec fn FocusManager.falls_back_from(self, before: FocusManager<Id>, closed: Trap<Id>?) -> Bool {
+spec fn FocusManager.follows_heir_or_place_of(
+  self,
+  before: FocusManager<Id>,
+  closed: Trap<Id>?,
+) -> Bool {
   trap = closed else return true
-  id = trap.first_choice(@tree, @traps.scope()) else return true
+  id = trap.heir_or_place(@tree, @traps.scope()) else return true
 
-  // A call that removes the home chooses both afresh.
-  if trap.home is some(home) and before.has(home) and not @has(home) { return true }
+  // A call that removes the lowest earlier item chooses both afresh.
+  if trap.lowest_earlier is some(earlier) and before.has(earlier) and not @has(earlier) {
+    return true
+  }
+
   if @tree.qualifies(id, @traps.scope())
       and every better in trap.earlier { not @tree.qualifies(better, @traps.scope()) } {
     before.position.resumes_at(@focused(), @tree, @traps.scope(), id)

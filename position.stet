@@ -51,26 +51,21 @@ pub fn Position.move_to(edit self, tree: Tree<Id>, target: Id?) -> Bool {
   true
 }
 
-// Goes to the wanted item if it's eligible. Otherwise it makes for the first of the stand-ins that
-// is, or else for the start of the tab order.
-pub fn Position.settle(edit self, tree: Tree<Id>, scope: Id?, wanted: Id?, stand_ins: [Id?]) {
+// Goes to the wanted item if it's eligible. Otherwise it makes for `aim` if that is, or else for
+// the start of the tab order.
+pub fn Position.settle(edit self, tree: Tree<Id>, scope: Id?, wanted: Id?, aim: Id?) {
   claim @is_valid(tree, scope) and @records_visit(old self, tree) and @stays_unchosen(old self)
   claim if wanted is some(id) and tree.qualifies(id, scope) { @current == id }
   claim if not (wanted is some(id) and tree.qualifies(id, scope)) {
-    (old self).is_respected_by(@current, tree, scope) and every i, stand_in in stand_ins {
-      if stand_in is some(id) and tree.qualifies(id, scope) and every better in stand_ins[..i] {
-        not (better is some(other) and tree.qualifies(other, scope))
-      } {
+    (old self).is_respected_by(@current, tree, scope)
+      and if aim is some(id) and tree.qualifies(id, scope) {
         (old self).resumes_at(@current, tree, scope, id)
       }
-    }
   }
 
   if wanted is some(id) and tree.is_eligible(id, scope) { return @go_to(tree, id) }
-  for stand_in in stand_ins {
-    if stand_in is some(id) and tree.is_eligible(id, scope) {
-      return @go_to(tree, @landing(tree, scope, id))
-    }
+  if aim is some(id) and tree.is_eligible(id, scope) {
+    return @go_to(tree, @landing(tree, scope, id))
   }
 
   first = tree.tab_order(scope).first() else return @go_to(tree, none)
@@ -91,7 +86,7 @@ pub fn Position.come_in(edit self, tree: Tree<Id>, scope: Id?, changed: Id) {
 
 // Goes back to where it was before a trap that has now closed.
 pub fn Position.return_from(edit self, tree: Tree<Id>, scope: Id?, closed: Trap<Id>) {
-  @settle(tree, scope, closed.way_back(tree, scope), closed.stand_ins(tree, scope))
+  @settle(tree, scope, closed.eligible_earlier(tree, scope), closed.aim(tree, scope))
 }
 
 // Where focusing id leads, if that item is eligible. A group resumes, or else is entered toward its

@@ -2,18 +2,25 @@
 
 import ./tree { Problem, Tree }
 
-// `earlier` has the items to go back to, best first: the one that had the focus when the trap
-// opened, and then those of the traps that have closed under it. `fallback` is where to look if
-// none of them can have the focus. It starts out as `home`, the earlier item of the lowest of those
-// traps. It moves on when either is removed, since afterward there'd be no telling what was near.
-// `neighbor` was beside the home when that was last removed, and comes ahead of the fallback. It
-// doesn't move on, so it still counts if its list is rebuilt.
+// As a trap closes, the focus goes back to an earlier item, or else makes for the heir, or else for
+// the place. The last three fields are taken over from each trap that closes under this one.
 pub data Trap<Id: Key + Copy + Owned> {
   root: Id,
+
+  // The item that had the focus when the trap opened, and then those of the traps that have closed
+  // under it.
   earlier: List<Id>,
-  home: Id?,
-  neighbor: Id?,
-  fallback: Id?,
+
+  // The earlier item of the lowest of those traps, which the heir and the place are chosen for.
+  lowest_earlier: Id?,
+
+  // That item's heir when it was last removed. It doesn't move on, so it still counts if its list
+  // is rebuilt.
+  heir: Id?,
+
+  // This begins on that item. When either is removed, it moves on to the heir of all that goes,
+  // since afterward there'd be no telling what was near.
+  place: Id?,
 }
 
 pub type Traps<Id: Key + Copy + Owned> { pub readonly stack: List<Trap<Id>> }
@@ -36,45 +43,44 @@ pub fn Traps.find(self, root: Id) -> Int? { @stack.find_where(trap => trap.root 
 pub fn Traps.open(edit self, root: Id, focused: Id?) fails Problem {
   if @find(root) is not none { fail :already_trapped }
   earlier: List<Id> = if focused is some(id) { [id] } else { [] }
-  @stack.push(Trap { root, earlier, home: focused, neighbor: none, fallback: focused })
+  @stack.push(Trap { root, earlier, lowest_earlier: focused, heir: none, place: focused })
 }
 
 // Returns the trap if it was the active one. Otherwise the trap above it takes over its way back.
 pub fn Traps.close(edit self, index: Int) -> Trap<Id>? {
   require 0 <= index < @stack.size
-  claim @is_subset_of(old self) and @has_closed(old self, index)
+  claim @keeps_earlier_items_of(old self) and @has_closed(old self, index)
   claim @roots() == (old self).roots()[..index] + (old self).roots()[index + 1..]
 
   closed = @stack.remove(index)
   if index == @stack.size { return closed }
   edit above = @stack[index]
   above.earlier.append(closed.earlier.filter(id => not above.earlier.has(id)))
-  above.home = closed.home
-  above.neighbor = closed.neighbor
-  above.fallback = closed.fallback
+  above.lowest_earlier = closed.lowest_earlier
+  above.heir = closed.heir
+  above.place = closed.place
   none
 }
 
-// Moves the fallbacks off an item that's about to be removed, and notes the neighbor of each home
-// that goes with it.
-pub fn Traps.vacate(edit self, tree: Tree<Id>, id: Id) {
+// Brings each trap's heir and place up to date, just before id is removed.
+pub fn Traps.note_removal(edit self, tree: Tree<Id>, id: Id) {
   claim @stack.size == old @stack.size and @roots() == (old self).roots()
   claim every i, trap in @stack {
-    trap == Trap { ..(old @stack)[i], neighbor: trap.neighbor, fallback: trap.fallback }
+    trap == Trap { ..(old @stack)[i], heir: trap.heir, place: trap.place }
   }
 
-  claim @has_vacated(old self, tree, id) and @has_noted(old self, tree, id)
+  claim @has_moved_places(old self, tree, id) and @has_noted_heirs(old self, tree, id)
 
   for index in 0..@stack.size {
     scope = @scope_below(index)
-    @stack[index].vacate(tree, id, scope)
+    @stack[index].note_removal(tree, id, scope)
   }
 }
 
 // Closes the traps whose roots have been removed, from the top down. If the active trap was one of
 // them, it returns the last that was active.
 pub fn Traps.close_missing(edit self, tree: Tree<Id>) -> Trap<Id>? {
-  claim @is_subset_of(old self)
+  claim @keeps_earlier_items_of(old self)
   claim every trap in @stack { tree.has(trap.root) }
   claim @roots() == (old self).roots().filter(root => tree.has(root))
   claim if result is none { @scope() == (old self).scope() }
@@ -109,25 +115,27 @@ pub fn Traps.close_missing(edit self, tree: Tree<Id>) -> Trap<Id>? {
   last_active
 }
 
-// The first of the earlier items that can have the focus back.
-pub fn Trap.way_back(self, tree: Tree<Id>, scope: Id?) -> Id? {
-  @earlier.first_where(id => tree.is_eligible(id, scope))
-}
-
-// The home may have been added again since the fallback moved on.
-fn Trap.vacate(edit self, tree: Tree<Id>, id: Id, scope: Id?) {
-  if @home is some(home) and tree.is_inside(home, id) {
-    @neighbor = tree.heir(home, scope)
-    @fallback = if home == id { @neighbor } else { tree.heir(id, scope) }
-  } else if @fallback != @home and @fallback is some(fallback) and tree.is_inside(fallback, id) {
-    @fallback = tree.heir(id, scope)
+// The lowest earlier item may have been added again since the place moved on.
+fn Trap.note_removal(edit self, tree: Tree<Id>, id: Id, scope: Id?) {
+  if @lowest_earlier is some(earlier) and tree.is_inside(earlier, id) {
+    @heir = tree.heir(earlier, scope)
+    @place = if earlier == id { @heir } else { tree.heir(id, scope) }
+  } else if @place != @lowest_earlier and @place is some(place) and tree.is_inside(place, id) {
+    @place = tree.heir(id, scope)
   }
 }
 
-// Where the focus should go if it can't go back to an earlier item, best first.
-pub fn Trap.stand_ins(self, tree: Tree<Id>, scope: Id?) -> List<Id?> {
-  near = if @fallback is some(id) { tree.neighbor(id, scope) } else { none }
-  [@neighbor, @fallback, near]
+// The first of the earlier items that can have the focus back.
+pub fn Trap.eligible_earlier(self, tree: Tree<Id>, scope: Id?) -> Id? {
+  @earlier.first_where(id => tree.is_eligible(id, scope))
+}
+
+// What the focus makes for if none can. If the place isn't eligible either, it's that one's
+// neighbor.
+pub fn Trap.aim(self, tree: Tree<Id>, scope: Id?) -> Id? {
+  if @heir is some(heir) and tree.is_eligible(heir, scope) { return heir }
+  place = try @place
+  if tree.is_eligible(place, scope) { place } else { tree.neighbor(place, scope) }
 }
 
 pub spec fn Traps.roots(self) -> [Id] { @stack.map(trap => trap.root) }
@@ -146,53 +154,53 @@ pub spec fn Traps.has_closed(self, before: Traps<Id>, index: Int) -> Bool {
     }
 }
 
-// Whether each trap whose home or fallback was in id now has a fallback close by, whatever is
-// disabled above id for now, and the rest have kept theirs. One that moves stays within the trap
-// below, which will be active when it's needed.
-pub spec fn Traps.has_vacated(self, before: Traps<Id>, tree: Tree<Id>, id: Id) -> Bool {
+// Whether each trap whose lowest earlier item or place was in id now has id's heir as its place,
+// and the rest have kept theirs. An heir is within the trap below, which will be active when it's
+// needed.
+pub spec fn Traps.has_moved_places(self, before: Traps<Id>, tree: Tree<Id>, id: Id) -> Bool {
   @stack.size == before.stack.size and every i, trap in @stack {
-    if (before.stack[i].home is some(home) and tree.encloses(id, home))
-        or (before.stack[i].fallback is some(former) and tree.encloses(id, former)) {
-      tree.is_closest_heir(trap.fallback, id, before.stack.get(i - 1)?.root)
+    if (before.stack[i].lowest_earlier is some(earlier) and tree.encloses(id, earlier))
+        or (before.stack[i].place is some(place) and tree.encloses(id, place)) {
+      tree.is_closest_heir(trap.place, id, before.stack.get(i - 1)?.root)
     } else {
-      trap.fallback == before.stack[i].fallback
+      trap.place == before.stack[i].place
     }
   }
 }
 
-// Whether each trap whose home was in id has noted what would be close by if just the home had
-// gone, and the rest have kept what they noted, even if that was in id.
-pub spec fn Traps.has_noted(self, before: Traps<Id>, tree: Tree<Id>, id: Id) -> Bool {
+// Whether each trap whose lowest earlier item was in id has noted the heir of that item alone, and
+// the rest have kept what they noted, even if that was in id.
+pub spec fn Traps.has_noted_heirs(self, before: Traps<Id>, tree: Tree<Id>, id: Id) -> Bool {
   @stack.size == before.stack.size and every i, trap in @stack {
-    if before.stack[i].home is some(home) and tree.encloses(id, home) {
-      tree.is_closest_heir(trap.neighbor, home, before.stack.get(i - 1)?.root)
+    if before.stack[i].lowest_earlier is some(earlier) and tree.encloses(id, earlier) {
+      tree.is_closest_heir(trap.heir, earlier, before.stack.get(i - 1)?.root)
     } else {
-      trap.neighbor == before.stack[i].neighbor
+      trap.heir == before.stack[i].heir
     }
   }
 }
 
-// The neighbor if that's eligible, and otherwise the fallback.
-pub spec fn Trap.first_choice(self, tree: Tree<Id>, scope: Id?) -> Id? {
-  if @neighbor is some(id) and tree.qualifies(id, scope) { @neighbor } else { @fallback }
+// The heir if that's eligible, and otherwise the place.
+pub spec fn Trap.heir_or_place(self, tree: Tree<Id>, scope: Id?) -> Id? {
+  if @heir is some(id) and tree.qualifies(id, scope) { @heir } else { @place }
 }
 
 pub spec fn Trap.takes_over(self, upper: Trap<Id>, lower: Trap<Id>) -> Bool {
   @root == upper.root
-    and @home == lower.home
-    and @neighbor == lower.neighbor
-    and @fallback == lower.fallback
+    and @lowest_earlier == lower.lowest_earlier
+    and @heir == lower.heir
+    and @place == lower.place
     and @earlier == upper.earlier + lower.earlier.filter(id => not upper.earlier.has(id))
 }
 
 // Whether each of these traps was open before, and would still go back to the same item first.
-pub spec fn Traps.is_subset_of(self, before: Traps<Id>) -> Bool {
+pub spec fn Traps.keeps_earlier_items_of(self, before: Traps<Id>) -> Bool {
   every trap in @stack {
-    any former in before.stack { trap.continues(former) }
+    any former in before.stack { trap.keeps_earlier_item_of(former) }
   }
 }
 
-pub spec fn Trap.continues(self, former: Trap<Id>) -> Bool {
+pub spec fn Trap.keeps_earlier_item_of(self, former: Trap<Id>) -> Bool {
   @root == former.root and (former.earlier.is_empty() or @earlier.first() == former.earlier.first())
 }
 

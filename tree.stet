@@ -500,7 +500,7 @@ fn Tree.nearest_in_siblings(self, siblings: [Id], index: Int) -> Id? {
 
 // Adds a child of parent, ahead of the child `before` or else at the end.
 pub fn Tree.add(edit self, id: Id, parent: Id?, before: Id?, settings: Settings<Id>) fails Problem {
-  claim succeeds == (not (old self).has(id) and (old self).has_place(parent, before))
+  claim succeeds == (not (old self).has(id) and (old self).has_slot(parent, before))
   claim if succeeds {
     @parent(id) == parent and @settings(id) == settings
   } else {
@@ -519,7 +519,7 @@ pub fn Tree.add(edit self, id: Id, parent: Id?, before: Id?, settings: Settings<
   }
 
   if @has(id) { fail :already_added }
-  @check_place(parent, before)
+  @check_slot(parent, before)
 
   @nodes[id] = Node { parent, depth: @depth_below(parent), settings }
   link(edit @children, parent, id, before)
@@ -530,7 +530,7 @@ pub fn Tree.add(edit self, id: Id, parent: Id?, before: Id?, settings: Settings<
   }
 }
 
-fn Tree.check_place(self, parent: Id?, before: Id?) fails Problem {
+fn Tree.check_slot(self, parent: Id?, before: Id?) fails Problem {
   if parent is some(id) and not @has(id) { fail :unknown_parent }
   if before is some(id) and not (@has(id) and @parent(id) == parent) { fail :not_a_sibling }
 }
@@ -651,7 +651,7 @@ pub fn Tree.relocate(edit self, id: Id, parent: Id?, before: Id?) fails Problem 
   claim every other: Id { other == id or @agrees_with(old self, other) }
 
   if not @has(id) { fail :unknown_item }
-  @check_place(parent, before)
+  @check_slot(parent, before)
   if before == id { fail :not_a_sibling }
   if parent is some(group) and @is_inside(group, id) { fail :inside_itself }
 
@@ -803,14 +803,15 @@ pub spec fn Tree.is_closest_heir(self, found: Id?, id: Id, scope: Id?) -> Bool {
   }
 }
 
-pub spec fn Tree.has_place(self, parent: Id?, before: Id?) -> Bool {
+// Whether something can go in that parent, ahead of that sibling.
+pub spec fn Tree.has_slot(self, parent: Id?, before: Id?) -> Bool {
   (if parent is some(id) { @has(id) })
     and (if before is some(id) { @has(id) and @parent(id) == parent })
 }
 
 pub spec fn Tree.can_relocate(self, id: Id, parent: Id?, before: Id?) -> Bool {
   is_into_itself = parent is some(group) and @encloses(id, group)
-  @has(id) and @has_place(parent, before) and before != id and not is_into_itself
+  @has(id) and @has_slot(parent, before) and before != id and not is_into_itself
 }
 
 // Whether id has the same parent and settings in both trees, or is in neither.

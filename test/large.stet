@@ -44,7 +44,7 @@ fn exercise_square(shape: Str, parent_of: fn(Int) -> Id) {
     screen.tab_order().size == count + 1
   })
 
-  timed("{shape}, place all", () => {
+  timed("{shape}, set every rectangle", () => {
     for n in 0..count { screen.set_rect(:row(n), cell(n)) }
     true
   })
@@ -314,7 +314,7 @@ type Void = no_trap | trap_on_the_list | trap_on_another_list
 // A row is a disabled item, or else a group that holds one.
 type RowKind = item | group
 
-type RowChange = disable | enable | number | place | reorder | move | add_to | remove
+type RowChange = disable | enable | number | set_rect | reorder | move | add_to | remove
 
 // Two lists with nothing eligible, and an empty group.
 fn lists_in_void(void: Void, kind: RowKind, rows: Int) -> FocusManager<Int> {
@@ -350,7 +350,7 @@ fn change_rows_in_void(void: Void, kind: RowKind) {
           :disable => screen.set_enabled(row, false)
           :enable => screen.set_enabled(row, true)
           :number => screen.set_tab_position(row, 1)
-          :place => screen.set_rect(row, cell(row))
+          :set_rect => screen.set_rect(row, cell(row))
           :reorder => screen.relocate(row, parent: first_list)
           :move => screen.relocate(row, parent: empty_group)
           :add_to => screen.add(new_children + row, parent: row, is_enabled: false)

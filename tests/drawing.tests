@@ -36,7 +36,7 @@ pub fn draw_step(model: Model, edit rng: Rng) -> Step {
 
   // A step does the most when it's on or above the focused item, or one that a trap would return
   // to.
-  places = [model.focused] + model.traps.map(trap => trap.near)
+  places = [model.focused] + model.traps.map(trap => trap.place)
   in_use = model.traps.filter_map(trap => trap.earlier)
     + places.flat_map(place => model.path(place)).map(row => row.id)
   target = if rng.chance(0.6) { rng.choice(in_use) else id } else { id }
@@ -46,7 +46,7 @@ pub fn draw_step(model: Model, edit rng: Rng) -> Step {
     4..=5 => :enable(target, false)
     6..=9 => :enable(rng.choice(model.rows.filter(row => not row.is_enabled))?.id else id, true)
     10 => :number(id, draw_tab(edit rng))
-    11..=12 => :place(id, draw_spot(edit rng))
+    11..=12 => :rect(id, draw_spot(edit rng))
     13..=16 => :focus(id)
     17..=18 => :tab(rng.chance(0.5))
     19 => rng.choice([Step.first, :last, :wrap(not model.wraps)]) else :first

@@ -27,7 +27,7 @@ pub type Step =
   | relocate(Id, Id?, Id?)
   | enable(Id, Bool)
   | number(Id, Small?)
-  | place(Id, Spot?)
+  | rect(Id, Spot?)
   | edge(Id, Direction, Edge<Id>)
   | start(Id, Id?)
   | focus(Id)
@@ -39,10 +39,10 @@ pub type Step =
   | open(Id)
   | close(Id)
 
-// `earlier` had the focus when the trap opened, and `near` is that or what has taken its place.
-// `noted` was beside it when it was last removed. A trap that closes under another stays in the
+// `earlier` had the focus when the trap opened, and `place` is that or what has taken over from it.
+// `heir` was beside it when it was last removed. A trap that closes under another stays in the
 // list, no longer open, until that one closes too.
-pub data Trap { root: Id, earlier: Id?, near: Id?, noted: Id? = none, is_open: Bool = true }
+pub data Trap { root: Id, earlier: Id?, place: Id?, heir: Id? = none, is_open: Bool = true }
 
 // Siblings are in the order of their rows. `taken_on_add` is an item that the focus took as it was
 // added, until the focus moves or that item is focused.
@@ -122,9 +122,10 @@ fn Model.neighbor(self, lost: Id, trap: Id?) -> Id? {
     })
 }
 
-fn Model.with_all_enabled_above(self, id: Id) -> Model {
+// What id's neighbor would be if everything above it were enabled.
+fn Model.heir(self, id: Id, trap: Id?) -> Id? {
   rows = @rows.map(row => Row { ..row, is_enabled: row.is_enabled or @is_within(id, row.id) })
-  Model { ..self, rows }
+  Model { ..self, rows }.neighbor(id, trap)
 }
 
 pub fn Model.remembered(self, group: Id) -> Id? {
@@ -202,7 +203,7 @@ pub fn Model.problem_with(self, step: Step) -> Problem? {
     :remove(id)
         | :enable(id, _)
         | :number(id, _)
-        | :place(id, _)
+        | :rect(id, _)
         | :edge(id, _, _)
         | :start(id, _)
         | :focus(id)
@@ -247,12 +248,12 @@ fn Model.close_all(edit self, roots: [Id]) -> List<Trap> {
   unwound
 }
 
-// Gives the focus to the first wanted item that's eligible. Failing those it makes for `near`, or
+// Gives the focus to the first wanted item that's eligible. Failing those it makes for `aim`, or
 // else for the first item, and resumes any group that this takes it into.
-fn Model.land(self, wanted: [Id?], near: Id?, before: Model) -> Id? {
+fn Model.land(self, wanted: [Id?], aim: Id?, before: Model) -> Id? {
   order = @tab_order()
   if wanted.filter_map(id => id).first_where(id => order.has(id)) is some(id) { return id }
-  goal = try (order.first_where(id => id == near) else order.first())
+  goal = try (order.first_where(id => id == aim) else order.first())
   @resume(goal, active_root(@traps), before)
 }
 
@@ -348,7 +349,7 @@ pub fn Model.take_step(edit self, step: Step) {
   @apply(step)
   unwound = @close_all(before.closed_by(step))
   @focused = if unwound.is_empty() {
-    @land([@wanted_after(step)], before.stand_in(step), before)
+    @land([@wanted_after(step)], before.neighbor_for_focus(step), before)
   } else {
     @way_back(unwound, before)
   }
@@ -366,11 +367,11 @@ fn Model.apply(edit self, step: Step) {
     }
     :enable(id, is_enabled) => if edit @row(id) is some(row) { row.is_enabled = is_enabled }
     :number(id, tab) => if edit @row(id) is some(row) { row.tab = tab }
-    :place(id, spot) => if edit @row(id) is some(row) { row.spot = spot }
+    :rect(id, spot) => if edit @row(id) is some(row) { row.spot = spot }
     :edge(id, direction, edge) => if edit @row(id) is some(row) { row.edge(direction) = edge }
     :start(id, start) => if edit @row(id) is some(row) { row.start = start }
     :wrap(wraps) => @wraps = wraps
-    :open(id) => @traps.push(Trap { root: id, earlier: @focused, near: @focused })
+    :open(id) => @traps.push(Trap { root: id, earlier: @focused, place: @focused })
     :focus(_) | :tab(_) | :first | :last | :steer(_) | :close(_) => {}
   }
 }
@@ -382,12 +383,12 @@ fn Model.all_within(self, id: Id) -> List<Id> {
 fn Model.remove(edit self, id: Id) {
   gone = @all_within(id)
   for at, trap in copy @traps {
-    if gone.any(other => other == trap.earlier or other == trap.near) {
-      @traps[at].near = @with_all_enabled_above(id).neighbor(id, active_root(@traps[..at]))
+    if gone.any(other => other == trap.earlier or other == trap.place) {
+      @traps[at].place = @heir(id, active_root(@traps[..at]))
     }
 
     if trap.earlier is some(mine) and gone.has(mine) {
-      @traps[at].noted = @with_all_enabled_above(mine).neighbor(mine, active_root(@traps[..at]))
+      @traps[at].heir = @heir(mine, active_root(@traps[..at]))
     }
   }
 
@@ -428,8 +429,8 @@ fn Model.tab_target(self, is_forward: Bool) -> Id? {
 // Where the focus goes once these traps have come off the top, from the top down.
 fn Model.way_back(self, unwound: [Trap], before: Model) -> Id? {
   lowest = try unwound.last()
-  near = @tab_order().first_where(id => id == lowest.noted) else @at_or_beside(lowest.near)
-  @land(unwound.map(trap => trap.earlier), near, before)
+  aim = @tab_order().first_where(id => id == lowest.heir) else @at_or_beside(lowest.place)
+  @land(unwound.map(trap => trap.earlier), aim, before)
 }
 
 fn Model.note_visit(edit self, step: Step, before: Model) {
@@ -445,13 +446,13 @@ fn Model.note_visit(edit self, step: Step, before: Model) {
   }
 }
 
-fn Model.at_or_beside(self, near: Id?) -> Id? {
-  id = try near
+fn Model.at_or_beside(self, place: Id?) -> Id? {
+  id = try place
   if @is_eligible(id) { id } else { @neighbor(id, active_root(@traps)) }
 }
 
 // Where the focus would head if this step took its item away.
-fn Model.stand_in(self, step: Step) -> Id? {
+fn Model.neighbor_for_focus(self, step: Step) -> Id? {
   match step {
     :remove(id) | :relocate(id, _, _) | :enable(id, false) => @neighbor(id, active_root(@traps))
     else => none

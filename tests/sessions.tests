@@ -26,7 +26,7 @@ fn call(edit real: FocusManager<Id>, step: Step) -> Bool? {
     :relocate(id, parent, before) => real.relocate(id, parent, before)
     :enable(id, is_enabled) => real.set_enabled(id, is_enabled)
     :number(id, tab) => real.set_tab_position(id, tab)
-    :place(id, spot) => real.set_rect(id, rect_of(spot))
+    :rect(id, spot) => real.set_rect(id, rect_of(spot))
     :edge(id, direction, edge) => real.set_edge(id, direction, edge)
     :start(id, start) => real.set_start(id, start)
     :focus(id) => return real.focus(id)
