@@ -260,7 +260,7 @@ fn Move.regions(self, tree: Tree<Id>, scope: Id?) -> Map<Id, Id> {
   }
 
   var regions = Map<Id, Id>()
-  for id in tree.walk(scope, only_active: true) {
+  for id in tree.walk(scope, only_enabled: true) {
     if id == scope { continue }
     parent = tree.parent(id) else continue
     if tree.is_group(parent) and not @around.has(parent) and @can_reach(tree, parent) {

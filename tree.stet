@@ -149,14 +149,14 @@ pub fn Tree.is_inside(self, id: Id, scope: Id?) -> Bool {
   true
 }
 
-// Whether id and everything above it are enabled.
-fn Tree.is_active(self, id: Id) -> Bool {
+// Something is live if it and everything above it are enabled.
+fn Tree.is_live(self, id: Id) -> Bool {
   require @has(id)
-  claim result == @is_live(id)
+  claim result == @lives(id)
 
   var at = id
   while @nodes[at].settings.is_enabled {
-    invariant @has(at) and @is_live(at) == @is_live(id)
+    invariant @has(at) and @lives(at) == @lives(id)
     decreases @nodes[at].depth
 
     at = @nodes[at].parent else return true
@@ -168,7 +168,7 @@ fn Tree.is_active(self, id: Id) -> Bool {
 pub fn Tree.is_eligible(self, id: Id, scope: Id?) -> Bool {
   claim result == @qualifies(id, scope)
 
-  @is_inside(id, scope) and @nodes[id].settings.role is :item and @is_active(id)
+  @is_inside(id, scope) and @nodes[id].settings.role is :item and @is_live(id)
 }
 
 // Does what is_eligible does, for a caller that tries ever smaller groups until one says yes.
@@ -182,10 +182,10 @@ pub fn Tree.is_eligible_past(self, id: Id, group: Id, edit dead_ends: Set<Id>) -
   if @settings(id)?.role != :item { return false }
   var at = id
   while at != group {
-    invariant @has(at) and @is_live_in(at, group) == @is_live_in(id, group)
+    invariant @has(at) and @lives_in(at, group) == @lives_in(id, group)
     invariant every other: Id {
       if dead_ends.has(other) and not (old dead_ends).has(other) {
-        @is_live_in(other, group) == @is_live_in(id, group)
+        @lives_in(other, group) == @lives_in(id, group)
           and @has(other)
           and @nodes[other].depth > @nodes[at].depth
       }
@@ -197,19 +197,19 @@ pub fn Tree.is_eligible_past(self, id: Id, group: Id, edit dead_ends: Set<Id>) -
     at = @nodes[at].parent else return false
   }
 
-  @is_active(group)
+  @is_live(group)
 }
 
 // Prepares for is_eligible_among, given groups that are all around one eligible item.
 pub fn Tree.depths_of(self, groups: [Id]) -> Map<Id, Int> {
   require groups.all(group => @has(group))
   claim every item: Id {
-    if @is_live(item) and every group in groups { @encloses(group, item) } {
+    if @lives(item) and every group in groups { @encloses(group, item) } {
       every group in groups { @tells_what_is_in(result, group) }
     }
   } by {
     prove every a in groups, b in groups {
-      @is_live_in(a, b) == (@nodes[a].depth >= @nodes[b].depth)
+      @lives_in(a, b) == (@nodes[a].depth >= @nodes[b].depth)
     } by {
       liveness_goes_up(self, item, a)
       ancestors_are_in_line(self, item, a, b)
@@ -245,8 +245,8 @@ pub fn Tree.is_eligible_among(self, id: Id, group: Id, edit depths: Map<Id, Int>
     invariant @has(at) and every inner in passed { not depths.has(inner) }
     invariant every other: Id {
       if @tells_what_is_in(depths, other) {
-        @is_live_in(id, other) == @is_live_in(at, other)
-          and every inner in passed { @is_live_in(inner, other) == @is_live_in(at, other) }
+        @lives_in(id, other) == @lives_in(at, other)
+          and every inner in passed { @lives_in(inner, other) == @lives_in(at, other) }
       }
     }
 
@@ -263,17 +263,17 @@ pub fn Tree.is_eligible_among(self, id: Id, group: Id, edit depths: Map<Id, Int>
 
 // Lists what's inside the scope in tab order, where a parent comes just before its contents. It
 // doesn't look at what's above the scope, so that its time doesn't depend on how deep that is.
-pub fn Tree.walk(self, scope: Id?, only_active: Bool) -> List<Id> {
+pub fn Tree.walk(self, scope: Id?, only_enabled: Bool) -> List<Id> {
   claim every id in result { @has(id) }
   claim every id: Id {
-    result.count_of(id) == Int(@is_walked(id, scope, only_active))
+    result.count_of(id) == Int(@is_walked(id, scope, only_enabled))
   }
 
   var visited = List<Id>(), pending = List<Id>()
   if scope is some(id) {
-    if @has(id) and (not only_active or @nodes[id].settings.is_enabled) { pending.push(id) }
+    if @has(id) and (not only_enabled or @nodes[id].settings.is_enabled) { pending.push(id) }
   } else {
-    pending = @children_to_visit(none, only_active)
+    pending = @children_to_visit(none, only_enabled)
   }
 
   spec var unvisited = @nodes
@@ -284,36 +284,36 @@ pub fn Tree.walk(self, scope: Id?, only_active: Bool) -> List<Id> {
 
     invariant every other: Id {
       visited.count_of(other) + pending.count_of(other)
-        == Int(@is_found(other, scope, only_active, visited))
+        == Int(@is_found(other, scope, only_enabled, visited))
     }
 
     decreases unvisited.size
 
-    prove @is_found(id, scope, only_active, visited) and visited.count_of(id) == 0
+    prove @is_found(id, scope, only_enabled, visited) and visited.count_of(id) == 0
     spec unvisited.swap_remove(id)
-    pending.append(@children_to_visit(id, only_active))
+    pending.append(@children_to_visit(id, only_enabled))
     visited.push(id)
   }
 
   prove every id: Id {
-    visited.count_of(id) == Int(@is_walked(id, scope, only_active))
+    visited.count_of(id) == Int(@is_walked(id, scope, only_enabled))
   } by {
-    walk_is_complete(self, scope, only_active, visited, id)
+    walk_is_complete(self, scope, only_enabled, visited, id)
   }
 
   visited
 }
 
 // These go on a stack, so the first to be visited is last.
-fn Tree.children_to_visit(self, parent: Id?, only_active: Bool) -> List<Id> {
+fn Tree.children_to_visit(self, parent: Id?, only_enabled: Bool) -> List<Id> {
   claim every id: Id {
     result.count_of(id) == Int(
-      @has(id) and @parent(id) == parent and (not only_active or @nodes[id].settings.is_enabled)
+      @has(id) and @parent(id) == parent and (not only_enabled or @nodes[id].settings.is_enabled)
     )
   }
 
   @children_in_tab_order(parent)
-    .filter(id => not only_active or @nodes[id].settings.is_enabled)
+    .filter(id => not only_enabled or @nodes[id].settings.is_enabled)
     .reversed()
 }
 
@@ -322,7 +322,7 @@ pub fn Tree.tab_order(self, scope: Id?) -> List<Id> {
   claim every id: Id { result.count_of(id) == Int(@qualifies(id, scope)) }
   claim every id in result { @qualifies(id, scope) }
 
-  if scope is some(id) and not (@has(id) and @is_active(id)) {
+  if scope is some(id) and not (@has(id) and @is_live(id)) {
     prove every other: Id { not @qualifies(other, id) } by { liveness_goes_up(self, other, id) }
     return []
   }
@@ -415,7 +415,7 @@ fn Tree.enabled_items(self, scope: Id?) -> List<Id> {
   claim every id: Id { result.count_of(id) == Int(@is_enabled_item(id, scope)) }
   claim every id in result { @is_enabled_item(id, scope) }
 
-  @walk(scope, only_active: true).filter(id => @nodes[id].settings.role is :item)
+  @walk(scope, only_enabled: true).filter(id => @nodes[id].settings.role is :item)
 }
 
 // Finds the closest eligible item outside id, to stand in for it now.
@@ -587,7 +587,7 @@ pub fn Tree.remove(edit self, id: Id) -> List<Id> {
     if @has(other) { @encloses(scope, other) == (old self).encloses(scope, other) }
   }
 
-  removed = @walk(id, only_active: false)
+  removed = @walk(id, only_enabled: false)
   prove every other: Id { removed.has(other) == @encloses(id, other) } by {
     count_of_positive(removed, other)
   }
@@ -656,7 +656,7 @@ pub fn Tree.relocate(edit self, id: Id, parent: Id?, before: Id?) fails Problem 
   if parent is some(group) and @is_inside(group, id) { fail :inside_itself }
 
   shift = @depth_below(parent) - @nodes[id].depth
-  moved = @walk(id, only_active: false)
+  moved = @walk(id, only_enabled: false)
   for done, other in moved {
     invariant every any_id: Id { @nodes.has(any_id) == (old @nodes).has(any_id) }
     invariant every any_id: Id {
@@ -720,7 +720,7 @@ pub fn Tree.configure(edit self, id: Id, settings: Settings<Id>) {
   }
 
   prove every other: Id {
-    if (old self).encloses(id, other) and not settings.is_enabled { not @is_live(other) }
+    if (old self).encloses(id, other) and not settings.is_enabled { not @lives(other) }
   } by {
     disabling_reaches_within(old self, self, other, id)
   }
@@ -728,9 +728,9 @@ pub fn Tree.configure(edit self, id: Id, settings: Settings<Id>) {
 
 // The claims are written in terms of these definitions, which are never compiled.
 
-// An item qualifies for the focus if it's in the scope, and nothing around it is disabled.
+// An item qualifies for the focus if it's in the scope and is live.
 pub spec fn Tree.qualifies(self, id: Id, scope: Id?) -> Bool {
-  @encloses(scope, id) and @nodes[id].settings.role is :item and @is_live(id)
+  @encloses(scope, id) and @nodes[id].settings.role is :item and @lives(id)
 }
 
 pub spec fn Tree.encloses(self, scope: Id?, id: Id) -> Bool {
@@ -819,34 +819,31 @@ pub spec fn Tree.agrees_with(self, other: Tree<Id>, id: Id) -> Bool {
   @parent(id) == other.parent(id) and @settings(id) == other.settings(id)
 }
 
-pub spec fn Tree.is_live_in(self, id: Id, scope: Id?) -> Bool {
-  @encloses(scope, id) and @is_live(id)
-}
+pub spec fn Tree.lives_in(self, id: Id, scope: Id?) -> Bool { @encloses(scope, id) and @lives(id) }
 
-pub spec fn Tree.is_live_above(self, scope: Id?) -> Bool {
-  if scope is some(id) and @parent(id) is some(parent) { @is_live(parent) }
+pub spec fn Tree.lives_above(self, scope: Id?) -> Bool {
+  if scope is some(id) and @parent(id) is some(parent) { @lives(parent) }
 }
 
 pub spec fn Tree.are_dead_ends(self, ids: Set<Id>, group: Id) -> Bool {
-  every id: Id { not (ids.has(id) and @is_live_in(id, group)) }
+  every id: Id { not (ids.has(id) and @lives_in(id, group)) }
 }
 
 // Whether those of the ids that are enabled and within the group are just the ones noted as being
 // at least as deep as it is.
 pub spec fn Tree.tells_what_is_in(self, depths: Map<Id, Int>, group: Id) -> Bool {
   @has(group) and depths.has(group) and every id: Id {
-    if depths.has(id) {
-      @is_live_in(id, group) == (depths[id] >= @nodes[group].depth)
-    }
+    if depths.has(id) { @lives_in(id, group) == (depths[id] >= @nodes[group].depth) }
   }
 }
 
-pub spec fn Tree.is_live(self, id: Id) -> Bool {
+// Whether id is live, as `qualifies` says whether it's eligible.
+pub spec fn Tree.lives(self, id: Id) -> Bool {
   decreases if @nodes.has(id) { @nodes[id].depth + 1 } else { 0 }
 
   node = @nodes.get(id) else return false
   node.settings.is_enabled
-    and (node.parent is none or (node.parent is some(parent) and @is_live(parent)))
+    and (node.parent is none or (node.parent is some(parent) and @lives(parent)))
 }
 
 spec fn Tree.has_whole_paths(self, ids: Set<Id>) -> Bool {
@@ -881,19 +878,19 @@ spec fn times_listed<Id: Key + Copy + Owned>(
 }
 
 // Whether id is in the scope, and if it's asked for, enabled all the way up to there.
-spec fn Tree.is_walked(self, id: Id, scope: Id?, only_active: Bool) -> Bool {
+spec fn Tree.is_walked(self, id: Id, scope: Id?, only_enabled: Bool) -> Bool {
   decreases if @nodes.has(id) { @nodes[id].depth + 1 } else { 0 }
   claim if result { @encloses(scope, id) }
-  claim if not only_active or @is_live_above(scope) {
-    result == (@encloses(scope, id) and (not only_active or @is_live(id)))
+  claim if not only_enabled or @lives_above(scope) {
+    result == (@encloses(scope, id) and (not only_enabled or @lives(id)))
   }
 
   node = @nodes.get(id) else return false
-  if only_active and not node.settings.is_enabled { return false }
+  if only_enabled and not node.settings.is_enabled { return false }
   parent = node.parent else return scope is none or id == scope
-  id == scope or @is_walked(parent, scope, only_active)
+  id == scope or @is_walked(parent, scope, only_enabled)
 }
 
 spec fn Tree.is_enabled_item(self, id: Id, scope: Id?) -> Bool {
-  @is_walked(id, scope, only_active: true) and @nodes[id].settings.role is :item
+  @is_walked(id, scope, only_enabled: true) and @nodes[id].settings.role is :item
 }

@@ -1,8 +1,8 @@
 part of tree
 
 // A walk finds an item at its start, or else when it visits the item's parent.
-spec fn Tree.is_found(self, id: Id, scope: Id?, only_active: Bool, visited: [Id]) -> Bool {
-  if not @is_walked(id, scope, only_active) { return false }
+spec fn Tree.is_found(self, id: Id, scope: Id?, only_enabled: Bool, visited: [Id]) -> Bool {
+  if not @is_walked(id, scope, only_enabled) { return false }
   parent = @nodes[id].parent else return true
   id == scope or visited.count_of(parent) > 0
 }
@@ -11,18 +11,20 @@ spec fn Tree.is_found(self, id: Id, scope: Id?, only_active: Bool, visited: [Id]
 proof fn walk_is_complete<Id: Key + Copy + Owned>(
   tree: Tree<Id>,
   scope: Id?,
-  only_active: Bool,
+  only_enabled: Bool,
   visited: [Id],
   id: Id,
 ) {
   require every other: Id {
-    visited.count_of(other) == Int(tree.is_found(other, scope, only_active, visited))
+    visited.count_of(other) == Int(tree.is_found(other, scope, only_enabled, visited))
   }
 
   decreases if tree.nodes.has(id) { tree.nodes[id].depth + 1 } else { 0 }
-  claim visited.count_of(id) == Int(tree.is_walked(id, scope, only_active))
+  claim visited.count_of(id) == Int(tree.is_walked(id, scope, only_enabled))
 
-  if tree.parent(id) is some(parent) { walk_is_complete(tree, scope, only_active, visited, parent) }
+  if tree.parent(id) is some(parent) {
+    walk_is_complete(tree, scope, only_enabled, visited, parent)
+  }
 }
 
 proof fn descent_is_transitive<Id: Key + Copy + Owned>(
@@ -56,7 +58,7 @@ proof fn only_ancestors_matter<Id: Key + Copy + Owned>(
   }
 
   decreases a.nodes[id].depth
-  claim b.encloses(scope, id) == a.encloses(scope, id) and b.is_live(id) == a.is_live(id)
+  claim b.encloses(scope, id) == a.encloses(scope, id) and b.lives(id) == a.lives(id)
 
   if a.parent(id) is some(parent) { only_ancestors_matter(a, b, parent, scope) }
 }
@@ -95,7 +97,7 @@ proof fn removal_spares_the_rest<Id: Key + Copy + Owned>(
 
   decreases if a.nodes.has(id) { a.nodes[id].depth + 1 } else { 0 }
   claim if b.has(id) {
-    b.encloses(scope, id) == a.encloses(scope, id) and b.is_live(id) == a.is_live(id)
+    b.encloses(scope, id) == a.encloses(scope, id) and b.lives(id) == a.lives(id)
   }
 
   if a.parent(id) is some(parent) { removal_spares_the_rest(a, b, removed, parent, scope) }
@@ -110,14 +112,14 @@ proof fn disabling_reaches_within<Id: Key + Copy + Owned>(
   require a.encloses(group, id), b.has(group), not b.nodes[group].settings.is_enabled
   require every other: Id { b.parent(other) == a.parent(other) }
   decreases a.nodes[id].depth
-  claim not b.is_live(id)
+  claim not b.lives(id)
 
   if id != group and a.parent(id) is some(parent) { disabling_reaches_within(a, b, parent, group) }
 }
 
 pub proof fn liveness_means_all_enabled<Id: Key + Copy + Owned>(tree: Tree<Id>, id: Id) {
   decreases if tree.nodes.has(id) { tree.nodes[id].depth + 1 } else { 0 }
-  claim tree.is_live(id)
+  claim tree.lives(id)
     == (tree.has(id) and every above: Id {
       if tree.encloses(above, id) { tree.settings(above)?.is_enabled == true }
     })
@@ -231,7 +233,7 @@ proof fn sibling_could_inherit<Id: Key + Copy + Owned>(
 proof fn walked_means_all_enabled<Id: Key + Copy + Owned>(tree: Tree<Id>, id: Id, group: Id) {
   require tree.encloses(group, id)
   decreases tree.nodes[id].depth
-  claim tree.is_walked(id, group, only_active: true) == every above: Id {
+  claim tree.is_walked(id, group, only_enabled: true) == every above: Id {
     if tree.encloses(above, id) and tree.encloses(group, above) {
       tree.nodes[above].settings.is_enabled
     }
@@ -360,7 +362,7 @@ pub proof fn dead_ends_stay_dead<Id: Key + Copy + Owned>(tree: Tree<Id>, ids: Se
   claim every inner: Id {
     if tree.encloses(group, inner) { tree.are_dead_ends(ids, inner) }
   } by {
-    prove every id: Id { not (ids.has(id) and tree.is_live_in(id, inner)) } by {
+    prove every id: Id { not (ids.has(id) and tree.lives_in(id, inner)) } by {
       descent_is_transitive(tree.nodes, id, inner, group)
     }
   }
@@ -368,7 +370,7 @@ pub proof fn dead_ends_stay_dead<Id: Key + Copy + Owned>(tree: Tree<Id>, ids: Se
 
 pub proof fn liveness_goes_up<Id: Key + Copy + Owned>(tree: Tree<Id>, id: Id, group: Id) {
   decreases if tree.nodes.has(id) { tree.nodes[id].depth + 1 } else { 0 }
-  claim if tree.is_live_in(id, group) { tree.is_live(group) }
+  claim if tree.lives_in(id, group) { tree.lives(group) }
 
   if tree.parent(id) is some(parent) { liveness_goes_up(tree, parent, group) }
 }
