@@ -3,7 +3,7 @@
 part proofs/position
 
 import ./traps { Trap }
-import ./tree { Tree, ancestors_are_in_line, dead_ends_stay_dead, nesting_is_transitive }
+import ./tree { Tree, ancestors_are_in_line, nesting_is_transitive }
 
 // What's remembered may since have been disabled or removed, so it's checked when it's recalled.
 // `is_unchosen` says that the focus took its item as that was added, and that since then it hasn't
@@ -195,31 +195,19 @@ fn Position.start_toward(
     tree.qualifies(result, scope) and @makes_for(result, tree, scope, id, accepts)
   }
 
-  groups = tree.ancestors(id, scope).filter(group => tree.start(group) is not none)
-  prove if tree.qualifies(id, scope) {
-    every group: Id {
-      groups.has(group) == (tree.is_between(scope, group, id) and tree.start(group) is not none)
-    }
-  }
-
-  prove every j, outer in groups {
-    every i in 0..j { tree.encloses(outer, groups[i]) }
-  }
-
-  var depths = tree.depths_of(groups)
-  for at, group in reverse groups {
+  groups = tree.ancestors(id, scope)
+  var lineage = tree.lineage(groups)
+  for level, group in reverse groups {
+    invariant lineage.groups == groups
     invariant if tree.qualifies(id, scope) {
-      (every other in groups { tree.tells_what_is_in(depths, other) })
-        and every outer in groups[at..] { not @sends_to_start(tree, outer, accepts) }
+      lineage.is_true_of(tree)
+        and every outer in groups[level..] { not @sends_to_start(tree, outer, accepts) }
     }
 
     start = tree.start(group) else continue
     if not accepts(group, start) { continue }
-    if @last_within.get(group) is some(last) and tree.is_eligible_among(last, group, edit depths) {
-      continue
-    }
-
-    if tree.is_eligible_among(start, group, edit depths) {
+    if @last_within.get(group) is some(last) and lineage.is_eligible(tree, last, level) { continue }
+    if lineage.is_eligible(tree, start, level) {
       prove if tree.qualifies(id, scope) { @is_first_start(tree, scope, group, id, accepts) } by {
         prove every outer: Id {
           not (tree.is_between(scope, outer, group) and @sends_to_start(tree, outer, accepts))
@@ -251,18 +239,18 @@ fn Position.resume(
   }
 
   groups = tree.ancestors(id, scope)
-  var dead_ends = Set<Id>()
-  for at, group in reverse groups {
-    invariant every inner in groups[..at] { tree.are_dead_ends(dead_ends, inner) }
-    invariant every outer in groups[at..] {
-      not (@last_in(outer) is some(last) and accepts(outer, last) and tree.qualifies(last, outer))
+  var lineage = tree.lineage(groups)
+  for level, group in reverse groups {
+    invariant lineage.groups == groups
+    invariant if tree.qualifies(id, scope) {
+      lineage.is_true_of(tree)
+        and every outer in groups[level..] { not @sends_back(tree, outer, accepts) }
     }
 
     last = @last_within.get(group) else continue
     if not accepts(group, last) { continue }
     proof if scope is some(root) { nesting_is_transitive(tree, last, group, root) }
-    if tree.is_eligible_past(last, group, edit dead_ends) { return last }
-    proof dead_ends_stay_dead(tree, dead_ends, group)
+    if lineage.is_eligible(tree, last, level) { return last }
   }
 
   id

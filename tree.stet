@@ -98,6 +98,7 @@ pub fn Tree.ancestors(self, id: Id, scope: Id? = none) -> List<Id> {
     }
   }
 
+  claim @are_ancestors(result, id)
   claim every j, outer in result {
     every i in 0..j { @encloses(outer, result[i]) and outer != result[i] }
   }
@@ -114,6 +115,7 @@ pub fn Tree.ancestors(self, id: Id, scope: Id? = none) -> List<Id> {
         == (ancestors.has(above) or (above != at and @encloses(above, at)))
     }
 
+    invariant @are_ancestors(ancestors, id) and @depth(at) == @depth(id) - ancestors.size
     invariant every inner in ancestors { @encloses(at, inner) }
     invariant every j, outer in ancestors {
       every i in 0..j { @encloses(outer, ancestors[i]) and outer != ancestors[i] }
@@ -171,94 +173,72 @@ pub fn Tree.is_eligible(self, id: Id, scope: Id?) -> Bool {
   @is_inside(id, scope) and @nodes[id].settings.role is :item and @is_live(id)
 }
 
-// Does what is_eligible does, for a caller that tries ever smaller groups until one says yes.
-// `dead_ends` collects what turned out to be disabled or outside, so that nothing is climbed twice.
-pub fn Tree.is_eligible_past(self, id: Id, group: Id, edit dead_ends: Set<Id>) -> Bool {
-  claim if result { @qualifies(id, group) }
-  claim if @are_dead_ends(old dead_ends, group) and not result {
-    not @qualifies(id, group) and @are_dead_ends(dead_ends, group)
-  }
+// The groups around one live item, for asking what's eligible in each of them. Asking the tree
+// would climb it once for every group, but this climbs past nothing twice. A group's level is its
+// index, which counts from the innermost outward.
+pub type Lineage<Id: Key + Copy + Owned> {
+  pub readonly groups: [Id],
+  innermost_depth: Size?,
 
-  if @settings(id)?.role != :item { return false }
-  var at = id
-  while at != group {
-    invariant @has(at) and @lives_in(at, group) == @lives_in(id, group)
-    invariant every other: Id {
-      if dead_ends.has(other) and not (old dead_ends).has(other) {
-        @lives_in(other, group) == @lives_in(id, group)
-          and @has(other)
-          and @nodes[other].depth > @nodes[at].depth
-      }
-    }
-
-    decreases @nodes[at].depth
-
-    if not @nodes[at].settings.is_enabled or not dead_ends.add(at) { return false }
-    at = @nodes[at].parent else return false
-  }
-
-  @is_live(group)
+  // For all that's been climbed past, the level of the innermost group around it. That's beyond the
+  // last level for what's disabled or outside them all.
+  levels: Map<Id, Int>,
 }
 
-// Prepares for is_eligible_among, given groups that are all around one eligible item.
-pub fn Tree.depths_of(self, groups: [Id]) -> Map<Id, Int> {
-  require groups.all(group => @has(group))
+// The groups have to be an item's ancestors, as `ancestors` lists them.
+pub fn Tree.lineage(self, groups: [Id]) -> Lineage<Id> {
+  claim result.groups == groups
   claim every item: Id {
-    if @lives(item) and every group in groups { @encloses(group, item) } {
-      every group in groups { @tells_what_is_in(result, group) }
-    }
+    if @lives(item) and @are_ancestors(groups, item) { result.is_true_of(self) }
   } by {
-    prove every a in groups, b in groups {
-      @lives_in(a, b) == (@nodes[a].depth >= @nodes[b].depth)
+    prove every i, inner in groups {
+      every j, outer in groups { @lives_in(inner, outer) == (i <= j) }
     } by {
-      liveness_goes_up(self, item, a)
-      ancestors_are_in_line(self, item, a, b)
+      liveness_goes_up(self, item, inner)
+      ancestors_are_in_line(self, item, inner, outer)
     }
   }
 
-  var depths = Map<Id, Int>()
-  for done, group in groups {
-    invariant every id: Id {
-      depths.has(id) == groups[..done].has(id)
-        and if depths.has(id) { @has(id) and depths[id] == @nodes[id].depth }
-    }
-
-    depths[group] = @nodes[group].depth
-  }
-
-  depths
+  innermost_depth = if groups.first() is some(id) { @nodes.get(id)?.depth } else { none }
+  Lineage { groups, innermost_depth, levels: Map() }
 }
 
-// Does what is_eligible does, for a caller that asks about many nested groups, and carries on after
-// a yes. So that nothing is climbed twice, `depths` notes for all that's passed how deep the
-// innermost of those groups around it is. That's -1 for what's disabled or outside them all.
-pub fn Tree.is_eligible_among(self, id: Id, group: Id, edit depths: Map<Id, Int>) -> Bool {
-  require @has(group)
-  claim if @tells_what_is_in(old depths, group) { result == @qualifies(id, group) }
-  claim every other: Id {
-    if @tells_what_is_in(old depths, other) { @tells_what_is_in(depths, other) }
+// Whether id is an eligible item of the group at this level.
+pub fn Lineage.is_eligible(edit self, tree: Tree<Id>, id: Id, level: Int) -> Bool {
+  claim @groups == old @groups
+  claim if (old self).is_true_of(tree) {
+    @is_true_of(tree)
+      and if @groups.get(level) is some(group) { result == tree.qualifies(id, group) }
   }
 
-  if @settings(id)?.role != :item { return false }
+  if tree.settings(id)?.role != :item { return false }
   var passed = List<Id>(), at = id
-  while not depths.has(at) and @nodes[at].settings.is_enabled and @parent(at) is some(parent) {
-    invariant @has(at) and every inner in passed { not depths.has(inner) }
-    invariant every other: Id {
-      if @tells_what_is_in(depths, other) {
-        @lives_in(id, other) == @lives_in(at, other)
-          and every inner in passed { @lives_in(inner, other) == @lives_in(at, other) }
+  while @known_level(tree, at) is none
+      and tree.nodes[at].settings.is_enabled
+      and tree.parent(at) is some(parent) {
+    invariant tree.has(at)
+    invariant if @is_true_of(tree) {
+      every group in @groups {
+        tree.lives_in(id, group) == tree.lives_in(at, group)
+          and every inner in passed { tree.lives_in(inner, group) == tree.lives_in(at, group) }
       }
     }
 
-    decreases @nodes[at].depth
+    decreases tree.nodes[at].depth
 
     passed.push(at)
     at = parent
   }
 
-  depth = depths.get(at) else -1
-  for other in passed { depths[other] = depth }
-  depth >= @nodes[group].depth
+  found = @known_level(tree, at) else @groups.size
+  for other in passed { @levels[other] = found }
+  found <= level
+}
+
+// The level of the innermost group around id, if id is one of them or has been climbed past.
+fn Lineage.known_level(self, tree: Tree<Id>, id: Id) -> Int? {
+  level = (try @innermost_depth) - (try tree.nodes.get(id)).depth
+  if @groups.get(level) == id { level } else { @levels.get(id) }
 }
 
 // Lists what's inside the scope in tab order, where a parent comes just before its contents. It
@@ -825,16 +805,24 @@ pub spec fn Tree.lives_above(self, scope: Id?) -> Bool {
   if scope is some(id) and @parent(id) is some(parent) { @lives(parent) }
 }
 
-pub spec fn Tree.are_dead_ends(self, ids: Set<Id>, group: Id) -> Bool {
-  every id: Id { not (ids.has(id) and @lives_in(id, group)) }
+// Whether these are the things above id, from its parent up, with none left out between them.
+pub spec fn Tree.are_ancestors(self, groups: [Id], id: Id) -> Bool {
+  every i, group in groups { @encloses(group, id) and @depth(group) == @depth(id) - 1 - i }
 }
 
-// Whether those of the ids that are enabled and within the group are just the ones noted as being
-// at least as deep as it is.
-pub spec fn Tree.tells_what_is_in(self, depths: Map<Id, Int>, group: Id) -> Bool {
-  @has(group) and depths.has(group) and every id: Id {
-    if depths.has(id) { @lives_in(id, group) == (depths[id] >= @nodes[group].depth) }
-  }
+// Whether the level of each group, and of all that's been climbed past, is right for the tree.
+pub spec fn Lineage.is_true_of(self, tree: Tree<Id>) -> Bool {
+  (every level, group in @groups {
+    tree.has(group)
+      and @innermost_depth is some(depth)
+      and tree.depth(group) == depth - level
+      and @has_level(tree, group, level)
+  }) and every id, level in @levels { @has_level(tree, id, level) }
+}
+
+// Whether id is live in the groups from this level outward, and in no others.
+spec fn Lineage.has_level(self, tree: Tree<Id>, id: Id, level: Int) -> Bool {
+  every i, group in @groups { tree.lives_in(id, group) == (level <= i) }
 }
 
 // Whether id is live, as `qualifies` says whether it's eligible.

@@ -356,18 +356,6 @@ proof fn depth_is_bounded<Id: Key + Copy + Owned>(
   if tree.parent(id) is some(parent) { depth_is_bounded(tree, parent, pool.without(id)) }
 }
 
-// What's disabled or outside a group is also that for each group within it.
-pub proof fn dead_ends_stay_dead<Id: Key + Copy + Owned>(tree: Tree<Id>, ids: Set<Id>, group: Id) {
-  require tree.are_dead_ends(ids, group)
-  claim every inner: Id {
-    if tree.encloses(group, inner) { tree.are_dead_ends(ids, inner) }
-  } by {
-    prove every id: Id { not (ids.has(id) and tree.lives_in(id, inner)) } by {
-      descent_is_transitive(tree.nodes, id, inner, group)
-    }
-  }
-}
-
 pub proof fn liveness_goes_up<Id: Key + Copy + Owned>(tree: Tree<Id>, id: Id, group: Id) {
   decreases if tree.nodes.has(id) { tree.nodes[id].depth + 1 } else { 0 }
   claim if tree.lives_in(id, group) { tree.lives(group) }
