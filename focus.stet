@@ -240,10 +240,10 @@ pub fn FocusManager.remove(edit self, id: Id) fails Problem {
   @position.forget(@tree.remove(id))
   spec waiting = @position
   if @traps.close_missing(@tree) is some(closed) {
-    @position.return_from(@tree, @traps.scope(), closed)
+    @position.leave_trap(@tree, @traps.scope(), closed)
     prove @follows_heir_or_place_of(old self, closed) by {
-      if closed.heir_or_place(@tree, @traps.scope()) is some(aim) {
-        only_present_groups_resume(old @position, waiting, @focused(), @tree, @traps.scope(), aim)
+      if closed.heir_or_place(@tree, @traps.scope()) is some(aim) and @focused() is some(landing) {
+        only_present_groups_resume(old @position, waiting, landing, @tree, @traps.scope(), aim)
       }
     }
   } else if @position.current is not none {
@@ -268,7 +268,7 @@ pub fn FocusManager.relocate(edit self, id: Id, parent: Id?, before: Id? = none)
   @tree.relocate(id, parent, before)
   if @position.current is none {
     proof tree.gains_are_within(old @tree, @tree, id, @traps.scope())
-    return @position.come_in(@tree, @traps.scope(), id)
+    return @position.come_from_nowhere(@tree, @traps.scope(), id)
   }
 
   @position.settle(@tree, @traps.scope(), @position.current, neighbor)
@@ -294,7 +294,7 @@ pub fn FocusManager.set_enabled(edit self, id: Id, is_enabled: Bool) fails Probl
   @tree.configure(id, Settings { ..@settings(id), is_enabled })
   if @position.current is none {
     proof tree.gains_are_within(old @tree, @tree, id, @traps.scope())
-    if is_enabled { @position.come_in(@tree, @traps.scope(), id) }
+    if is_enabled { @position.come_from_nowhere(@tree, @traps.scope(), id) }
     return
   }
 
@@ -393,10 +393,11 @@ pub fn FocusManager.focus(edit self, id: Id) -> ignorable Bool fails Problem {
     }
   }
 
+  if not @has(id) { fail :unknown_item }
   proof tree.scopes_nest(@tree, id, @active_trap())
-  target = @way_into(id) else return false
+  target = @position.landing_by_name(@tree, id) else return false
 
-  // The way into a group is within it, and is the focused item if the group holds that.
+  // The landing in a group is within it, and is the focused item if the group holds that.
   prove if @tree.is_group(id) {
     @tree.qualifies(target, id) and if @position.is_below(@tree, id) { @focused() == target }
   }
@@ -405,11 +406,6 @@ pub fn FocusManager.focus(edit self, id: Id) -> ignorable Bool fails Problem {
   @position.go_to(@tree, target)
   if target == id { @position.mark_chosen() }
   true
-}
-
-fn FocusManager.way_into(self, id: Id) -> Id? fails Problem {
-  if not @has(id) { fail :unknown_item }
-  @position.way_into(@tree, id)
 }
 
 // Moves to the next item in tab order, and returns whether the focus moved.
@@ -534,15 +530,17 @@ pub fn FocusManager.open_trap(edit self, group: Id) fails Problem {
       and top.place == (old self).focused()
   }
 
-  spec starts_over = old @position.is_unchosen and (old self).has_focus_within(group)
+  spec is_afresh = old @position.is_unchosen and (old self).has_focus_within(group)
   claim identical(@tree, old @tree)
-  claim if succeeds and starts_over {
-    @focused() is some(landing) and (old @position).starts_over_at(landing, @tree, group)
+  claim if succeeds and is_afresh {
+    (old self).focused() is some(aim)
+      and @focused() is some(landing)
+      and (old @position).lands_at(landing, @tree, group, aim, :afresh)
   } else {
     @keeps_focus_of(old self)
   }
 
-  claim if not starts_over and @focused() != (old self).focused() and @focused() is some(landing) {
+  claim if not is_afresh and @focused() != (old self).focused() and @focused() is some(landing) {
     if @tree.is_group(group) {
       (old @position).enters_at(landing, @tree, group)
     } else {
@@ -550,11 +548,9 @@ pub fn FocusManager.open_trap(edit self, group: Id) fails Problem {
     }
   }
 
-  way_in = @way_into(group)
-  wanted = if @has_focus_within(group) { @position.way_within(@tree, group) } else { way_in }
+  if not @has(group) { fail :unknown_item }
   @traps.open(group, @focused())
-  @position.settle(@tree, group, wanted, none)
-  proof if @position.current is some(id) { tree.liveness_goes_up(@tree, id, group) }
+  @position.enter_trap(@tree, group)
 }
 
 // Closes the trap on a group, and returns false if there was none. If it was the active trap, the
@@ -577,7 +573,7 @@ pub fn FocusManager.close_trap(edit self, group: Id) -> ignorable Bool {
   }
 
   index = @traps.find(group) else return false
-  if @traps.close(index) is some(closed) { @position.return_from(@tree, @traps.scope(), closed) }
+  if @traps.close(index) is some(closed) { @position.leave_trap(@tree, @traps.scope(), closed) }
 
   true
 }
@@ -648,13 +644,15 @@ spec fn FocusManager.follows_heir_or_place_of(
 
   if @tree.qualifies(id, @traps.scope())
       and every better in trap.earlier { not @tree.qualifies(better, @traps.scope()) } {
-    before.position.resumes_at(@focused(), @tree, @traps.scope(), id)
+    @focused() is some(landing)
+      and before.position.arrives_at(landing, @tree, @traps.scope(), id, :lost)
   }
 }
 
 // Whether the focus resumed the groups that it entered, unless it was sent to a particular item.
 spec fn FocusManager.resumes_from(self, before: FocusManager<Id>) -> Bool {
-  @was_sent(before) or before.position.is_respected_by(@focused(), @tree, @traps.scope())
+  landing = @focused() else return true
+  @was_sent(before) or before.position.heeds_memories(landing, @tree, @traps.scope(), :lost)
 }
 
 // The same, except that a focus that was nowhere heeds starts too.

@@ -53,6 +53,15 @@ pub fn is_ahead(from: Rect, to: Rect, direction: Direction) -> Bool {
   is_past or (is_in_line(from, to, direction) and b.start > a.start and b.end > a.end)
 }
 
+// The way that an arrow is going, from the rectangle of the focused item.
+pub data Heading { origin: Rect, direction: Direction, is_wrapping: Bool }
+
+// A wrap starts from so far back that every rectangle lies ahead. That would add the same distance
+// to every score, so the origin can stay where it is.
+pub fn Heading.can_reach(self, rect: Rect?) -> Bool {
+  rect is some(to) and (@is_wrapping or is_ahead(@origin, to, @direction))
+}
+
 // Lower is better, and each field only settles a tie in those before it.
 pub data Score { is_off_line: Bool, distance: i128, center_offset: i128 }
 

@@ -1,9 +1,38 @@
 // Where the focus is, and where it last was in each group. The one way to move it updates both.
+//
+// Tab, and any move to a particular item, goes straight there. Every other move picks an aim, and
+// `landing` says where the groups around that send it, given what kind of move it is.
 
 part proofs/position
 
+import ./geometry { Heading, lies_toward }
 import ./traps { Trap }
-import ./tree { Tree, ancestors_are_in_line, nesting_is_transitive }
+import ./tree { Tree, ancestors_are_in_line, liveness_goes_up, nesting_is_transitive }
+
+// A kind of move that a group can divert, to the item that it remembers or else to its start.
+pub type Approach =
+  // `focus` on a group, a Go to, a trap that opens with the focus outside it, or a focus that was
+  // nowhere.
+  | by_name
+  // A trap that opens around an unchosen focus. That visit is no memory, so it turns off no start.
+  | afresh
+  // A lost focus, or a closing trap whose earlier items are. It ignores starts, and an item with
+  // children can divert it as a group can.
+  | lost
+  // A group only diverts an arrow if its entry says so, and to an item that the arrow can reach.
+  | arrow(Heading)
+
+// Whether the move lets a group divert it to an item.
+fn Approach.allows<Id: Key + Copy + Owned>(self, tree: Tree<Id>, group: Id, item: Id) -> Bool {
+  claim result == @admits(tree, group, item)
+
+  match self {
+    :by_name | :afresh => tree.is_group(group)
+    :lost => true
+    :arrow(heading) =>
+      tree.settings(group)?.role == :group(:remembered) and heading.can_reach(tree.rect(item))
+  }
+}
 
 // What's remembered may since have been disabled or removed, so it's checked when it's recalled.
 // `is_unchosen` says that the focus took its item as that was added, and that since then it hasn't
@@ -57,41 +86,77 @@ pub fn Position.settle(edit self, tree: Tree<Id>, scope: Id?, wanted: Id?, aim: 
   claim @is_valid(tree, scope) and @records_visit(old self, tree) and @stays_unchosen(old self)
   claim if wanted is some(id) and tree.qualifies(id, scope) { @current == id }
   claim if not (wanted is some(id) and tree.qualifies(id, scope)) {
-    (old self).is_respected_by(@current, tree, scope)
+    (if @current is some(landing) { (old self).heeds_memories(landing, tree, scope, :lost) })
       and if aim is some(id) and tree.qualifies(id, scope) {
-        (old self).resumes_at(@current, tree, scope, id)
+        @current is some(landing) and (old self).arrives_at(landing, tree, scope, id, :lost)
       }
   }
 
   if wanted is some(id) and tree.is_eligible(id, scope) { return @go_to(tree, id) }
   if aim is some(id) and tree.is_eligible(id, scope) {
-    return @go_to(tree, @landing(tree, scope, id))
+    return @go_to(tree, @landing(tree, scope, id, :lost))
   }
 
   first = tree.tab_order(scope).first() else return @go_to(tree, none)
-  @go_to(tree, @landing(tree, scope, first))
+  @go_to(tree, @landing(tree, scope, first, :lost))
 }
 
 // Comes in from nowhere if anything is eligible now, as if the scope had been focused. Such an item
 // can only be within what has changed, so the rest of the tree isn't scanned.
-pub fn Position.come_in(edit self, tree: Tree<Id>, scope: Id?, changed: Id) {
+pub fn Position.come_from_nowhere(edit self, tree: Tree<Id>, scope: Id?, changed: Id) {
   require @current is none
   claim @records_visit(old self, tree) and @stays_unchosen(old self)
   claim if tree.has_all_eligible_in(changed, scope) { @is_valid(tree, scope) }
   claim if @current is some(landing) { (old self).heeds_groups(landing, tree, scope) }
 
   first = tree.first_eligible_in(changed, scope) else return
-  @go_to(tree, @enter(tree, scope, first, (group, _) => tree.is_group(group)))
+  @go_to(tree, @landing(tree, scope, first, :by_name))
+}
+
+// Goes into a trap that has just opened. A focus that's in there already stays, unless it's
+// unchosen. Otherwise a dialog that's filled while the focus is nowhere would open on whatever was
+// added first.
+pub fn Position.enter_trap(edit self, tree: Tree<Id>, root: Id) {
+  claim @records_visit(old self, tree) and @stays_unchosen(old self)
+  claim if old @current is some(id) and tree.encloses(root, id) {
+    if tree.lives(id) and tree.settings(id)?.role == :item {
+      @is_valid(tree, root)
+        and @current is some(landing)
+        and if old @is_unchosen {
+          (old self).lands_at(landing, tree, root, id, :afresh)
+        } else {
+          landing == id
+        }
+    }
+  } else {
+    @is_valid(tree, root)
+      and if @current is some(landing) {
+        if tree.is_group(root) {
+          (old self).enters_at(landing, tree, root)
+        } else {
+          landing == root
+        }
+      }
+  }
+
+  if @current is some(id) and tree.is_inside(id, root) {
+    @go_to(tree, if @is_unchosen { @landing(tree, root, id, :afresh) } else { id })
+  } else if @landing_by_name(tree, root) is some(id) and tree.is_eligible(id, root) {
+    @go_to(tree, id)
+  } else {
+    prove every id: Id { not tree.qualifies(id, root) } by { liveness_goes_up(tree, id, root) }
+    @go_to(tree, none)
+  }
 }
 
 // Goes back to where it was before a trap that has now closed.
-pub fn Position.return_from(edit self, tree: Tree<Id>, scope: Id?, closed: Trap<Id>) {
+pub fn Position.leave_trap(edit self, tree: Tree<Id>, scope: Id?, closed: Trap<Id>) {
   @settle(tree, scope, closed.eligible_earlier(tree, scope), closed.aim(tree, scope))
 }
 
-// Where focusing id leads, if that item is eligible. A group resumes, or else is entered toward its
-// first item.
-pub fn Position.way_into(self, tree: Tree<Id>, id: Id) -> Id? {
+// Where asking for id by name leads, if that item is eligible. A group resumes, or else is entered
+// toward its first item.
+pub fn Position.landing_by_name(self, tree: Tree<Id>, id: Id) -> Id? {
   claim if not tree.is_group(id) { result == id }
   claim if tree.is_group(id) {
     if result is some(landing) {
@@ -103,116 +168,67 @@ pub fn Position.way_into(self, tree: Tree<Id>, id: Id) -> Id? {
 
   if not tree.is_group(id) { return id }
   if @recall(tree, id) is some(last) { return last }
-  @enter(tree, id, try tree.tab_order(id).first(), (group, _) => tree.is_group(group))
+  @landing(tree, id, try tree.tab_order(id).first(), :by_name)
 }
 
-// Where a trap that opens around the focus takes it. A visit that nobody chose is no memory here,
-// or a dialog that's filled while the focus is nowhere would open on whatever was added first.
-pub fn Position.way_within(self, tree: Tree<Id>, root: Id) -> Id? {
-  claim if not @is_unchosen { result == @current }
-  claim if @is_unchosen and @current is some(id) and tree.qualifies(id, root) and every group: Id {
-    if @is_below(tree, group) { @last_in(group) == id }
-  } {
-    result is some(landing)
-      and tree.qualifies(landing, root)
-      and @starts_over_at(landing, tree, root)
+// Where a move that makes for `aim` lands. A start may change its goal, and then a group around the
+// goal may resume. Landing elsewhere in that group would wipe out its memory, without the user
+// having chosen to go there.
+pub fn Position.landing(self, tree: Tree<Id>, scope: Id?, aim: Id, approach: Approach) -> Id {
+  spec is_sound = tree.qualifies(aim, scope)
+  claim if is_sound {
+    tree.qualifies(result, scope) and @lands_at(result, tree, scope, aim, approach)
   }
 
-  id = try @current
-  if not @is_unchosen { return id }
-
-  unvisited = Position<Id>.new()
-  goal = unvisited.start_toward(tree, root, id, (group, _) => tree.is_group(group))
-  prove every other: Id {
-    unvisited.sends_to_start(tree, other, (group, _) => tree.is_group(group))
-      == tree.start_counts(other)
+  claim if is_sound and approach is :lost { @arrives_at(result, tree, scope, aim, approach) }
+  claim if is_sound { @heeds_memories(result, tree, scope, approach) }
+  claim if is_sound { @heeds_starts(result, tree, scope, approach) }
+  claim if is_sound {
+    result == aim or any group: Id { approach.admits(tree, group, result) }
   }
-
-  prove every other: Id {
-    unvisited.is_first_start(tree, root, other, id, (group, _) => tree.is_group(group))
-      == tree.has_outermost_start(root, other, id)
-  }
-
-  @resume(tree, root, goal, (group, last) => tree.is_group(group) and last != id)
-}
-
-// Where making for id leads. That's id, unless it would enter a group in the scope that remembers
-// another item. Landing on the group's edge would wipe out its memory, without the user having
-// chosen to go there.
-pub fn Position.landing(self, tree: Tree<Id>, scope: Id?, id: Id) -> Id {
-  claim if tree.qualifies(id, scope) {
-    tree.qualifies(result, scope)
-      and @resumes_at(result, tree, scope, id)
-      and @is_respected_by(result, tree, scope)
-  }
-
-  @resume(tree, scope, id, (_, last) => last != @current)
-}
-
-// Where making for id leads, for a move that heeds starts as well as memories. A start only changes
-// what the move makes for, so it never wipes out the memory of a group that holds it.
-pub fn Position.enter(
-  self,
-  tree: Tree<Id>,
-  scope: Id?,
-  id: Id,
-  accepts: pure fn(Id, Id) -> Bool,
-) -> Id {
-  claim if tree.qualifies(id, scope) {
-    tree.qualifies(result, scope) and @heeds_starts(result, tree, scope, accepts)
-  }
-
-  claim if tree.qualifies(id, scope) {
-    result == id or any group: Id { accepts(group, result) }
-  }
-
-  claim if tree.qualifies(id, scope) { @heeds_memories(result, tree, scope, accepts) }
 
   // A group's start never takes the move outside that group.
-  claim if tree.qualifies(id, scope) { @stays_in_sender(result, tree, scope, id, accepts) }
+  claim if is_sound { @stays_in_sender(result, tree, scope, aim, approach) }
 
-  goal = @start_toward(tree, scope, id, accepts)
-  landing = @resume(tree, scope, goal, accepts)
-  proof if tree.qualifies(id, scope) {
-    starts_are_heeded(self, tree, scope, id, goal, landing, accepts)
-    leaves_only_if_sent(self, tree, scope, id, goal, landing, accepts)
+  goal = @start_toward(tree, scope, aim, approach)
+  landing = @resume(tree, scope, goal, approach)
+  proof if is_sound {
+    starts_are_heeded(self, tree, scope, aim, goal, landing, approach)
+    leaves_only_if_sent(self, tree, scope, aim, goal, landing, approach)
   }
 
   landing
 }
 
-// The eligible start of the outermost group around id that remembers no eligible item, among those
-// in the scope that `accepts` allows. It's given the group and its start. If there's none, the
-// result is id.
-fn Position.start_toward(
-  self,
-  tree: Tree<Id>,
-  scope: Id?,
-  id: Id,
-  accepts: pure fn(Id, Id) -> Bool,
-) -> Id {
-  claim if tree.qualifies(id, scope) {
-    tree.qualifies(result, scope) and @makes_for(result, tree, scope, id, accepts)
+// The start of the outermost group around the aim, in the scope, that sends the move to its start.
+// If there's none, the result is the aim.
+fn Position.start_toward(self, tree: Tree<Id>, scope: Id?, aim: Id, approach: Approach) -> Id {
+  claim if tree.qualifies(aim, scope) {
+    tree.qualifies(result, scope) and @makes_for(result, tree, scope, aim, approach)
   }
 
-  groups = tree.ancestors(id, scope)
+  if approach is :lost { return aim }
+  groups = tree.ancestors(aim, scope)
   var lineage = tree.lineage(groups)
   for level, group in reverse groups {
     invariant lineage.groups == groups
-    invariant if tree.qualifies(id, scope) {
+    invariant if tree.qualifies(aim, scope) {
       lineage.is_true_of(tree)
-        and every outer in groups[level..] { not @sends_to_start(tree, outer, accepts) }
+        and every outer in groups[level..] { not @sends_to_start(tree, outer, approach) }
     }
 
     start = tree.start(group) else continue
-    if not accepts(group, start) { continue }
-    if @last_within.get(group) is some(last) and lineage.is_eligible(tree, last, level) { continue }
+    if not approach.allows(tree, group, start) { continue }
+    memory = if approach is :afresh { none } else { @last_within.get(group) }
+    if memory is some(last) and lineage.is_eligible(tree, last, level) { continue }
     if lineage.is_eligible(tree, start, level) {
-      prove if tree.qualifies(id, scope) { @is_first_start(tree, scope, group, id, accepts) } by {
+      prove if tree.qualifies(aim, scope) {
+        @is_first_start(tree, scope, group, aim, approach)
+      } by {
         prove every outer: Id {
-          not (tree.is_between(scope, outer, group) and @sends_to_start(tree, outer, accepts))
+          not (tree.is_between(scope, outer, group) and @sends_to_start(tree, outer, approach))
         } by {
-          nesting_is_transitive(tree, id, group, outer)
+          nesting_is_transitive(tree, aim, group, outer)
           nesting_is_transitive(tree, group, outer, outer)
         }
       }
@@ -222,38 +238,32 @@ fn Position.start_toward(
     }
   }
 
-  id
+  aim
 }
 
-// The eligible item that's remembered by the outermost group around id, among those in the scope
-// that `accepts` allows. It's given the group and its item. If there's none, the result is id.
-fn Position.resume(
-  self,
-  tree: Tree<Id>,
-  scope: Id?,
-  id: Id,
-  accepts: pure fn(Id, Id) -> Bool,
-) -> Id {
-  claim if tree.qualifies(id, scope) {
-    tree.qualifies(result, scope) and @arrives_at(result, tree, scope, id, accepts)
+// The item that's remembered by the outermost group around the goal, in the scope, that sends the
+// move back. If there's none, the result is the goal.
+fn Position.resume(self, tree: Tree<Id>, scope: Id?, goal: Id, approach: Approach) -> Id {
+  claim if tree.qualifies(goal, scope) {
+    tree.qualifies(result, scope) and @arrives_at(result, tree, scope, goal, approach)
   }
 
-  groups = tree.ancestors(id, scope)
+  groups = tree.ancestors(goal, scope)
   var lineage = tree.lineage(groups)
   for level, group in reverse groups {
     invariant lineage.groups == groups
-    invariant if tree.qualifies(id, scope) {
+    invariant if tree.qualifies(goal, scope) {
       lineage.is_true_of(tree)
-        and every outer in groups[level..] { not @sends_back(tree, outer, accepts) }
+        and every outer in groups[level..] { not @sends_back(tree, outer, approach) }
     }
 
     last = @last_within.get(group) else continue
-    if not accepts(group, last) { continue }
+    if last == @current or not approach.allows(tree, group, last) { continue }
     proof if scope is some(root) { nesting_is_transitive(tree, last, group, root) }
     if lineage.is_eligible(tree, last, level) { return last }
   }
 
-  id
+  goal
 }
 
 // The item that last had the focus below group, if that's still an eligible item of the group.
@@ -299,125 +309,126 @@ pub spec fn Position.stays_unchosen(self, before: Position<Id>) -> Bool {
   @is_unchosen == (before.is_unchosen and @current == before.current)
 }
 
-// Whether going to id would enter a group in the scope that remembers an eligible item. One that
-// remembers the current item isn't being entered.
-pub spec fn Position.can_resume(self, tree: Tree<Id>, scope: Id?, id: Id, group: Id) -> Bool {
-  group != id
-    and tree.encloses(group, id)
-    and tree.encloses(scope, group)
-    and @last_in(group) != @current
-    and @last_in(group) is some(last)
-    and tree.qualifies(last, group)
-    and tree.qualifies(last, scope)
-}
-
-// Whether a landing is on a remembered item, if it enters any group that could resume.
-pub spec fn Position.is_respected_by(self, landing: Id?, tree: Tree<Id>, scope: Id?) -> Bool {
-  id = landing else return true
-  (every group: Id { not @can_resume(tree, scope, id, group) })
-    or any group: Id { tree.encloses(scope, group) and @last_in(group) == id }
-}
-
-// Whether a landing is on the item of the outermost group that could resume, or on id if none
-// could.
-pub spec fn Position.resumes_at(self, landing: Id?, tree: Tree<Id>, scope: Id?, id: Id) -> Bool {
-  (landing == id and every group: Id { not @can_resume(tree, scope, id, group) }) or any group: Id {
-    @can_resume(tree, scope, id, group) and landing == @last_in(group) and every other: Id {
-      if @can_resume(tree, scope, id, other) { tree.encloses(group, other) }
-    }
+// The rule for Approach.allows.
+pub spec fn Approach.admits<Id: Key + Copy + Owned>(
+  self,
+  tree: Tree<Id>,
+  group: Id,
+  item: Id,
+) -> Bool {
+  match self {
+    :by_name | :afresh => tree.is_group(group)
+    :lost => true
+    :arrow(heading) => tree.settings(group)?.role == :group(:remembered)
+      and tree.rect(item) is some(rect)
+      and (heading.is_wrapping or lies_toward(heading.origin, rect, heading.direction))
   }
 }
 
-// Whether a group remembers no eligible item, and has a start that counts and that `accepts`
-// allows.
-spec fn Position.sends_to_start(
-  self,
-  tree: Tree<Id>,
-  group: Id,
-  accepts: pure fn(Id, Id) -> Bool,
-) -> Bool {
-  not (@last_in(group) is some(last) and tree.qualifies(last, group))
+// Whether a group sends a move back to the eligible item that it remembers. One that remembers the
+// focused item isn't being entered.
+pub spec fn Position.sends_back(self, tree: Tree<Id>, group: Id, approach: Approach) -> Bool {
+  @last_in(group) is some(last)
+    and last != @current
+    and tree.qualifies(last, group)
+    and approach.admits(tree, group, last)
+}
+
+// Whether a group sends a move to a start that counts. Remembering any eligible item turns that
+// off.
+pub spec fn Position.sends_to_start(self, tree: Tree<Id>, group: Id, approach: Approach) -> Bool {
+  approach is not :lost
+    and (approach is :afresh or not (@last_in(group) is some(last) and tree.qualifies(last, group)))
     and tree.start(group) is some(start)
     and tree.qualifies(start, group)
-    and accepts(group, start)
+    and approach.admits(tree, group, start)
 }
 
-// Whether a group remembers an eligible item that `accepts` allows.
-spec fn Position.sends_back(
-  self,
-  tree: Tree<Id>,
-  group: Id,
-  accepts: pure fn(Id, Id) -> Bool,
-) -> Bool {
-  @last_in(group) is some(last) and tree.qualifies(last, group) and accepts(group, last)
-}
-
-// Whether a group is the outermost one around id, in the scope, that sends a move to its start.
+// Whether a group is the outermost one around the aim, in the scope, that sends a move to its
+// start.
 spec fn Position.is_first_start(
   self,
   tree: Tree<Id>,
   scope: Id?,
   group: Id,
-  id: Id,
-  accepts: pure fn(Id, Id) -> Bool,
+  aim: Id,
+  approach: Approach,
 ) -> Bool {
-  tree.is_between(scope, group, id) and @sends_to_start(tree, group, accepts) and every outer: Id {
-    not (tree.is_between(scope, outer, group) and @sends_to_start(tree, outer, accepts))
-  }
+  tree.is_between(scope, group, aim)
+    and @sends_to_start(tree, group, approach)
+    and every outer: Id {
+      not (tree.is_between(scope, outer, group) and @sends_to_start(tree, outer, approach))
+    }
 }
 
-// Whether the goal is the first start on the way to id, or is id if there's none.
+// Whether the goal is the first start on the way to the aim, or is the aim if there's none.
 spec fn Position.makes_for(
   self,
   goal: Id,
   tree: Tree<Id>,
   scope: Id?,
-  id: Id,
-  accepts: pure fn(Id, Id) -> Bool,
+  aim: Id,
+  approach: Approach,
 ) -> Bool {
-  (goal == id and every group: Id {
-    not (tree.is_between(scope, group, id) and @sends_to_start(tree, group, accepts))
+  (goal == aim and every group: Id {
+    not (tree.is_between(scope, group, aim) and @sends_to_start(tree, group, approach))
   })
     or any group: Id {
-      @is_first_start(tree, scope, group, id, accepts) and tree.start(group) == goal
+      @is_first_start(tree, scope, group, aim, approach) and tree.start(group) == goal
     }
 }
 
 // Whether a landing is on the item of the outermost group around the goal, in the scope, that sends
 // it back, or is on the goal if none does.
-spec fn Position.arrives_at(
+pub spec fn Position.arrives_at(
   self,
   landing: Id,
   tree: Tree<Id>,
   scope: Id?,
   goal: Id,
-  accepts: pure fn(Id, Id) -> Bool,
+  approach: Approach,
 ) -> Bool {
   (landing == goal and every group: Id {
-    not (tree.is_between(scope, group, goal) and @sends_back(tree, group, accepts))
+    not (tree.is_between(scope, group, goal) and @sends_back(tree, group, approach))
   })
     or any group: Id {
       tree.is_between(scope, group, goal)
-        and @sends_back(tree, group, accepts)
+        and @sends_back(tree, group, approach)
         and @last_in(group) == landing
         and every other: Id {
-          if tree.is_between(scope, other, goal) and @sends_back(tree, other, accepts) {
+          if tree.is_between(scope, other, goal) and @sends_back(tree, other, approach) {
             tree.encloses(group, other)
           }
         }
     }
 }
 
-// Whether a landing is on a remembered item, if any group around it in the scope sends a move back.
-spec fn Position.heeds_memories(
+// Whether a move made for the first start on the way to its aim, and was then sent back as it
+// should be.
+pub spec fn Position.lands_at(
   self,
   landing: Id,
   tree: Tree<Id>,
   scope: Id?,
-  accepts: pure fn(Id, Id) -> Bool,
+  aim: Id,
+  approach: Approach,
+) -> Bool {
+  any goal: Id {
+    @makes_for(goal, tree, scope, aim, approach)
+      and @arrives_at(landing, tree, scope, goal, approach)
+  }
+}
+
+// Whether a landing is on a remembered item, if any group around it in the scope sends a move back.
+pub spec fn Position.heeds_memories(
+  self,
+  landing: Id,
+  tree: Tree<Id>,
+  scope: Id?,
+  approach: Approach,
 ) -> Bool {
   (every group: Id {
-    not (tree.is_between(scope, group, landing) and @sends_back(tree, group, accepts))
+    not (tree.is_between(scope, group, landing) and @sends_back(tree, group, approach))
   }) or any group: Id { tree.encloses(scope, group) and @last_in(group) == landing }
 }
 
@@ -427,68 +438,50 @@ pub spec fn Position.heeds_starts(
   landing: Id,
   tree: Tree<Id>,
   scope: Id?,
-  accepts: pure fn(Id, Id) -> Bool,
+  approach: Approach,
 ) -> Bool {
   every group: Id {
-    if @is_first_start(tree, scope, group, landing, accepts) and every outer: Id {
-      not (tree.is_between(scope, outer, group) and @sends_back(tree, outer, accepts))
+    if @is_first_start(tree, scope, group, landing, approach) and every outer: Id {
+      not (tree.is_between(scope, outer, group) and @sends_back(tree, outer, approach))
     } {
-      tree.start(group) is some(start) and @arrives_at(landing, tree, scope, start, accepts)
+      tree.start(group) is some(start) and @arrives_at(landing, tree, scope, start, approach)
     }
   }
 }
 
-// Whether a landing is in each group around id, unless one further out sent it elsewhere within
-// itself.
+// Whether a landing is in each group around the aim, unless one further out sent it elsewhere
+// within itself.
 spec fn Position.stays_in_sender(
   self,
   landing: Id,
   tree: Tree<Id>,
   scope: Id?,
-  id: Id,
-  accepts: pure fn(Id, Id) -> Bool,
+  aim: Id,
+  approach: Approach,
 ) -> Bool {
   every group: Id {
-    if tree.is_between(scope, group, id) and not tree.encloses(group, landing) {
+    if tree.is_between(scope, group, aim) and not tree.encloses(group, landing) {
       any outer: Id {
         tree.is_between(scope, outer, group)
           and tree.encloses(outer, landing)
-          and (@sends_to_start(tree, outer, accepts) or @sends_back(tree, outer, accepts))
+          and (@sends_to_start(tree, outer, approach) or @sends_back(tree, outer, approach))
       }
     }
   }
 }
 
-// Whether a landing is in a group that was asked for by name, and heeds the memories and the starts
-// of that group and those within it.
+// Whether a landing is in a group that was asked for by name. It's on the item that the group
+// remembers, or else heeds that group and those within it.
 pub spec fn Position.enters_at(self, landing: Id, tree: Tree<Id>, id: Id) -> Bool {
   tree.qualifies(landing, id)
-    and (if @last_in(id) is some(last) and tree.qualifies(last, id) { landing == last })
-    and @heeds_groups(landing, tree, id)
+    and if @last_in(id) is some(last) and tree.qualifies(last, id) {
+      landing == last
+    } else {
+      @heeds_groups(landing, tree, id)
+    }
 }
 
 // Whether a landing heeds the memories and the starts of the groups in the scope.
 pub spec fn Position.heeds_groups(self, landing: Id, tree: Tree<Id>, scope: Id?) -> Bool {
-  @heeds_memories(landing, tree, scope, (group, _) => tree.is_group(group))
-    and @heeds_starts(landing, tree, scope, (group, _) => tree.is_group(group))
-}
-
-// Whether a landing made for the outermost start that counts, of the groups around the focus from
-// root inward, and resumed only groups that remember something else. With no such start, it stays.
-pub spec fn Position.starts_over_at(self, landing: Id, tree: Tree<Id>, root: Id) -> Bool {
-  id = @current else return false
-  (landing == id and every group: Id {
-    not (tree.is_between(root, group, id) and tree.start_counts(group))
-  })
-    or any first: Id {
-      tree.has_outermost_start(root, first, id)
-        and tree.start(first) is some(start)
-        and @arrives_at(
-          landing,
-          tree,
-          root,
-          start,
-          (group, last) => tree.is_group(group) and last != id,
-        )
-    }
+  @heeds_memories(landing, tree, scope, :by_name) and @heeds_starts(landing, tree, scope, :by_name)
 }

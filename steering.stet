@@ -2,8 +2,8 @@
 
 part proofs/steering
 
-import ./geometry { Direction, Rect, is_ahead, score }
-import ./position { Position, only_answers_matter }
+import ./geometry { Direction, Heading, score }
+import ./position { Position }
 import ./tree { Tree, ancestors_are_in_line, nesting_is_transitive, scopes_nest }
 
 // A press of an arrow, with the focus on `from` and the active trap on `trap`.
@@ -47,7 +47,7 @@ fn Arrow.follow(self, tree: Tree<Id>, position: Position<Id>, outward: [Id], own
   match try tree.edge(try owner, @direction) {
     :leave | :stop => none
     :wrap => @search(tree, position, outward, owner, is_wrapping: true)
-    :go_to(id) => position.way_into(tree, id)
+    :go_to(id) => position.landing_by_name(tree, id)
   }
 }
 
@@ -117,59 +117,20 @@ fn Arrow.search(
     }
   }
 
-  claim if @runs_through(tree, outward) and result is some(id) {
-    @heeds_starts(tree, position, scope, id, is_wrapping)
-  }
+  claim if result is some(id) { @heeds_starts(tree, position, scope, id, is_wrapping) }
 
-  move = Move {
-    from: try tree.rect(@from),
-    direction: @direction,
-    is_wrapping,
-    around: Set.of(outward),
-  }
-
-  candidates = tree.tab_order(scope).filter(id => move.can_reach(tree, id))
+  heading = Heading { origin: try tree.rect(@from), direction: @direction, is_wrapping }
+  candidates = tree.tab_order(scope).filter(id => heading.can_reach(tree.rect(id)))
   if candidates.is_empty() { return none }
-  nearest = try move.nearest(tree, scope, candidates)
-  landing =
-    position.enter(tree, scope, nearest, (group, item) => move.can_divert(tree, group, item))
-  proof if @runs_through(tree, outward) {
-    only_answers_matter(
-      position,
-      landing,
-      tree,
-      scope,
-      (group, item) => move.can_divert(tree, group, item),
-      (group, item) => @can_divert(tree, group, item, is_wrapping),
-    )
-  }
-
-  landing
+  move = Move { heading, around: Set.of(outward) }
+  position.landing(tree, scope, try move.nearest(tree, scope, candidates), :arrow(heading))
 }
 
 // `around` has the focused item and its ancestors, as far as the active trap.
-type Move<Id: Key + Copy + Owned> {
-  from: Rect,
-  direction: Direction,
-  is_wrapping: Bool,
-  around: Set<Id>,
-}
+type Move<Id: Key + Copy + Owned> { heading: Heading, around: Set<Id> }
 
 // An item that a move could go to, or a region that holds one.
 data Rival<Id: Key + Copy + Owned> { id: Id, score: geometry.Score }
-
-// A wrap starts from so far back that every rectangle lies ahead. That would add the same distance
-// to every score, so `from` can stay where it is.
-fn Move.can_reach(self, tree: Tree<Id>, id: Id) -> Bool {
-  tree.rect(id) is some(rect) and (@is_wrapping or is_ahead(@from, rect, @direction))
-}
-
-// Whether a group may send the move on to an item, which is its start or the one that it remembers.
-fn Move.can_divert(self, tree: Tree<Id>, group: Id, item: Id) -> Bool {
-  tree.settings(group)?.role == :group(:remembered)
-    and not @around.has(group)
-    and @can_reach(tree, item)
-}
 
 // The best of the candidates, which are in tab order. They compete by their regions' rectangles,
 // from the outermost in, and at last by their own. So a short row that's given its full width isn't
@@ -263,7 +224,7 @@ fn Move.regions(self, tree: Tree<Id>, scope: Id?) -> Map<Id, Id> {
   for id in tree.walk(scope, only_enabled: true) {
     if id == scope { continue }
     parent = tree.parent(id) else continue
-    if tree.is_group(parent) and not @around.has(parent) and @can_reach(tree, parent) {
+    if tree.is_group(parent) and not @around.has(parent) and @heading.can_reach(tree.rect(parent)) {
       regions[id] = parent
     } else if regions.get(parent) is some(region) {
       regions[id] = region
@@ -275,7 +236,8 @@ fn Move.regions(self, tree: Tree<Id>, scope: Id?) -> Map<Id, Id> {
 
 // It's inline so that what its caller knows proves that it can't panic.
 inline fn Move.score_of(self, tree: Tree<Id>, id: Id) -> geometry.Score {
-  score(@from, tree.rect(id) else panic("what can be reached has a rectangle"), @direction)
+  rect = tree.rect(id) else panic("what can be reached has a rectangle")
+  score(@heading.origin, rect, @heading.direction)
 }
 
 // Whether each region lists something, and only candidates and deeper regions.
@@ -366,15 +328,6 @@ pub spec fn Arrow.obeys(self, tree: Tree<Id>, position: Position<Id>, owner: Id?
   }
 }
 
-// Whether the arrow would be coming into a group whose entry isn't :nearest, and can reach the
-// item.
-spec fn Arrow.can_divert(self, tree: Tree<Id>, group: Id, item: Id, is_wrapping: Bool) -> Bool {
-  tree.settings(group)?.role == :group(:remembered)
-    and not @starts_in(tree, group)
-    and tree.rect(item) is not none
-    and (is_wrapping or is_toward(tree, @from, item, @direction))
-}
-
 spec fn Arrow.heeds_starts(
   self,
   tree: Tree<Id>,
@@ -383,12 +336,11 @@ spec fn Arrow.heeds_starts(
   to: Id,
   is_wrapping: Bool,
 ) -> Bool {
-  position.heeds_starts(
-    to,
-    tree,
-    scope,
-    (group, item) => @can_divert(tree, group, item, is_wrapping),
-  )
+  tree.rect(@from) is some(origin) and position.heeds_starts(to, tree, scope, :arrow(Heading {
+    origin,
+    direction: @direction,
+    is_wrapping,
+  }))
 }
 
 pub spec fn leads_to<Id: Key + Copy + Owned>(

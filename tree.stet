@@ -733,18 +733,6 @@ pub spec fn Tree.has_all_eligible_in(self, id: Id, scope: Id?) -> Bool {
   }
 }
 
-// Whether a group's start is an enabled item within it.
-pub spec fn Tree.start_counts(self, group: Id) -> Bool {
-  @is_group(group) and @start(group) is some(start) and @qualifies(start, group)
-}
-
-// Whether a group is the outermost one around id, from root inward, whose start counts.
-pub spec fn Tree.has_outermost_start(self, root: Id, group: Id, id: Id) -> Bool {
-  @is_between(root, group, id) and @start_counts(group) and every outer: Id {
-    not (@is_between(root, outer, group) and @start_counts(outer))
-  }
-}
-
 // It's -1 for the top of the tree, and for what isn't there.
 pub spec fn Tree.depth(self, id: Id?) -> Int {
   if id is some(key) and @nodes.has(key) { @nodes[key].depth } else { -1 }

@@ -39,7 +39,8 @@ proof fn neighbor_is_near<Id: Key + Copy + Owned>(
   require if before.tree.encloses(scope, id) { before.tree.is_closest_outside(neighbor, id, scope) }
   require if neighbor is some(found) {
     after.tree.qualifies(found, scope)
-      and waiting.resumes_at(after.position.current, after.tree, scope, found)
+      and after.position.current is some(landing)
+      and waiting.arrives_at(landing, after.tree, scope, found, :lost)
   }
 
   claim after.stays_near(before)
@@ -65,7 +66,8 @@ proof fn neighbor_is_near<Id: Key + Copy + Owned>(
   prove every group: Id, resumed: Id {
     if before.position.is_below(before.tree, group)
         and after.tree.encloses(group, found)
-        and waiting.can_resume(after.tree, scope, found, resumed)
+        and after.tree.is_between(scope, resumed, found)
+        and waiting.sends_back(after.tree, resumed, :lost)
         and landed == waiting.last_in(resumed) {
       after.tree.encloses(group, landed)
     }
@@ -80,7 +82,7 @@ proof fn neighbor_is_near<Id: Key + Copy + Owned>(
 proof fn only_present_groups_resume<Id: Key + Copy + Owned>(
   before: Position<Id>,
   after: Position<Id>,
-  landing: Id?,
+  landing: Id,
   tree: Tree<Id>,
   scope: Id?,
   id: Id,
@@ -90,12 +92,12 @@ proof fn only_present_groups_resume<Id: Key + Copy + Owned>(
     if tree.has(group) { after.last_in(group) == before.last_in(group) }
   }
 
-  claim if after.resumes_at(landing, tree, scope, id) {
-    before.resumes_at(landing, tree, scope, id)
+  claim if after.arrives_at(landing, tree, scope, id, :lost) {
+    before.arrives_at(landing, tree, scope, id, :lost)
   }
 
   prove every group: Id {
-    after.can_resume(tree, scope, id, group) == before.can_resume(tree, scope, id, group)
+    after.sends_back(tree, group, :lost) == before.sends_back(tree, group, :lost)
   }
 }
 
@@ -152,7 +154,8 @@ internal proof fn dialog_begins<Id: Key + Copy + Owned>(
   require identical(after.tree, before.tree), after.traps.scope() == dialog
   require after.focused() is some(landing)
     and if before.position.is_below(before.tree, dialog) {
-      before.position.starts_over_at(landing, before.tree, dialog)
+      before.focused() is some(aim)
+        and before.position.lands_at(landing, before.tree, dialog, aim, :afresh)
     } else {
       before.position.enters_at(landing, before.tree, dialog)
     }
@@ -166,5 +169,5 @@ internal proof fn dialog_begins<Id: Key + Copy + Owned>(
     tree.nesting_is_transitive(before.tree, id, group, dialog)
   }
 
-  prove before.tree.is_between(dialog, dialog, landing) and before.tree.start_counts(dialog)
+  prove before.tree.is_between(dialog, dialog, landing) and before.tree.qualifies(start, dialog)
 }
