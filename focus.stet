@@ -49,19 +49,10 @@ pub type FocusManager<Id: Key + Copy + Owned> {
   claim every group: Id { @tree.has(group) or @position.last_in(group) is none }
   // No call changes what any other group remembers.
   claim every pub method { @keeps_memories_of(old self) }
-  // A focus that isn't sent to a particular item resumes the groups that it enters. The calls that
-  // heed starts say so for themselves.
-  claim every pub method except [
-    relocate,
-    set_enabled,
-    focus,
-    tab_forward,
-    tab_backward,
-    focus_first,
-    focus_last,
-    steer,
-    open_trap,
-  ] { @resumes_from(old self) }
+  // When the tree changes or a trap closes, the focus heeds the groups that it enters.
+  claim every pub method except [open_trap] {
+    @differs_only_in_position(old self) or @heeds_groups_since(old self)
+  }
   // Only adding an item leaves the focus unchosen, and that lasts until it moves or is asked for.
   claim every pub method except [add, focus] { @position.stays_unchosen(old @position) }
   // No trap outlives its group.
@@ -246,8 +237,8 @@ pub fn FocusManager.remove(edit self, id: Id) fails Problem {
         only_present_groups_resume(old @position, waiting, landing, @tree, @traps.scope(), aim)
       }
     }
-  } else if @position.current is not none {
-    @position.settle(@tree, @traps.scope(), @position.current, neighbor)
+  } else {
+    @position.follow_change(@tree, @traps.scope(), id, neighbor)
     prove @stays_near(old self) by {
       if (old self).has_focus_within(id) { neighbor_is_near(old self, self, waiting, id, neighbor) }
     }
@@ -262,23 +253,19 @@ pub fn FocusManager.relocate(edit self, id: Id, parent: Id?, before: Id? = none)
     @puts(old self, id, parent, former)
   }
 
-  claim @keeps_focus_of(old self) and @resumes_or_comes_in(old self)
+  claim @keeps_focus_of(old self)
 
   neighbor = @neighbor_for_focus(id)
   @tree.relocate(id, parent, before)
-  if @position.current is none {
-    proof tree.gains_are_within(old @tree, @tree, id, @traps.scope())
-    return @position.come_from_nowhere(@tree, @traps.scope(), id)
-  }
-
-  @position.settle(@tree, @traps.scope(), @position.current, neighbor)
+  proof tree.gains_are_within(old @tree, @tree, id, @traps.scope())
+  @position.follow_change(@tree, @traps.scope(), id, neighbor)
 }
 
 // Disabling a group disables everything within it. Each item keeps its own setting, so one that was
 // disabled by itself stays that way when the group is enabled again.
 pub fn FocusManager.set_enabled(edit self, id: Id, is_enabled: Bool) fails Problem {
   claim succeeds == (old self).has(id)
-  claim @keeps_focus_of(old self) and @resumes_or_comes_in(old self)
+  claim @keeps_focus_of(old self)
   claim if (old @tree).settings(id) is some(former) {
     @puts(old self, id, (old @tree).parent(id), Settings { ..former, is_enabled })
   }
@@ -292,13 +279,8 @@ pub fn FocusManager.set_enabled(edit self, id: Id, is_enabled: Bool) fails Probl
 
   neighbor = if is_enabled { none } else { @neighbor_for_focus(id) }
   @tree.configure(id, Settings { ..@settings(id), is_enabled })
-  if @position.current is none {
-    proof tree.gains_are_within(old @tree, @tree, id, @traps.scope())
-    if is_enabled { @position.come_from_nowhere(@tree, @traps.scope(), id) }
-    return
-  }
-
-  @position.settle(@tree, @traps.scope(), @position.current, neighbor)
+  proof tree.gains_are_within(old @tree, @tree, id, @traps.scope())
+  @position.follow_change(@tree, @traps.scope(), id, neighbor)
   prove if not is_enabled { @stays_near(old self) } by {
     if (old self).has_focus_within(id) {
       neighbor_is_near(old self, self, old @position, id, neighbor)
@@ -650,17 +632,16 @@ spec fn FocusManager.follows_heir_or_place_of(
 }
 
 // Whether the focus resumed the groups that it entered, unless it was sent to a particular item.
-spec fn FocusManager.resumes_from(self, before: FocusManager<Id>) -> Bool {
+// One that came from nowhere heeds their starts too, unless that was as a trap closed or an item
+// was added.
+spec fn FocusManager.heeds_groups_since(self, before: FocusManager<Id>) -> Bool {
   landing = @focused() else return true
-  @was_sent(before) or before.position.heeds_memories(landing, @tree, @traps.scope(), :lost)
-}
-
-// The same, except that a focus that was nowhere heeds starts too.
-spec fn FocusManager.resumes_or_comes_in(self, before: FocusManager<Id>) -> Bool {
-  if before.focused() is none and @focused() is some(landing) {
+  if before.focused() is none
+      and @traps.scope() == before.traps.scope()
+      and not @position.is_unchosen {
     before.position.heeds_groups(landing, @tree, @traps.scope())
   } else {
-    @resumes_from(before)
+    @was_sent(before) or before.position.heeds_memories(landing, @tree, @traps.scope(), :lost)
   }
 }
 

@@ -80,19 +80,34 @@ pub fn Position.move_to(edit self, tree: Tree<Id>, target: Id?) -> Bool {
   true
 }
 
-// Goes to the wanted item if it's eligible. Otherwise it makes for `aim` if that is, or else for
-// the start of the tab order.
-pub fn Position.settle(edit self, tree: Tree<Id>, scope: Id?, wanted: Id?, aim: Id?) {
-  claim @is_valid(tree, scope) and @records_visit(old self, tree) and @stays_unchosen(old self)
-  claim if wanted is some(id) and tree.qualifies(id, scope) { @current == id }
-  claim if not (wanted is some(id) and tree.qualifies(id, scope)) {
-    (if @current is some(landing) { (old self).heeds_memories(landing, tree, scope, :lost) })
-      and if aim is some(id) and tree.qualifies(id, scope) {
-        @current is some(landing) and (old self).arrives_at(landing, tree, scope, id, :lost)
+// Catches up with a change to one thing in the tree. The focus keeps its item if it can, and makes
+// for the neighbor if it can't.
+pub fn Position.follow_change(edit self, tree: Tree<Id>, scope: Id?, changed: Id, neighbor: Id?) {
+  claim @records_visit(old self, tree) and @stays_unchosen(old self)
+  claim if old @current is some(id) {
+    @is_valid(tree, scope)
+      and if tree.qualifies(id, scope) {
+        @current == id
+      } else {
+        @recovers_from(old self, tree, scope, neighbor)
       }
+  } else {
+    (if tree.has_all_eligible_in(changed, scope) { @is_valid(tree, scope) })
+      and if @current is some(landing) { (old self).heeds_groups(landing, tree, scope) }
   }
 
-  if wanted is some(id) and tree.is_eligible(id, scope) { return @go_to(tree, id) }
+  match @current {
+    none => @come_from_nowhere(tree, scope, changed)
+    some(id) if tree.is_eligible(id, scope) => @go_to(tree, id)  // It may be in other groups now.
+    some(_) => @recover(tree, scope, neighbor)
+  }
+}
+
+// Lands a lost focus. It makes for the aim if that's eligible, or else for the first item.
+fn Position.recover(edit self, tree: Tree<Id>, scope: Id?, aim: Id?) {
+  claim @is_valid(tree, scope) and @records_visit(old self, tree) and @stays_unchosen(old self)
+  claim @recovers_from(old self, tree, scope, aim)
+
   if aim is some(id) and tree.is_eligible(id, scope) {
     return @go_to(tree, @landing(tree, scope, id, :lost))
   }
@@ -103,7 +118,7 @@ pub fn Position.settle(edit self, tree: Tree<Id>, scope: Id?, wanted: Id?, aim: 
 
 // Comes in from nowhere if anything is eligible now, as if the scope had been focused. Such an item
 // can only be within what has changed, so the rest of the tree isn't scanned.
-pub fn Position.come_from_nowhere(edit self, tree: Tree<Id>, scope: Id?, changed: Id) {
+fn Position.come_from_nowhere(edit self, tree: Tree<Id>, scope: Id?, changed: Id) {
   require @current is none
   claim @records_visit(old self, tree) and @stays_unchosen(old self)
   claim if tree.has_all_eligible_in(changed, scope) { @is_valid(tree, scope) }
@@ -151,7 +166,8 @@ pub fn Position.enter_trap(edit self, tree: Tree<Id>, root: Id) {
 
 // Goes back to where it was before a trap that has now closed.
 pub fn Position.leave_trap(edit self, tree: Tree<Id>, scope: Id?, closed: Trap<Id>) {
-  @settle(tree, scope, closed.eligible_earlier(tree, scope), closed.aim(tree, scope))
+  if closed.eligible_earlier(tree, scope) is some(id) { return @go_to(tree, id) }
+  @recover(tree, scope, closed.aim(tree, scope))
 }
 
 // Where asking for id by name leads, if that item is eligible. A group resumes, or else is entered
@@ -307,6 +323,21 @@ pub spec fn Position.records_visit(self, before: Position<Id>, tree: Tree<Id>) -
 // A focus is only unchosen for as long as it doesn't move.
 pub spec fn Position.stays_unchosen(self, before: Position<Id>) -> Bool {
   @is_unchosen == (before.is_unchosen and @current == before.current)
+}
+
+// Whether a lost focus resumed the groups that it entered, on its way to the aim if that's
+// eligible.
+pub spec fn Position.recovers_from(
+  self,
+  before: Position<Id>,
+  tree: Tree<Id>,
+  scope: Id?,
+  aim: Id?,
+) -> Bool {
+  (if @current is some(landing) { before.heeds_memories(landing, tree, scope, :lost) })
+    and if aim is some(id) and tree.qualifies(id, scope) {
+      @current is some(landing) and before.arrives_at(landing, tree, scope, id, :lost)
+    }
 }
 
 // The rule for Approach.allows.

@@ -324,6 +324,12 @@ pub fn Tree.first_eligible_in(self, id: Id, scope: Id?) -> Id? {
     if scope is some(root) { ancestors_are_in_line(self, other, id, root) }
   }
 
+  // What's gone or disabled holds nothing eligible, and that takes no climb to tell.
+  if @nodes.get(id)?.settings.is_enabled != true {
+    prove every other: Id { not @lives_in(other, id) } by { liveness_goes_up(self, other, id) }
+    return none
+  }
+
   if @is_inside(id, scope) { return @tab_order(id).first() }
   if scope is some(root) and @is_inside(root, id) { @tab_order(root).first() } else { none }
 }

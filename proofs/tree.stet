@@ -71,11 +71,12 @@ pub proof fn gains_are_within<Id: Key + Copy + Owned>(
   scope: Id?,
 ) {
   require every other: Id { other == id or after.agrees_with(before, other) }
-  require every other: Id { not before.qualifies(other, scope) }
-  claim after.has_all_eligible_in(id, scope)
+  claim if every other: Id { not before.qualifies(other, scope) } {
+    after.has_all_eligible_in(id, scope)
+  }
 
   prove every other: Id {
-    not after.qualifies(other, scope) or after.encloses(id, other)
+    not after.qualifies(other, scope) or after.encloses(id, other) or before.qualifies(other, scope)
   } by {
     if after.has(other) and not after.encloses(id, other) {
       only_ancestors_matter(after, before, other, scope)
