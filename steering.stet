@@ -122,100 +122,129 @@ fn Arrow.search(
   heading = Heading { origin: try tree.rect(@from), direction: @direction, is_wrapping }
   candidates = tree.tab_order(scope).filter(id => heading.can_reach(tree.rect(id)))
   if candidates.is_empty() { return none }
-  move = Move { heading, around: Set.of(outward) }
-  position.landing(tree, scope, try move.nearest(tree, scope, candidates), :arrow(heading))
+  contest = Contest { heading, around: Set.of(outward) }
+  position.landing(tree, scope, try contest.nearest(tree, scope, candidates), :arrow(heading))
 }
 
-// `around` has the focused item and its ancestors, as far as the active trap.
-type Move<Id: Key + Copy + Owned> { heading: Heading, around: Set<Id> }
+// Finds the nearest of an arrow's candidates. `around` has the focused item and its ancestors, as
+// far as the active trap.
+type Contest<Id: Key + Copy + Owned> { heading: Heading, around: Set<Id> }
 
-// An item that a move could go to, or a region that holds one.
-data Rival<Id: Key + Copy + Owned> { id: Id, score: geometry.Score }
+// A rival is a candidate, or a region that holds one. A region is a group that the arrow would
+// enter, and whose rectangle it can reach.
+type Kind = item | region
+data Rival<Id: Key + Copy + Owned> { id: Id, kind: Kind, score: geometry.Score }
+
+// The rivals directly in each region, in tab order. Those in no region are under none.
+type Contents<Id: Key + Copy + Owned> = Map<Id?, List<Rival<Id>>>
 
 // The best of the candidates, which are in tab order. They compete by their regions' rectangles,
 // from the outermost in, and at last by their own. So a short row that's given its full width isn't
 // skipped for a longer one beyond it.
-fn Move.nearest(self, tree: Tree<Id>, scope: Id?, candidates: [Id]) -> Id? {
+fn Contest.nearest(self, tree: Tree<Id>, scope: Id?, candidates: [Id]) -> Id? {
   require candidates.all(id => tree.rect(id) is not none)
   claim if result is some(id) { candidates.has(id) } else { candidates.is_empty() }
 
-  rivals = @rivals(tree, scope, candidates)
-  var round = copy try rivals.get(none)
-  spec var level = 0
+  contents = @contents(tree, scope, candidates)
+  var round = copy try contents.get(none)
+  spec var depth = 0
   loop {
     invariant not round.is_empty() and every rival in round {
-      if rivals.has(rival.id) { tree.depth(rival.id) >= level } else { candidates.has(rival.id) }
+      rival.is_listed(contents, candidates)
+        and if rival.kind is :region { tree.depth(rival.id) >= depth }
     }
 
-    decreases Int.max_value() - level
+    decreases Int.max_value() - depth
 
-    best = (try round.min_by(rival => rival.score)).score
-    round.retain(rival => rival.score == best)
-    item = round.first_where(rival => not rivals.has(rival.id))?.id
-    if round.all(rival => not rivals.has(rival.id)) { return item }
-
-    // Each region gives way to what's in it. Items that tie now always will, so only the first goes
-    // on, and the rounds take linear time in all.
-    var next = List<Rival<Id>>()
-    for done, rival in round {
-      invariant if round[..done].any(other => rivals.has(other.id)) { not next.is_empty() }
-      invariant every other in next {
-        if rivals.has(other.id) { tree.depth(other.id) > level } else { candidates.has(other.id) }
-      }
-
-      if rivals.get(rival.id) is some(within) {
-        next.extend(within)
-      } else if rival.id == item {
-        next.push(rival)
-      }
-    }
-
-    round = next
-    spec level += 1
+    keep_leaders(edit round)
+    if round.all(rival => rival.kind is :item) { return round.first()?.id }
+    round = open_regions(round, contents)
+    spec depth += 1
   }
 }
 
-// Lists what competes directly in each region that holds a candidate, in tab order. What's in no
-// region is listed under none.
-fn Move.rivals(self, tree: Tree<Id>, scope: Id?, candidates: [Id]) -> Map<Id?, List<Rival<Id>>> {
+// Keeps the rivals with the best score. Items that tie now always will, so only the first of those
+// is kept, and the rounds take linear time in all.
+fn keep_leaders<Id: Key + Copy + Owned>(edit round: List<Rival<Id>>) {
+  claim round.is_empty() == (old round).is_empty()
+  claim every rival in round { (old round).has(rival) }
+
+  best = round.min_by(rival => rival.score)?.score else return
+  round.retain(rival => rival.score == best)
+  first_item = round.first_where(rival => rival.kind is :item)?.id else return
+  round.retain(rival => rival.kind is :region or rival.id == first_item)
+}
+
+// The next round, in which each region gives way to what's in it.
+fn open_regions<Id: Key + Copy + Owned>(
+  round: [Rival<Id>],
+  contents: Contents<Id>,
+) -> List<Rival<Id>> {
+  require round.all(rival => rival.kind is :item or contents.has(rival.id))
+  claim if result.is_empty() {
+    every rival in round { rival.kind is :region and contents[rival.id].is_empty() }
+  }
+
+  claim every rival in result { rival.follows_from(round, contents) }
+
+  var next = List<Rival<Id>>()
+  for done, rival in round {
+    invariant if next.is_empty() {
+      every other in round[..done] { other.kind is :region and contents[other.id].is_empty() }
+    }
+
+    invariant every other in next { other.follows_from(round, contents) }
+
+    match rival.kind {
+      :item => next.push(rival)
+      :region => next.extend(contents[rival.id])
+    }
+  }
+
+  next
+}
+
+// Lists each candidate in its innermost region, and each of those regions in the next one out.
+fn Contest.contents(self, tree: Tree<Id>, scope: Id?, candidates: [Id]) -> Contents<Id> {
   require candidates.all(id => tree.rect(id) is not none)
   claim leads_down_to(result, tree, candidates) and (candidates.is_empty() or result.has(none))
 
   regions = @regions(tree, scope)
-  var rivals = Map<Id?, List<Rival<Id>>>()
+  var contents = Map<Id?, List<Rival<Id>>>()
   for done, candidate in candidates {
-    invariant leads_down_to(rivals, tree, candidates)
+    invariant leads_down_to(contents, tree, candidates)
     invariant if done == 0 {
-      every region: Id? { not rivals.has(region) }
+      every region: Id? { not contents.has(region) }
     } else {
-      rivals.has(none)
+      contents.has(none)
     }
 
-    var id = candidate
+    var id = candidate, kind = Kind.item
     loop {
-      invariant leads_down_to(rivals, tree, candidates)
-      invariant tree.rect(id) is not none and (id == candidate or rivals.has(id))
-      invariant rivals.has(none) or every region: Id? {
-        if rivals.has(region) { tree.depth(region) >= tree.depth(id) }
+      invariant leads_down_to(contents, tree, candidates)
+      invariant tree.rect(id) is not none
+        and if kind is :item { id == candidate } else { contents.has(id) }
+      invariant contents.has(none) or every region: Id? {
+        if contents.has(region) { tree.depth(region) >= tree.depth(id) }
       }
 
       decreases tree.depth(id)
 
       region = regions.get(id)
-      is_listed = rivals.has(region)
-      rivals.get_or_insert(region, []).push(Rival { id, score: @score_of(tree, id) })
-      if is_listed { break }
+      is_region_listed = contents.has(region)
+      contents.get_or_insert(region, []).push(Rival { id, kind, score: @score_of(tree, id) })
+      if is_region_listed { break }
       id = region else break
+      kind = :region
     }
   }
 
-  rivals
+  contents
 }
 
-// The innermost region around each id that's in one. A region is a group that the move would enter,
-// and whose rectangle it can reach. They're handed down in one pass, to keep a move linear in a
-// deep tree.
-fn Move.regions(self, tree: Tree<Id>, scope: Id?) -> Map<Id, Id> {
+// The innermost region around each id that's in one. They're handed down in one pass, to keep an
+// arrow linear in a deep tree.
+fn Contest.regions(self, tree: Tree<Id>, scope: Id?) -> Map<Id, Id> {
   claim every id, region in result {
     tree.rect(region) is not none and tree.depth(region) < tree.depth(id)
   }
@@ -235,21 +264,35 @@ fn Move.regions(self, tree: Tree<Id>, scope: Id?) -> Map<Id, Id> {
 }
 
 // It's inline so that what its caller knows proves that it can't panic.
-inline fn Move.score_of(self, tree: Tree<Id>, id: Id) -> geometry.Score {
+inline fn Contest.score_of(self, tree: Tree<Id>, id: Id) -> geometry.Score {
   rect = tree.rect(id) else panic("what can be reached has a rectangle")
   score(@heading.origin, rect, @heading.direction)
 }
 
 // Whether each region lists something, and only candidates and deeper regions.
 spec fn leads_down_to<Id: Key + Copy + Owned>(
-  rivals: Map<Id?, List<Rival<Id>>>,
+  contents: Contents<Id>,
   tree: Tree<Id>,
   candidates: [Id],
 ) -> Bool {
-  every region, within in rivals {
+  every region, within in contents {
     not within.is_empty() and every rival in within {
-      tree.depth(rival.id) > tree.depth(region)
-        and (candidates.has(rival.id) or rivals.has(rival.id))
+      tree.depth(rival.id) > tree.depth(region) and rival.is_listed(contents, candidates)
+    }
+  }
+}
+
+spec fn Rival.is_listed(self, contents: Contents<Id>, candidates: [Id]) -> Bool {
+  if @kind is :item { candidates.has(@id) } else { contents.has(@id) }
+}
+
+// Whether this is an item of the round, or is in one of its regions.
+spec fn Rival.follows_from(self, round: [Rival<Id>], contents: Contents<Id>) -> Bool {
+  any rival in round {
+    if rival.kind is :item {
+      self == rival
+    } else {
+      contents.get(rival.id) is some(within) and within.has(self)
     }
   }
 }
