@@ -238,7 +238,8 @@ pub fn FocusManager.remove(edit self, id: Id) fails Problem {
       }
     }
   } else {
-    @position.follow_change(@tree, @traps.scope(), id, neighbor)
+    // Removing something makes nothing eligible.
+    @position.follow_change(@tree, @traps.scope(), gained: none, neighbor: neighbor)
     prove @stays_near(old self) by {
       if (old self).has_focus_within(id) { neighbor_is_near(old self, self, waiting, id, neighbor) }
     }
@@ -258,7 +259,7 @@ pub fn FocusManager.relocate(edit self, id: Id, parent: Id?, before: Id? = none)
   neighbor = @neighbor_for_focus(id)
   @tree.relocate(id, parent, before)
   proof tree.gains_are_within(old @tree, @tree, id, @traps.scope())
-  @position.follow_change(@tree, @traps.scope(), id, neighbor)
+  @position.follow_change(@tree, @traps.scope(), gained: id, neighbor: neighbor)
 }
 
 // Disabling a group disables everything within it. Each item keeps its own setting, so one that was
@@ -277,10 +278,11 @@ pub fn FocusManager.set_enabled(edit self, id: Id, is_enabled: Bool) fails Probl
     }
   }
 
+  gained = if is_enabled { id } else { none }
   neighbor = if is_enabled { none } else { @neighbor_for_focus(id) }
   @tree.configure(id, Settings { ..@settings(id), is_enabled })
   proof tree.gains_are_within(old @tree, @tree, id, @traps.scope())
-  @position.follow_change(@tree, @traps.scope(), id, neighbor)
+  @position.follow_change(@tree, @traps.scope(), gained, neighbor)
   prove if not is_enabled { @stays_near(old self) } by {
     if (old self).has_focus_within(id) {
       neighbor_is_near(old self, self, old @position, id, neighbor)

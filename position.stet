@@ -80,9 +80,10 @@ pub fn Position.move_to(edit self, tree: Tree<Id>, target: Id?) -> Bool {
   true
 }
 
-// Catches up with a change to one thing in the tree. The focus keeps its item if it can, and makes
-// for the neighbor if it can't.
-pub fn Position.follow_change(edit self, tree: Tree<Id>, scope: Id?, changed: Id, neighbor: Id?) {
+// Catches up with a change to the tree. The focus keeps its item if it can, and makes for the
+// neighbor if it can't. `gained` holds all that may have become eligible, and is none if nothing
+// has.
+pub fn Position.follow_change(edit self, tree: Tree<Id>, scope: Id?, gained: Id?, neighbor: Id?) {
   claim @records_visit(old self, tree) and @stays_unchosen(old self)
   claim if old @current is some(id) {
     @is_valid(tree, scope)
@@ -92,12 +93,12 @@ pub fn Position.follow_change(edit self, tree: Tree<Id>, scope: Id?, changed: Id
         @recovers_from(old self, tree, scope, neighbor)
       }
   } else {
-    (if tree.has_all_eligible_in(changed, scope) { @is_valid(tree, scope) })
+    (if tree.has_all_eligible_in(gained, scope) { @is_valid(tree, scope) })
       and if @current is some(landing) { (old self).heeds_groups(landing, tree, scope) }
   }
 
   match @current {
-    none => @come_from_nowhere(tree, scope, changed)
+    none => if gained is some(id) { @come_from_nowhere(tree, scope, id) }
     some(id) if tree.is_eligible(id, scope) => @go_to(tree, id)  // It may be in other groups now.
     some(_) => @recover(tree, scope, neighbor)
   }
@@ -117,14 +118,14 @@ fn Position.recover(edit self, tree: Tree<Id>, scope: Id?, aim: Id?) {
 }
 
 // Comes in from nowhere if anything is eligible now, as if the scope had been focused. Such an item
-// can only be within what has changed, so the rest of the tree isn't scanned.
-fn Position.come_from_nowhere(edit self, tree: Tree<Id>, scope: Id?, changed: Id) {
+// can only be within `gained`, so the rest of the tree isn't scanned.
+fn Position.come_from_nowhere(edit self, tree: Tree<Id>, scope: Id?, gained: Id) {
   require @current is none
   claim @records_visit(old self, tree) and @stays_unchosen(old self)
-  claim if tree.has_all_eligible_in(changed, scope) { @is_valid(tree, scope) }
+  claim if tree.has_all_eligible_in(gained, scope) { @is_valid(tree, scope) }
   claim if @current is some(landing) { (old self).heeds_groups(landing, tree, scope) }
 
-  first = tree.first_eligible_in(changed, scope) else return
+  first = tree.first_eligible_in(gained, scope) else return
   @go_to(tree, @landing(tree, scope, first, :by_name))
 }
 

@@ -212,11 +212,9 @@ pub fn Lineage.is_eligible(edit self, tree: Tree<Id>, id: Id, level: Int) -> Boo
   }
 
   if tree.settings(id)?.role != :item { return false }
-  var passed = List<Id>(), at = id
-  while @known_level(tree, at) is none
-      and tree.nodes[at].settings.is_enabled
-      and tree.parent(at) is some(parent) {
-    invariant tree.has(at)
+  var passed = List<Id>(), at = id, found: Int = @groups.size
+  loop {
+    invariant tree.has(at) and found == @groups.size
     invariant if @is_true_of(tree) {
       every group in @groups {
         tree.lives_in(id, group) == tree.lives_in(at, group)
@@ -226,18 +224,24 @@ pub fn Lineage.is_eligible(edit self, tree: Tree<Id>, id: Id, level: Int) -> Boo
 
     decreases tree.nodes[at].depth
 
+    node = tree.nodes[at]
+    if not node.settings.is_enabled { break }
+    if @known_level(at, node.depth) is some(known) {
+      found = known
+      break
+    }
+
     passed.push(at)
-    at = parent
+    at = node.parent else break
   }
 
-  found = @known_level(tree, at) else @groups.size
   for other in passed { @levels[other] = found }
   found <= level
 }
 
 // The level of the innermost group around id, if id is one of them or has been climbed past.
-fn Lineage.known_level(self, tree: Tree<Id>, id: Id) -> Int? {
-  level = (try @innermost_depth) - (try tree.nodes.get(id)).depth
+fn Lineage.known_level(self, id: Id, depth: Size) -> Int? {
+  level = (try @innermost_depth) - depth
   if @groups.get(level) == id { level } else { @levels.get(id) }
 }
 
@@ -322,12 +326,6 @@ pub fn Tree.first_eligible_in(self, id: Id, scope: Id?) -> Id? {
     if @qualifies(other, scope) and @encloses(id, other) { result is not none }
   } by {
     if scope is some(root) { ancestors_are_in_line(self, other, id, root) }
-  }
-
-  // What's gone or disabled holds nothing eligible, and that takes no climb to tell.
-  if @nodes.get(id)?.settings.is_enabled != true {
-    prove every other: Id { not @lives_in(other, id) } by { liveness_goes_up(self, other, id) }
-    return none
   }
 
   if @is_inside(id, scope) { return @tab_order(id).first() }
@@ -733,9 +731,10 @@ pub spec fn Tree.stands_for(self, id: Id, item: Id) -> Bool {
   id == item or (@is_group(id) and @encloses(id, item))
 }
 
-pub spec fn Tree.has_all_eligible_in(self, id: Id, scope: Id?) -> Bool {
+// Whether all that's eligible is within id, or with no id, whether nothing is.
+pub spec fn Tree.has_all_eligible_in(self, id: Id?, scope: Id?) -> Bool {
   every other: Id {
-    if @qualifies(other, scope) { @encloses(id, other) }
+    if @qualifies(other, scope) { id is not none and @encloses(id, other) }
   }
 }
 
