@@ -160,6 +160,7 @@ pub fn FocusManager.add(
 
   @tree.add(id, parent, before, Settings { role: :item, is_enabled, tab_position, rect, edges })
   if @position.current is none and @tree.is_eligible(id, @traps.scope()) {
+    proof only_item_is_remembered(@position, @tree, @traps.scope(), id)
     @position.take_added(@tree, id)
   }
 }

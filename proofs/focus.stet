@@ -78,6 +78,23 @@ proof fn neighbor_is_near<Id: Key + Copy + Owned>(
   }
 }
 
+// If just one item is eligible, that's the one that any group would send the focus back to.
+proof fn only_item_is_remembered<Id: Key + Copy + Owned>(
+  position: Position<Id>,
+  after: Tree<Id>,
+  scope: Id?,
+  id: Id,
+) {
+  require every other: Id { other == id or not after.qualifies(other, scope) }
+  claim position.heeds_memories(id, after, scope, :lost)
+
+  prove every group: Id, last: Id {
+    if after.encloses(scope, group) and after.qualifies(last, group) { last == id }
+  } by {
+    if scope is some(root) { tree.nesting_is_transitive(after, last, group, root) }
+  }
+}
+
 // Forgetting what the removed groups remembered doesn't change where the focus lands.
 proof fn only_present_groups_resume<Id: Key + Copy + Owned>(
   before: Position<Id>,
