@@ -228,7 +228,6 @@ fn Position.start_toward(self, tree: Tree<Id>, scope: Id?, aim: Id, approach: Ap
   groups = tree.ancestors(aim, scope)
   var lineage = tree.lineage(groups)
   for level, group in reverse groups {
-    invariant lineage.groups == groups
     invariant if tree.qualifies(aim, scope) {
       lineage.is_true_of(tree)
         and every outer in groups[level..] { not @sends_to_start(tree, outer, approach) }

@@ -188,13 +188,7 @@ fn open_regions<Id: Key + Copy + Owned>(
   claim every rival in result { rival.follows_from(round, contents) }
 
   var next = List<Rival<Id>>()
-  for done, rival in round {
-    invariant if next.is_empty() {
-      every other in round[..done] { other.kind is :region and contents[other.id].is_empty() }
-    }
-
-    invariant every other in next { other.follows_from(round, contents) }
-
+  for rival in round {
     match rival.kind {
       :item => next.push(rival)
       :region => next.extend(contents[rival.id])

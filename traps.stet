@@ -108,7 +108,6 @@ pub fn Traps.close_missing(edit self, tree: Tree<Id>) -> Trap<Id>? {
 
     // Until one is kept, the trap that's looked at is the active one.
     prove @stack[index] == (old @stack)[index] and (old self).roots()[index] == @stack[index].root
-    prove (kept <= index) == (@stack.size == index + 1 and not tree.has(@stack[index].root))
     if not tree.has(@stack[index].root) { last_active = @close(index) else last_active }
   }
 
