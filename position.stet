@@ -16,8 +16,8 @@ pub type Approach =
   | by_name
   // A trap that opens around an unchosen focus. That visit is no memory, so it turns off no start.
   | afresh
-  // A lost focus, or a closing trap whose earlier items are. It ignores starts, and an item with
-  // children can divert it as a group can.
+  // A lost focus, or a closing trap with no earlier item to restore. It ignores starts, and an item
+  // with children can divert it as a group can.
   | lost
   // A group only diverts an arrow if its entry says so, and to an item that the arrow can reach.
   | arrow(Heading)

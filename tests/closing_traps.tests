@@ -299,6 +299,15 @@ test "behind a dialog, I follow a row that's moved to a disabled group, and end 
   expect form.focused() == expected
 }
 
+test "a row that's removed and then added to a disabled group leaves me on its heir" {
+  var form = dialog_over_page()
+  form.add_group("trash", is_enabled: false)
+  form.remove("r3")
+  form.add("r3", parent: "trash")
+  form.remove("dialog")
+  expect form.focused() == "r4"
+}
+
 test "a page that's greyed out item by item loses my place if my row is deleted" {
   var form = dialog_over_page()
   others: List<Text> = ["search", "r1", "r2", "r4", "r5", "done"]

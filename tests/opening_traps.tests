@@ -203,3 +203,12 @@ test "a dialog resumes an item that took the focus as it was added, if the focus
   form.remove("dialog")
   expect form.focused() == "r3"
 }
+
+test "a dialog that's added disabled before the page still begins on its start" {
+  var form = FocusManager<Text>.new()
+  add_dialog(edit form, is_enabled: false)
+  add_page(edit form)
+  form.open_trap("dialog")
+  form.set_enabled("dialog", true)
+  expect form.focused() == "keep"
+}

@@ -230,4 +230,9 @@ test "no arrow goes from a card to a button within its rectangle, though Tab doe
   expect screen.focused() == "card"
   for direction in Direction.all { expect_no_move(edit screen, direction) }
   expect screen.tab_forward() and screen.focused() == "button"
+
+  // README.md's way round is to end the card short of the button.
+  screen.set_rect("card", Rect { x: 0, y: 0, width: 180, height: 60 })
+  expect_move(edit screen, :up, "card")
+  expect_move(edit screen, :down, "button")
 }
