@@ -211,7 +211,8 @@ pub fn Lineage.is_eligible(edit self, tree: Tree<Id>, id: Id, level: Int) -> Boo
       and if @groups.get(level) is some(group) { result == tree.qualifies(id, group) }
   }
 
-  if tree.settings(id)?.role != :item { return false }
+  settings = (tree.nodes.get(id) else return false).settings
+  if settings.role is not :item or not settings.is_enabled { return false }
   var passed = List<Id>(), at = id, found: Int = @groups.size
   loop {
     invariant tree.has(at) and found == @groups.size
